@@ -1,0 +1,40 @@
+# Notes
+
+## Open questions
+The brief doesn't settle these. Each has the answer that the app gives today.
+
+- **May a change end at the very minute that a run begins?** Yes, and it may begin at the minute that one ends. Times are whole minutes, and the seconds are dropped. A team that wants a margin adds it to the minutes for undoing.
+- **Does a change stay blocked if the run that landed on it is moved or removed?** No. The flag follows the runs as they are now.
+- **Does each supervisor have their own lines, and each developer their own changes?** No. The teams are small and cover for each other, so the history says who did what.
+- **Who checks the list of lines that rely on a system?** Developers keep it, as the brief says, so a line that they leave off isn't protected. Everyone can see the list, and each edit is in the history.
+
+## Rules that always hold
+
+### Who may do what
+Nobody gets in without the manager's invitation. Everyone who is signed in sees the whole calendar and its history. Only a manager sees email addresses.
+
+| | Viewer | Developer | Supervisor | Manager |
+|-|-|-|-|-|
+| List systems and lines | | yes | | yes |
+| Enter, edit and remove runs | | | yes | yes |
+| Describe, book and carry out changes | | yes | | |
+| Invite people and give out roles | | | | yes |
+| Load the sample, with its changes, into an empty packhouse | | | | yes |
+
+### Packing comes first
+- A developer can never add, alter or remove a run, even by removing its line.
+- A run is never refused because of a change, even one that's under way.
+- A gap that's offered is long enough to install the change and undo it, and overlaps no run on any line that relies on one of its systems.
+- A change is never booked over such a run, or in the past.
+- A change that's booked or under way is flagged for as long as such a run overlaps it.
+- A flagged change can't be marked started.
+- A change can't be marked started unless there's time, from that minute, to install it and undo it before the next such run.
+
+### The record can be trusted
+- Two changes to one system are never booked for the same time, or under way together.
+- A booking is for the systems and minutes that the change had when it was booked. They can't be edited once it has started.
+- A change that has ended stays as it ended.
+- The history is never edited.
+
+## Other rules
+- Every time is South African Standard Time, wherever the reader is.
