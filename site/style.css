@@ -23,3 +23,9 @@
 .sign-in-again[open] { display: grid; gap: 1rem }
 .sign-in-again > .row { order: -1 }
 .sign-in-again::backdrop { background: var(--background) }
+
+/* Parts that several screens use */
+.chips { display: flex; flex-wrap: wrap; gap: .3rem }
+.cards { display: grid; grid-template-columns: repeat(auto-fill, minmax(min(100%, 17rem), 1fr)); gap: .75rem }
+.cards > .card { --gap: .5rem; margin: 0; padding: 1rem; align-content: start }
+.tools { display: inline-flex; margin-inline-start: auto }

@@ -3,6 +3,7 @@
 import calls
 import server/backend { Tx }
 import ./roles { Duty }
+import ./state { Line, State, System }
 
 pub fn duties(rank: Int) -> List<Duty> { Duty.all.filter(duty => roles.with_rank(rank).may(duty)) }
 
@@ -15,4 +16,14 @@ table refusal(duty: Duty) -> Str {
   :plan_runs    => "Only a supervisor or a manager can alter packing runs."
   :make_changes => "Only a developer can work on a change."
   :manage       => "Only a manager can do that."
+}
+
+pub fn line(db: State, tx: Tx, id: Str) -> Line {
+  permit(tx, :list_systems)
+  db.lines.get(id) else fail calls.not_found("That line has been removed.")
+}
+
+pub fn system(db: State, tx: Tx, id: Str) -> System {
+  permit(tx, :list_systems)
+  db.systems.get(id) else fail calls.not_found("That system has been removed.")
 }

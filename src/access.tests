@@ -29,9 +29,10 @@ test "only a manager can tell what a member's email address is" with scenarios {
 // Each role is refused all but what's listed for it, so a route that's added later is tested too.
 const for_everyone = """
   /_calls/account/* /_calls/reset/* /_calls/session /_calls/sign_out /_calls/lines/list
+  /_calls/systems/list
   """
 
-const for_developers = "/_calls/lines/*"
+const for_developers = "/_calls/lines/* /_calls/systems/*"
 const for_supervisors = ""
 
 // This is called for each of two sets of users, on one server.

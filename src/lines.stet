@@ -1,5 +1,5 @@
 // The packing lines.
-import calls
+import calls { Edit, Seen }
 import unicode
 import server/backend { Tx, User }
 import ./access
@@ -20,6 +20,25 @@ export mutation add(_: User, edit db: State, edit tx: Tx, name: Name) -> Text {
   check_name_is_free(db, id, name)
   db.lines.insert(id, Line { name })
   id
+}
+
+export mutation rename(_: User, edit db: State, edit tx: Tx, id: Text, name: Edit<Name>) -> Name {
+  saved = access.line(db, tx, id)
+  new_name = name.over(saved.name)
+  check_name_is_free(db, id, new_name)
+  db.lines.put(id, Line { name: new_name })
+  new_name
+}
+
+export mutation remove(_: User, edit db: State, edit tx: Tx, seen: Seen<ListedLine>) {
+  id = seen.value.id
+  saved = access.line(db, tx, id)
+  seen.check_unchanged(ListedLine { id, name: saved.name })
+  if db.systems.all().values().first_where(system => system.line_ids.has(id)) is some(system) {
+    fail calls.invalid("{saved.name} still relies on {system.name}. Take it off that system first.")
+  }
+
+  db.lines.remove(id)
 }
 
 fn check_name_is_free(db: State, id: Str, name: Str) {

@@ -5,7 +5,7 @@ import ./people { developer, supervisor, viewer }
 
 test "a developer adds lines, each with a name of its own" with scenarios, test_tabs {
   play(() => {
-    tab = developer().open_tab("/")
+    tab = developer().open_tab("/systems")
     for name in ["Line 1", "Bagging", "line 1"] {
       tab.type("New line", name)
       tab.click("Add line")
@@ -21,5 +21,19 @@ test "supervisors and viewers can't add a line" with scenarios {
     for person in [supervisor(), viewer()] {
       expect person.send(Server.lines.add("Line 9")) fails e and e.kind is :forbidden
     }
+  })
+}
+
+test "a line can be renamed and removed" with scenarios, test_tabs {
+  play(() => {
+    thandi = developer()
+    _ = thandi.send(Server.lines.add("Lnie 1"))
+    tab = thandi.open_tab("/systems")
+    tab.click("Rename Lnie 1")
+    tab.type("Name", "Line 1")
+    tab.click("Save")
+    tab.click("Remove Line 1")
+    tab.click("Remove")
+    expect tab.count(css(".lines li")) == 0
   })
 }

@@ -12,13 +12,20 @@ pub type UserName = Text
 pub type Name = Text
   where not it.is_blank() and it.char_count() <= 40, "Enter a name of up to 40 characters."
 
+pub type Note = Text where it.char_count() <= 1_000, "Keep this to 1,000 characters."
+pub type Ids = List<Text> where it.size <= 100, "Choose up to 100."
+
 pub data Line { name: Name }
+
+// `line_ids` has the lines that can't pack without it.
+pub data System { name: Name, purpose: Note, line_ids: Ids }
 
 // Everyone who is signed in may see all of these rows. Each table is keyed by its rows' ids.
 pub type State {
   // By user id. Show these to others, and not email addresses.
   pub names: store.Table<Text, UserName> = store.Table(),
   pub lines: store.Table<Text, Line> = store.Table(),
+  pub systems: store.Table<Text, System> = store.Table(),
 }
 
 pub State is store.Tables
@@ -43,13 +50,14 @@ pub State is saved_state.Stored {
   // This runs after every change, whichever mutation, job or sign-up made it. If a rule is broken,
   // nothing is saved. Each `proved require` has the prover show that no mutation can break one.
   fn rules(before: State, after: State, edit tx: saved_state.Tx) {
-    State { names, lines } = after
+    State { names, lines, systems } = after
     role = roles.with_rank(tx.role)
 
     only_own_name = names.all_changes(before.names, (member_id, _, _) => member_id == tx.user_id)
     tx.guard_rule("only a manager can set someone else's name", only_own_name or role.may(:manage))
 
     same_lists = lines.all_changes(before.lines, (_, _, _) => false)
+      and systems.all_changes(before.systems, (_, _, _) => false)
     kept_lists = tx.keeps_rule(
       "only developers and managers list systems and lines",
       same_lists or role.may(:list_systems),

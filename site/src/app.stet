@@ -2,7 +2,7 @@
 // import that file here.
 import calls { CallError }
 import site
-import ./layout { Layout }
+import ./layout { Layout, Shell }
 import ./account_screen
 import ./people_screen
 import ./reset_screens
@@ -11,6 +11,8 @@ import ./systems_screen
 
 // The page's settings, which an ordinary app leaves as they are.
 const config = site.Config {}
+
+view Home() at "/" in Shell { <h1>"Quiet Hours"</h1> }
 
 // This takes a screen's place if there's no such address, or if a query that the screen awaits is
 // refused.

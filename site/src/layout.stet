@@ -2,6 +2,8 @@
 import avatar { Avatar }
 import icons { Icon }
 import router
+import widgets/dialog
+import widgets/tooltips
 import ../../src/account
 import ../../src/roles { Role }
 import ./sign_in { SignInAgain }
@@ -28,7 +30,9 @@ pub view Shell(children: view()) in Layout {
     <header>
       <Brand/>
       <nav>
-        <a href="/" aria-current={current("")}><Icon name={icons.network}/>"Systems"</a>
+        <a href="/systems" aria-current={current("systems")}>
+          <Icon name={icons.network}/>"Systems"
+        </a>
         if @me.duties.has(:manage) {
           <a href="/people" aria-current={current("people")}><Icon name={icons.users}/>"People"</a>
         }
@@ -45,6 +49,8 @@ pub view Shell(children: view()) in Layout {
     </header>
     <main class="flow">children()</main>
   </div>
+  <dialog.ConfirmDialog/>
+  <tooltips.Tooltips/>
 }
 
 fn current(section: Str) -> Literal? {

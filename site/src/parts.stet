@@ -1,0 +1,35 @@
+// Small views that several screens use.
+import icons { Icon }
+
+pub view Heading(title: Str, about: Str, children: view()) {
+  <title>"{title} · Quiet Hours"</title>
+  <header><hgroup><h1>{title}</h1><p>{about}</p></hgroup>children()</header>
+}
+
+pub view Chips(names: [Text]) {
+  <span class="chips">
+    for i, name in names key i { <span class="badge">{name}</span> }
+  </span>
+}
+
+// The buttons to edit and remove a row. `subject` tells a screen reader which row that is.
+pub view RowTools(subject: Str, verb: Str = "Edit", on.open, on.remove) {
+  <span class="tools">
+    <button
+      class="ghost icon small"
+      aria-label="{verb} {subject}"
+      data-tip={verb}
+      on.click={on.open()}
+    >
+      <Icon name={icons.pencil}/>
+    </button>
+    <button
+      class="ghost icon small"
+      aria-label="Remove {subject}"
+      data-tip="Remove"
+      on.click={await on.remove()}
+    >
+      <Icon name={icons.trash_2}/>
+    </button>
+  </span>
+}
