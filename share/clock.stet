@@ -1,0 +1,61 @@
+// The packhouse's clock and calendar, and how times are written.
+import time { Date, TimeOfDay }
+import ./spans { Minute, Span }
+
+pub const minutes_a_day = 1440
+
+// South Africa is two hours ahead of UTC all year round.
+const utc_offset = 120
+
+pub fn minute_of(moment: Moment) -> Minute { moment.ms().floor_div(60_000) }
+
+pub fn date_of(minute: Minute) -> Date {
+  time.date(Moment.from_seconds((minute + utc_offset) * 60))
+}
+
+pub fn time_of(minute: Minute) -> TimeOfDay {
+  TimeOfDay.from_ms_since_midnight((minute + utc_offset).floor_mod(minutes_a_day) * 60_000)
+}
+
+pub fn midnight(date: Date) -> Minute { date.day_number() * minutes_a_day - utc_offset }
+
+pub fn at(date: Date, clock: TimeOfDay) -> Minute {
+  midnight(date) + clock.hour * 60 + clock.minute
+}
+
+pub fn days_from(from: Minute, days: Int) -> Span { Span { from, to: from + days * minutes_a_day } }
+
+// An end that isn't after the start is on the next day, as a night shift's is.
+pub fn shift(date: Date, starts: TimeOfDay, ends: TimeOfDay) -> Span {
+  (from, to) = (at(date, starts), at(date, ends))
+  Span { from, to: if to > from { to } else { to + minutes_a_day } }
+}
+
+const weekdays: [Str] = ["Mon", "Tue", "Wed", "Thu", "Fri", "Sat", "Sun"]
+
+pub fn day_text(minute: Minute) -> Text {
+  date = date_of(minute)
+  "{weekdays[date.weekday() - 1]} {date.day} {time.month_names[date.month - 1].first_bytes(3)}"
+}
+
+pub fn time_text(minute: Minute) -> Text {
+  clock = time_of(minute)
+  "{clock.hour.zero_pad(2)}:{clock.minute.zero_pad(2)}"
+}
+
+pub fn moment_text(minute: Minute) -> Text { "{day_text(minute)}, {time_text(minute)}" }
+
+pub fn hours_text(span: Span) -> Text { "{time_text(span.from)}–{time_text(span.to)}" }
+
+pub fn span_text(span: Span) -> Text {
+  if date_of(span.from) == date_of(span.to) { return "{day_text(span.from)}, {hours_text(span)}" }
+  "{moment_text(span.from)} to {moment_text(span.to)}"
+}
+
+pub fn length_text(minutes: Int) -> Text {
+  match (minutes / 60, minutes % 60) {
+    (0, rest) => "{rest} min"
+    (hours, 0) => "{hours} h"
+    (hours, rest) => "{hours} h {rest} min"
+  }
+}
