@@ -19,11 +19,17 @@ pub fn time_of(minute: Minute) -> TimeOfDay {
 
 pub fn midnight(date: Date) -> Minute { date.day_number() * minutes_a_day - utc_offset }
 
+pub fn start_of_day(minute: Minute) -> Minute { midnight(date_of(minute)) }
+
 pub fn at(date: Date, clock: TimeOfDay) -> Minute {
   midnight(date) + clock.hour * 60 + clock.minute
 }
 
 pub fn days_from(from: Minute, days: Int) -> Span { Span { from, to: from + days * minutes_a_day } }
+
+pub fn days_later(span: Span, days: Int) -> Span {
+  Span { from: span.from + days * minutes_a_day, to: span.to + days * minutes_a_day }
+}
 
 // An end that isn't after the start is on the next day, as a night shift's is.
 pub fn shift(date: Date, starts: TimeOfDay, ends: TimeOfDay) -> Span {

@@ -29,3 +29,4 @@
 .cards { display: grid; grid-template-columns: repeat(auto-fill, minmax(min(100%, 17rem), 1fr)); gap: .75rem }
 .cards > .card { --gap: .5rem; margin: 0; padding: 1rem; align-content: start }
 .tools { display: inline-flex; margin-inline-start: auto }
+.fields { display: grid; grid-auto-flow: column; grid-auto-columns: minmax(0, 1fr); gap: .75rem }

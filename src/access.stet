@@ -3,7 +3,7 @@
 import calls
 import server/backend { Tx }
 import ./roles { Duty }
-import ./state { Line, State, System }
+import ./state { Line, Run, State, System }
 
 pub fn duties(rank: Int) -> List<Duty> { Duty.all.filter(duty => roles.with_rank(rank).may(duty)) }
 
@@ -26,4 +26,9 @@ pub fn line(db: State, tx: Tx, id: Str) -> Line {
 pub fn system(db: State, tx: Tx, id: Str) -> System {
   permit(tx, :list_systems)
   db.systems.get(id) else fail calls.not_found("That system has been removed.")
+}
+
+pub fn run(db: State, tx: Tx, id: Str) -> Run {
+  permit(tx, :plan_runs)
+  db.runs.get(id) else fail calls.not_found("That run has been removed.")
 }

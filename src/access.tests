@@ -29,11 +29,11 @@ test "only a manager can tell what a member's email address is" with scenarios {
 // Each role is refused all but what's listed for it, so a route that's added later is tested too.
 const for_everyone = """
   /_calls/account/* /_calls/reset/* /_calls/session /_calls/sign_out /_calls/lines/list
-  /_calls/systems/list
+  /_calls/systems/list /_calls/runs/list /_calls/calendar/*
   """
 
 const for_developers = "/_calls/lines/* /_calls/systems/*"
-const for_supervisors = ""
+const for_supervisors = "/_calls/runs/*"
 
 // This is called for each of two sets of users, on one server.
 fn set_up_users(name: Str) -> Customer {

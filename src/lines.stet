@@ -34,6 +34,10 @@ export mutation remove(_: User, edit db: State, edit tx: Tx, seen: Seen<ListedLi
   id = seen.value.id
   saved = access.line(db, tx, id)
   seen.check_unchanged(ListedLine { id, name: saved.name })
+  if db.runs.count_by(it => it.line, id) > 0 {
+    fail calls.invalid("{saved.name} has runs on the calendar, so it can't be removed.")
+  }
+
   if db.systems.all().values().first_where(system => system.line_ids.has(id)) is some(system) {
     fail calls.invalid("{saved.name} still relies on {system.name}. Take it off that system first.")
   }

@@ -3,6 +3,7 @@
 import server/members
 import server/saved_state
 import server/store
+import ../share/spans { Minute, Span }
 import ./roles { Role }
 
 // A form shows the message that follows each `where`.
@@ -12,6 +13,9 @@ pub type UserName = Text
 pub type Name = Text
   where not it.is_blank() and it.char_count() <= 40, "Enter a name of up to 40 characters."
 
+pub type Fruit = Text
+  where not it.is_blank() and it.char_count() <= 60, "Say what's packed, in up to 60 characters."
+
 pub type Note = Text where it.char_count() <= 1_000, "Keep this to 1,000 characters."
 pub type Ids = List<Text> where it.size <= 100, "Choose up to 100."
 
@@ -20,15 +24,30 @@ pub data Line { name: Name }
 // `line_ids` has the lines that can't pack without it.
 pub data System { name: Name, purpose: Note, line_ids: Ids }
 
+pub data Run { line_id: Text, fruit: Fruit, span: Span }
+pub data RunIndexes { ends: store.Index<Minute>, line: store.Index<Text> }
+
+pub RunIndexes is store.Indexes<Text, Run> {
+  fn add_keys(edit self, _id: Text, run: Run) {
+    @ends.add(run.span.to)
+    @line.add(run.line_id)
+  }
+}
+
+pub type Runs = store.Table<Text, Run, store.InMemory, RunIndexes>
+
 // Everyone who is signed in may see all of these rows. Each table is keyed by its rows' ids.
 pub type State {
   // By user id. Show these to others, and not email addresses.
   pub names: store.Table<Text, UserName> = store.Table(),
   pub lines: store.Table<Text, Line> = store.Table(),
   pub systems: store.Table<Text, System> = store.Table(),
+  pub runs: Runs = store.Table(),
 }
 
 pub State is store.Tables
+
+pub fn State.line_name(self, id: Str) -> Text { @lines.get(id)?.name else "A removed line" }
 
 pub const database = saved_state.Database<State>.new()
 
@@ -50,7 +69,7 @@ pub State is saved_state.Stored {
   // This runs after every change, whichever mutation, job or sign-up made it. If a rule is broken,
   // nothing is saved. Each `proved require` has the prover show that no mutation can break one.
   fn rules(before: State, after: State, edit tx: saved_state.Tx) {
-    State { names, lines, systems } = after
+    State { names, lines, systems, runs } = after
     role = roles.with_rank(tx.role)
 
     only_own_name = names.all_changes(before.names, (member_id, _, _) => member_id == tx.user_id)
@@ -63,5 +82,19 @@ pub State is saved_state.Stored {
       same_lists or role.may(:list_systems),
     )
     proved require kept_lists
+
+    same_runs = runs.all_changes(before.runs, (_, _, _) => false)
+    kept_runs = tx.keeps_rule(
+      "only supervisors and managers alter runs",
+      same_runs or role is :supervisor | :manager,
+    )
+    proved require kept_runs
+
+    lines_stay = lines.all_changes(
+      before.lines,
+      (id, _, line) => line is not none or runs.count_by(it => it.line, id) == 0,
+    )
+    kept_lines = tx.keeps_rule("a line that has runs isn't removed", lines_stay)
+    proved require kept_lines
   }
 }

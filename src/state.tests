@@ -4,7 +4,12 @@
 fn packhouse() -> State {
   var db = State {}
   db.lines.insert("one", Line { name: "Line 1" })
+  db.runs.insert("lemons", run(100, 200))
   db
+}
+
+fn run(from: Minute, to: Minute) -> Run {
+  Run { line_id: "one", fruit: "Lemons", span: Span { from, to } }
 }
 
 // Returns whether the rules let Ann, who has this role, make this edit.
@@ -26,4 +31,14 @@ test "only a manager can set someone else's name" {
 
 test "only developers and managers list systems and lines" {
   expect who_may(db => db.lines.put("new", Line { name: "Bagging" })) == [:developer, :manager]
+}
+
+test "only supervisors and managers alter runs" {
+  expect who_may(db => db.runs.put("new", run(300, 400))) == [:supervisor, :manager]
+  expect who_may(db => db.runs.put("lemons", run(100, 150))) == [:supervisor, :manager]
+  expect who_may(db => db.runs.remove("lemons")) == [:supervisor, :manager]
+}
+
+test "a line that has runs isn't removed" {
+  expect who_may(db => db.lines.remove("one")).is_empty()
 }

@@ -6,6 +6,7 @@ import ./layout { Layout, Shell }
 import ./account_screen
 import ./people_screen
 import ./reset_screens
+import ./runs_screen
 import ./sign_in { Welcome }
 import ./systems_screen
 

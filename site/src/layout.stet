@@ -30,11 +30,10 @@ pub view Shell(children: view()) in Layout {
     <header>
       <Brand/>
       <nav>
-        <a href="/systems" aria-current={current("systems")}>
-          <Icon name={icons.network}/>"Systems"
-        </a>
+        <NavLink section="runs"><Icon name={icons.package}/>"Runs"</NavLink>
+        <NavLink section="systems"><Icon name={icons.network}/>"Systems"</NavLink>
         if @me.duties.has(:manage) {
-          <a href="/people" aria-current={current("people")}><Icon name={icons.users}/>"People"</a>
+          <NavLink section="people"><Icon name={icons.users}/>"People"</NavLink>
         }
       </nav>
       <div class="row">
@@ -53,8 +52,12 @@ pub view Shell(children: view()) in Layout {
   <tooltips.Tooltips/>
 }
 
-fn current(section: Str) -> Literal? {
-  if (router.segments().first() else "") == section { "page" } else { none }
+view NavLink(section: Str, children: view()) {
+  live is_current = (router.segments().first() else "") == section
+
+  <a href="/{section}" aria-current={if @is_current { "page" }}>
+    children()
+  </a>
 }
 
 // Goes around the screens that a visitor sees.

@@ -1,0 +1,87 @@
+// The dialogs that add a run and edit one.
+import editing { Draft }
+import time { Date, TimeOfDay }
+import widgets/dialog { Dialog }
+import ../../share/clock
+import ../../share/spans { Span }
+import ../../src/lines { ListedLine }
+import ../../src/runs { Days, ListedRun, RunDetails }
+import ./layout { Field }
+
+pub view NewRun(all_lines: [ListedLine], tomorrow: Date, on.close) {
+  var days: Days? = 1
+  var draft = Draft<RunDetails>.blank().preset((edit run) => {
+    run.date.set(tomorrow)
+    run.starts.set(TimeOfDay { hour: 6, minute: 0, second: 0, ms: 0 })
+    run.ends.set(TimeOfDay { hour: 17, minute: 0, second: 0, ms: 0 })
+  })
+
+  <Dialog aria-label="Add a packing run" on.close={on.close()}>
+    <form
+      edits={edit @draft}
+      key={1}
+      on.submit={
+        await Server.runs.add(form)
+        on.close()
+      }
+    >
+      <h2>"Add a packing run"</h2>
+      <RunFields run={edit @draft} all_lines={all_lines} on.cancel={on.close()}>
+        <Field label="Days in a row" name="days" type="number" value={edit @days} required/>
+      </RunFields>
+    </form>
+  </Dialog>
+}
+
+pub view RunEditor(run: ListedRun, all_lines: [ListedLine], on.close) {
+  var draft = Draft.of(run.details)
+
+  <Dialog aria-label="Edit a packing run" on.close={on.close()}>
+    <form
+      edits={edit @draft}
+      key={run.id}
+      on.submit={
+        await Server.runs.update(run.id, form)
+        on.close()
+      }
+    >
+      <h2>"Edit a packing run"</h2>
+      <RunFields run={edit @draft} all_lines={all_lines} on.cancel={on.close()}/>
+    </form>
+  </Dialog>
+}
+
+view RunFields(edit run: Draft<RunDetails>, all_lines: [ListedLine], children: view(), on.cancel) {
+  live span = typed_span(@run)
+
+  <div class="fields">
+    <div>
+      <label>
+        "Packing line"
+        <select value={edit @run.line_id} required autofocus>
+          <option value="">"Choose a line"</option>
+          for line in all_lines { <option value={line.id}>{line.name}</option> }
+        </select>
+      </label>
+    </div>
+    <Field label="Fruit or order" value={edit @run.fruit} required/>
+  </div>
+  <div class="fields">
+    <Field label="Date" type="date" value={edit @run.date} required/>children()
+  </div>
+  <div class="fields">
+    <Field label="Starts" type="time" value={edit @run.starts} required/>
+    <Field label="Ends" type="time" value={edit @run.ends} required/>
+  </div>
+  if @span is some(span) {
+    <p class="muted">"{clock.span_text(span)} · {clock.length_text(span.minutes())}"</p>
+  }
+  <footer>
+    <button type="button" on.click={on.cancel()}>"Cancel"</button>
+    <button class="primary">"Save run"</button>
+  </footer>
+}
+
+fn typed_span(run: Draft<RunDetails>) -> Span? {
+  clock.shift(try run.date.value(), try run.starts.value(), try run.ends.value())
+}

@@ -1,0 +1,114 @@
+import test_tabs { css }
+import server/scenarios { TestClient, kill, start, wait }
+import ../share/clock { march_date, o_clock }
+import ./main { play }
+import ./systems { Packhouse, packhouse }
+import ./lines
+
+pub fn lemons(line_id: Str, day: Int, starts: Str, ends: Str) -> RunDetails {
+  RunDetails {
+    line_id,
+    fruit: "Lemons",
+    date: march_date(day),
+    starts: o_clock(starts),
+    ends: o_clock(ends),
+  }
+}
+
+pub fn pack(person: TestClient, line_id: Str, day: Int, starts: Str, ends: Str) {
+  person.send(Server.runs.add(lemons(line_id, day, starts, ends), 1))
+}
+
+test "a supervisor enters two night shifts, edits one and removes the other"
+    with scenarios, test_tabs {
+  play(() => {
+    tab = packhouse().pieter.open_tab("/runs")
+    tab.click("Add run")
+    tab.type("Packing line", "Bagging")
+    tab.type("Fruit or order", "Navels")
+    tab.type("Starts", "18:00")
+    tab.type("Ends", "02:30")
+    tab.type("Days in a row", "2")
+    tab.click("Save run")
+    expect tab.texts(css(".when"))
+      == ["Tue 2 Mar, 18:00 to Wed 3 Mar, 02:30", "Wed 3 Mar, 18:00 to Thu 4 Mar, 02:30"]
+    expect tab.texts(css(".length")) == ["8 h 30 min", "8 h 30 min"]
+
+    tab.click("Edit Bagging on Tue 2 Mar, 18:00")
+    tab.type("Ends", "20:00")
+    tab.click("Save run")
+    tab.click("Remove Bagging on Wed 3 Mar, 18:00")
+    tab.click("Remove")
+    expect tab.texts(css(".when")) == ["Tue 2 Mar, 18:00–20:00"]
+  })
+}
+
+test "a developer can't add, edit or remove a run, or remove its line" with scenarios, test_tabs {
+  play(() => {
+    Packhouse { thandi, pieter, .. } = packhouse()
+    spare = thandi.send(Server.lines.add("Spare"))
+    pack(pieter, spare, 2, "06:00", "17:00")
+    run = copy thandi.send(Server.runs.list())[0]
+    shorter = Edit.of(run.details, lemons(spare, 2, "06:00", "07:00"))
+    expect pack(thandi, spare, 3, "06:00", "17:00") fails e and e.kind is :forbidden
+    expect thandi.send(Server.runs.update(run.id, shorter)) fails e and e.kind is :forbidden
+    expect thandi.send(Server.runs.remove(Seen.of(run))) fails e and e.kind is :forbidden
+    line = Seen.of(thandi.send(Server.lines.list())[2])
+    expect thandi.send(Server.lines.remove(line)) fails e and e.message.contains("has runs")
+
+    tab = thandi.open_tab("/runs")
+    expect tab.texts(css(".when")) == ["Tue 2 Mar, 06:00–17:00"]
+    expect not tab.is_visible("Add run") and tab.count(css(".tools")) == 0
+  })
+}
+
+test "a run that's over, far off or entered twice is refused, with all of its days" with scenarios {
+  play(() => {
+    Packhouse { pieter, cartons, .. } = packhouse()
+    expect pack(pieter, cartons, 1, "06:00", "11:00") fails e and e.message.contains("be over")
+    expect pack(pieter, "gone", 2, "06:00", "11:00") fails e and e.message.contains("removed")
+    far_off = RunDetails {
+      ..lemons(cartons, 1, "18:00", "02:00"),
+      date: Date.of(9999, 12, 31) else never,
+    }
+
+    expect pieter.send(Server.runs.add(far_off, 14)) fails e and e.message.contains("a year away")
+
+    pack(pieter, cartons, 4, "16:00", "20:00")
+    expect pieter.send(Server.runs.add(lemons(cartons, 2, "06:00", "17:00"), 5)) fails e
+      and e.message == "Cartons already has a run on Thu 4 Mar, 16:00–20:00."
+    expect pieter.send(Server.runs.list()).size == 1
+  })
+}
+
+test "a run that has begun can be ended early, but not from a screen that's behind" with scenarios {
+  play(() => {
+    Packhouse { pieter, cartons, .. } = packhouse()
+    pack(pieter, cartons, 1, "06:00", "17:00")
+    run = copy pieter.send(Server.runs.list())[0]
+    _ = pieter.send(
+      Server.runs.update(run.id, Edit.of(run.details, lemons(cartons, 1, "06:00", "10:30")))
+    )
+    longer = Edit.of(run.details, lemons(cartons, 1, "06:00", "18:00"))
+    expect pieter.send(Server.runs.update(run.id, longer)) fails e and e.code == "changed_elsewhere"
+    expect pieter.send(Server.runs.remove(Seen.of(run))) fails e and e.code == "changed_elsewhere"
+    expect pieter.send(Server.runs.list())[0].span.minutes() == 270
+  })
+}
+
+test "a run is saved once on a bad network, and lasts through a restart" with scenarios, test_tabs {
+  play(() => {
+    pieter = packhouse().pieter
+    tab = pieter.open_tab("/runs")
+    tab.click("Add run")
+    tab.type("Packing line", "Cartons")
+    tab.type("Fruit or order", "Navels")
+    tab.set_network(each(:lost_request(1), :lost_reply(1)))
+    tab.click("Save run")
+    wait(45s)
+    expect not tab.is_visible("Save run")
+    kill()
+    start([])
+    expect pieter.send(Server.runs.list()).size == 1
+  })
+}
