@@ -3,7 +3,7 @@
 import calls
 import server/backend { Tx }
 import ./roles { Duty }
-import ./state { Line, Run, State, System }
+import ./state { Change, Line, Run, State, System }
 
 pub fn duties(rank: Int) -> List<Duty> { Duty.all.filter(duty => roles.with_rank(rank).may(duty)) }
 
@@ -31,4 +31,9 @@ pub fn system(db: State, tx: Tx, id: Str) -> System {
 pub fn run(db: State, tx: Tx, id: Str) -> Run {
   permit(tx, :plan_runs)
   db.runs.get(id) else fail calls.not_found("That run has been removed.")
+}
+
+pub fn change(db: State, tx: Tx, id: Str) -> Change {
+  permit(tx, :make_changes)
+  db.change(id)
 }

@@ -1,8 +1,11 @@
+import calls { Edit, Seen }
 import server/access_test { Customer }
-import server/scenarios { anonymous }
+import server/scenarios { TestClient, anonymous }
 import server/two_worlds
 import ./main { play }
 import ./people { developer, invited, manager, supervisor }
+import ./runs { lemons, pack }
+import ./lines
 
 // Everyone works on the same calendar, so every route is shared. This finds each export by itself,
 // and fails if a role can use one that isn't listed for it below.
@@ -30,9 +33,10 @@ test "only a manager can tell what a member's email address is" with scenarios {
 const for_everyone = """
   /_calls/account/* /_calls/reset/* /_calls/session /_calls/sign_out /_calls/lines/list
   /_calls/systems/list /_calls/runs/list /_calls/calendar/*
+  /_calls/changes/open /_calls/changes/one /_calls/bookings/gaps
   """
 
-const for_developers = "/_calls/lines/* /_calls/systems/*"
+const for_developers = "/_calls/lines/* /_calls/systems/* /_calls/changes/*"
 const for_supervisors = "/_calls/runs/*"
 
 // This is called for each of two sets of users, on one server.
@@ -41,6 +45,7 @@ fn set_up_users(name: Str) -> Customer {
   ((onlooker, _), (signed_out, _)) = (invited("view-{name}"), invited("old-{name}"))
   expect signed_out.post("/_calls/sign_out", "").status() == 204
   (leaver, leaver_id) = invited("left-{name}", :developer)
+  use_run_routes(packer, coder.send(Server.lines.add(name)))
   Customer {
     people: [copy coder, copy packer],
     staff: [copy boss],
@@ -56,4 +61,16 @@ fn set_up_users(name: Str) -> Customer {
     ],
     leavers: [(leaver, boss.new_call(Server.people.set_disabled(leaver_id, true)))],
   }
+}
+
+// The test can't make up a time of day, so this shows it a call that works for each of these
+// routes.
+fn use_run_routes(packer: TestClient, line_id: Str) {
+  for day in 2..=3 { pack(packer, line_id, day, "06:00", "17:00") }
+  [first, second] =
+    packer.send(Server.runs.list()).filter(run => run.details.line_id == line_id) else never
+  _ = packer.send(
+    Server.runs.update(first.id, Edit.of(first.details, lemons(line_id, 2, "07:00", "17:00")))
+  )
+  packer.send(Server.runs.remove(Seen.of(second)))
 }

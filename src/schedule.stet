@@ -1,8 +1,51 @@
-// What's in the way of what.
-import ../share/spans { Span }
-import ./state { Run, Runs }
+// What's in the way of what. Each search goes by an index, so past seasons don't slow it.
+import ../share/plans { Plan }
+import ../share/spans { Minute, Span }
+import ./state { Change, Changes, Run, Runs, State, Systems }
 
-// This goes by an index, so that past seasons don't slow it.
+// This is the brief's rule, over every saved row: no line that relies on one of the plan's systems
+// packs during `span`. It shares no code with the searches that are proved against it.
+pub spec fn is_quiet(runs: Runs, systems: Systems, plan: Plan, span: Span) -> Bool {
+  every run_id: Text {
+    if runs.row(run_id) is some(run) and run.span.from < span.to and span.from < run.span.to {
+      every id in plan.system_ids {
+        if systems.row(id) is some(system) { not system.line_ids.has(run.line_id) }
+      }
+    }
+  }
+}
+
 pub fn runs_during(runs: Runs, span: Span) -> List<Run> {
   runs.all_by(it => it.ends).after(span.from).values().filter(run => run.span.overlaps(span))
+}
+
+pub fn relies_on(systems: Systems, line_id: Str, system_ids: [Text]) -> Bool {
+  system_ids.any(id => systems.get(id) is some(system) and system.line_ids.has(line_id))
+}
+
+pub fn reliant_lines(db: State, plan: Plan) -> List<Text> {
+  db.lines.all().keys().filter(id => relies_on(db.systems, id, plan.system_ids))
+}
+
+pub fn runs_in_the_way(runs: Runs, systems: Systems, plan: Plan, span: Span) -> List<Run> {
+  claim result.is_empty() == is_quiet(runs, systems, plan, span)
+
+  runs_during(runs, span).filter(run => relies_on(systems, run.line_id, plan.system_ids))
+}
+
+// Returns the changes that haven't ended, with their ids.
+pub fn open_changes(changes: Changes) -> List<(Text, Change)> {
+  changes.all_with_key(it => it.phase, "open").to_list()
+}
+
+// Returns the gaps in `window` that this plan could be booked in.
+pub fn gaps_for(db: State, plan: Plan, window: Span) -> List<Span> {
+  claim every gap in result {
+    gap.to - gap.from >= plan.install_minutes + plan.undo_minutes
+  }
+
+  claim every gap in result { is_quiet(db.runs, db.systems, plan, gap) }
+
+  busy = runs_in_the_way(db.runs, db.systems, plan, window).map(run => run.span)
+  spans.gaps(window, busy, plan.minutes())
 }

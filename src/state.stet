@@ -1,8 +1,10 @@
 // What the server saves, and the rules that it follows. Rows are held in memory, and each change is
 // synced to a log on disk before the reply is sent.
+import calls
 import server/members
 import server/saved_state
 import server/store
+import ../share/plans { Plan, Stage }
 import ../share/spans { Minute, Span }
 import ./roles { Role }
 
@@ -34,6 +36,18 @@ pub RunIndexes is store.Indexes<Text, Run> {
   }
 }
 
+// `revision` goes up with each edit or step, so that one from an old screen can be refused.
+pub data Change { plan: Plan, owner_id: Text, stage: Stage = :unbooked, revision: Int = 1 }
+pub data ChangeIndexes { phase: store.Index<Text>, ended: store.Index<Minute> }
+
+pub ChangeIndexes is store.Indexes<Text, Change> {
+  fn add_keys(edit self, _id: Text, change: Change) {
+    if change.stage.ended_at() is some(end) { @ended.add(end) } else { @phase.add("open") }
+  }
+}
+
+pub type Systems = store.Table<Text, System>
+pub type Changes = store.Table<Text, Change, store.InMemory, ChangeIndexes>
 pub type Runs = store.Table<Text, Run, store.InMemory, RunIndexes>
 
 // Everyone who is signed in may see all of these rows. Each table is keyed by its rows' ids.
@@ -41,13 +55,20 @@ pub type State {
   // By user id. Show these to others, and not email addresses.
   pub names: store.Table<Text, UserName> = store.Table(),
   pub lines: store.Table<Text, Line> = store.Table(),
-  pub systems: store.Table<Text, System> = store.Table(),
+  pub systems: Systems = store.Table(),
   pub runs: Runs = store.Table(),
+  pub changes: Changes = store.Table(),
 }
 
 pub State is store.Tables
 
 pub fn State.line_name(self, id: Str) -> Text { @lines.get(id)?.name else "A removed line" }
+
+pub fn State.system_name(self, id: Str) -> Text { @systems.get(id)?.name else "A removed system" }
+
+pub fn State.change(self, id: Str) -> Change {
+  @changes.get(id) else fail calls.not_found("There's no such change.")
+}
 
 pub const database = saved_state.Database<State>.new()
 
@@ -69,7 +90,7 @@ pub State is saved_state.Stored {
   // This runs after every change, whichever mutation, job or sign-up made it. If a rule is broken,
   // nothing is saved. Each `proved require` has the prover show that no mutation can break one.
   fn rules(before: State, after: State, edit tx: saved_state.Tx) {
-    State { names, lines, systems, runs } = after
+    State { names, lines, systems, runs, changes } = after
     role = roles.with_rank(tx.role)
 
     only_own_name = names.all_changes(before.names, (member_id, _, _) => member_id == tx.user_id)
@@ -96,5 +117,10 @@ pub State is saved_state.Stored {
     )
     kept_lines = tx.keeps_rule("a line that has runs isn't removed", lines_stay)
     proved require kept_lines
+
+    same_changes = changes.all_changes(before.changes, (_, _, _) => false)
+    kept_changes =
+      tx.keeps_rule("only developers work on changes", same_changes or role is :developer)
+    proved require kept_changes
   }
 }

@@ -1,11 +1,20 @@
 // These tests break each rule in `State.rules` on purpose. The mutations never do, so nothing else
 // would notice if a rule were weakened or removed.
 
+// Line 1 relies on Labels, and packs from minute 100 to 200.
 fn packhouse() -> State {
   var db = State {}
   db.lines.insert("one", Line { name: "Line 1" })
   db.runs.insert("lemons", run(100, 200))
+  db.systems.insert("labels", System { name: "Labels", purpose: "", line_ids: ["one"] })
+  db.changes.insert("upgrade", upgrade(:unbooked))
   db
+}
+
+// A change to Labels that needs 30 minutes.
+fn upgrade(stage: Stage) -> Change {
+  plan = Plan { title: "Upgrade", system_ids: ["labels"], install_minutes: 20, undo_minutes: 10 }
+  Change { plan, owner_id: "ann", stage }
 }
 
 fn run(from: Minute, to: Minute) -> Run {
@@ -41,4 +50,9 @@ test "only supervisors and managers alter runs" {
 
 test "a line that has runs isn't removed" {
   expect who_may(db => db.lines.remove("one")).is_empty()
+}
+
+test "only developers work on changes" {
+  expect who_may(db => db.changes.put("new", upgrade(:unbooked))) == [:developer]
+  expect who_may(db => db.changes.put("upgrade", upgrade(:cancelled(0)))) == [:developer]
 }

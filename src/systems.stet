@@ -3,6 +3,7 @@ import calls { Edit, Seen }
 import unicode
 import server/backend { Tx, User }
 import ./access
+import ./schedule
 import ./state { State, System }
 
 pub data SystemDetails { name: state.Name, purpose: state.Note, line_ids: state.Ids }
@@ -42,6 +43,12 @@ export mutation remove(_: User, edit db: State, edit tx: Tx, seen: Seen<ListedSy
   id = seen.value.id
   saved = access.system(db, tx, id)
   seen.check_unchanged(ListedSystem { id, details: SystemDetails(saved) })
+  for (_, change) in schedule.open_changes(db.changes) {
+    if change.plan.system_ids.has(id) {
+      fail calls.invalid("“{change.plan.title}” touches {saved.name}. Finish or cancel it first.")
+    }
+  }
+
   db.systems.remove(id)
 }
 

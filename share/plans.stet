@@ -1,0 +1,58 @@
+// What a change involves, and how far it has got.
+import ./spans { Minute, Span }
+
+pub type Title = Text
+  where not it.is_blank() and it.char_count() <= 80, "Say what's changing, in up to 80 characters."
+
+pub type Steps = Text where it.char_count() <= 2_000, "Keep this to 2,000 characters."
+pub type SystemIds = List<Text> where 1 <= it.size <= 100, "Choose from 1 to 100 systems."
+pub type Minutes = Int where 1 <= it <= 1_440, "Enter from 1 to 1,440 minutes."
+
+pub data Plan {
+  title: Title,
+  system_ids: SystemIds,
+  install_minutes: Minutes,
+  undo_minutes: Minutes,
+  undo_steps: Steps = "",
+}
+
+pub fn Plan.minutes(self) -> Int { @install_minutes + @undo_minutes }
+
+// The time that it takes to install the change from `start`, and then to undo it.
+pub fn Plan.slot(self, start: Minute) -> Span {
+  claim result.from == start and result.to == start + @install_minutes + @undo_minutes
+
+  Span { from: start, to: start + @minutes() }
+}
+
+// Whether a time that suits one plan is sure to suit the other.
+pub fn Plan.has_same_needs(self, other: Plan) -> Bool {
+  @system_ids == other.system_ids
+    and @install_minutes == other.install_minutes
+    and @undo_minutes == other.undo_minutes
+}
+
+pub fn Plan.shares_a_system(self, other: Plan) -> Bool {
+  @system_ids.any(id => other.system_ids.has(id))
+}
+
+pub type Stage =
+  | unbooked
+  | booked(start: Minute)
+  | installing(start: Minute)
+  | undoing(start: Minute, since: Minute)
+  | installed(took: Span)
+  | undone(took: Span)
+  | cancelled(at: Minute)
+
+pub fn Stage.is_waiting(self) -> Bool { self is :unbooked | :booked(_) }
+
+pub fn Stage.is_under_way(self) -> Bool { self is :installing(_) | :undoing(_, _) }
+
+pub fn Stage.ended_at(self) -> Minute? {
+  match self {
+    :installed(took) | :undone(took) => took.to
+    :cancelled(at) => at
+    else => none
+  }
+}

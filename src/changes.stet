@@ -1,0 +1,68 @@
+// Describing a change, and reading about one.
+import calls { Edit }
+import server/backend { Tx, User }
+import ../share/plans { Plan, Stage }
+import ./access
+import ./account
+import ./schedule
+import ./state { Change, State }
+
+// A change as someone saw it when they chose what to do with it.
+pub data SeenChange { id: Text, revision: Int }
+
+pub data ListedChange {
+  key id: Text,
+  revision: Int,
+  plan: Plan,
+  stage: Stage,
+  owner: Text,
+  systems: List<Text>,
+  lines: List<Text>,
+}
+
+pub fn listed(db: State, id: Str, change: Change) -> ListedChange {
+  Change { revision, plan, stage, owner_id } = change
+  ListedChange {
+    id,
+    revision,
+    plan,
+    stage,
+    owner: account.name_of(db, owner_id),
+    systems: plan.system_ids.map(it => db.system_name(it)),
+    lines: schedule.reliant_lines(db, plan).map(it => db.line_name(it)),
+  }
+}
+
+// Gives the changes that haven't ended.
+export query open(_: User, db: State) -> List<ListedChange> {
+  schedule.open_changes(db.changes).map(((id, change)) => listed(db, id, change))
+}
+
+export query one(_: User, db: State, id: Text) -> ListedChange { listed(db, id, db.change(id)) }
+
+export mutation add(_: User, edit db: State, edit tx: Tx, plan: Plan) -> Text {
+  access.permit(tx, :make_changes)
+  check_systems(db, plan)
+  id = tx.new_id()
+  db.changes.insert(id, Change { plan, owner_id: tx.user_id })
+  id
+}
+
+export mutation update(_: User, edit db: State, edit tx: Tx, id: Text, plan: Edit<Plan>) -> Plan {
+  saved = access.change(db, tx, id)
+  if not saved.stage.is_waiting() {
+    fail calls.invalid("A change can't be edited once it has started or ended.")
+  }
+
+  edited = plan.over(saved.plan)
+  if edited == saved.plan { return edited }
+  check_systems(db, edited)
+  db.changes.put(id, Change { ..saved, plan: edited, revision: saved.revision + 1 })
+  edited
+}
+
+fn check_systems(db: State, plan: Plan) {
+  if not plan.system_ids.all(id => db.systems.has(id)) {
+    fail calls.invalid("One of those systems has been removed.")
+  }
+}
