@@ -16,6 +16,11 @@ pub spec fn is_quiet(runs: Runs, systems: Systems, plan: Plan, span: Span) -> Bo
 }
 
 pub fn runs_during(runs: Runs, span: Span) -> List<Run> {
+  claim every id: Text {
+    if runs.row(id) is some(run) and run.span.overlaps(span) { result.has(run) }
+  }
+  claim every run in result { run.span.overlaps(span) and any id: Text { runs.row(id) == run } }
+
   runs.all_by(it => it.ends).after(span.from).values().filter(run => run.span.overlaps(span))
 }
 
