@@ -56,3 +56,20 @@ pub fn Stage.ended_at(self) -> Minute? {
     else => none
   }
 }
+
+// The time that an open change has its systems for. One that's running late keeps them, and while
+// it's being installed it still needs all of its minutes for undoing.
+pub fn held_time(plan: Plan, stage: Stage, now: Minute) -> Span? {
+  match stage {
+    :booked(start) => plan.slot(start)
+    :installing(start) => Span {
+      from: start,
+      to: max(plan.slot(start).to, now + plan.undo_minutes),
+    }
+    :undoing(start, since) => Span {
+      from: start,
+      to: max(max(start, since) + plan.undo_minutes, now + 1),
+    }
+    else => none
+  }
+}

@@ -36,7 +36,7 @@ const for_everyone = """
   /_calls/changes/open /_calls/changes/one /_calls/bookings/gaps
   """
 
-const for_developers = "/_calls/lines/* /_calls/systems/* /_calls/changes/*"
+const for_developers = "/_calls/lines/* /_calls/systems/* /_calls/changes/* /_calls/bookings/*"
 const for_supervisors = "/_calls/runs/*"
 
 // This is called for each of two sets of users, on one server.

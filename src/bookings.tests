@@ -1,8 +1,16 @@
+import calls { Edit }
+import tasks
 import server/scenarios { TestClient }
-import ./changes { describe }
+import ../share/clock { march }
+import ./changes { describe, look_up, seen_now }
 import ./main { play }
+import ./people { developer }
 import ./runs { pack }
 import ./systems { Packhouse, packhouse }
+
+pub fn book_at(person: TestClient, id: Str, start: Minute) {
+  person.send(Server.bookings.book(seen_now(person, id), start))
+}
 
 fn offered(person: TestClient, id: Str) -> List<Text> {
   person.send(Server.bookings.gaps(id)).map(gap => clock.span_text(gap.span))
@@ -25,5 +33,81 @@ test "a gap fits installing and undoing, between the runs of the lines that matt
       == [false, true]
     expect offered(thandi, describe(thandi, [grading, labels]))
       == ["Tue 2 Mar, 04:00 to Mon 15 Mar, 11:05"]
+  })
+}
+
+test "a booking is refused if even its last minute of undoing meets a run" with scenarios {
+  play(() => {
+    Packhouse { thandi, pieter, cartons, grading, .. } = packhouse()
+    id = describe(thandi, [grading])
+    pack(pieter, cartons, 2, "06:00", "17:00")
+    for start in [march(2, "05:01"), march(2, "16:59")] {
+      expect book_at(thandi, id, start) fails e
+        and e.message == "Cartons is packing on Tue 2 Mar, 06:00–17:00. Choose another time."
+    }
+
+    expect book_at(thandi, id, march(1, "10:59")) fails e and e.message.contains("has passed")
+    expect book_at(thandi, id, march(16, "10:00")) fails e and e.message.contains("14 days away")
+    expect book_at(pieter, id, march(2, "05:00")) fails e and e.kind is :forbidden
+    book_at(thandi, id, march(2, "05:00"))
+    book_at(thandi, id, march(2, "17:00"))
+  })
+}
+
+test "a booking holds its own systems until it's given up or cancelled" with scenarios {
+  play(() => {
+    Packhouse { thandi, labels, grading, .. } = packhouse()
+    (first, second) = (describe(thandi, [copy grading]), describe(thandi, [grading, copy labels]))
+    book_at(thandi, first, march(1, "11:05"))
+    all_free: [Text] = ["Mon 1 Mar, 11:05 to Mon 15 Mar, 11:05"]
+    expect offered(thandi, second) == ["Mon 1 Mar, 12:05 to Mon 15 Mar, 11:05"]
+    expect offered(thandi, first) == all_free
+      and offered(thandi, describe(thandi, [labels])) == all_free
+
+    seen = seen_now(thandi, first)
+    thandi.send(
+      if each(true, false) { Server.bookings.give_up(seen) } else { Server.bookings.cancel(seen) }
+    )
+    expect offered(thandi, second) == all_free
+    expect thandi.send(Server.bookings.book(seen, march(2, "09:00"))) fails e
+      and e.code == "changed_elsewhere"
+  })
+}
+
+test "of three developers who book one system at once, one gets it" with scenarios {
+  play(() => {
+    grading = packhouse().grading
+    people = ["Ann", "Bo", "Cy"].map(name => developer(name))
+    seen = people.map(person => seen_now(person, describe(person, [copy grading])))
+    simulate(only: [], () => {
+      replies = tasks.map_index(
+        3,
+        i => people[i].post_call(Server.bookings.book(seen[i], march(2, "09:00") + i)),
+      )
+      expect replies.count(reply => reply.status() == 200) == 1
+      expect replies.count(reply => reply.contains("same systems")) == 2
+    })
+  })
+}
+
+test "a booked change can only be edited in ways that still fit" with scenarios {
+  play(() => {
+    Packhouse { thandi, pieter, cartons, bagging, labels, grading } = packhouse()
+    pack(pieter, cartons, 2, "06:00", "17:00")
+    pack(pieter, bagging, 2, "04:00", "17:00")
+    id = describe(thandi, [grading])
+    book_at(thandi, id, march(2, "05:00"))
+    plan = look_up(thandi, id).plan
+    for edited in [
+      Plan { ..plan, undo_minutes: 21 },
+      Plan { ..plan, install_minutes: 41 },
+      Plan { ..plan, system_ids: [labels] },
+    ] {
+      expect thandi.send(Server.changes.update(id, Edit.of(plan, edited))) fails e
+        and e.message.contains("wouldn't fit its booking")
+    }
+
+    _ = thandi.send(Server.changes.update(id, Edit.of(plan, Plan { ..plan, undo_minutes: 10 })))
+    expect look_up(thandi, id).stage == :booked(march(2, "05:00"))
   })
 }

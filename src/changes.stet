@@ -1,9 +1,11 @@
 // Describing a change, and reading about one.
-import calls { Edit }
+import calls { Edit, Seen }
 import server/backend { Tx, User }
+import ../share/clock
 import ../share/plans { Plan, Stage }
 import ./access
 import ./account
+import ./bookings
 import ./schedule
 import ./state { Change, State }
 
@@ -33,6 +35,14 @@ pub fn listed(db: State, id: Str, change: Change) -> ListedChange {
   }
 }
 
+// Returns the change for a developer to act on, unless it has altered since they saw it.
+pub fn as_seen(db: State, tx: Tx, seen: Seen<SeenChange>) -> Change {
+  id = seen.value.id
+  saved = access.change(db, tx, id)
+  seen.check_unchanged(SeenChange { id, revision: saved.revision })
+  saved
+}
+
 // Gives the changes that haven't ended.
 export query open(_: User, db: State) -> List<ListedChange> {
   schedule.open_changes(db.changes).map(((id, change)) => listed(db, id, change))
@@ -57,6 +67,12 @@ export mutation update(_: User, edit db: State, edit tx: Tx, id: Text, plan: Edi
   edited = plan.over(saved.plan)
   if edited == saved.plan { return edited }
   check_systems(db, edited)
+  if saved.stage is :booked(start) and not edited.has_same_needs(saved.plan) {
+    if bookings.obstacle(db, id, edited, start, clock.minute_of(tx.now)) is some(reason) {
+      fail calls.invalid("That wouldn't fit its booking. {reason} Give up the booking first.")
+    }
+  }
+
   db.changes.put(id, Change { ..saved, plan: edited, revision: saved.revision + 1 })
   edited
 }

@@ -10,6 +10,10 @@ pub fn describe(person: TestClient, system_ids: List<Text>, title: Str = "Upgrad
 
 pub fn look_up(person: TestClient, id: Str) -> ListedChange { person.send(Server.changes.one(id)) }
 
+pub fn seen_now(person: TestClient, id: Str) -> Seen<SeenChange> {
+  Seen.of(SeenChange { id, revision: look_up(person, id).revision })
+}
+
 test "a change names the lines that rely on its systems, and keeps those from being removed"
     with scenarios {
   play(() => {

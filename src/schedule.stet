@@ -19,7 +19,10 @@ pub fn runs_during(runs: Runs, span: Span) -> List<Run> {
   claim every id: Text {
     if runs.row(id) is some(run) and run.span.overlaps(span) { result.has(run) }
   }
-  claim every run in result { run.span.overlaps(span) and any id: Text { runs.row(id) == run } }
+
+  claim every run in result {
+    run.span.overlaps(span) and any id: Text { runs.row(id) == run }
+  }
 
   runs.all_by(it => it.ends).after(span.from).values().filter(run => run.span.overlaps(span))
 }
@@ -43,14 +46,32 @@ pub fn open_changes(changes: Changes) -> List<(Text, Change)> {
   changes.all_with_key(it => it.phase, "open").to_list()
 }
 
-// Returns the gaps in `window` that this plan could be booked in.
-pub fn gaps_for(db: State, plan: Plan, window: Span) -> List<Span> {
+// Returns the open changes, besides the one with this id, that touch any of the plan's systems.
+pub fn rivals(changes: Changes, id: Str, plan: Plan) -> List<Change> {
+  others = open_changes(changes).filter(((other_id, _)) => other_id != id)
+  others.map(((_, other)) => other).filter(other => other.plan.shares_a_system(plan))
+}
+
+pub fn changes_in_the_way(
+  changes: Changes,
+  id: Str,
+  plan: Plan,
+  span: Span,
+  now: Minute,
+) -> List<Change> {
+  rivals(changes, id, plan)
+    .filter(other => other.held_time(now) is some(held) and held.overlaps(span))
+}
+
+// Returns the gaps in `window` that the change with this id could be booked in.
+pub fn gaps_for(db: State, id: Str, plan: Plan, window: Span, now: Minute) -> List<Span> {
   claim every gap in result {
     gap.to - gap.from >= plan.install_minutes + plan.undo_minutes
   }
 
   claim every gap in result { is_quiet(db.runs, db.systems, plan, gap) }
 
-  busy = runs_in_the_way(db.runs, db.systems, plan, window).map(run => run.span)
-  spans.gaps(window, busy, plan.minutes())
+  packing = runs_in_the_way(db.runs, db.systems, plan, window).map(run => run.span)
+  changing = rivals(db.changes, id, plan).filter_map(other => other.held_time(now))
+  spans.gaps(window, packing + changing, plan.minutes())
 }

@@ -4,8 +4,10 @@ import calls
 import server/members
 import server/saved_state
 import server/store
+import ../share/clock
 import ../share/plans { Plan, Stage }
 import ../share/spans { Minute, Span }
+import ./change_rules
 import ./roles { Role }
 
 // A form shows the message that follows each `where`.
@@ -38,6 +40,13 @@ pub RunIndexes is store.Indexes<Text, Run> {
 
 // `revision` goes up with each edit or step, so that one from an old screen can be refused.
 pub data Change { plan: Plan, owner_id: Text, stage: Stage = :unbooked, revision: Int = 1 }
+
+pub fn Change.held_time(self, now: Minute) -> Span? { plans.held_time(@plan, @stage, now) }
+
+pub fn Change.moved_to(self, stage: Stage) -> Change {
+  Change { ..self, stage, revision: @revision + 1 }
+}
+
 pub data ChangeIndexes { phase: store.Index<Text>, ended: store.Index<Minute> }
 
 pub ChangeIndexes is store.Indexes<Text, Change> {
@@ -122,5 +131,20 @@ pub State is saved_state.Stored {
     kept_changes =
       tx.keeps_rule("only developers work on changes", same_changes or role is :developer)
     proved require kept_changes
+
+    now = clock.minute_of(tx.now)
+    booked_in_quiet = changes.all_changes(before.changes, (_, was, change) => {
+      change_rules.is_booked_in_quiet_time(after, was, change, now)
+    })
+
+    kept_bookings =
+      tx.keeps_rule("a change is never booked over a run, or in the past", booked_in_quiet)
+    proved require kept_bookings
+
+    booked_alone = changes.all_changes(before.changes, (id, was, change) => {
+      change_rules.is_booked_alone(after, id, was, change, now)
+    })
+
+    tx.guard_rule("two changes to a system aren't booked for the same time", booked_alone)
   }
 }

@@ -56,3 +56,33 @@ test "only developers work on changes" {
   expect who_may(db => db.changes.put("new", upgrade(:unbooked))) == [:developer]
   expect who_may(db => db.changes.put("upgrade", upgrade(:cancelled(0)))) == [:developer]
 }
+
+fn with_upgrade(stage: Stage) -> State {
+  var db = packhouse()
+  db.changes.put("upgrade", upgrade(stage))
+  db
+}
+
+fn may_move(from: Stage, to: Stage) -> Bool {
+  is_allowed(:developer, with_upgrade(from), db => db.changes.put("upgrade", upgrade(to)))
+}
+
+test "a change is never booked over a run, or in the past" {
+  expect [-1, 0, 70, 71, 199, 200].filter(start => may_move(:unbooked, :booked(start)))
+    == [0, 70, 200]
+  expect not may_move(:booked(70), :booked(71))
+
+  var longer = upgrade(:booked(70))
+  longer.plan.undo_minutes = 11
+  expect not is_allowed(
+    :developer,
+    with_upgrade(:booked(70)),
+    db => db.changes.put("upgrade", longer),
+  )
+}
+
+test "two changes to a system aren't booked for the same time" {
+  before = with_upgrade(:booked(0))
+  expect not is_allowed(:developer, before, db => db.changes.put("new", upgrade(:booked(29))))
+  expect is_allowed(:developer, before, db => db.changes.put("new", upgrade(:booked(30))))
+}
