@@ -73,3 +73,31 @@ pub fn held_time(plan: Plan, stage: Stage, now: Minute) -> Span? {
     else => none
   }
 }
+
+// A stage as people see it, with what the runs and the clock have done to a booking. The most
+// pressing comes first.
+pub table Status | label: Str {
+  flagged        | "Flagged"
+  undoing        | "Undoing"
+  installing     | "Installing"
+  missed         | "Missed"
+  booked         | "Booked"
+  unbooked       | "Needs a gap"
+  installed      | "Installed"
+  undone         | "Undone"
+  cancelled      | "Cancelled"
+}
+
+pub fn status_of(plan: Plan, stage: Stage, has_clash: Bool, now: Minute) -> Status {
+  match stage {
+    :unbooked => :unbooked
+    :booked(_) if has_clash => :flagged
+    :booked(start) if plan.slot(start).to <= now => :missed
+    :booked(_) => :booked
+    :installing(_) => :installing
+    :undoing(_, _) => :undoing
+    :installed(_) => :installed
+    :undone(_) => :undone
+    :cancelled(_) => :cancelled
+  }
+}

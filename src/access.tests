@@ -33,7 +33,8 @@ test "only a manager can tell what a member's email address is" with scenarios {
 const for_everyone = """
   /_calls/account/* /_calls/reset/* /_calls/session /_calls/sign_out /_calls/lines/list
   /_calls/systems/list /_calls/runs/list /_calls/calendar/*
-  /_calls/changes/open /_calls/changes/one /_calls/bookings/gaps
+  /_calls/changes/open /_calls/changes/ended /_calls/changes/one
+  /_calls/bookings/gaps /_calls/flags/landings
   """
 
 const for_developers = "/_calls/lines/* /_calls/systems/* /_calls/changes/* /_calls/bookings/*"

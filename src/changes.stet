@@ -1,34 +1,45 @@
 // Describing a change, and reading about one.
 import calls { Edit, Seen }
-import server/backend { Tx, User }
+import server/backend { Now, Tx, User }
 import ../share/clock
-import ../share/plans { Plan, Stage }
+import ../share/plans { Plan, Stage, Status }
+import ../share/spans { Minute, Span }
 import ./access
 import ./account
 import ./bookings
+import ./flags
+import ./runs { Packing }
 import ./schedule
 import ./state { Change, State }
 
 // A change as someone saw it when they chose what to do with it.
 pub data SeenChange { id: Text, revision: Int }
 
+// `span` is the time that it holds, or that it took.
 pub data ListedChange {
   key id: Text,
   revision: Int,
   plan: Plan,
   stage: Stage,
+  status: Status,
+  span: Span?,
+  clashes: List<Packing>,
   owner: Text,
   systems: List<Text>,
   lines: List<Text>,
 }
 
-pub fn listed(db: State, id: Str, change: Change) -> ListedChange {
+pub fn listed(db: State, id: Str, change: Change, now: Minute) -> ListedChange {
   Change { revision, plan, stage, owner_id } = change
+  clashes = flags.clashes(db, change, now).map(run => runs.packing(db, run))
   ListedChange {
     id,
     revision,
     plan,
     stage,
+    status: plans.status_of(plan, stage, has_clash: not clashes.is_empty(), now),
+    span: if stage is :installed(took) | :undone(took) { took } else { change.held_time(now) },
+    clashes,
     owner: account.name_of(db, owner_id),
     systems: plan.system_ids.map(it => db.system_name(it)),
     lines: schedule.reliant_lines(db, plan).map(it => db.line_name(it)),
@@ -43,12 +54,22 @@ pub fn as_seen(db: State, tx: Tx, seen: Seen<SeenChange>) -> Change {
   saved
 }
 
-// Gives the changes that haven't ended.
-export query open(_: User, db: State) -> List<ListedChange> {
-  schedule.open_changes(db.changes).map(((id, change)) => listed(db, id, change))
+// Gives the changes that haven't ended, with the most pressing first.
+export query open(_: User, now: Now, db: State) -> List<ListedChange> {
+  minute = clock.minute_of(now)
+  found = schedule.open_changes(db.changes).map(((id, change)) => listed(db, id, change, minute))
+  found.sorted_by(change => (Int(change.status), change.span?.from else 0))
 }
 
-export query one(_: User, db: State, id: Text) -> ListedChange { listed(db, id, db.change(id)) }
+// Gives the 200 changes that ended most recently.
+export query ended(_: User, now: Now, db: State) -> List<ListedChange> {
+  latest = db.changes.all_by(it => it.ended).reversed().limit(200)
+  latest.map(row => listed(db, row.key(), row.value(), clock.minute_of(now)))
+}
+
+export query one(_: User, now: Now, db: State, id: Text) -> ListedChange {
+  listed(db, id, db.change(id), clock.minute_of(now))
+}
 
 export mutation add(_: User, edit db: State, edit tx: Tx, plan: Plan) -> Text {
   access.permit(tx, :make_changes)

@@ -6,6 +6,7 @@ import ./account_mail
 import ./bookings
 import ./calendar
 import ./changes
+import ./flags
 import ./lines
 import ./people
 import ./reset
@@ -26,6 +27,7 @@ pub fn add(edit router: backend.Router) {
   bookings.add_routes(edit router)
   calendar.add_routes(edit router)
   changes.add_routes(edit router)
+  flags.add_routes(edit router)
   lines.add_routes(edit router)
   people.add_routes(edit router)
   reset.add_routes(edit router)

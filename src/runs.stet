@@ -20,6 +20,13 @@ pub data RunDetails {
 
 pub data ListedRun { key id: Text, line: Text, span: Span, details: RunDetails }
 
+// A run as it's shown beside a change, or on the calendar.
+pub data Packing { line: Text, fruit: Text, span: Span }
+
+pub fn packing(db: State, run: Run) -> Packing {
+  Packing { line: db.line_name(run.line_id), fruit: run.fruit, span: run.span }
+}
+
 fn RunDetails.new(run: Run) -> RunDetails {
   RunDetails {
     line_id: run.line_id,

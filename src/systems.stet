@@ -2,7 +2,9 @@
 import calls { Edit, Seen }
 import unicode
 import server/backend { Tx, User }
+import ../share/clock
 import ./access
+import ./flags
 import ./schedule
 import ./state { State, System }
 
@@ -35,6 +37,10 @@ export mutation update(
 ) -> SystemDetails {
   saved = access.system(db, tx, id)
   system = checked(db, id, details.over(SystemDetails(saved)))
+  for line_id in saved.line_ids.filter(it => not system.line_ids.has(it)) {
+    flags.check_can_unlink(db, id, line_id, clock.minute_of(tx.now))
+  }
+
   db.systems.put(id, system)
   SystemDetails(system)
 }

@@ -1,0 +1,66 @@
+// A change is flagged while a run overlaps it. That's never saved, so it can't be out of date.
+import calls
+import time { Date, TimeOfDay }
+import server/backend { Now, User }
+import ../share/clock
+import ../share/spans { Minute, Span }
+import ./account
+import ./runs { Days }
+import ./schedule
+import ./state { Change, Run, State }
+
+// Returns the runs that have landed on a change that's booked or under way.
+pub fn clashes(db: State, change: Change, now: Minute) -> List<Run> {
+  claim if change.stage is :booked(start) {
+    result.is_empty()
+      == schedule.is_quiet(db.runs, db.systems, change.plan, change.plan.slot(start))
+  }
+
+  held = change.held_time(now) else return []
+  schedule.runs_in_the_way(db.runs, db.systems, change.plan, held)
+}
+
+pub data Landing { key id: Text, title: Text, owner: Text, held: Span, is_under_way: Bool }
+
+// Gives the changes that a run would land on, so that its supervisor can see them as they type.
+export query landings(
+  _: User,
+  now: Now,
+  db: State,
+  line_id: Text,
+  date: Date,
+  starts: TimeOfDay,
+  ends: TimeOfDay,
+  days: Days,
+) -> List<Landing> {
+  shifts = List.filled_by(days, day => clock.days_later(clock.shift(date, starts, ends), day))
+  var found = List<Landing>()
+  for (id, change) in schedule.open_changes(db.changes) {
+    held = change.held_time(clock.minute_of(now)) else continue
+    if not schedule.relies_on(db.systems, line_id, change.plan.system_ids) { continue }
+    if not shifts.any(shift => shift.overlaps(held)) { continue }
+    owner = account.name_of(db, change.owner_id)
+    found.push(Landing {
+      id,
+      title: change.plan.title,
+      owner,
+      held,
+      is_under_way: change.stage.is_under_way(),
+    })
+  }
+
+  found
+}
+
+// Refuses to take a line off a system while one of its runs is holding up a change to that system.
+// A developer could otherwise clear the flag that way.
+pub fn check_can_unlink(db: State, system_id: Str, line_id: Str, now: Minute) {
+  for (_, change) in schedule.open_changes(db.changes) {
+    if change.plan.system_ids.has(system_id)
+        and clashes(db, change, now).any(run => run.line_id == line_id) {
+      fail calls.invalid(
+        "A run on {db.line_name(line_id)} overlaps “{change.plan.title}”, so that line can't be taken off this system until the change has moved or ended."
+      )
+    }
+  }
+}

@@ -1,0 +1,46 @@
+import calls { Edit, Seen }
+import server/scenarios
+import ../share/clock { march }
+import ./bookings { book_at }
+import ./changes { describe, look_up }
+import ./main { play }
+import ./runs { lemons, pack }
+import ./systems { Packhouse, SystemDetails, packhouse }
+
+test "a run is accepted over a booking, which is flagged until the run goes" with scenarios {
+  play(() => {
+    Packhouse { thandi, pieter, cartons, bagging, grading, .. } = packhouse()
+    id = describe(thandi, [grading])
+    book_at(thandi, id, march(2, "05:00"))
+    pack(pieter, cartons, 2, "06:00", "17:00")
+    pack(pieter, bagging, 2, "04:00", "17:00")
+    expect look_up(thandi, id).status is :booked
+
+    run = copy pieter.send(Server.runs.list())[1]
+    _ = pieter.send(
+      Server.runs.update(run.id, Edit.of(run.details, lemons(cartons, 2, "05:59", "17:00")))
+    )
+    flagged = look_up(thandi, id)
+    expect flagged.status is :flagged and flagged.clashes.map(it => it.line) == ["Cartons"]
+
+    pieter.send(Server.runs.remove(Seen.of(pieter.send(Server.runs.list())[1])))
+    expect look_up(thandi, id).status is :booked
+  })
+}
+
+test "adding a line to a system flags its changes, and taking it off can't clear that"
+    with scenarios {
+  play(() => {
+    Packhouse { thandi, pieter, cartons, bagging, grading, .. } = packhouse()
+    pack(pieter, bagging, 2, "04:00", "17:00")
+    id = describe(thandi, [copy grading])
+    book_at(thandi, id, march(2, "05:00"))
+
+    one_line = copy thandi.send(Server.systems.list())[1].details
+    both_lines = SystemDetails { ..one_line, line_ids: [cartons, bagging] }
+    _ = thandi.send(Server.systems.update(grading, Edit.of(one_line, both_lines)))
+    expect look_up(thandi, id).status is :flagged
+    expect thandi.send(Server.systems.update(grading, Edit.of(both_lines, one_line))) fails e
+      and e.message.contains("A run on Bagging overlaps “Upgrade”")
+  })
+}
