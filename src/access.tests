@@ -34,10 +34,12 @@ const for_everyone = """
   /_calls/account/* /_calls/reset/* /_calls/session /_calls/sign_out /_calls/lines/list
   /_calls/systems/list /_calls/runs/list /_calls/calendar/*
   /_calls/changes/open /_calls/changes/ended /_calls/changes/one
-  /_calls/bookings/gaps /_calls/flags/landings
+  /_calls/bookings/gaps /_calls/flags/landings /_calls/work/outlook
   """
 
-const for_developers = "/_calls/lines/* /_calls/systems/* /_calls/changes/* /_calls/bookings/*"
+const for_developers =
+  "/_calls/lines/* /_calls/systems/* /_calls/changes/* /_calls/bookings/* /_calls/work/*"
+
 const for_supervisors = "/_calls/runs/*"
 
 // This is called for each of two sets of users, on one server.

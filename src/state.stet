@@ -146,5 +146,25 @@ pub State is saved_state.Stored {
     })
 
     tx.guard_rule("two changes to a system aren't booked for the same time", booked_alone)
+
+    started_in_quiet = changes.all_changes(before.changes, (_, was, change) => {
+      change_rules.is_started_in_quiet_time(after, was, change, now)
+    })
+
+    kept_starts = tx.keeps_rule("a change is never started with a run in its way", started_in_quiet)
+    proved require kept_starts
+
+    started_alone = changes.all_changes(before.changes, (id, was, change) => {
+      change_rules.is_started_alone(after, id, was, change)
+    })
+
+    tx.guard_rule("two changes to a system aren't under way together", started_alone)
+
+    in_order = changes.all_changes(
+      before.changes,
+      (_, was, change) => change_rules.moves_forward(was, change),
+    )
+    kept_order = tx.keeps_rule("a change only moves forward, and is fixed once started", in_order)
+    proved require kept_order
   }
 }

@@ -86,3 +86,43 @@ test "two changes to a system aren't booked for the same time" {
   expect not is_allowed(:developer, before, db => db.changes.put("new", upgrade(:booked(29))))
   expect is_allowed(:developer, before, db => db.changes.put("new", upgrade(:booked(30))))
 }
+
+test "a change is never started with a run in its way" {
+  expect may_move(:booked(10), :installing(0))
+  expect not may_move(:booked(71), :installing(0))
+  expect not may_move(:booked(10), :installing(10))  // It's minute 0 now.
+
+  var packing_now = with_upgrade(:booked(10))
+  packing_now.runs.put("late", run(-60, 1))
+  expect not is_allowed(
+    :developer,
+    packing_now,
+    db => db.changes.put("upgrade", upgrade(:installing(0))),
+  )
+}
+
+test "two changes to a system aren't under way together" {
+  var before = with_upgrade(:booked(0))
+  before.changes.put("late", upgrade(each(:installing(-500), :undoing(-500, -400))))
+  expect not is_allowed(
+    :developer,
+    before,
+    db => db.changes.put("upgrade", upgrade(:installing(0))),
+  )
+}
+
+test "a change only moves forward, and is fixed once started" {
+  took = Span { from: 0, to: 30 }
+  expect may_move(:installing(0), :installed(took))
+  expect not may_move(each(:booked(0), :undoing(0, 5), :undone(took)), :installed(took))
+  expect not may_move(each(:installing(0), :cancelled(0)), :unbooked)
+  expect who_may(db => db.changes.remove("upgrade")).is_empty()
+
+  var shorter = upgrade(:undoing(0, 5))
+  shorter.plan.undo_minutes = 1
+  expect not is_allowed(
+    :developer,
+    with_upgrade(:installing(0)),
+    db => db.changes.put("upgrade", shorter),
+  )
+}

@@ -1,0 +1,87 @@
+// Carrying out a change: starting it, undoing it if it goes wrong, and finishing.
+import calls { Seen }
+import server/backend { Now, Tx, User }
+import ../share/clock
+import ../share/plans { Stage }
+import ../share/spans { Minute, Span }
+import ./bookings
+import ./changes { SeenChange }
+import ./runs { Packing }
+import ./schedule { is_quiet }
+import ./state { Change, State }
+
+const minutes_early = 15
+
+// Returns why the change can't be started at this minute, or none if it can.
+fn start_obstacle(db: State, id: Str, change: Change, now: Minute) -> Text? {
+  // The rules would hold if every start were refused, so this says exactly when one is accepted.
+  claim (result is none)
+    == (change.stage is :booked(booked_for)
+      and booked_for - 15
+        <= now
+        < booked_for + change.plan.install_minutes + change.plan.undo_minutes
+      and is_quiet(db.runs, db.systems, change.plan, change.plan.slot(booked_for))
+      and is_quiet(db.runs, db.systems, change.plan, change.plan.slot(now))
+      and schedule.changes_in_the_way(db.changes, id, change.plan, change.plan.slot(now), now)
+        .is_empty())
+
+  :booked(from) = change.stage else return "Only a booked change can be started."
+  plan = change.plan
+  (booked, from_now) = (plan.slot(from), plan.slot(now))
+  if schedule.runs_in_the_way(db.runs, db.systems, plan, booked).first() is some(run) {
+    return "A run has landed on this change, so it can't be started. {bookings.packing_text(db, run)}"
+  }
+
+  if now < from - minutes_early {
+    return "It can be started from {clock.moment_text(from - minutes_early)}."
+  }
+
+  if now >= booked.to { return "Its booking has passed. Choose another gap." }
+  if schedule.runs_in_the_way(db.runs, db.systems, plan, from_now).first() is some(run) {
+    return "Starting now wouldn't leave a clear gap to install it and undo it. {bookings.packing_text(db, run)}"
+  }
+
+  rivals = schedule.changes_in_the_way(db.changes, id, plan, from_now, now)
+  rivals.first().map(rival => "Starting now would overlap “{rival.plan.title}” on the same system.")
+}
+
+// `next_run` is the first within a day that needs one of the change's systems. It may have begun.
+pub data Outlook { start_obstacle: Text?, next_run: Packing? }
+
+export query outlook(_: User, now: Now, db: State, id: Text) -> Outlook {
+  (change, minute) = (db.change(id), clock.minute_of(now))
+  coming = schedule.runs_in_the_way(db.runs, db.systems, change.plan, clock.days_from(minute, 1))
+  Outlook {
+    start_obstacle: start_obstacle(db, id, change, minute),
+    next_run: coming.min_by(run => run.span.from).map(run => runs.packing(db, run)),
+  }
+}
+
+// Whoever starts a change becomes its owner, so that a supervisor knows whom to call.
+export mutation start(_: User, edit db: State, edit tx: Tx, seen: Seen<SeenChange>) {
+  (id, change, now) = (seen.value.id, changes.as_seen(db, tx, seen), clock.minute_of(tx.now))
+  if start_obstacle(db, id, change, now) is some(reason) { fail calls.invalid(reason) }
+  db.changes.put(id, Change { ..change.moved_to(:installing(now)), owner_id: tx.user_id })
+}
+
+// No run holds this up, since the line needs its system back.
+export mutation begin_undoing(_: User, edit db: State, edit tx: Tx, seen: Seen<SeenChange>) {
+  change = changes.as_seen(db, tx, seen)
+  :installing(from) = change.stage else fail calls.invalid("That change isn't being installed.")
+  db.changes.put(seen.value.id, change.moved_to(:undoing(from, clock.minute_of(tx.now))))
+}
+
+// Marks a change installed or undone, whichever it was being, and frees its systems.
+export mutation finish(_: User, edit db: State, edit tx: Tx, seen: Seen<SeenChange>) {
+  (change, now) = (changes.as_seen(db, tx, seen), clock.minute_of(tx.now))
+  outcome: Stage = match change.stage {
+    :installing(from) => :installed(time_taken(from, now))
+    :undoing(from, _) => :undone(time_taken(from, now))
+    else => fail calls.invalid("That change isn't under way.")
+  }
+
+  db.changes.put(seen.value.id, change.moved_to(outcome))
+}
+
+// Even the quickest change counts as taking a minute.
+fn time_taken(from: Minute, now: Minute) -> Span { Span { from, to: max(now, from + 1) } }
