@@ -8,6 +8,9 @@ pub data Span { from: Minute, to: Minute } where from < to
 
 pub fn Span.minutes(self) -> Int { @to - @from }
 
+// How much of the span's width this many minutes take in a drawing.
+pub fn Span.percent(self, minutes: Int) -> F64 { F64(minutes) * 100.0 / F64(@minutes()) }
+
 pub fn Span.has(self, minute: Minute) -> Bool { @from <= minute < @to }
 
 pub fn Span.covers(self, other: Span) -> Bool { @from <= other.from and other.to <= @to }

@@ -5,6 +5,8 @@
 :root {
   --radius: 10px;
   --citrus: #ee8412;
+  --quiet: light-dark(#d9efe0, #1c3a2a);
+  --change: light-dark(#3b55b5, #93a7f5);
 }
 
 .brand { display: inline-flex; align-items: center; gap: .5rem; font-weight: 700; color: inherit; text-decoration: none }
@@ -30,3 +32,21 @@
 .cards > .card { --gap: .5rem; margin: 0; padding: 1rem; align-content: start }
 .tools { display: inline-flex; margin-inline-start: auto }
 .fields { display: grid; grid-auto-flow: column; grid-auto-columns: minmax(0, 1fr); gap: .75rem }
+.badge.active { color: var(--change); background: color-mix(in srgb, var(--change) 14%, transparent) }
+.legend { display: flex; flex-wrap: wrap; gap: .25rem 1rem; margin: 0; padding: 0; list-style: none; font-size: .8125rem; color: var(--muted-foreground) }
+.legend li { display: flex; align-items: center; gap: .4rem; margin: 0 }
+.legend i { width: 1rem; height: .7rem; border-radius: 3px }
+.quiet { background: var(--quiet) }
+.install { background: var(--change) }
+.undo { background: repeating-linear-gradient(135deg, var(--change) 0 2px, color-mix(in srgb, var(--change) 20%, var(--card)) 2px 5px) }
+
+/* A change */
+.plan-form { max-width: 40rem }
+.systems-field { display: grid; gap: .35rem }
+.change-main { --gap: 2rem }
+.facts { display: block }
+.facts dt { font-size: .8125rem; color: var(--muted-foreground) }
+.facts dd { margin: .2rem 0 1rem }
+.facts dd:last-child { margin-bottom: 0 }
+.undo-steps { white-space: pre-wrap; overflow-wrap: anywhere }
+.fit { display: flex; height: .6rem; margin-block: .4rem; overflow: hidden; border-radius: 4px; background: var(--quiet) }

@@ -1,6 +1,7 @@
 import calls { Edit }
 import tasks
-import server/scenarios { TestClient }
+import test_tabs { css }
+import server/scenarios { TestClient, wait }
 import ../share/clock { march }
 import ./changes { describe, look_up, seen_now }
 import ./main { play }
@@ -109,5 +110,67 @@ test "a booked change can only be edited in ways that still fit" with scenarios 
 
     _ = thandi.send(Server.changes.update(id, Edit.of(plan, Plan { ..plan, undo_minutes: 10 })))
     expect look_up(thandi, id).stage == :booked(march(2, "05:00"))
+  })
+}
+
+// ## Through the page
+
+test "a developer describes a change, books a time in a gap, and edits it"
+    with scenarios, test_tabs {
+  play(() => {
+    Packhouse { thandi, pieter, cartons, .. } = packhouse()
+    pack(pieter, cartons, 1, "06:00", "17:00")
+    pack(pieter, cartons, 1, "19:30", "23:00")
+    tab = thandi.open_tab("/changes")
+    tab.click("Plan a change")
+    tab.type("What's changing", "New cameras")
+    tab.type("Minutes to install", "45")
+    tab.type("Minutes to undo", "30")
+    expect tab.is_visible("It needs a gap of 1 h 15 min.")
+    tab.click("Find gaps")
+    expect tab.is_visible("Choose from 1 to 100 systems.")
+    tab.type("Systems it touches", "grad")
+    tab.click("Grading")
+    tab.click("Find gaps")
+    expect tab.texts(css(".facts dd"))
+      == ["45 min to install, 30 min to undo", "Grading", "Cartons"]
+    expect tab.texts(css(".gaps strong"))
+      == ["Mon 1 Mar, 17:00–19:30", "Mon 1 Mar, 23:00 to Mon 15 Mar, 11:05"]
+    expect tab.texts(css(".gaps small"))
+      == ["1 h 15 min to spare", "322 h 50 min to spare · Not every line is planned this far"]
+
+    tab.click("Book Mon 1 Mar, 17:00")
+    tab.type("Start at", "18:16")
+    expect tab.is_disabled("Book it") and tab.has_text(css("dialog"), "and Mon 1 Mar, 18:15.")
+    tab.type("Start at", "18:00")
+    expect tab.texts(css("dialog li"))
+      == ["Installed by 18:45", "Undone by 19:15 if need be", "15 min to spare"]
+    tab.click("Book it")
+    tab.click("Edit")
+    tab.type("Minutes to undo", "35")
+    tab.click("Save")
+    tab.click("Changes")
+    expect tab.texts(css(".when")) == ["Mon 1 Mar, 18:00–19:20"]
+    expect tab.texts(css(".change-status")) == ["Booked"]
+  })
+}
+
+test "a gap that a run takes while it's being chosen isn't booked" with scenarios, test_tabs {
+  play(() => {
+    Packhouse { thandi, pieter, cartons, grading, .. } = packhouse()
+    tab = thandi.open_tab("/changes/{describe(thandi, [grading])}")
+    tab.click("Book Mon 1 Mar, 11:05")
+    pack(pieter, cartons, 1, "12:00", "17:00")
+    wait(3s)
+    tab.click("Book it")
+    expect tab.is_visible("Cartons is packing on Mon 1 Mar, 12:00–17:00. Choose another time.")
+
+    tab.click("Cancel")
+    tab.click("Cancel change")
+    tab.click("Cancel it")
+    tab.click("Changes")
+    expect tab.is_visible("No changes are planned.")
+    tab.click("Recently ended")
+    expect tab.texts(css(".change-status")) == ["Cancelled"]
   })
 }

@@ -2,9 +2,12 @@
 // import that file here.
 import calls { CallError }
 import site
+import ./change_screen
+import ./changes_screen
 import ./layout { Layout, Shell }
 import ./account_screen
 import ./people_screen
+import ./plan_screens
 import ./reset_screens
 import ./runs_screen
 import ./sign_in { Welcome }

@@ -30,6 +30,7 @@ pub view Shell(children: view()) in Layout {
     <header>
       <Brand/>
       <nav>
+        <NavLink section="changes"><Icon name={icons.wrench}/>"Changes"</NavLink>
         <NavLink section="runs"><Icon name={icons.package}/>"Runs"</NavLink>
         <NavLink section="systems"><Icon name={icons.network}/>"Systems"</NavLink>
         if @me.duties.has(:manage) {

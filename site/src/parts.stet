@@ -1,5 +1,6 @@
 // Small views that several screens use.
 import icons { Icon }
+import ../../src/changes { ListedChange }
 
 pub view Heading(title: Str, about: Str, children: view()) {
   <title>"{title} · Quiet Hours"</title>
@@ -32,4 +33,21 @@ pub view RowTools(subject: Str, verb: Str = "Edit", on.open, on.remove) {
       <Icon name={icons.trash_2}/>
     </button>
   </span>
+}
+
+pub view StatusBadge(change: ListedChange) {
+  <span class="badge change-status {tone(change)}">
+    {change.status.label}
+    if change.stage.is_under_way() and not change.clashes.is_empty() { ", flagged" }
+  </span>
+}
+
+pub fn tone(change: ListedChange) -> Literal {
+  if not change.clashes.is_empty() { return "danger" }
+  match change.status {
+    :booked | :installing => "active"
+    :missed | :undoing | :undone => "warning"
+    :installed => "success"
+    else => "neutral"
+  }
 }
