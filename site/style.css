@@ -13,6 +13,7 @@
 .brand svg { width: 1.6rem; height: 1.6rem; color: var(--citrus) }
 .me { display: flex; align-items: center; gap: .5rem; line-height: 1.2; color: inherit; text-decoration: none }
 .me small { display: block; color: var(--muted-foreground) }
+.flag-count { min-width: 1.15rem; border-radius: 1rem; background: #c5281c; color: #fff; font-size: .75rem; font-weight: 700; line-height: 1.15rem; text-align: center }
 .short-form { max-width: 28rem }
 
 /* Signing in */
@@ -50,3 +51,8 @@
 .facts dd:last-child { margin-bottom: 0 }
 .undo-steps { white-space: pre-wrap; overflow-wrap: anywhere }
 .fit { display: flex; height: .6rem; margin-block: .4rem; overflow: hidden; border-radius: 4px; background: var(--quiet) }
+.standing { border-inline-start: 5px solid var(--tone, var(--border)) }
+.is-active { --tone: var(--change) }
+.is-danger { --tone: var(--destructive) }
+.is-warning { --tone: light-dark(#94600a, #e8b659) }
+.is-success { --tone: var(--primary-text) }

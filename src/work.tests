@@ -1,4 +1,5 @@
 import tasks
+import test_tabs { css }
 import server/scenarios { TestClient, kill, wait }
 import ../share/clock { march }
 import ./bookings { book_at }
@@ -96,6 +97,68 @@ test "a change that runs late keeps its system until it has been undone" with sc
       ] {
         expect thandi.send(call) fails e and e.kind is :invalid
       }
+    }
+  })
+}
+
+// ## Through the page
+
+test "a supervisor is warned of a change, and their run flags it on its developer's screen"
+    with scenarios, test_tabs {
+  play(() => {
+    (Packhouse { thandi, pieter, .. }, id) = booked_for_noon()
+    wait(1h)
+    (desk, floor) = (thandi.open_tab("/changes/{id}"), pieter.open_tab("/runs"))
+    expect desk.is_enabled("Mark started") and desk.count(css(".flag-count")) == 0
+
+    floor.click("Add run")
+    floor.type("Packing line", "Bagging")
+    floor.type("Fruit or order", "Navels")
+    floor.type("Date", "2027-03-01")
+    floor.type("Starts", "12:50")
+    expect floor.count(css(".landing")) == 0
+    floor.type("Packing line", "Cartons")
+    expect floor.has_text(
+      css(".landing"),
+      "“Upgrade” (Mon 1 Mar, 12:00–13:00). Your run comes first",
+    )
+    floor.click("Save run")
+
+    wait(3s)
+    expect desk.texts(css(".clash")) == ["Cartons is packing Navels on Mon 1 Mar, 12:50–17:00."]
+    expect desk.is_disabled("Mark started") and desk.texts(css(".flag-count")) == ["1 flagged"]
+    desk.click("Book Mon 1 Mar, 17:00")
+    desk.click("Book it")
+    expect desk.texts(css(".change-status")) == ["Booked"] and desk.count(css(".clash")) == 0
+    desk.click("Give up booking")
+    expect desk.is_visible("Choose a gap")
+  })
+}
+
+test "a change that's under way shows its deadlines, and is installed or undone"
+    with scenarios, test_tabs {
+  play(() => {
+    (Packhouse { thandi, pieter, cartons, bagging, .. }, id) = booked_for_noon()
+    pack(pieter, bagging, 1, "12:00", "17:00")
+    pack(pieter, cartons, 1, "13:30", "17:00")
+    wait(1h)
+    tab = thandi.open_tab("/changes/{id}")
+    tab.set_network(:lost_reply(1))
+    tab.click("Mark started")
+    wait(45m + 5s)
+    expect tab.texts(css(".stats dd"))
+      == ["12:40", "5 min ago", "13:10", "In 25 min", "13:30", "In 45 min"]
+    expect pieter.open_tab("/changes/{id}").count(css("main button")) == 0
+
+    if each(true, false) {
+      tab.click("Mark installed")
+      tab.click("It's working")
+      expect tab.is_visible("It took 45 min to install.")
+    } else {
+      tab.click("Begin undoing")
+      expect tab.is_visible("It should be undone by 13:05.")
+      tab.click("Mark undone")
+      expect tab.is_visible("It took 45 min to try it and undo it.")
     }
   })
 }

@@ -4,15 +4,20 @@ import widgets/dialog
 import ../../share/clock
 import ../../src/account
 import ../../src/bookings
+import ../../src/calendar
 import ../../src/changes { ListedChange, SeenChange }
+import ../../src/work
 import ./gap_list { GapList }
 import ./layout { Shell }
 import ./parts { Chips, Heading }
+import ./status_panel { StatusPanel }
 
 view ChangeScreen(id: Text) at "/changes/{id}" in Shell {
   live me = await Server.account.me()
   live change = await Server.changes.one(id)
   live gaps = await Server.bookings.gaps(id)
+  live outlook = await Server.work.outlook(id)
+  live now = await Server.calendar.this_minute()
   live decision = calls.deciding_on(SeenChange { id, revision: @change.revision })
   live may_plan = @me.duties.has(:make_changes) and @change.stage.is_waiting()
 
@@ -36,6 +41,16 @@ view ChangeScreen(id: Text) at "/changes/{id}" in Shell {
   </Heading>
   <div class="columns">
     <div class="wide stack change-main">
+      if @change.stage is not :unbooked {
+        <StatusPanel
+          change={@change}
+          outlook={@outlook}
+          now={@now}
+          may_work={@me.duties.has(:make_changes)}
+        />
+      } else if not @may_plan {
+        <p class="empty">"The software team hasn't chosen a time for this yet."</p>
+      }
       if @may_plan {
         <GapList
           change={@change}

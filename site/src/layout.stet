@@ -5,6 +5,7 @@ import router
 import widgets/dialog
 import widgets/tooltips
 import ../../src/account
+import ../../src/changes
 import ../../src/roles { Role }
 import ./sign_in { SignInAgain }
 
@@ -23,6 +24,8 @@ pub view Layout(children: view()) {
 // Goes around the screens that need an account.
 pub view Shell(children: view()) in Layout {
   live me = await Server.account.me()
+  live open = await Server.changes.open()
+  live flagged = @open.count(change => not change.clashes.is_empty())
 
   task live { await Server.follow_changes() }
 
@@ -30,7 +33,12 @@ pub view Shell(children: view()) in Layout {
     <header>
       <Brand/>
       <nav>
-        <NavLink section="changes"><Icon name={icons.wrench}/>"Changes"</NavLink>
+        <NavLink section="changes">
+          <Icon name={icons.wrench}/>"Changes"
+          if @flagged > 0 {
+            <span class="flag-count">"{@flagged}"<span class="sr-only">" flagged"</span></span>
+          }
+        </NavLink>
         <NavLink section="runs"><Icon name={icons.package}/>"Runs"</NavLink>
         <NavLink section="systems"><Icon name={icons.network}/>"Systems"</NavLink>
         if @me.duties.has(:manage) {

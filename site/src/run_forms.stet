@@ -4,6 +4,7 @@ import time { Date, TimeOfDay }
 import widgets/dialog { Dialog }
 import ../../share/clock
 import ../../share/spans { Span }
+import ../../src/flags
 import ../../src/lines { ListedLine }
 import ../../src/runs { Days, ListedRun, RunDetails }
 import ./layout { Field }
@@ -26,7 +27,7 @@ pub view NewRun(all_lines: [ListedLine], tomorrow: Date, on.close) {
       }
     >
       <h2>"Add a packing run"</h2>
-      <RunFields run={edit @draft} all_lines={all_lines} on.cancel={on.close()}>
+      <RunFields run={edit @draft} all_lines={all_lines} days={@days else 1} on.cancel={on.close()}>
         <Field label="Days in a row" name="days" type="number" value={edit @days} required/>
       </RunFields>
     </form>
@@ -51,7 +52,13 @@ pub view RunEditor(run: ListedRun, all_lines: [ListedLine], on.close) {
   </Dialog>
 }
 
-view RunFields(edit run: Draft<RunDetails>, all_lines: [ListedLine], children: view(), on.cancel) {
+view RunFields(
+  edit run: Draft<RunDetails>,
+  all_lines: [ListedLine],
+  days: Days = 1,
+  children: view(),
+  on.cancel,
+) {
   live span = typed_span(@run)
 
   <div class="fields">
@@ -75,11 +82,35 @@ view RunFields(edit run: Draft<RunDetails>, all_lines: [ListedLine], children: v
   </div>
   if @span is some(span) {
     <p class="muted">"{clock.span_text(span)} · {clock.length_text(span.minutes())}"</p>
+    if @run.line_id.value() is some(line_id) {
+      <Landings line_id={line_id} span={span} days={days}/>
+    }
   }
   <footer>
     <button type="button" on.click={on.cancel()}>"Cancel"</button>
     <button class="primary">"Save run"</button>
   </footer>
+}
+
+// Tells the supervisor which changes the run lands on. It never stops them from saving it.
+view Landings(line_id: Str, span: Span, days: Days) {
+  live found = Server.flags.landings(
+    line_id,
+    clock.date_of(span.from),
+    clock.time_of(span.from),
+    clock.time_of(span.to),
+    days,
+  )
+
+  for change in @found else [] {
+    <p class="alert landing {if change.is_under_way { "danger" } else { "warning" }}" role="status">
+      if change.is_under_way {
+        "“{change.title}” is under way, and may take until {clock.time_text(change.held.to)}. Your run comes first, but call {change.owner} now."
+      } else {
+        "This lands on “{change.title}” ({clock.span_text(change.held)}). Your run comes first, and {change.owner} will have to move it."
+      }
+    </p>
+  }
 }
 
 fn typed_span(run: Draft<RunDetails>) -> Span? {
