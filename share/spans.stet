@@ -22,6 +22,14 @@ pub fn Span.overlaps(self, other: Span) -> Bool {
   @from < other.to and other.from < @to
 }
 
+pub fn Span.within(self, other: Span) -> Span? {
+  if @overlaps(other) {
+    Span { from: max(@from, other.from), to: min(@to, other.to) }
+  } else {
+    none
+  }
+}
+
 // Returns the stretches of `window` that nothing in `busy` overlaps, and that last at least
 // `needed` minutes. `busy` may be in any order, and its spans may overlap each other.
 pub fn gaps(window: Span, busy: [Span], needed: Int) -> List<Span> {

@@ -6,7 +6,8 @@
   --radius: 10px;
   --citrus: #ee8412;
   --quiet: light-dark(#d9efe0, #1c3a2a);
-  --change: light-dark(#3b55b5, #93a7f5);
+  --blue: light-dark(#3b55b5, #93a7f5);
+  --change: var(--blue);
 }
 
 .brand { display: inline-flex; align-items: center; gap: .5rem; font-weight: 700; color: inherit; text-decoration: none }
@@ -52,7 +53,13 @@
 .undo-steps { white-space: pre-wrap; overflow-wrap: anywhere }
 .fit { display: flex; height: .6rem; margin-block: .4rem; overflow: hidden; border-radius: 4px; background: var(--quiet) }
 .standing { border-inline-start: 5px solid var(--tone, var(--border)) }
-.is-active { --tone: var(--change) }
+.is-active { --tone: var(--blue) }
 .is-danger { --tone: var(--destructive) }
 .is-warning { --tone: light-dark(#94600a, #e8b659) }
 .is-success { --tone: var(--primary-text) }
+
+/* The calendar */
+.attention { --gap: .5rem }
+.attention a { padding: .7rem 1rem; color: inherit; text-decoration: none }
+.toolbar { justify-content: space-between; gap: .75rem }
+.toolbar select { width: auto }

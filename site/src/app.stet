@@ -2,9 +2,10 @@
 // import that file here.
 import calls { CallError }
 import site
+import ./calendar_screen
 import ./change_screen
 import ./changes_screen
-import ./layout { Layout, Shell }
+import ./layout { Layout }
 import ./account_screen
 import ./people_screen
 import ./plan_screens
@@ -15,8 +16,6 @@ import ./systems_screen
 
 // The page's settings, which an ordinary app leaves as they are.
 const config = site.Config {}
-
-view Home() at "/" in Shell { <h1>"Quiet Hours"</h1> }
 
 // This takes a screen's place if there's no such address, or if a query that the screen awaits is
 // refused.

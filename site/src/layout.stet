@@ -33,6 +33,7 @@ pub view Shell(children: view()) in Layout {
     <header>
       <Brand/>
       <nav>
+        <NavLink section=""><Icon name={icons.calendar_days}/>"Calendar"</NavLink>
         <NavLink section="changes">
           <Icon name={icons.wrench}/>"Changes"
           if @flagged > 0 {

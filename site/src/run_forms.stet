@@ -1,15 +1,31 @@
 // The dialogs that add a run and edit one.
 import editing { Draft }
+import icons { Icon }
 import time { Date, TimeOfDay }
 import widgets/dialog { Dialog }
 import ../../share/clock
-import ../../share/spans { Span }
+import ../../share/spans { Minute, Span }
 import ../../src/flags
 import ../../src/lines { ListedLine }
 import ../../src/runs { Days, ListedRun, RunDetails }
 import ./layout { Field }
 
-pub view NewRun(all_lines: [ListedLine], tomorrow: Date, on.close) {
+pub view AddRunButton(all_lines: [ListedLine], now: Minute) {
+  var is_adding = false
+
+  <button class="primary" disabled={all_lines.is_empty()} on.click={@is_adding = true}>
+    <Icon name={icons.plus}/>"Add run"
+  </button>
+  if @is_adding {
+    <NewRun
+      all_lines={all_lines}
+      tomorrow={clock.date_of(now + clock.minutes_a_day)}
+      on.close={@is_adding = false}
+    />
+  }
+}
+
+view NewRun(all_lines: [ListedLine], tomorrow: Date, on.close) {
   var days: Days? = 1
   var draft = Draft<RunDetails>.blank().preset((edit run) => {
     run.date.set(tomorrow)

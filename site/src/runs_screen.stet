@@ -1,7 +1,6 @@
 // The packing plan, from today on.
 import calls
 import fields
-import icons { Icon }
 import extra/data_table { DataTable, column }
 import widgets/dialog
 import ../../share/clock
@@ -11,7 +10,7 @@ import ../../src/lines
 import ../../src/runs { ListedRun }
 import ./layout { Shell }
 import ./parts { Heading, RowTools }
-import ./run_forms { NewRun, RunEditor }
+import ./run_forms { AddRunButton, RunEditor }
 
 // What the table sorts and searches by.
 data RunRow { id: Text, when: Int, length: Int, line: Text, fruit: Text }
@@ -43,18 +42,13 @@ view RunsScreen() at "/runs" in Shell {
   ]
   live table =
     data_table.table(@all_runs.map(RunRow.new), row => row.id, @columns, default_sort: "when")
-  var is_adding = false
   var editing_id = ""
 
   <Heading
     title="Packing runs"
     about="Enter runs as soon as you know of them. Changes have to fit around them."
   >
-    if @may_edit {
-      <button class="primary" disabled={@all_lines.is_empty()} on.click={@is_adding = true}>
-        <Icon name={icons.plus}/>"Add run"
-      </button>
-    }
+    if @may_edit { <AddRunButton all_lines={@all_lines} now={@now}/> }
   </Heading>
   if @all_lines.is_empty() {
     <p class="alert">"The software team has to list the packing lines first."</p>
@@ -74,13 +68,6 @@ view RunsScreen() at "/runs" in Shell {
       }
     }
   </DataTable>
-  if @is_adding {
-    <NewRun
-      all_lines={@all_lines}
-      tomorrow={clock.date_of(@now + clock.minutes_a_day)}
-      on.close={@is_adding = false}
-    />
-  }
   if @by_id.get(@editing_id) is some(run) {
     <RunEditor run={run} all_lines={@all_lines} on.close={@editing_id = ""}/>
   }

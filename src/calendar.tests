@@ -1,0 +1,70 @@
+import test_tabs { BrowserTab, css }
+import server/scenarios { wait }
+import ../share/clock { march }
+import ./bookings { book_at }
+import ./changes { describe, seen_now }
+import ./main { play }
+import ./runs { pack }
+import ./systems { Packhouse, packhouse }
+import ./work { begin, booked_for_noon }
+
+test "the calendar draws runs and quiet hours, for all systems or for one"
+    with scenarios, test_tabs {
+  play(() => {
+    Packhouse { thandi, pieter, cartons, bagging, labels, .. } = packhouse()
+    pack(pieter, cartons, 1, "06:00", "15:00")
+    pack(pieter, bagging, 1, "18:00", "03:00")
+    book_at(thandi, describe(thandi, [labels]), march(1, "15:00"))
+
+    tab = pieter.open_tab("/")
+    expect tab.texts(css(".bar.packing"))
+      == ["Lemons 06:00–15:00", "Lemons 18:00–03:00", "Lemons 18:00–03:00"]
+    expect tab.texts(css(".bar.quiet")) == ["3 h", "21 h", "24 h", "24 h", "24 h", "24 h", "24 h"]
+    expect tab.texts(css(".caption")) == ["Upgrade 15:00–16:00"]
+    expect drawn_hours(tab, "[aria-label='Tue 2 Mar'] .packing") == "00:00–03:00"
+    expect drawn_hours(tab, ".today .quiet") == "15:00–18:00"
+    expect drawn_hours(tab, ".bar.install") == "15:00–15:40"
+    expect drawn_hours(tab, ".bar.undo") == "15:00–16:00"
+
+    tab.type("Quiet hours for", "Grading")
+    expect tab.texts(css(".lane-name")) == ["Cartons"]
+      and tab.texts(css(".today .quiet")) == ["9 h"]
+    tab.click("Earlier week")
+    expect tab.is_visible("Mon 22 Feb – Sun 28 Feb") and tab.count(css(".bar")) == 0
+    tab.click("Today")
+    tab.click("Later week")
+    expect tab.is_visible("Mon 8 Mar – Sun 14 Mar")
+  })
+}
+
+// Works out the hours that a bar stands for, from its position and width.
+fn drawn_hours(tab: BrowserTab, selector: Str) -> Text {
+  style = tab.attribute(css(selector), "style") else panic("a bar has a style")
+  percents = style.split(';')
+    .list()
+    .filter_map(part => (try part.cut(':').1).replace("%", "").trim().to_float())
+  [left, width] = percents.map(percent => (percent * 14.4).round().to_int() else never) else never
+  from = march(1, "00:00") + left
+  clock.hours_text(Span { from, to: from + width })
+}
+
+test "a change comes to the top while it's under way or flagged, and not once it has ended"
+    with scenarios, test_tabs {
+  play(() => {
+    (Packhouse { thandi, pieter, cartons, .. }, id) = booked_for_noon()
+    wait(1h)
+    tab = pieter.open_tab("/")
+    expect tab.count(css(".attention a")) == 0
+    begin(thandi, id)
+    wait(3s)
+    expect tab.texts(css(".attention .muted")) == ["Thandi is working on Grading."]
+    pack(pieter, cartons, 1, "12:30", "17:00")
+    wait(3m)
+    expect tab.texts(css(".attention .badge")) == ["Installing, flagged"]
+    expect tab.texts(css(".attention .muted")) == ["Cartons is packing on Mon 1 Mar, 12:30–17:00."]
+    thandi.send(Server.work.finish(seen_now(thandi, id)))
+    wait(3s)
+    expect tab.count(css(".attention a")) == 0
+      and tab.texts(css(".caption")) == ["Upgrade 12:00–12:03"]
+  })
+}
