@@ -11,6 +11,7 @@ import ./lines
 import ./people
 import ./reset
 import ./runs
+import ./sample
 import ./state { database }
 import ./systems
 import ./work
@@ -33,6 +34,7 @@ pub fn add(edit router: backend.Router) {
   people.add_routes(edit router)
   reset.add_routes(edit router)
   runs.add_routes(edit router)
+  sample.add_routes(edit router)
   systems.add_routes(edit router)
   work.add_routes(edit router)
   backend.add_sign_out(edit router, database)

@@ -27,7 +27,7 @@ pub fn packing(db: State, run: Run) -> Packing {
   Packing { line: db.line_name(run.line_id), fruit: run.fruit, span: run.span }
 }
 
-fn RunDetails.new(run: Run) -> RunDetails {
+pub fn RunDetails.new(run: Run) -> RunDetails {
   RunDetails {
     line_id: run.line_id,
     fruit: run.fruit,

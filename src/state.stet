@@ -71,6 +71,10 @@ pub type State {
 
 pub State is store.Tables
 
+pub fn State.is_empty(self) -> Bool {
+  @lines.size() == 0 and @systems.size() == 0 and @changes.size() == 0
+}
+
 pub fn State.line_name(self, id: Str) -> Text { @lines.get(id)?.name else "A removed line" }
 
 pub fn State.system_name(self, id: Str) -> Text { @systems.get(id)?.name else "A removed system" }
@@ -127,9 +131,12 @@ pub State is saved_state.Stored {
     kept_lines = tx.keeps_rule("a line that has runs isn't removed", lines_stay)
     proved require kept_lines
 
+    may_load_sample = role is :manager and before.is_empty()
     same_changes = changes.all_changes(before.changes, (_, _, _) => false)
-    kept_changes =
-      tx.keeps_rule("only developers work on changes", same_changes or role is :developer)
+    kept_changes = tx.keeps_rule(
+      "only developers work on changes",
+      same_changes or role is :developer or may_load_sample,
+    )
     proved require kept_changes
 
     now = clock.minute_of(tx.now)

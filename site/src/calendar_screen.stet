@@ -8,6 +8,7 @@ import ../../src/changes { ListedChange }
 import ../../src/lines
 import ../../src/systems
 import ./changes_screen { NewChangeLink }
+import ./first_steps { FirstSteps }
 import ./layout { Shell }
 import ./parts { Heading, StatusBadge, tone }
 import ./run_forms { AddRunButton }
@@ -27,6 +28,10 @@ view CalendarScreen(edit from: Date? = none, edit system: Text = "") at "/" in S
     if @me.duties.has(:make_changes) { <NewChangeLink/> }
     if @me.duties.has(:plan_runs) { <AddRunButton all_lines={@all_lines} now={@now}/> }
   </Heading>
+  if @all_lines.is_empty() and @open.is_empty() {
+    <FirstSteps me={@me}/>
+    return
+  }
   <Attention pressing={@open.filter(change => change.status is not :booked | :unbooked)}/>
   <div class="row toolbar">
     <div class="row">
