@@ -51,6 +51,8 @@ pub fn time_text(minute: Minute) -> Text {
 
 pub fn moment_text(minute: Minute) -> Text { "{day_text(minute)}, {time_text(minute)}" }
 
+pub fn sort_key(minute: Minute) -> Text { "{date_of(minute)} {time_text(minute)}" }
+
 pub fn hours_text(span: Span) -> Text { "{time_text(span.from)}–{time_text(span.to)}" }
 
 pub fn span_text(span: Span) -> Text {

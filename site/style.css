@@ -11,10 +11,14 @@
 }
 
 .brand { display: inline-flex; align-items: center; gap: .5rem; font-weight: 700; color: inherit; text-decoration: none }
-.brand svg { width: 1.6rem; height: 1.6rem; color: var(--citrus) }
+.brand svg { box-sizing: content-box; width: 1.2rem; height: 1.2rem; padding: .35rem; border-radius: .55rem; background: var(--citrus); color: #fff }
 .me { display: flex; align-items: center; gap: .5rem; line-height: 1.2; color: inherit; text-decoration: none }
 .me small { display: block; color: var(--muted-foreground) }
 .flag-count { min-width: 1.15rem; border-radius: 1rem; background: #c5281c; color: #fff; font-size: .75rem; font-weight: 700; line-height: 1.15rem; text-align: center }
+@media (max-width: 44rem) {
+  nav a { position: relative }
+  .flag-count { position: absolute; top: .15rem; left: calc(50% + .55rem) }
+}
 .short-form { max-width: 28rem }
 
 /* Signing in */
@@ -29,8 +33,11 @@
 .sign-in-again::backdrop { background: var(--background) }
 
 /* Parts that several screens use */
+.columns { --column-width: 21rem; --gap: 2rem }
+.list small { white-space: normal }
+.alert { max-width: none }
 .chips { display: flex; flex-wrap: wrap; gap: .3rem }
-.cards { display: grid; grid-template-columns: repeat(auto-fill, minmax(min(100%, 17rem), 1fr)); gap: .75rem }
+.cards { display: grid; grid-template-columns: repeat(auto-fill, minmax(min(100%, 19rem), 1fr)); gap: .75rem }
 .cards > .card { --gap: .5rem; margin: 0; padding: 1rem; align-content: start }
 .tools { display: inline-flex; margin-inline-start: auto }
 .fields { display: grid; grid-auto-flow: column; grid-auto-columns: minmax(0, 1fr); gap: .75rem }

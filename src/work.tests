@@ -125,7 +125,7 @@ test "a supervisor is warned of a change, and their run flags it on its develope
     floor.click("Save run")
 
     wait(3s)
-    expect desk.texts(css(".clash")) == ["Cartons is packing Navels on Mon 1 Mar, 12:50–17:00."]
+    expect desk.texts(css(".clash")) == ["Cartons is packing on Mon 1 Mar, 12:50–17:00 (Navels)."]
     expect desk.is_disabled("Mark started") and desk.texts(css(".flag-count")) == ["1 flagged"]
     desk.click("Book Mon 1 Mar, 17:00")
     desk.click("Book it")

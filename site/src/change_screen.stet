@@ -35,8 +35,10 @@ view ChangeScreen(id: Text) at "/changes/{id}" in Shell {
 
   <Heading title={@change.plan.title} about="Looked after by {@change.owner}">
     if @may_plan {
-      <a class="button" href="/changes/{id}/edit">"Edit"</a>
-      <button class="ghost" on.click={await cancel()}>"Cancel change"</button>
+      <div class="row">
+        <a class="button" href="/changes/{id}/edit">"Edit"</a>
+        <button on.click={await cancel()}>"Cancel change"</button>
+      </div>
     }
   </Heading>
   <div class="columns">

@@ -44,7 +44,7 @@ pub view NewChangeLink() {
 }
 
 // What the table sorts and searches by.
-data ChangeRow { id: Text, title: Text, status: Text, when: Int?, systems: Text, owner: Text }
+data ChangeRow { id: Text, title: Text, status: Text, when: Text?, systems: Text, owner: Text }
 ChangeRow is fields.Fields
 
 fn ChangeRow.new(change: ListedChange) -> ChangeRow {
@@ -52,7 +52,7 @@ fn ChangeRow.new(change: ListedChange) -> ChangeRow {
     id: change.id,
     title: change.plan.title,
     status: change.status.label,
-    when: change.span?.from,
+    when: change.span.map(span => clock.sort_key(span.from)),
     systems: change.systems.join(", "),
     owner: change.owner,
   }

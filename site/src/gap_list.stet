@@ -34,7 +34,7 @@ pub view GapList(change: ListedChange, gaps: [Gap], on.book: Minute) {
       }
     </ul>
     if gaps.size > first_few and not @shows_all {
-      <button class="ghost" on.click={@shows_all = true}>"Show all {gaps.size} gaps"</button>
+      <button on.click={@shows_all = true}>"Show all {gaps.size} gaps"</button>
     }
   </section>
   if @chosen is some(gap) {

@@ -6,14 +6,12 @@ import widgets/menus { Menu, MenuItem }
 import ../../src/people { Person }
 import ../../src/roles { Role }
 import ./layout { Field, Shell, role_title }
+import ./parts { Heading }
 
 view PeopleScreen() at "/people" in Shell {
   live everyone = await Server.people.list()
 
-  <title>"People"</title>
-  <header>
-    <hgroup><h1>"People"</h1><p>"Only those you invite can see the calendar."</p></hgroup>
-  </header>
+  <Heading title="People" about="Only those you invite can see the calendar."/>
   <div class="columns">
     <section class="wide">
       <h2>"Accounts"</h2>
@@ -40,9 +38,9 @@ view InvitationForm() {
         for role in Role.all key role { <option value={role}>{role_title(role)}</option> }
       </select>
     </label>
-    <small class="muted">
+    <p class="muted">
       "Developers list systems and make changes. Supervisors enter runs. Viewers only look. A manager can demote or disable anyone, including you."
-    </small>
+    </p>
     <button class="primary">"Invite"</button>
   </form>
 }

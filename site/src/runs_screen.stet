@@ -13,13 +13,13 @@ import ./parts { Heading, RowTools }
 import ./run_forms { AddRunButton, RunEditor }
 
 // What the table sorts and searches by.
-data RunRow { id: Text, when: Int, length: Int, line: Text, fruit: Text }
+data RunRow { id: Text, when: Text, length: Int, line: Text, fruit: Text }
 RunRow is fields.Fields
 
 fn RunRow.new(run: ListedRun) -> RunRow {
   RunRow {
     id: run.id,
-    when: run.span.from,
+    when: clock.sort_key(run.span.from),
     length: run.span.minutes(),
     line: run.line,
     fruit: run.details.fruit,

@@ -18,7 +18,7 @@ pub view StatusPanel(change: ListedChange, outlook: Outlook, now: Minute, may_wo
     </div>
     for i, run in change.clashes key i {
       <p class="alert danger clash">
-        "{run.line} is packing {run.fruit} on {span_text(run.span)}."
+        "{run.line} is packing on {span_text(run.span)} ({run.fruit})."
       </p>
     }
     match change.stage {

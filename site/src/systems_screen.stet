@@ -121,7 +121,7 @@ view SystemEditor(system: ListedSystem, all_lines: [ListedLine], on.close) {
 
 view SystemFields(edit system: Draft<SystemDetails>, all_lines: [ListedLine], on.cancel) {
   <Field label="Name" value={edit @system.name} required autofocus/>
-  <Field label="What it does" value={edit @system.purpose}/>
+  <label>"What it does" <textarea rows="2" value={edit @system.purpose}></textarea></label>
   <fieldset>
     <legend>"Lines that can't pack without it"</legend>
     if all_lines.is_empty() { <p class="muted">"No lines have been listed yet."</p> }
