@@ -34,7 +34,7 @@ const for_everyone = """
   /_calls/account/* /_calls/reset/* /_calls/session /_calls/sign_out /_calls/lines/list
   /_calls/systems/list /_calls/runs/list /_calls/calendar/*
   /_calls/changes/open /_calls/changes/ended /_calls/changes/one
-  /_calls/bookings/gaps /_calls/flags/landings /_calls/work/outlook
+  /_calls/bookings/gaps /_calls/flags/landings /_calls/work/outlook /_calls/history/*
   """
 
 const for_developers =

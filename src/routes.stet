@@ -7,6 +7,7 @@ import ./bookings
 import ./calendar
 import ./changes
 import ./flags
+import ./history
 import ./lines
 import ./people
 import ./reset
@@ -30,6 +31,7 @@ pub fn add(edit router: backend.Router) {
   calendar.add_routes(edit router)
   changes.add_routes(edit router)
   flags.add_routes(edit router)
+  history.add_routes(edit router)
   lines.add_routes(edit router)
   people.add_routes(edit router)
   reset.add_routes(edit router)

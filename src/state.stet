@@ -8,6 +8,7 @@ import ../share/clock
 import ../share/plans { Plan, Stage }
 import ../share/spans { Minute, Span }
 import ./change_rules
+import ./history
 import ./roles { Role }
 
 // A form shows the message that follows each `where`.
@@ -55,6 +56,16 @@ pub ChangeIndexes is store.Indexes<Text, Change> {
   }
 }
 
+// `did` follows a person's name, as in "added the line Bagging".
+pub data Entry { at: Minute, user_id: Text, did: Text, change_id: Text? }
+pub data EntryIndexes { change: store.Index<Text> }
+
+pub EntryIndexes is store.Indexes<Text, Entry> {
+  fn add_keys(edit self, _id: Text, entry: Entry) {
+    if entry.change_id is some(id) { @change.add(id) }
+  }
+}
+
 pub type Systems = store.Table<Text, System>
 pub type Changes = store.Table<Text, Change, store.InMemory, ChangeIndexes>
 pub type Runs = store.Table<Text, Run, store.InMemory, RunIndexes>
@@ -67,6 +78,7 @@ pub type State {
   pub systems: Systems = store.Table(),
   pub runs: Runs = store.Table(),
   pub changes: Changes = store.Table(),
+  pub history: store.Table<Text, Entry, store.InMemory, EntryIndexes> = store.Table(),
 }
 
 pub State is store.Tables
@@ -100,10 +112,14 @@ pub State is saved_state.Stored {
   keeps_jobs = true
   staff_role = Role.manager.rank()  // The lowest rank for an export that takes `Staff`.
 
+  fn add_to_change(before: State, edit after: State, edit tx: saved_state.Tx) {
+    for entry in history.entries_for(before, after, tx) { after.history.insert(tx.new_id(), entry) }
+  }
+
   // This runs after every change, whichever mutation, job or sign-up made it. If a rule is broken,
   // nothing is saved. Each `proved require` has the prover show that no mutation can break one.
   fn rules(before: State, after: State, edit tx: saved_state.Tx) {
-    State { names, lines, systems, runs, changes } = after
+    State { names, lines, systems, runs, changes, history: entries } = after
     role = roles.with_rank(tx.role)
 
     only_own_name = names.all_changes(before.names, (member_id, _, _) => member_id == tx.user_id)
@@ -173,5 +189,9 @@ pub State is saved_state.Stored {
     )
     kept_order = tx.keeps_rule("a change only moves forward, and is fixed once started", in_order)
     proved require kept_order
+
+    kept_history =
+      tx.keeps_rule("the history is never edited", entries.all_old_rows(before.history, _ => false))
+    proved require kept_history
   }
 }

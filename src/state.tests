@@ -126,3 +126,9 @@ test "a change only moves forward, and is fixed once started" {
     db => db.changes.put("upgrade", shorter),
   )
 }
+
+test "the history is never edited" {
+  var before = packhouse()
+  before.history.put("1", Entry { at: 0, user_id: "ann", did: "added a line", change_id: none })
+  expect not is_allowed(:manager, before, db => db.history.remove("1"))
+}

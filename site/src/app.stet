@@ -5,6 +5,7 @@ import site
 import ./calendar_screen
 import ./change_screen
 import ./changes_screen
+import ./history_screen
 import ./layout { Layout }
 import ./account_screen
 import ./people_screen

@@ -6,8 +6,10 @@ import ../../src/account
 import ../../src/bookings
 import ../../src/calendar
 import ../../src/changes { ListedChange, SeenChange }
+import ../../src/history
 import ../../src/work
 import ./gap_list { GapList }
+import ./history_screen { Entries }
 import ./layout { Shell }
 import ./parts { Chips, Heading }
 import ./status_panel { StatusPanel }
@@ -18,6 +20,7 @@ view ChangeScreen(id: Text) at "/changes/{id}" in Shell {
   live gaps = await Server.bookings.gaps(id)
   live outlook = await Server.work.outlook(id)
   live now = await Server.calendar.this_minute()
+  live entries = await Server.history.of_change(id)
   live decision = calls.deciding_on(SeenChange { id, revision: @change.revision })
   live may_plan = @me.duties.has(:make_changes) and @change.stage.is_waiting()
 
@@ -63,6 +66,10 @@ view ChangeScreen(id: Text) at "/changes/{id}" in Shell {
     </div>
     <aside class="stack">
       <Facts change={@change}/>
+      if not @entries.is_empty() {
+        <h2>"History"</h2>
+        <Entries entries={@entries}/>
+      }
     </aside>
   </div>
 }

@@ -44,7 +44,7 @@ pub view GapList(change: ListedChange, gaps: [Gap], on.book: Minute) {
       on.close={@chosen = none}
       on.book={
         await on.book(value)
-        @chosen = none
+        if @chosen == gap { @chosen = none }
       }
     />
   }

@@ -42,6 +42,7 @@ pub view Shell(children: view()) in Layout {
         </NavLink>
         <NavLink section="runs"><Icon name={icons.package}/>"Runs"</NavLink>
         <NavLink section="systems"><Icon name={icons.network}/>"Systems"</NavLink>
+        <NavLink section="history"><Icon name={icons.scroll_text}/>"History"</NavLink>
         if @me.duties.has(:manage) {
           <NavLink section="people"><Icon name={icons.users}/>"People"</NavLink>
         }

@@ -1,0 +1,105 @@
+// Who did what. Entries are worked out from the rows that a mutation has altered, so that no
+// mutation can forget to add one.
+import server/backend { User }
+import server/saved_state { Tx }
+import ../share/clock { span_text }
+import ../share/spans { Minute }
+import ./account
+import ./state { Change, Entry, Line, Run, State, System }
+
+pub data ListedEntry { key id: Text, at: Minute, who: Text, did: Text, change_id: Text? }
+
+// `next` is what to pass as `before` for the following page, if there is one.
+pub data HistoryPage { entries: List<ListedEntry>, next: Text? }
+
+fn listed(db: State, id: Str, entry: Entry) -> ListedEntry {
+  Entry { at, user_id, did, change_id } = entry
+  ListedEntry { id, at, who: account.name_of(db, user_id), did, change_id }
+}
+
+// Gives the newest entries first.
+export query list(_: User, db: State, before: Text?) -> HistoryPage {
+  page = db.history.all().reversed().page(before else "", 50, (id, entry) => listed(db, id, entry))
+  HistoryPage { entries: page.items, next: page.next }
+}
+
+export query of_change(_: User, db: State, id: Text) -> List<ListedEntry> {
+  db.history
+    .all_with_key(it => it.change, id)
+    .reversed()
+    .map(row => listed(db, row.key(), row.value()))
+}
+
+pub fn entry(tx: Tx, did: Str, change_id: Text? = none) -> Entry {
+  Entry { at: clock.minute_of(tx.now), user_id: tx.user_id, did, change_id }
+}
+
+pub fn entries_for(before: State, after: State, tx: Tx) -> List<Entry> {
+  if before.is_empty() and after.changes.size() > 0 { return [entry(tx, "loaded the sample")] }
+
+  var entries = List<Entry>()
+  _ = after.lines.all_changes(before.lines, (_, was, line) => {
+    did = deed(was.map(line_text), line.map(line_text))
+    entries.push(entry(tx, did))
+    true
+  })
+
+  _ = after.systems.all_changes(before.systems, (_, was, system) => {
+    did = deed(was.map(it => system_text(before, it)), system.map(it => system_text(after, it)))
+    entries.push(entry(tx, did))
+    true
+  })
+
+  _ = after.runs.all_changes(before.runs, (_, was, run) => {
+    did = deed(was.map(it => run_text(before, it)), run.map(it => run_text(after, it)))
+    entries.push(entry(tx, did))
+    true
+  })
+
+  _ = after.changes.all_changes(before.changes, (id, was, change) => {
+    if change is some(saved) {
+      entries.push(entry(tx, change_deed(was, saved), change_id: id))
+    }
+
+    true
+  })
+
+  entries
+}
+
+// Words what was done to a row, given how it read before and after.
+fn deed(was: Text?, now: Text?) -> Text {
+  match (was, now) {
+    (some(earlier), some(later)) if earlier == later => "edited {later}"
+    (some(earlier), some(later)) => "changed {earlier} to {later}"
+    (some(earlier), none) => "removed {earlier}"
+    (none, some(later)) => "added {later}"
+    (none, none) => ""
+  }
+}
+
+fn line_text(line: Line) -> Text { "the line {line.name}" }
+
+fn system_text(db: State, system: System) -> Text {
+  names = system.line_ids.map(id => db.line_name(id))
+  "{system.name} (for {if names.is_empty() { "no line" } else { names.join(", ") }})"
+}
+
+fn run_text(db: State, run: Run) -> Text {
+  "{run.fruit} on {db.line_name(run.line_id)} ({span_text(run.span)})"
+}
+
+fn change_deed(was: Change?, change: Change) -> Text {
+  title: Text = "“{change.plan.title}”"
+  earlier = was else return "described {title}"
+  if earlier.plan != change.plan { return "edited {title}" }
+  match change.stage {
+    :unbooked => "gave up the booking for {title}"
+    :booked(start) => "booked {title} for {span_text(change.plan.slot(start))}"
+    :installing(_) => "started {title}"
+    :undoing(_, _) => "began undoing {title}"
+    :installed(_) => "installed {title}"
+    :undone(_) => "undid {title}"
+    :cancelled(_) => "cancelled {title}"
+  }
+}
