@@ -20,6 +20,13 @@ pub fn clashes(db: State, change: Change, now: Minute) -> List<Run> {
   schedule.runs_in_the_way(db.runs, db.systems, change.plan, held)
 }
 
+// Returns the changes that a mutation has flagged, with their ids.
+pub fn newly_flagged(before: State, after: State, now: Minute) -> List<(Text, Change)> {
+  schedule.open_changes(after.changes).filter(((_, change)) => {
+    clashes(before, change, now).is_empty() and not clashes(after, change, now).is_empty()
+  })
+}
+
 pub data Landing { key id: Text, title: Text, owner: Text, held: Span, is_under_way: Bool }
 
 // Gives the changes that a run would land on, so that its supervisor can see them as they type.

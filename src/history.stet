@@ -30,11 +30,11 @@ export query of_change(_: User, db: State, id: Text) -> List<ListedEntry> {
     .map(row => listed(db, row.key(), row.value()))
 }
 
-pub fn entry(tx: Tx, did: Str, change_id: Text? = none) -> Entry {
+fn entry(tx: Tx, did: Str, change_id: Text? = none) -> Entry {
   Entry { at: clock.minute_of(tx.now), user_id: tx.user_id, did, change_id }
 }
 
-pub fn entries_for(before: State, after: State, tx: Tx) -> List<Entry> {
+pub fn entries_for(before: State, after: State, flagged: [(Text, Change)], tx: Tx) -> List<Entry> {
   if before.is_empty() and after.changes.size() > 0 { return [entry(tx, "loaded the sample")] }
 
   var entries = List<Entry>()
@@ -63,6 +63,12 @@ pub fn entries_for(before: State, after: State, tx: Tx) -> List<Entry> {
 
     true
   })
+
+  for (id, change) in flagged {
+    entries.push(
+      entry(tx, "flagged “{change.plan.title}”, which a run now overlaps", change_id: id)
+    )
+  }
 
   entries
 }

@@ -7,7 +7,9 @@ import server/store
 import ../share/clock
 import ../share/plans { Plan, Stage }
 import ../share/spans { Minute, Span }
+import ./alerts
 import ./change_rules
+import ./flags
 import ./history
 import ./roles { Role }
 
@@ -113,7 +115,11 @@ pub State is saved_state.Stored {
   staff_role = Role.manager.rank()  // The lowest rank for an export that takes `Staff`.
 
   fn add_to_change(before: State, edit after: State, edit tx: saved_state.Tx) {
-    for entry in history.entries_for(before, after, tx) { after.history.insert(tx.new_id(), entry) }
+    flagged = flags.newly_flagged(before, after, clock.minute_of(tx.now))
+    for (id, change) in flagged { alerts.queue(edit tx, id, change.owner_id) }
+    for entry in history.entries_for(before, after, flagged, tx) {
+      after.history.insert(tx.new_id(), entry)
+    }
   }
 
   // This runs after every change, whichever mutation, job or sign-up made it. If a rule is broken,
