@@ -1,4 +1,5 @@
 // What's in the way of what. Each search goes by an index, so past seasons don't slow it.
+import ../share/clock
 import ../share/plans { Plan }
 import ../share/spans { Minute, Span }
 import ./state { Change, Changes, Run, Runs, State, Systems }
@@ -24,7 +25,9 @@ pub fn runs_during(runs: Runs, span: Span) -> List<Run> {
     run.span.overlaps(span) and any id: Text { runs.row(id) == run }
   }
 
-  runs.all_by(it => it.ends).after(span.from).values().filter(run => run.span.overlaps(span))
+  // No run lasts over a day, so one that ends later than this begins after the span.
+  nearby = runs.all_by(it => it.ends).after(span.from).before(span.to + clock.minutes_a_day)
+  nearby.values().filter(run => run.span.overlaps(span))
 }
 
 pub fn relies_on(systems: Systems, line_id: Str, system_ids: [Text]) -> Bool {

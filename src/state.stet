@@ -32,6 +32,8 @@ pub data Line { name: Name }
 pub data System { name: Name, purpose: Note, line_ids: Ids }
 
 pub data Run { line_id: Text, fruit: Fruit, span: Span }
+  where span.to - span.from <= clock.minutes_a_day
+
 pub data RunIndexes { ends: store.Index<Minute>, line: store.Index<Text> }
 
 pub RunIndexes is store.Indexes<Text, Run> {
