@@ -15,7 +15,7 @@
 .me { display: flex; align-items: center; gap: .5rem; line-height: 1.2; color: inherit; text-decoration: none }
 .me small { display: block; color: var(--muted-foreground) }
 .flag-count { min-width: 1.15rem; border-radius: 1rem; background: #c5281c; color: #fff; font-size: .75rem; font-weight: 700; line-height: 1.15rem; text-align: center }
-@media (max-width: 44rem) {
+@media (width < 48rem) {
   nav a { position: relative }
   .flag-count { position: absolute; top: .15rem; left: calc(50% + .55rem) }
 }

@@ -28,7 +28,7 @@ b { font-weight: 600 }
 .caption { inset-inline: 0; padding-inline: .4rem }
 .caption.before { text-align: right }
 
-@media (max-width: 44rem) {
+@media (width < 48rem) {
   .timeline { --date-width: 0rem; --name-width: 5.5rem }
   .day { display: block }
   h3 { padding-bottom: .3rem }
