@@ -1,3 +1,4 @@
+import calls { Edit }
 import tasks
 import test_tabs { css }
 import server/scenarios { TestClient, kill, wait }
@@ -5,6 +6,7 @@ import ../share/clock { march }
 import ./bookings { book_at }
 import ./changes { describe, look_up, seen_now }
 import ./main { play }
+import ./people { developer, manager, viewer }
 import ./runs { lemons, pack }
 import ./systems { Packhouse, packhouse }
 
@@ -98,6 +100,40 @@ test "a change that runs late keeps its system until it has been undone" with sc
         expect thandi.send(call) fails e and e.kind is :invalid
       }
     }
+  })
+}
+
+test "nobody but a developer can do anything to a change" with scenarios {
+  play(() => {
+    (Packhouse { pieter, .. }, id) = booked_for_noon()
+    wait(1h)
+    (seen, plan) = (seen_now(pieter, id), look_up(pieter, id).plan)
+    steps = [
+      Server.work.start(seen),
+      Server.work.begin_undoing(seen),
+      Server.work.finish(seen),
+      Server.bookings.book(seen, march(2, "09:00")),
+      Server.bookings.give_up(seen),
+      Server.bookings.cancel(seen),
+    ]
+    for person in [pieter, manager(), viewer()] {
+      for step in steps { expect person.send(step) fails e and e.kind is :forbidden }
+      expect person.send(Server.changes.update(id, Edit.of(plan, plan))) fails e
+        and e.kind is :forbidden
+    }
+  })
+}
+
+test "a slow installation is flagged once undoing it would reach the next run" with scenarios {
+  play(() => {
+    (Packhouse { thandi, pieter, cartons, .. }, id) = booked_for_noon()
+    pack(pieter, cartons, 1, "13:30", "17:00")
+    wait(1h)
+    begin(developer("Riaan"), id)
+    wait(70m)
+    expect look_up(thandi, id).clashes.is_empty() and look_up(thandi, id).owner == "Riaan"
+    wait(1m)
+    expect look_up(thandi, id).clashes.size == 1
   })
 }
 
