@@ -174,3 +174,19 @@ test "a gap that a run takes while it's being chosen isn't booked" with scenario
     expect tab.texts(css(".change-status")) == ["Cancelled"]
   })
 }
+
+test "each gap is drawn to scale, with a warning once one line's plan runs out"
+    with scenarios, test_tabs {
+  play(() => {
+    Packhouse { thandi, pieter, cartons, bagging, labels, .. } = packhouse()
+    for day in 1..=7 { pack(pieter, cartons, day, "06:00", "04:20") }
+    pack(pieter, bagging, 6, "06:00", "17:00")
+    tab = thandi.open_tab("/changes/{describe(thandi, [labels])}")
+    expect tab.count(css(".gaps li")) == 5 and tab.count(css(".gaps .warning")) == 0
+    expect tab.attribute(css(".gaps li:first-child .undo"), "style") == "width: 20%;"
+    expect tab.attribute(css(".gaps li:first-child .install"), "style")
+      == "margin-inline-start: 0%; width: 40%;"
+    tab.click("Show all 7 gaps")
+    expect tab.count(css(".gaps li")) == 7 and tab.count(css(".gaps .warning")) == 2
+  })
+}

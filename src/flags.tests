@@ -1,4 +1,5 @@
 import calls { Edit, Seen }
+import test_tabs { css }
 import server/scenarios
 import ../share/clock { march }
 import ./bookings { book_at }
@@ -42,5 +43,20 @@ test "adding a line to a system flags its changes, and taking it off can't clear
     expect look_up(thandi, id).status is :flagged
     expect thandi.send(Server.systems.update(grading, Edit.of(both_lines, one_line))) fails e
       and e.message.contains("A run on Bagging overlaps “Upgrade”")
+  })
+}
+
+test "a supervisor is warned of a change on a later day of a repeated run"
+    with scenarios, test_tabs {
+  play(() => {
+    Packhouse { thandi, pieter, grading, .. } = packhouse()
+    book_at(thandi, describe(thandi, [grading]), march(4, "09:00"))
+    tab = pieter.open_tab("/")
+    tab.click("Add run")
+    tab.type("Packing line", "Cartons")
+    tab.type("Days in a row", "2")
+    expect tab.count(css(".landing")) == 0
+    tab.type("Days in a row", "3")
+    expect tab.has_text(css(".landing"), "Thu 4 Mar, 09:00–10:00")
   })
 }

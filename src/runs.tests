@@ -112,3 +112,15 @@ test "a run is saved once on a bad network, and lasts through a restart" with sc
     expect pieter.send(Server.runs.list()).size == 1
   })
 }
+
+test "the list says which runs are packing now, and which are over" with scenarios, test_tabs {
+  play(() => {
+    Packhouse { pieter, cartons, .. } = packhouse()
+    for (starts, ends) in [("06:00", "12:00"), ("12:00", "17:00"), ("18:00", "20:00")] {
+      pack(pieter, cartons, 1, starts, ends)
+    }
+
+    wait(1h)
+    expect pieter.open_tab("/runs").texts(css("main .badge")) == ["Over", "Packing now"]
+  })
+}

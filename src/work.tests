@@ -173,9 +173,11 @@ test "a supervisor is warned of a change, and their run flags it on its develope
 
 test "a change that's under way shows its deadlines, and is installed or undone"
     with scenarios, test_tabs {
+  set_time_limit(120s)
   play(() => {
     (Packhouse { thandi, pieter, cartons, bagging, .. }, id) = booked_for_noon()
     pack(pieter, bagging, 1, "12:00", "17:00")
+    pack(pieter, cartons, 1, "19:00", "23:00")
     pack(pieter, cartons, 1, "13:30", "17:00")
     wait(1h)
     tab = thandi.open_tab("/changes/{id}")
