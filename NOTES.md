@@ -38,3 +38,15 @@ Nobody gets in without the manager's invitation. Everyone who is signed in sees 
 
 ## Other rules
 - Every time is South African Standard Time, wherever the reader is.
+- A run lasts up to 24 hours, and ends on the next day if its end isn't after its start. It can be entered for up to 14 days in a row, and if one day is refused, all are.
+- A run is refused if it's already over, is over a year away, or overlaps another on its own line. One that has begun can be given an earlier end that day.
+- Gaps are offered for 14 days from the next five-minute mark. One has a warning if a line that relies on the change has no later run entered.
+- Installing and undoing each take from 1 to 1,440 minutes.
+- A booked change's systems and minutes can only be edited if it still fits at that time, and that time hasn't passed.
+- A change can be started from 15 minutes before its booking until the booking ends. After that it's missed, and needs another gap.
+- A change that's running late keeps its systems until it's marked installed or undone. It's flagged as soon as undoing it would reach a run.
+- A change is looked after by whoever described it, and then by whoever starts it. They get an email when someone's edit flags it.
+- A line can't be taken off a system while one of its runs overlaps a change to that system.
+- A line can't be removed while it has runs or relies on a system, nor a system while an open change touches it. No two lines, and no two systems, share a name.
+- The list of ended changes has the latest 200. The calendar and the history go back to the start.
+- The sample can't be unloaded.
