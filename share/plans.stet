@@ -60,6 +60,19 @@ pub fn Stage.ended_at(self) -> Minute? {
 // The time that an open change has its systems for. One that's running late keeps them, and while
 // it's being installed it still needs all of its minutes for undoing.
 pub fn held_time(plan: Plan, stage: Stage, now: Minute) -> Span? {
+  // Flags and bookings all rest on this, so each stage's time is spelled out.
+  spec install = plan.install_minutes
+  spec undo = plan.undo_minutes
+  claim (result is not none) == (stage is :booked(_) | :installing(_) | :undoing(_, _))
+  claim if result is some(held) {
+    match stage {
+      :booked(start) => held.from == start and held.to == start + install + undo
+      :installing(start) => held.from == start and held.to == max(start + install, now) + undo
+      :undoing(start, since) => held.from == start and held.to == max(max(start, since) + undo, now + 1)
+      else => false
+    }
+  }
+
   match stage {
     :booked(start) => plan.slot(start)
     :installing(start) => Span {

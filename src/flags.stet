@@ -3,11 +3,17 @@ import calls
 import time { Date, TimeOfDay }
 import server/backend { Now, User }
 import ../share/clock
+import ../share/plans
 import ../share/spans { Minute, Span }
 import ./account
 import ./runs { Days }
 import ./schedule
 import ./state { Change, Run, State }
+
+pub spec fn is_flagged(db: State, change: Change, now: Minute) -> Bool {
+  plans.held_time(change.plan, change.stage, now) is some(held)
+    and not schedule.is_quiet(db.runs, db.systems, change.plan, held)
+}
 
 // Returns the runs that have landed on a change that's booked or under way.
 pub fn clashes(db: State, change: Change, now: Minute) -> List<Run> {
@@ -15,6 +21,8 @@ pub fn clashes(db: State, change: Change, now: Minute) -> List<Run> {
     result.is_empty()
       == schedule.is_quiet(db.runs, db.systems, change.plan, change.plan.slot(start))
   }
+
+  claim result.is_empty() != is_flagged(db, change, now)
 
   held = change.held_time(now) else return []
   schedule.runs_in_the_way(db.runs, db.systems, change.plan, held)

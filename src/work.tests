@@ -137,6 +137,40 @@ test "a slow installation is flagged once undoing it would reach the next run" w
   })
 }
 
+// Returns a change that was started at 12:00, and has been undoing since 12:10, which is now.
+pub fn undoing_until_half_past() -> (Packhouse, Text) {
+  (house, id) = booked_for_noon()
+  wait(1h)
+  begin(house.thandi, id)
+  wait(10m)
+  house.thandi.send(Server.work.begin_undoing(seen_now(house.thandi, id)))
+  (house, id)
+}
+
+test "a change that's being undone is flagged by a run in its last minute, and not by one after"
+    with scenarios {
+  play(() => {
+    (Packhouse { thandi, pieter, cartons, .. }, id) = undoing_until_half_past()
+    pack(pieter, cartons, 1, "12:30", "17:00")
+    expect look_up(thandi, id).clashes.is_empty()
+    pack(pieter, cartons, 1, "12:29", "12:30")
+    expect look_up(thandi, id).clashes.map(run => clock.hours_text(run.span)) == ["12:29–12:30"]
+    wait(20m)  // It's running late now, so it has reached the other run too.
+    expect look_up(thandi, id).clashes.size == 2
+  })
+}
+
+test "a change that's being undone holds its system for all of its minutes for undoing"
+    with scenarios {
+  play(() => {
+    (Packhouse { thandi, grading, .. }, _) = undoing_until_half_past()
+    next = describe(thandi, [grading])
+    expect thandi.send(Server.bookings.gaps(next))[0].span.from == march(1, "12:30")
+    expect book_at(thandi, next, march(1, "12:29")) fails e and e.message.contains("same systems")
+    book_at(thandi, next, march(1, "12:30"))
+  })
+}
+
 // ## Through the page
 
 test "a supervisor is warned of a change, and their run flags it on its developer's screen"
