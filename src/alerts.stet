@@ -4,6 +4,7 @@ import error
 import smtp
 import server/jobs
 import server/mail
+import server/members
 import server/saved_state { Tx }
 import ../share/clock
 import ./bookings
@@ -24,6 +25,10 @@ pub fn send_queued() {
 
 // This sends nothing if the flag has gone by now, or if the developer has left.
 fn send(id: Str) {
+  claim before mail.try_send(_, _) {
+    last members.Members.get(_, _) returned some(member) and not member.disabled
+  }
+
   db = database.state()
   change = db.changes.get(id) else return
   run = flags.clashes(db, change, clock.minute_of(Clock.now())).first() else return

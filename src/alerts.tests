@@ -1,8 +1,10 @@
-import server/scenarios { checkpoint, last_as_reply, wait }
+import calls { Seen }
+import server/scenarios { checkpoint, kill, last_as_reply, set_peer, start, wait }
 import ./main { play }
+import ./people { developer, disable }
 import ./runs { pack }
 import ./systems { Packhouse }
-import ./work { booked_for_noon }
+import ./work { begin, booked_for_noon }
 import ./history
 
 test "a developer gets one mail when their change is flagged, and none for other runs"
@@ -19,8 +21,62 @@ test "a developer gets one mail when their change is flagged, and none for other
     expect mails.size == 1
     expect last_as_reply(mails)
       .contains("“Upgrade” is flagged. Cartons is packing on Mon 1 Mar, 12:30–17:00.")
+    expect last_as_reply(mails).contains("It can't be started until you move it.")
     expect last_as_reply(mails).contains("https://app.example/changes/{id}")
     expect thandi.send(Server.history.of_change(id)).map(entry => entry.who)
       == ["Pieter", "Thandi", "Thandi"]
+  })
+}
+
+test "the mail about a change that's under way goes only to whoever started it" with scenarios {
+  play(() => {
+    (Packhouse { pieter, cartons, .. }, id) = booked_for_noon()
+    wait(1h)
+    begin(developer("Riaan"), id)
+    since = checkpoint()
+    pack(pieter, cartons, 1, "12:30", "17:00")
+    wait(1m)
+
+    mails = since.outgoing_calls("MAIL Riaan@example.com")
+    expect mails.size == 1 and since.outgoing_calls("MAIL").size == 1
+    expect last_as_reply(mails).contains("Finish it or undo it before then.")
+  })
+}
+
+test "a developer who has been disabled gets no mail" with scenarios {
+  play(() => {
+    (Packhouse { pieter, cartons, .. }, _) = booked_for_noon()
+    disable("Thandi")
+    since = checkpoint()
+    pack(pieter, cartons, 1, "12:30", "17:00")
+    wait(1m)
+    expect since.outgoing_calls("MAIL").is_empty()
+  })
+}
+
+type Meanwhile = server_restarts | developer_leaves | run_is_removed
+
+test "a mail that's held up is sent later, unless its developer or its flag has gone"
+    with scenarios {
+  play(() => {
+    (Packhouse { pieter, cartons, .. }, _) = booked_for_noon()
+    set_peer("smtp", :down)
+    pack(pieter, cartons, 1, "12:30", "17:00")
+    wait(10s)
+    meanwhile = each(Meanwhile.server_restarts, :developer_leaves, :run_is_removed)
+    match meanwhile {
+      :server_restarts => {
+        kill()
+        start([])
+      }
+      :developer_leaves => disable("Thandi")
+      :run_is_removed =>
+        pieter.send(Server.runs.remove(Seen.of(pieter.send(Server.runs.list())[0])))
+    }
+
+    since = checkpoint()
+    set_peer("smtp", :ok)
+    wait(5m)
+    expect since.outgoing_calls("MAIL").size == if meanwhile is :server_restarts { 1 } else { 0 }
   })
 }

@@ -19,6 +19,11 @@ pub fn developer(name: Str = "Thandi") -> TestClient { invited(name, :developer)
 pub fn supervisor(name: Str = "Pieter") -> TestClient { invited(name, :supervisor).0 }
 pub fn viewer() -> TestClient { invited("Vusi").0 }
 
+pub fn disable(name: Str) {
+  admin = manager()
+  admin.send(Server.people.set_disabled(id_of(admin, name), true))
+}
+
 fn id_of(staff: TestClient, name: Str) -> Text {
   everyone = staff.send(Server.people.list())
   copy (everyone.first_where(it => it.email == "{name}@example.com") else panic("not listed")).id
