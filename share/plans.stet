@@ -68,7 +68,8 @@ pub fn held_time(plan: Plan, stage: Stage, now: Minute) -> Span? {
     match stage {
       :booked(start) => held.from == start and held.to == start + install + undo
       :installing(start) => held.from == start and held.to == max(start + install, now) + undo
-      :undoing(start, since) => held.from == start and held.to == max(max(start, since) + undo, now + 1)
+      :undoing(start, since) =>
+        held.from == start and held.to == max(max(start, since) + undo, now + 1)
       else => false
     }
   }

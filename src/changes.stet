@@ -31,7 +31,8 @@ pub data ListedChange {
 
 pub fn listed(db: State, id: Str, change: Change, now: Minute) -> ListedChange {
   claim result.clashes.is_empty() != flags.is_flagged(db, change, now)
-  claim (result.status is :flagged) == (change.stage is :booked(_) and flags.is_flagged(db, change, now))
+  claim (result.status is :flagged)
+    == (change.stage is :booked(_) and flags.is_flagged(db, change, now))
 
   Change { revision, plan, stage, owner_id } = change
   clashes = flags.clashes(db, change, now).map(run => runs.packing(db, run))

@@ -2,11 +2,13 @@
 import calls { Edit, Seen }
 import time { Date, TimeOfDay }
 import server/backend { Now, Tx, User }
+import server/store
 import ../share/clock
 import ../share/spans { Minute, Span }
 import ./access
+import ./roles
 import ./schedule
-import ./state { Run, State }
+import ./state { Changes, Line, Run, Runs, State }
 
 pub type Days = Int where 1 <= it <= 14, "Choose from 1 to 14 days."
 
@@ -56,8 +58,41 @@ export query list(_: User, now: Now, db: State) -> List<ListedRun> {
   found.sorted_by(run => run.span.from)
 }
 
+// A run is accepted if it's on a listed line, isn't over, is at most 366 days away, and overlaps no
+// other on its line. This isn't given the changes, so the claims that use it show that no change
+// can have a run refused.
+spec fn is_acceptable(
+  lines: store.Table<Text, Line>,
+  runs: Runs,
+  run: Run,
+  ends_after: Minute,
+  replaces: Run?,
+) -> Bool {
+  lines.row(run.line_id) is not none
+    and ends_after < run.span.to
+    and run.span.from <= ends_after + 366 * 24 * 60
+    and every id: Text {
+      if runs.row(id) is some(other) and other.line_id == run.line_id and some(other) != replaces {
+        other.span.to <= run.span.from or run.span.to <= other.span.from
+      }
+    }
+}
+
+spec fn is_planner(tx: Tx) -> Bool { roles.with_rank(tx.role) is :supervisor | :manager }
+
 // Adds the same run on each of `days` days in a row.
 export mutation add(_: User, edit db: State, edit tx: Tx, details: RunDetails, days: Days) {
+  claim succeeds
+    == (is_planner(old tx) and every day in 0..days {
+      is_acceptable(
+        old db.lines,
+        old db.runs,
+        details.run(days_later: day),
+        clock.minute_of(old tx.now),
+        none,
+      )
+    })
+
   access.permit(tx, :plan_runs)
   now = clock.minute_of(tx.now)
   for day in 0..days {
@@ -94,6 +129,8 @@ export mutation remove(_: User, edit db: State, edit tx: Tx, seen: Seen<ListedRu
 
 // This catches slips of the hand. It never looks at changes, since packing comes first.
 fn check_run(db: State, run: Run, ends_after: Minute, replaces: Run?) {
+  claim succeeds == is_acceptable(db.lines, db.runs, run, ends_after, replaces)
+
   line = db.lines.get(run.line_id) else fail calls.invalid("That line has been removed.")
   if run.span.to <= ends_after {
     fail calls.invalid("That run would already be over. Check its date.")
@@ -107,5 +144,38 @@ fn check_run(db: State, run: Run, ends_after: Minute, replaces: Run?) {
     if other.line_id == run.line_id and some(other) != replaces {
       fail calls.invalid("{line.name} already has a run on {clock.span_text(other.span)}.")
     }
+  }
+}
+
+// ## Packing comes first
+
+pub type RunEdit = update(id: Text, details: Edit<RunDetails>) | remove(Seen<ListedRun>)
+
+// Nothing calls this, but it's proved for all of its arguments: whether a run can be edited or
+// removed is the same whatever changes there are. `add` has a claim of its own.
+pub fn edits_ignore_changes(
+  user: User,
+  db: State,
+  tx: Tx,
+  call: RunEdit,
+  other_changes: Changes,
+) -> Bool fails nothing {
+  claim result
+
+  var other = copy db
+  other.changes = copy other_changes
+  is_accepted(user, copy db, copy tx, call) == is_accepted(user, other, copy tx, call)
+}
+
+fn is_accepted(user: User, take db: State, take tx: Tx, call: RunEdit) -> Bool {
+  // allow(lost-edit): This is a dry run.
+  make_edit(user, edit db, edit tx, call) catch _ { return false }
+  true
+}
+
+fn make_edit(user: User, edit db: State, edit tx: Tx, call: RunEdit) {
+  match call {
+    :update(id, details) => _ = update(user, edit db, edit tx, id, details)
+    :remove(seen) => remove(user, edit db, edit tx, seen)
   }
 }

@@ -19,6 +19,11 @@ pub fn pack(person: TestClient, line_id: Str, day: Int, starts: Str, ends: Str) 
   person.send(Server.runs.add(lemons(line_id, day, starts, ends), 1))
 }
 
+fn move_run(person: TestClient, run: ListedRun, day: Int, starts: Str, ends: Str) {
+  moved = lemons(run.details.line_id, day, starts, ends)
+  _ = person.send(Server.runs.update(run.id, Edit.of(run.details, moved)))
+}
+
 test "a supervisor enters two night shifts, edits one and removes the other"
     with scenarios, test_tabs {
   play(() => {
@@ -78,6 +83,40 @@ test "a run that's over, far off or entered twice is refused, with all of its da
     expect pieter.send(Server.runs.add(lemons(cartons, 2, "06:00", "17:00"), 5)) fails e
       and e.message == "Cartons already has a run on Thu 4 Mar, 16:00–20:00."
     expect pieter.send(Server.runs.list()).size == 1
+  })
+}
+
+test "a run can be entered or moved up to 366 days ahead, and not a minute more" with scenarios {
+  play(() => {
+    Packhouse { pieter, cartons, .. } = packhouse()
+    last = RunDetails {
+      ..lemons(cartons, 1, "11:00", "17:00"),
+      date: Date.of(2028, 3, 1) else never,
+    }
+
+    too_far = RunDetails { ..last, starts: o_clock("11:01") }
+    expect pieter.send(Server.runs.add(too_far, 1)) fails e and e.message.contains("a year away")
+    expect pieter.send(Server.runs.add(last, 2)) fails e and e.message.contains("a year away")
+
+    pieter.send(Server.runs.add(last, 1))
+    [run] = pieter.send(Server.runs.list()) else never
+    expect pieter.send(Server.runs.update(run.id, Edit.of(last, too_far))) fails e
+      and e.message.contains("a year away")
+  })
+}
+
+test "a run can only be given an end that has passed if it has begun, and then only today"
+    with scenarios {
+  play(() => {
+    Packhouse { pieter, cartons, bagging, .. } = packhouse()
+    pack(pieter, cartons, 2, "11:00", "17:00")
+    pack(pieter, bagging, 2, "11:01", "17:00")
+    wait(24h)
+    [begun, coming] = pieter.send(Server.runs.list()) else never
+    expect move_run(pieter, coming, 2, "06:00", "11:00") fails e and e.message.contains("be over")
+    expect move_run(pieter, begun, 1, "18:00", "00:00") fails e and e.message.contains("be over")
+    move_run(pieter, coming, 2, "06:00", "11:01")
+    move_run(pieter, begun, 1, "18:00", "00:01")
   })
 }
 
