@@ -67,21 +67,27 @@ pub fn held_time(plan: Plan, stage: Stage, now: Minute) -> Span? {
   claim if result is some(held) {
     match stage {
       :booked(start) => held.from == start and held.to == start + install + undo
-      :installing(start) => held.from == start and held.to == max(start + install, now) + undo
+      :installing(start) =>
+        held.from == min(start, now) and held.to == max(start + install, now) + undo
       :undoing(start, since) =>
-        held.from == start and held.to == max(max(start, since) + undo, now + 1)
+        held.from == min(start, now) and held.to == max(max(start, since) + undo, now + 1)
       else => false
     }
+  }
+
+  // A system that's being worked on is never free, even if the clock has been set back.
+  claim if stage is :installing(_) | :undoing(_, _) {
+    result is some(held) and held.from <= now < held.to
   }
 
   match stage {
     :booked(start) => plan.slot(start)
     :installing(start) => Span {
-      from: start,
+      from: min(start, now),
       to: max(plan.slot(start).to, now + plan.undo_minutes),
     }
     :undoing(start, since) => Span {
-      from: start,
+      from: min(start, now),
       to: max(max(start, since) + plan.undo_minutes, now + 1),
     }
     else => none

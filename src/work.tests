@@ -171,6 +171,21 @@ test "a change that's being undone holds its system for all of its minutes for u
   })
 }
 
+test "a change that's under way keeps its system if the clock is set back to before it began"
+    with scenarios {
+  play(() => {
+    (Packhouse { thandi, pieter, cartons, grading, .. }, first) = booked_for_noon()
+    second = describe(thandi, [grading])
+    book_at(thandi, second, march(1, "11:00"))
+    wait(90m)
+    begin(thandi, first)
+    scenarios.move_clock(-90m)
+    expect begin(thandi, second) fails e and e.message.contains("on the same system")
+    pack(pieter, cartons, 1, "11:00", "11:30")
+    expect look_up(thandi, first).clashes.size == 1
+  })
+}
+
 // ## Through the page
 
 test "a supervisor is warned of a change, and their run flags it on its developer's screen"
