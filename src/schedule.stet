@@ -16,6 +16,27 @@ pub spec fn is_quiet(runs: Runs, systems: Systems, plan: Plan, span: Span) -> Bo
   }
 }
 
+pub spec fn share_a_system(one: Plan, other: Plan) -> Bool {
+  any id in one.system_ids { other.system_ids.has(id) }
+}
+
+// Likewise, no change but the one with this id holds one of the plan's systems during `span`.
+pub spec fn is_unheld(changes: Changes, id: Str, plan: Plan, span: Span, now: Minute) -> Bool {
+  every other_id: Text {
+    if other_id != id
+        and changes.row(other_id) is some(other)
+        and share_a_system(other.plan, plan)
+        and plans.held_time(other.plan, other.stage, now) is some(held) {
+      held.to <= span.from or span.to <= held.from
+    }
+  }
+}
+
+// Neither a run nor another change needs one of the plan's systems during `span`.
+pub spec fn is_clear(db: State, id: Str, plan: Plan, span: Span, now: Minute) -> Bool {
+  is_quiet(db.runs, db.systems, plan, span) and is_unheld(db.changes, id, plan, span, now)
+}
+
 pub fn runs_during(runs: Runs, span: Span) -> List<Run> {
   claim every id: Text {
     if runs.row(id) is some(run) and run.span.overlaps(span) { result.has(run) }
@@ -46,11 +67,35 @@ pub fn runs_in_the_way(runs: Runs, systems: Systems, plan: Plan, span: Span) -> 
 
 // Returns the changes that haven't ended, with their ids.
 pub fn open_changes(changes: Changes) -> List<(Text, Change)> {
+  claim every id: Text {
+    if changes.row(id) is some(change) and change.stage.ended_at() is none {
+      result.has((id, change))
+    }
+  }
+
+  claim every found in result {
+    changes.row(found.0) == found.1 and found.1.stage.ended_at() is none
+  }
+
   changes.all_with_key(it => it.phase, "open").to_list()
 }
 
 // Returns the open changes, besides the one with this id, that touch any of the plan's systems.
 pub fn rivals(changes: Changes, id: Str, plan: Plan) -> List<Change> {
+  claim every other_id: Text {
+    if other_id != id
+        and changes.row(other_id) is some(other)
+        and other.stage.ended_at() is none
+        and share_a_system(other.plan, plan) {
+      result.has(other)
+    }
+  }
+
+  claim every other in result {
+    share_a_system(other.plan, plan)
+      and any other_id: Text { other_id != id and changes.row(other_id) == other }
+  }
+
   others = open_changes(changes).filter(((other_id, _)) => other_id != id)
   others.map(((_, other)) => other).filter(other => other.plan.shares_a_system(plan))
 }
@@ -62,6 +107,8 @@ pub fn changes_in_the_way(
   span: Span,
   now: Minute,
 ) -> List<Change> {
+  claim result.is_empty() == is_unheld(changes, id, plan, span, now)
+
   rivals(changes, id, plan)
     .filter(other => other.held_time(now) is some(held) and held.overlaps(span))
 }

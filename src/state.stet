@@ -11,6 +11,7 @@ import ./alerts
 import ./change_rules
 import ./flags
 import ./history
+import ./promises
 import ./roles { Role }
 
 // A form shows the message that follows each `where`.
@@ -176,7 +177,9 @@ pub State is saved_state.Stored {
       change_rules.is_booked_alone(after, id, was, change, now)
     })
 
-    tx.guard_rule("two changes to a system aren't booked for the same time", booked_alone)
+    kept_booked_alone =
+      tx.keeps_rule("two changes to a system aren't booked for the same time", booked_alone)
+    proved require kept_booked_alone
 
     started_in_quiet = changes.all_changes(before.changes, (_, was, change) => {
       change_rules.is_started_in_quiet_time(after, was, change, now)
@@ -189,7 +192,9 @@ pub State is saved_state.Stored {
       change_rules.is_started_alone(after, id, was, change)
     })
 
-    tx.guard_rule("two changes to a system aren't under way together", started_alone)
+    kept_started_alone =
+      tx.keeps_rule("two changes to a system aren't under way together", started_alone)
+    proved require kept_started_alone
 
     in_order = changes.all_changes(
       before.changes,
@@ -201,5 +206,12 @@ pub State is saved_state.Stored {
     kept_history =
       tx.keeps_rule("the history is never edited", entries.all_old_rows(before.history, _ => false))
     proved require kept_history
+
+    // The rules above share helpers with the mutations, so a slip in one could fool both. These
+    // say what the rules are for, over all of the rows, and never run.
+    if not tx.skips_proof {
+      proved require if promises.are_apart(before.changes) { promises.are_apart(changes) }
+      proved require promises.takes_only_clear_time(before, after, now)
+    }
   }
 }

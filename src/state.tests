@@ -87,6 +87,12 @@ test "two changes to a system aren't booked for the same time" {
   expect is_allowed(:developer, before, db => db.changes.put("new", upgrade(:booked(30))))
 }
 
+test "a change isn't booked in the time that another needs for undoing" {
+  before = with_upgrade(each(:installing(-500), :undoing(-20, 0)))
+  expect not is_allowed(:developer, before, db => db.changes.put("new", upgrade(:booked(9))))
+  expect is_allowed(:developer, before, db => db.changes.put("new", upgrade(:booked(10))))
+}
+
 test "a change is never started with a run in its way" {
   expect may_move(:booked(10), :installing(0))
   expect not may_move(:booked(71), :installing(0))

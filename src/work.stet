@@ -7,7 +7,7 @@ import ../share/spans { Minute, Span }
 import ./bookings
 import ./changes { SeenChange }
 import ./runs { Packing }
-import ./schedule { is_quiet }
+import ./schedule { is_clear, is_quiet }
 import ./state { Change, State }
 
 const minutes_early = 15
@@ -21,9 +21,7 @@ fn start_obstacle(db: State, id: Str, change: Change, now: Minute) -> Text? {
         <= now
         < booked_for + change.plan.install_minutes + change.plan.undo_minutes
       and is_quiet(db.runs, db.systems, change.plan, change.plan.slot(booked_for))
-      and is_quiet(db.runs, db.systems, change.plan, change.plan.slot(now))
-      and schedule.changes_in_the_way(db.changes, id, change.plan, change.plan.slot(now), now)
-        .is_empty())
+      and is_clear(db, id, change.plan, change.plan.slot(now), now))
 
   :booked(from) = change.stage else return "Only a booked change can be started."
   plan = change.plan

@@ -1,0 +1,58 @@
+// The harm that `State.rules` is there to prevent. Each of these is proved of every mutation, and
+// uses none of the mutations' searches.
+import ../share/spans { Minute }
+import ./flags { is_flagged }
+import ./schedule { is_clear, share_a_system }
+import ./state { Change, Changes, State }
+
+// No two changes to one system are booked for the same minute, or under way together.
+pub spec fn are_apart(changes: Changes) -> Bool {
+  every id: Text {
+    every other_id: Text {
+      if id != other_id and changes.row(id) is some(one) and changes.row(other_id) is some(other) {
+        not (share_a_system(one.plan, other.plan) and are_at_once(one, other))
+      }
+    }
+  }
+}
+
+spec fn are_at_once(one: Change, other: Change) -> Bool {
+  match (one.stage, other.stage) {
+    (:booked(start), :booked(other_start)) => start
+        < other_start + other.plan.install_minutes + other.plan.undo_minutes
+      and other_start < start + one.plan.install_minutes + one.plan.undo_minutes
+    (:installing(_) | :undoing(_, _), :installing(_) | :undoing(_, _)) => true
+    else => false
+  }
+}
+
+pub proof fn changes_begin_apart() { claim are_apart(State {}.changes) }
+
+// A change is only booked or started in time that's clear, and isn't started while it's flagged.
+pub spec fn takes_only_clear_time(before: State, after: State, now: Minute) -> Bool {
+  every id: Text {
+    if after.changes.row(id) is some(change) {
+      was = before.changes.row(id)
+      plan = change.plan
+      match change.stage {
+        :booked(start) => if not (was is some(earlier) and is_same_booking(earlier, change)) {
+          start >= now and is_clear(after, id, plan, plan.slot(start), now)
+        }
+        :installing(_) | :undoing(_, _) => if was?.stage
+            is not some(:installing(_) | :undoing(_, _)) {
+          was is some(earlier)
+            and not is_flagged(before, earlier, now)
+            and is_clear(after, id, plan, plan.slot(now), now)
+        }
+        else => true
+      }
+    }
+  }
+}
+
+spec fn is_same_booking(one: Change, other: Change) -> Bool {
+  one.stage == other.stage
+    and one.plan.system_ids == other.plan.system_ids
+    and one.plan.install_minutes == other.plan.install_minutes
+    and one.plan.undo_minutes == other.plan.undo_minutes
+}
