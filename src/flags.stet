@@ -8,7 +8,7 @@ import ../share/spans { Minute, Span }
 import ./account
 import ./runs { Days }
 import ./schedule
-import ./state { Change, Run, State }
+import ./state { Change, Run, Runs, State }
 
 pub spec fn is_flagged(db: State, change: Change, now: Minute) -> Bool {
   plans.held_time(change.plan, change.stage, now) is some(held)
@@ -23,6 +23,9 @@ pub fn clashes(db: State, change: Change, now: Minute) -> List<Run> {
   }
 
   claim result.is_empty() != is_flagged(db, change, now)
+  claim if plans.held_time(change.plan, change.stage, now) is some(time_held) {
+    schedule.are_those_in_the_way(result, db.runs, db.systems, change.plan, time_held)
+  }
 
   held = change.held_time(now) else return []
   schedule.runs_in_the_way(db.runs, db.systems, change.plan, held)
@@ -67,10 +70,34 @@ export query landings(
   found
 }
 
+// No run on this line overlaps the time that's held by a change to this system.
+pub spec fn flags_nothing(db: State, system_id: Str, line_id: Str, now: Minute) -> Bool {
+  every id: Text {
+    if db.changes.row(id) is some(change) and change.plan.system_ids.has(system_id) {
+      is_still_for(db.runs, line_id, change, now)
+    }
+  }
+}
+
+spec fn is_still_for(runs: Runs, line_id: Str, change: Change, now: Minute) -> Bool {
+  held = plans.held_time(change.plan, change.stage, now) else return true
+  every id: Text {
+    if runs.row(id) is some(run) and run.line_id == line_id { not run.span.overlaps(held) }
+  }
+}
+
 // Refuses to take a line off a system while one of its runs is holding up a change to that system.
 // A developer could otherwise clear the flag that way.
 pub fn check_can_unlink(db: State, system_id: Str, line_id: Str, now: Minute) {
-  for (_, change) in schedule.open_changes(db.changes) {
+  proved require db.systems.row(system_id) is some(system) and system.line_ids.has(line_id)
+  claim succeeds == flags_nothing(db, system_id, line_id, now)
+
+  open = schedule.open_changes(db.changes)
+  for done, (_, change) in open {
+    invariant every earlier in open[..done] {
+      if earlier.1.plan.system_ids.has(system_id) { is_still_for(db.runs, line_id, earlier.1, now) }
+    }
+
     if change.plan.system_ids.has(system_id)
         and clashes(db, change, now).any(run => run.line_id == line_id) {
       fail calls.invalid(

@@ -43,6 +43,11 @@ test "adding a line to a system flags its changes, and taking it off can't clear
     expect look_up(thandi, id).status is :flagged
     expect thandi.send(Server.systems.update(grading, Edit.of(both_lines, one_line))) fails e
       and e.message.contains("A run on Bagging overlaps “Upgrade”")
+
+    // Cartons has no run then, so that can come off.
+    other_line = SystemDetails { ..one_line, line_ids: [bagging] }
+    _ = thandi.send(Server.systems.update(grading, Edit.of(both_lines, other_line)))
+    expect look_up(thandi, id).status is :flagged
   })
 }
 

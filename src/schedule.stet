@@ -16,6 +16,29 @@ pub spec fn is_quiet(runs: Runs, systems: Systems, plan: Plan, span: Span) -> Bo
   }
 }
 
+// `found` has every saved run that keeps `span` from being quiet, and no other.
+pub spec fn are_those_in_the_way(
+  found: [Run],
+  runs: Runs,
+  systems: Systems,
+  plan: Plan,
+  span: Span,
+) -> Bool {
+  has_each = every id: Text {
+    if runs.row(id) is some(run) and is_in_the_way(run, systems, plan, span) { found.has(run) }
+  }
+
+  has_each and every run in found {
+    is_in_the_way(run, systems, plan, span) and any id: Text { runs.row(id) == run }
+  }
+}
+
+spec fn is_in_the_way(run: Run, systems: Systems, plan: Plan, span: Span) -> Bool {
+  run.span.overlaps(span) and any id in plan.system_ids {
+    systems.row(id) is some(system) and system.line_ids.has(run.line_id)
+  }
+}
+
 pub spec fn share_a_system(one: Plan, other: Plan) -> Bool {
   any id in one.system_ids { other.system_ids.has(id) }
 }
@@ -61,6 +84,7 @@ pub fn reliant_lines(db: State, plan: Plan) -> List<Text> {
 
 pub fn runs_in_the_way(runs: Runs, systems: Systems, plan: Plan, span: Span) -> List<Run> {
   claim result.is_empty() == is_quiet(runs, systems, plan, span)
+  claim are_those_in_the_way(result, runs, systems, plan, span)
 
   runs_during(runs, span).filter(run => relies_on(systems, run.line_id, plan.system_ids))
 }

@@ -13,6 +13,7 @@ import ./flags
 import ./history
 import ./promises
 import ./roles { Role }
+import ./system_rules
 
 // A form shows the message that follows each `where`.
 pub type UserName = Text
@@ -165,6 +166,29 @@ pub State is saved_state.Stored {
     proved require kept_changes
 
     now = clock.minute_of(tx.now)
+    lines_stay_on = systems.all_changes(before.systems, (id, was, system) => {
+      system_rules.keeps_flagging_lines(before, id, was, system, now)
+    })
+
+    kept_lines_on =
+      tx.keeps_rule("a line stays on a system while it flags a change to it", lines_stay_on)
+    proved require kept_lines_on
+
+    systems_stay = systems.all_changes(
+      before.systems,
+      (id, _, system) => system is not none or system_rules.is_untouched(changes, id),
+    )
+    kept_systems = tx.keeps_rule("a system that an open change touches isn't removed", systems_stay)
+    proved require kept_systems
+
+    are_listed = changes.all_new_values(
+      before.changes,
+      change => change.plan.system_ids,
+      ids => ids.all(id => systems.has(id)),
+    )
+    kept_listed = tx.keeps_rule("a change is only to systems that are listed", are_listed)
+    proved require kept_listed
+
     booked_in_quiet = changes.all_changes(before.changes, (_, was, change) => {
       change_rules.is_booked_in_quiet_time(after, was, change, now)
     })
@@ -212,6 +236,7 @@ pub State is saved_state.Stored {
     if not tx.skips_proof {
       proved require if promises.are_apart(before.changes) { promises.are_apart(changes) }
       proved require promises.takes_only_clear_time(before, after, now)
+      proved require promises.keeps_flags(before, after, now)
     }
   }
 }

@@ -67,6 +67,35 @@ fn may_move(from: Stage, to: Stage) -> Bool {
   is_allowed(:developer, with_upgrade(from), db => db.changes.put("upgrade", upgrade(to)))
 }
 
+fn unlink(edit db: State) {
+  db.systems.put("labels", System { name: "Labels", purpose: "", line_ids: [] })
+}
+
+test "a line stays on a system while it flags a change to it" {
+  expect is_allowed(:developer, with_upgrade(:booked(70)), unlink)
+  flagged = with_upgrade(each(:booked(71), :installing(71), :undoing(71, 91)))
+  expect not Role.all.any(role => is_allowed(role, flagged, unlink))
+}
+
+test "one mutation can't take a line off a system and start the change that it flags" {
+  expect not is_allowed(:developer, with_upgrade(:booked(71)), db => {
+    unlink(edit db)
+    db.changes.put("upgrade", upgrade(:installing(0)))
+  })
+}
+
+test "a system that an open change touches isn't removed" {
+  expect who_may(db => db.systems.remove("labels")).is_empty()
+  expect is_allowed(:developer, with_upgrade(:cancelled(0)), db => db.systems.remove("labels"))
+}
+
+test "a change is only to systems that are listed" {
+  var stray = upgrade(:unbooked)
+  stray.plan.system_ids = ["labels", "gone"]
+  id = each("new", "upgrade")
+  expect who_may(db => db.changes.put(id, stray)).is_empty()
+}
+
 test "a change is never booked over a run, or in the past" {
   expect [-1, 0, 70, 71, 199, 200].filter(start => may_move(:unbooked, :booked(start)))
     == [0, 70, 200]

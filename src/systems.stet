@@ -37,8 +37,12 @@ export mutation update(
 ) -> SystemDetails {
   saved = access.system(db, tx, id)
   system = checked(db, id, details.over(SystemDetails(saved)))
-  for line_id in saved.line_ids.filter(it => not system.line_ids.has(it)) {
-    flags.check_can_unlink(db, id, line_id, clock.minute_of(tx.now))
+  now = clock.minute_of(tx.now)
+  dropped = saved.line_ids.filter(it => not system.line_ids.has(it))
+  for done, line_id in dropped {
+    invariant every earlier in dropped[..done] { flags.flags_nothing(db, id, earlier, now) }
+
+    flags.check_can_unlink(db, id, line_id, now)
   }
 
   db.systems.put(id, system)
