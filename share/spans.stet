@@ -63,6 +63,6 @@ spec fn is_free(from: Int, to: Int, busy: [Span]) -> Bool {
   every span in busy { span.to <= from or to <= span.from }
 }
 
-spec fn is_offered(from: Int, to: Int, offered: [Span]) -> Bool {
+pub spec fn is_offered(from: Int, to: Int, offered: [Span]) -> Bool {
   any gap in offered { gap.from <= from and to <= gap.to }
 }

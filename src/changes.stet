@@ -8,6 +8,7 @@ import ./access
 import ./account
 import ./bookings
 import ./flags
+import ./roles
 import ./runs { Packing }
 import ./schedule
 import ./state { Change, State }
@@ -47,6 +48,16 @@ pub fn listed(db: State, id: Str, change: Change, now: Minute) -> ListedChange {
     owner: account.name_of(db, owner_id),
     systems: plan.system_ids.map(it => db.system_name(it)),
     lines: schedule.reliant_lines(db, plan).map(it => db.line_name(it)),
+  }
+}
+
+// This is none unless the caller is a developer, and the change is still as they saw it.
+pub spec fn to_act_on(db: State, tx: Tx, seen: Seen<SeenChange>) -> Change? {
+  saved = try db.changes.row(seen.value.id)
+  if roles.with_rank(tx.role) is :developer and saved.revision == seen.value.revision {
+    saved
+  } else {
+    none
   }
 }
 

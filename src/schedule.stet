@@ -144,6 +144,18 @@ pub fn gaps_for(db: State, id: Str, plan: Plan, window: Span, now: Minute) -> Li
   }
 
   claim every gap in result { is_quiet(db.runs, db.systems, plan, gap) }
+  claim every gap in result {
+    window.covers(gap) and is_unheld(db.changes, id, plan, gap, now)
+  }
+
+  // Offering nothing would meet those claims, so this one says that no clear time is missed.
+  claim every slot: Span {
+    if window.covers(slot)
+        and slot.to == slot.from + plan.install_minutes + plan.undo_minutes
+        and is_clear(db, id, plan, slot, now) {
+      spans.is_offered(slot.from, slot.to, result)
+    }
+  }
 
   packing = runs_in_the_way(db.runs, db.systems, plan, window).map(run => run.span)
   changing = rivals(db.changes, id, plan).filter_map(other => other.held_time(now))

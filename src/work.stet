@@ -12,16 +12,18 @@ import ./state { Change, State }
 
 const minutes_early = 15
 
+// The rules would hold if every start were refused, so this says exactly when one is accepted.
+spec fn is_startable(db: State, id: Str, change: Change, now: Minute) -> Bool {
+  plan = change.plan
+  change.stage is :booked(booked_for)
+    and booked_for - 15 <= now < booked_for + plan.install_minutes + plan.undo_minutes
+    and is_quiet(db.runs, db.systems, plan, plan.slot(booked_for))
+    and is_clear(db, id, plan, plan.slot(now), now)
+}
+
 // Returns why the change can't be started at this minute, or none if it can.
 fn start_obstacle(db: State, id: Str, change: Change, now: Minute) -> Text? {
-  // The rules would hold if every start were refused, so this says exactly when one is accepted.
-  claim (result is none)
-    == (change.stage is :booked(booked_for)
-      and booked_for - 15
-        <= now
-        < booked_for + change.plan.install_minutes + change.plan.undo_minutes
-      and is_quiet(db.runs, db.systems, change.plan, change.plan.slot(booked_for))
-      and is_clear(db, id, change.plan, change.plan.slot(now), now))
+  claim (result is none) == is_startable(db, id, change, now)
 
   :booked(from) = change.stage else return "Only a booked change can be started."
   plan = change.plan
@@ -57,6 +59,10 @@ export query outlook(_: User, now: Now, db: State, id: Text) -> Outlook {
 
 // Whoever starts a change becomes its owner, so that a supervisor knows whom to call.
 export mutation start(_: User, edit db: State, edit tx: Tx, seen: Seen<SeenChange>) {
+  claim succeeds
+    == (changes.to_act_on(old db, old tx, seen) is some(saved)
+      and is_startable(old db, seen.value.id, saved, clock.minute_of(old tx.now)))
+
   (id, change, now) = (seen.value.id, changes.as_seen(db, tx, seen), clock.minute_of(tx.now))
   if start_obstacle(db, id, change, now) is some(reason) { fail calls.invalid(reason) }
   db.changes.put(id, Change { ..change.moved_to(:installing(now)), owner_id: tx.user_id })
@@ -64,6 +70,8 @@ export mutation start(_: User, edit db: State, edit tx: Tx, seen: Seen<SeenChang
 
 // No run holds this up, since the line needs its system back.
 export mutation begin_undoing(_: User, edit db: State, edit tx: Tx, seen: Seen<SeenChange>) {
+  claim succeeds == (changes.to_act_on(old db, old tx, seen)?.stage is some(:installing(_)))
+
   change = changes.as_seen(db, tx, seen)
   :installing(from) = change.stage else fail calls.invalid("That change isn't being installed.")
   db.changes.put(seen.value.id, change.moved_to(:undoing(from, clock.minute_of(tx.now))))
@@ -71,6 +79,9 @@ export mutation begin_undoing(_: User, edit db: State, edit tx: Tx, seen: Seen<S
 
 // Marks a change installed or undone, whichever it was being, and frees its systems.
 export mutation finish(_: User, edit db: State, edit tx: Tx, seen: Seen<SeenChange>) {
+  claim succeeds
+    == (changes.to_act_on(old db, old tx, seen)?.stage is some(:installing(_) | :undoing(_, _)))
+
   (change, now) = (changes.as_seen(db, tx, seen), clock.minute_of(tx.now))
   outcome: Stage = match change.stage {
     :installing(from) => :installed(time_taken(from, now))
