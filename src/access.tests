@@ -1,11 +1,20 @@
 import calls { Edit, Seen }
 import server/access_test { Customer }
-import server/scenarios { TestClient, anonymous }
-import server/two_worlds
+import server/scenarios { Reply, TestClient, anonymous, as_user, checkpoint }
+import server/two_worlds { Worlds }
+import ../share/clock { march }
+import ./account { mailed_code }
+import ./bookings { book_at }
+import ./changes { describe, seen_now }
 import ./main { play }
-import ./people { developer, invited, manager, supervisor }
-import ./runs { lemons, pack }
+import ./people { developer, invited, manager, supervisor, viewer }
+import ./runs { ListedRun, lemons, pack }
+import ./systems { Packhouse, packhouse }
+import ./work { Step }
+import ./flags
 import ./lines
+import ./reset
+import ./sample
 
 // Everyone works on the same calendar, so every route is shared. This finds each export by itself,
 // and fails if a role can use one that isn't listed for it below.
@@ -20,13 +29,77 @@ test "only a manager can tell what a member's email address is" with scenarios {
   set_time_limit(5m)
   two_worlds.run(play, worlds => {
     (admin, (bo, _)) = (manager(), invited("bo"))
+    outsiders = [bo, anonymous()]
     _ = worlds.secretly_either(
       owner: admin,
-      outsiders: [bo, anonymous()],
+      outsiders: outsiders,
       () => admin.post_call(Server.people.invite("Ann", "ann@example.com", :viewer)),
       () => admin.post_call(Server.people.invite("Ann", "amy@example.com", :viewer)),
     )
+
+    try_other_routes(outsiders, admin, admin.send(Server.lines.add("Cartons")))
   })
+}
+
+test "nor does an email address show to those who work with its owner" with scenarios {
+  set_time_limit(5m)
+
+  // The outsiders are given every word in the scene, so they'd sign in with Ann's own password. The
+  // scene tries that route with a wrong one instead.
+  two_worlds.run(play, worlds => work_with_ann(edit worlds), except: [
+    "POST /_calls/account/sign_in",
+  ])
+}
+
+fn work_with_ann(edit worlds: Worlds) {
+  Packhouse { thandi, pieter, cartons, grading, .. } = packhouse()
+  (admin, outsiders) = (manager(), [pieter, thandi])
+  signing_in = worlds.secretly_either(
+    owner: admin,
+    outsiders: outsiders,
+    () => join_as_ann(admin, "ann"),
+    () => join_as_ann(admin, "amy"),
+  )
+
+  // With changes of her own, Ann is named in each reply that names anyone.
+  ann = as_user("ann").with_login(signing_in)
+  (due, flagged) = (describe(ann, [copy grading]), describe(ann, [grading]))
+  book_at(ann, due, march(1, "11:05"))
+  book_at(ann, flagged, march(2, "09:00"))
+  try_other_routes(outsiders, admin, cartons)
+  for person in outsiders {
+    _ = person.post_call(Server.account.sign_in("ann@example.com", "a-wrong-one"))
+    for id in [due, flagged] {
+      for step in Step.all { _ = person.post_call(step.call(seen_now(ann, id))) }
+    }
+  }
+}
+
+// Ann joins as a developer, with an address that begins with `mailbox`, and signs in.
+fn join_as_ann(admin: TestClient, mailbox: Str) -> Reply {
+  (since, password) = (checkpoint(), "only-ann-knows")
+  admin.send(Server.people.invite("Ann", "{mailbox}@example.com", :developer))
+  anonymous().send(Server.reset.set_password(mailed_code(mailbox, since), password))
+  anonymous().post_call(Server.account.sign_in("{mailbox}@example.com", password))
+}
+
+// two_worlds can't make up calls for these routes, but it compares the replies to those in a scene.
+// Each run is in the hour from 09:00 on 2 March, and one is left there.
+fn try_other_routes(outsiders: [TestClient], admin: TestClient, line_id: Str) {
+  (extra, longer) = (lemons(line_id, 2, "09:30", "09:40"), lemons(line_id, 2, "09:30", "09:50"))
+  pack(admin, line_id, 2, "09:00", "09:10")
+  for person in outsiders {
+    _ = person.post_call(Server.flags.landings(line_id, extra.date, extra.starts, extra.ends, 1))
+    _ = person.post_call(Server.runs.add(extra, 1))
+    run = last_run(admin)
+    _ = person.post_call(Server.runs.update(run.id, Edit.of(run.details, longer)))
+    _ = person.post_call(Server.runs.remove(Seen.of(last_run(admin))))
+    _ = person.post_call(Server.sample.load())
+  }
+}
+
+fn last_run(person: TestClient) -> ListedRun {
+  copy person.send(Server.runs.list()).last() else never
 }
 
 // Each role is refused all but what's listed for it, so a route that's added later is tested too.

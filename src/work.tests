@@ -1,4 +1,4 @@
-import calls { Edit }
+import calls { Edit, ExportCall }
 import tasks
 import test_tabs { css }
 import server/scenarios { TestClient, kill, wait }
@@ -103,21 +103,29 @@ test "a change that runs late keeps its system until it has been undone" with sc
   })
 }
 
+pub type Step = start | begin_undoing | finish | book | give_up | cancel
+
+pub fn Step.call(self, seen: Seen<SeenChange>) -> ExportCall<()> {
+  match self {
+    :start => Server.work.start(seen)
+    :begin_undoing => Server.work.begin_undoing(seen)
+    :finish => Server.work.finish(seen)
+    :book => Server.bookings.book(seen, march(2, "09:00"))
+    :give_up => Server.bookings.give_up(seen)
+    :cancel => Server.bookings.cancel(seen)
+  }
+}
+
 test "nobody but a developer can do anything to a change" with scenarios {
   play(() => {
     (Packhouse { pieter, .. }, id) = booked_for_noon()
     wait(1h)
     (seen, plan) = (seen_now(pieter, id), look_up(pieter, id).plan)
-    steps = [
-      Server.work.start(seen),
-      Server.work.begin_undoing(seen),
-      Server.work.finish(seen),
-      Server.bookings.book(seen, march(2, "09:00")),
-      Server.bookings.give_up(seen),
-      Server.bookings.cancel(seen),
-    ]
     for person in [pieter, manager(), viewer()] {
-      for step in steps { expect person.send(step) fails e and e.kind is :forbidden }
+      for step in Step.all {
+        expect person.send(step.call(seen)) fails e and e.kind is :forbidden
+      }
+
       expect person.send(Server.changes.update(id, Edit.of(plan, plan))) fails e
         and e.kind is :forbidden
     }
