@@ -1,20 +1,22 @@
 import calls { Edit, Seen }
+import test_tabs
 import server/access_test { Customer }
-import server/scenarios { Reply, TestClient, anonymous, as_user, checkpoint }
+import server/scenarios { Reply, TestClient, anonymous, as_user, checkpoint, wait }
 import server/two_worlds { Worlds }
 import ../share/clock { march }
 import ./account { mailed_code }
 import ./bookings { book_at }
 import ./changes { describe, seen_now }
 import ./main { play }
-import ./people { developer, invited, manager, supervisor, viewer }
+import ./people { developer, disable, invited, manager, supervisor, viewer }
 import ./runs { ListedRun, lemons, pack }
-import ./systems { Packhouse, packhouse }
-import ./work { Step }
+import ./systems { Packhouse, add_system, packhouse }
+import ./work { Step, booked_for_noon }
 import ./flags
 import ./lines
 import ./reset
 import ./sample
+import ./history
 
 // Everyone works on the same calendar, so every route is shared. This finds each export by itself,
 // and fails if a role can use one that isn't listed for it below.
@@ -23,7 +25,27 @@ test "each role can use only its own routes" with scenarios {
   access_test.run(play, set_up_users, [:shared("/*")])
 }
 
-// The test above lets a `:shared` route send anything. This one plays a scene twice, changing only
+test "someone who is disabled can't read or touch even their own change" with scenarios, test_tabs {
+  play(() => {
+    (Packhouse { thandi, pieter, cartons, .. }, id) = booked_for_noon()
+    (seen, tab) = (seen_now(thandi, id), thandi.open_tab("/changes/{id}"))
+    disable("Thandi")
+    for step in Step.all {
+      expect thandi.send(step.call(seen)) fails e and e.kind is :signed_out
+    }
+
+    expect thandi.send(Server.changes.one(id)) fails e and e.kind is :signed_out
+    expect thandi.send(Server.history.of_change(id)) fails e and e.kind is :signed_out
+    expect anonymous().send(Server.account.sign_in("Thandi@example.com", "a-password")) fails _
+
+    // A page that she left open doesn't go on following it.
+    pack(pieter, cartons, 1, "12:30", "17:00")
+    wait(90s)
+    expect not tab.screen().contains("Lemons")
+  })
+}
+
+// The first test lets a `:shared` route send anything. This one plays a scene twice, changing only
 // a secret, and fails if any route then sends an outsider something different.
 test "only a manager can tell what a member's email address is" with scenarios {
   set_time_limit(5m)
@@ -103,6 +125,8 @@ fn last_run(person: TestClient) -> ListedRun {
 }
 
 // Each role is refused all but what's listed for it, so a route that's added later is tested too.
+const for_visitors = "/_calls/account/sign_in /_calls/reset/* /_calls/session /_calls/sign_out"
+
 const for_everyone = """
   /_calls/account/* /_calls/reset/* /_calls/session /_calls/sign_out /_calls/lines/list
   /_calls/systems/list /_calls/runs/list /_calls/calendar/*
@@ -121,21 +145,22 @@ fn set_up_users(name: Str) -> Customer {
   ((onlooker, _), (signed_out, _)) = (invited("view-{name}"), invited("old-{name}"))
   expect signed_out.post("/_calls/sign_out", "").status() == 204
   (leaver, leaver_id) = invited("left-{name}", :developer)
+  change_id = describe(leaver, [add_system(leaver, "Scales {name}", [])])
+  expect leaver.send(Server.history.of_change(change_id)).size == 1
+  boss.send(Server.people.set_disabled(leaver_id, true))
   use_run_routes(packer, coder.send(Server.lines.add(name)))
   Customer {
     people: [copy coder, copy packer],
     staff: [copy boss],
     staff_only: ["/_calls/people/*"],
     refused: [
-      (
-        signed_out,
-        "/_calls/* except /_calls/account/sign_in /_calls/reset/* /_calls/session /_calls/sign_out",
-      ),
+      (signed_out, "/_calls/* except {for_visitors}"),
+      // One of `leavers` could still use the shared routes, which is all of them.
+      (leaver, "/_calls/* except {for_visitors}"),
       (onlooker, "/_calls/* except {for_everyone}"),
       (coder, "/_calls/* except {for_everyone} {for_developers}"),
       (packer, "/_calls/* except {for_everyone} {for_supervisors}"),
     ],
-    leavers: [(leaver, boss.new_call(Server.people.set_disabled(leaver_id, true)))],
   }
 }
 
