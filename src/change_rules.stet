@@ -55,7 +55,17 @@ pub fn moves_forward(was: Change?, change: Change?) -> Bool {
   earlier = was else return true
   later = change else return false
   if earlier.stage.is_waiting() and later.stage.is_waiting() { return true }
-  earlier.plan == later.plan and is_next_stage(earlier.stage, later.stage)
+  earlier.plan == later.plan
+    and is_next_stage(earlier.stage, later.stage)
+    and (earlier.stage.is_waiting() or started_at(later.stage) == started_at(earlier.stage))
+}
+
+fn started_at(stage: Stage) -> Minute? {
+  match stage {
+    :installing(start) | :undoing(start, _) => start
+    :installed(took) | :undone(took) => took.from
+    else => none
+  }
 }
 
 table is_next_stage(earlier: Stage, later: Stage) -> Bool {

@@ -82,20 +82,33 @@ spec fn is_planner(tx: Tx) -> Bool { roles.with_rank(tx.role) is :supervisor | :
 
 // Adds the same run on each of `days` days in a row.
 export mutation add(_: User, edit db: State, edit tx: Tx, details: RunDetails, days: Days) {
+  spec minute = clock.minute_of(old tx.now)
   claim succeeds
     == (is_planner(old tx) and every day in 0..days {
-      is_acceptable(
-        old db.lines,
-        old db.runs,
-        details.run(days_later: day),
-        clock.minute_of(old tx.now),
-        none,
-      )
+      is_acceptable(old db.lines, old db.runs, details.run(days_later: day), minute, none)
     })
+
+  claim if succeeds {
+    every day in 0..days {
+      any id: Text { db.runs.row(id) == details.run(days_later: day) }
+    }
+  }
 
   access.permit(tx, :plan_runs)
   now = clock.minute_of(tx.now)
   for day in 0..days {
+    // The runs that have been added so far all end before this day's begins.
+    invariant every id: Text {
+      db.runs.row(id) == (old db.runs).row(id)
+        or ((old db.runs).row(id) is none
+          and db.runs.row(id) is some(added)
+          and added.span.to <= details.run().span.from + day * clock.minutes_a_day)
+    }
+
+    invariant every earlier in 0..day {
+      is_acceptable(old db.lines, old db.runs, details.run(days_later: earlier), now, none)
+    }
+
     run = details.run(days_later: day)
     check_run(db, run, ends_after: now, replaces: none)
     db.runs.insert(tx.new_id(), run)
@@ -109,6 +122,11 @@ export mutation update(
   id: Text,
   details: Edit<RunDetails>,
 ) -> RunDetails {
+  claim if succeeds {
+    old db.runs.row(id) is some(was)
+      and db.runs.row(id) == (details.over(RunDetails(was)).run() catch _ { was })
+  }
+
   saved = access.run(db, tx, id)
   run = details.over(RunDetails(saved)).run()
 

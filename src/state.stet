@@ -90,6 +90,13 @@ pub type State {
 pub State is store.Tables
 
 pub fn State.is_empty(self) -> Bool {
+  // A manager may edit the changes while this is true, so there mustn't be any.
+  claim if result {
+    every id: Text {
+      @changes.row(id) is none and @systems.row(id) is none and @lines.row(id) is none
+    }
+  }
+
   @lines.size() == 0 and @systems.size() == 0 and @changes.size() == 0
 }
 
@@ -139,7 +146,7 @@ pub State is saved_state.Stored {
       and systems.all_changes(before.systems, (_, _, _) => false)
     kept_lists = tx.keeps_rule(
       "only developers and managers list systems and lines",
-      same_lists or role.may(:list_systems),
+      same_lists or role is :developer | :manager,
     )
     proved require kept_lists
 

@@ -162,6 +162,13 @@ test "a change only moves forward, and is fixed once started" {
   )
 }
 
+test "a change keeps the minute that it was started at" {
+  from = each(0, 1)
+  expect may_move(:installing(0), :undoing(from, 5)) == (from == 0)
+  expect may_move(:installing(0), :installed(Span { from, to: 30 })) == (from == 0)
+  expect may_move(:undoing(0, 5), :undone(Span { from, to: 30 })) == (from == 0)
+}
+
 test "the history is never edited" {
   var before = packhouse()
   before.history.put("1", Entry { at: 0, user_id: "ann", did: "added a line", change_id: none })
