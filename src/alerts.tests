@@ -14,6 +14,7 @@ test "a developer gets one mail when their change is flagged, and none for other
     since = checkpoint()
     pack(pieter, bagging, 1, "12:00", "17:00")
     pack(pieter, cartons, 1, "12:30", "17:00")
+    pack(pieter, cartons, 1, "12:00", "12:30")  // It's flagged already.
     pack(pieter, cartons, 2, "12:30", "17:00")
     wait(1m)
 

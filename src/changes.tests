@@ -1,7 +1,10 @@
 import calls { Seen }
-import server/scenarios { TestClient }
+import server/scenarios { TestClient, wait }
 import ./main { play }
+import ./people { developer }
+import ./runs { pack }
 import ./systems { Packhouse, packhouse }
+import ./work { Step, booked_for_noon }
 
 // Describes a change that takes an hour: 40 minutes to install, and 20 to undo.
 pub fn describe(person: TestClient, system_ids: List<Text>, title: Str = "Upgrade") -> Text {
@@ -32,4 +35,39 @@ test "only a developer describes a change, and only to systems that exist" with 
     expect describe(pieter, [labels]) fails e and e.kind is :forbidden
     expect describe(thandi, ["gone"]) fails e and e.message.contains("has been removed")
   })
+}
+
+test "a flagged change can be reworded, which keeps its owner and outdates other screens"
+    with scenarios {
+  play(() => {
+    (Packhouse { thandi, pieter, cartons, .. }, id) = booked_for_noon()
+    pack(pieter, cartons, 1, "12:30", "17:00")
+    (seen, plan) = (seen_now(thandi, id), look_up(thandi, id).plan)
+    reworded = Plan { ..plan, title: "New cameras", undo_steps: "Refit the old ones." }
+    _ = developer("Riaan").send(Server.changes.update(id, Edit.of(plan, reworded)))
+
+    change = look_up(thandi, id)
+    expect change.plan == reworded and change.owner == "Thandi" and change.status is :flagged
+    for step in Step.all {
+      expect thandi.send(step.call(seen)) fails e and e.code == "changed_elsewhere"
+    }
+  })
+}
+
+test "the list of ended changes has the latest 200" with scenarios {
+  play(() => {
+    Packhouse { thandi, grading, .. } = packhouse()
+    for number in 1..=201 {
+      if number is 2 | 201 { wait(1m) }
+      id = describe(thandi, [copy grading], title: "{number}")
+      thandi.send(Server.bookings.cancel(seen_now(thandi, id)))
+    }
+
+    titles = thandi.send(Server.changes.ended()).map(change => change.plan.title)
+    expect titles.size == 200 and titles[0] == "201" and not titles.has("1")
+  })
+}
+
+test "installing and undoing each take from 1 to 1,440 minutes" {
+  expect [0, 1, 1_440, 1_441].filter_map(minutes => plans.Minutes.of(minutes)) == [1, 1_440]
 }

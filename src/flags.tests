@@ -7,6 +7,7 @@ import ./changes { describe, look_up }
 import ./main { play }
 import ./runs { lemons, pack }
 import ./systems { Packhouse, SystemDetails, packhouse }
+import ./work { undoing_until_half_past }
 
 test "a run is accepted over a booking, which is flagged until the run goes" with scenarios {
   play(() => {
@@ -63,5 +64,17 @@ test "a supervisor is warned of a change on a later day of a repeated run"
     expect tab.count(css(".landing")) == 0
     tab.type("Days in a row", "3")
     expect tab.has_text(css(".landing"), "Thu 4 Mar, 09:00–10:00")
+  })
+}
+
+test "a supervisor is told whom to call about a change that's being undone"
+    with scenarios, test_tabs {
+  play(() => {
+    tab = undoing_until_half_past().0.pieter.open_tab("/runs")
+    tab.click("Add run")
+    tab.type("Packing line", "Cartons")
+    tab.type("Date", "2027-03-01")
+    tab.type("Starts", "12:29")
+    expect tab.has_text(css(".landing"), "until 12:30. Your run comes first, but call Thandi now.")
   })
 }

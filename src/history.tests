@@ -1,10 +1,14 @@
 import calls { Edit, Seen }
 import test_tabs { css }
-import server/scenarios
+import server/scenarios { wait }
+import ../share/plans { Plan }
+import ./changes { look_up, seen_now }
 import ./main { play }
+import ./people { manager }
 import ./runs { lemons, pack }
 import ./systems { Packhouse, SystemDetails, packhouse }
-import ./work { booked_for_noon }
+import ./work { Step, booked_for_noon }
+import ./sample
 
 test "the history says who did what, and a change shows its own part" with scenarios, test_tabs {
   play(() => {
@@ -26,6 +30,35 @@ test "the history says who did what, and a change shows its own part" with scena
     tab.visit("/changes/{id}")
     expect tab.texts(css(".history p"))
       == ["Thandi booked “Upgrade” for Mon 1 Mar, 12:00–13:00", "Thandi described “Upgrade”"]
+  })
+}
+
+const endings: List<(List<Step>, List<Text>)> = [
+  ([:start, :finish], ["started", "installed"]),
+  ([:start, :begin_undoing, :finish], ["started", "began undoing", "undid"]),
+  ([:give_up, :cancel], ["gave up the booking for", "cancelled"]),
+]
+
+test "the history has each step of a change, however it ends" with scenarios {
+  (steps, words) = endings[each(0..endings.size)]
+  play(() => {
+    (Packhouse { thandi, .. }, id) = booked_for_noon()
+    plan = look_up(thandi, id).plan
+    _ = thandi.send(Server.changes.update(id, Edit.of(plan, Plan { ..plan, undo_minutes: 5 })))
+    wait(1h)
+    for step in steps { thandi.send(step.call(seen_now(thandi, id))) }
+
+    deeds = thandi.send(Server.history.of_change(id)).map(entry => entry.did).reversed()
+    expect deeds[2] == "edited “Upgrade”" and deeds[3..] == words.map(word => "{word} “Upgrade”")
+  })
+}
+
+test "loading the sample is one entry" with scenarios {
+  play(() => {
+    admin = manager()
+    _ = admin.send(Server.sample.load())
+    expect admin.send(Server.history.list(none)).entries.map(entry => entry.did)
+      == ["loaded the sample"]
   })
 }
 

@@ -24,6 +24,19 @@ test "supervisors and viewers can't add a line" with scenarios {
   })
 }
 
+test "a line can't take another's name, or be removed from a screen that's behind" with scenarios {
+  play(() => {
+    thandi = developer()
+    for name in ["Line 1", "Spare"] { _ = thandi.send(Server.lines.add(name)) }
+    spare = copy thandi.send(Server.lines.list())[1]
+    expect thandi.send(Server.lines.rename(spare.id, Edit.of(spare.name, "LINE 1"))) fails e
+      and e.message.contains("already a line")
+    _ = thandi.send(Server.lines.rename(spare.id, Edit.of(spare.name, "SPARE")))
+    expect thandi.send(Server.lines.remove(Seen.of(spare))) fails e
+      and e.code == "changed_elsewhere"
+  })
+}
+
 test "a line can be renamed and removed" with scenarios, test_tabs {
   play(() => {
     thandi = developer()

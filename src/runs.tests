@@ -120,6 +120,21 @@ test "a run can only be given an end that has passed if it has begun, and then o
   })
 }
 
+test "a run is entered for 1 to 14 days in a row" {
+  expect [0, 1, 14, 15].filter_map(days => Days.of(days)) == [1, 14]
+}
+
+test "a run that's over is listed until midnight, so that it can be extended" with scenarios {
+  play(() => {
+    Packhouse { pieter, cartons, .. } = packhouse()
+    pack(pieter, cartons, 1, "06:00", "12:00")
+    wait(12h + 59m)
+    expect pieter.send(Server.runs.list()).size == 1
+    wait(1m)
+    expect pieter.send(Server.runs.list()).is_empty()
+  })
+}
+
 test "a run that has begun can be ended early, but not from a screen that's behind" with scenarios {
   play(() => {
     Packhouse { pieter, cartons, .. } = packhouse()

@@ -68,3 +68,20 @@ test "a system has a name of its own, and only lines that exist" with scenarios 
       and e.message.contains("still relies on Labels")
   })
 }
+
+test "a system can't take another's name, or be removed from a screen that's behind"
+    with scenarios {
+  play(() => {
+    thandi = packhouse().thandi
+    grading = copy thandi.send(Server.systems.list())[1]
+    expect rename(thandi, grading, "labels") fails e and e.message.contains("already a system")
+    rename(thandi, grading, "Sizing")
+    expect thandi.send(Server.systems.remove(Seen.of(grading))) fails e
+      and e.code == "changed_elsewhere"
+  })
+}
+
+fn rename(person: TestClient, system: ListedSystem, name: Str) {
+  renamed = SystemDetails { ..system.details, name }
+  _ = person.send(Server.systems.update(system.id, Edit.of(system.details, renamed)))
+}

@@ -46,7 +46,9 @@ test "a change can't be started long before its booking, or after it" with scena
   play(() => {
     (Packhouse { thandi, .. }, id) = booked_for_noon()
     expect begin(thandi, id) fails e and e.message == "It can be started from Mon 1 Mar, 11:45."
-    wait(2h)
+    wait(1h + 59m)
+    expect look_up(thandi, id).status is :booked
+    wait(1m)
     expect look_up(thandi, id).status is :missed
     expect begin(thandi, id) fails e and e.message.contains("has passed")
   })
