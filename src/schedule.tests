@@ -1,0 +1,165 @@
+// Takes generated steps on the real server and on a plain model of NOTES.md, which goes a minute at
+// a time. It covers what the proofs stop short of: the clock, the saving, and calls that panic.
+import calls { Seen }
+import server/scenarios { kill, wait }
+import ../share/clock { march }
+import ./changes { describe, look_up, seen_now }
+import ./main { play }
+import ./runs { lemons }
+import ./systems { Packhouse, packhouse }
+import ./work { Step }
+import ./bookings
+
+// ## The model
+
+type PackingLine = cartons | bagging
+
+// There are three changes, and each takes 40 minutes to install and 20 to undo.
+type Target = labels | grading | both
+
+fn Target.stops(self, line: PackingLine) -> Bool { self != :grading or line == :cartons }
+
+fn Target.is_rival_of(self, other: Target) -> Bool { (self == :both) != (other == :both) }
+
+type Progress = waiting | booked(Int) | installing(Int) | undoing(Int, Int) | ended
+data Shift { line: PackingLine, from: Int, to: Int }
+
+data Model {
+  now: Int = march(1, "11:00"),
+  shifts: List<Shift> = [],
+  progress: List<Progress> = [:waiting, :waiting, :waiting],  // by Target
+}
+
+fn minutes(from: Int, to: Int) -> List<Int> { List.filled_by(to - from, i => from + i) }
+
+fn Model.held(self, target: Target) -> List<Int> {
+  match @progress[Int(target)] {
+    :booked(from) => minutes(from, from + 60)
+    :installing(from) => minutes(from, from + 60) + minutes(from, @now + 20)
+    :undoing(from, since) => minutes(from, since + 20) + minutes(from, @now + 1)
+    else => []
+  }
+}
+
+fn Model.landed(self, target: Target, time: [Int]) -> Int {
+  @shifts.count(shift => target.stops(shift.line) and time.any(it => shift.from <= it < shift.to))
+}
+
+fn Model.fits(self, target: Target, from: Int) -> Bool {
+  hour = minutes(from, from + 60)
+  taken = Target.all.filter(other => other.is_rival_of(target)).flat_map(other => @held(other))
+  @landed(target, hour) == 0 and not taken.any(it => from <= it < from + 60)
+}
+
+// Returns where a step leaves the change, or none if it's refused. `from` is the time to book.
+fn Model.after(self, target: Target, step: Step, from: Int) -> Progress? {
+  match (@progress[Int(target)], step) {
+    (:waiting | :booked(_), :book) if @fits(target, from) => :booked(from)
+    (:booked(due), :start)
+      if due - 15 <= @now < due + 60
+        and @landed(target, @held(target)) == 0
+        and @fits(target, @now) => :installing(@now)
+    (:booked(_), :give_up) => :waiting
+    (:installing(began), :begin_undoing) => :undoing(began, @now)
+    (:installing(_) | :undoing(_, _), :finish) | (:waiting | :booked(_), :cancel) => :ended
+    else => none
+  }
+}
+
+// ## The steps
+
+// This counts tens of minutes, so that one thing often ends just as another begins.
+type Tens = Int where 0 <= it <= 9
+
+type Action =
+  | pack(PackingLine, from_now: Tens, length: Tens)
+  | remove_runs(PackingLine)
+  | take_step(Target, Step, from_now: Tens)
+  | push_on(Target)  // Steps that are chosen by chance seldom get a change under way.
+  | pass(Tens)
+  | restart
+
+type Actions = List<Action> where 10 <= it.size <= 30
+
+fn Model.pack(edit self, house: Packhouse, shift: Shift) {
+  line_id = if shift.line is :cartons { house.cartons } else { house.bagging }
+  details = runs.RunDetails {
+    ..lemons(line_id, 1, clock.time_text(shift.from), clock.time_text(shift.to)),
+    date: clock.date_of(shift.from),
+  }
+
+  is_free = @shifts.all(it => it.line != shift.line or it.to <= shift.from or shift.to <= it.from)
+  expect house.pieter.post_call(Server.runs.add(details, 1)).status() == status(is_free)
+  if is_free { @shifts.push(shift) }
+}
+
+fn Model.remove_runs(edit self, house: Packhouse, line: PackingLine) {
+  for run in house.pieter.send(Server.runs.list()) {
+    if run.line.lower_ascii() == line.name { house.pieter.send(Server.runs.remove(Seen.of(run))) }
+  }
+
+  @shifts.retain(shift => shift.line != line)
+}
+
+fn Model.take_step(edit self, house: Packhouse, id: Str, target: Target, step: Step, from: Int) {
+  (seen, next) = (seen_now(house.thandi, id), @after(target, step, from))
+  call = if step is :book { Server.bookings.book(seen, from) } else { step.call(seen) }
+  expect house.thandi.post_call(call).status() == status(next is not none)
+  if next is some(progress) { @progress[Int(target)] = progress }
+}
+
+fn status(is_accepted: Bool) -> Int {
+  if is_accepted { 200 } else { 400 }
+}
+
+fn Model.act(edit self, house: Packhouse, ids: [Text], action: Action) {
+  now = @now
+  match action {
+    :pack(line, from_now, length) => {
+      from = now + 10 * from_now
+      @pack(house, Shift { line, from, to: from + 10 * (length + 1) })
+    }
+    :remove_runs(line) => @remove_runs(house, line)
+    :take_step(target, step, from_now) =>
+      @take_step(house, ids[Int(target)], target, step, now + 10 * from_now)
+    :push_on(target) => for step in [Step.begin_undoing, :start, :book, :start] {
+      @take_step(house, ids[Int(target)], target, step, now)
+    }
+    :pass(tens) => {
+      wait(10m * tens, jumps: 1)
+      @now += 10 * tens
+    }
+    :restart => {
+      kill()
+      scenarios.start([])
+    }
+  }
+}
+
+fn Model.compare(self, house: Packhouse, id: Str, target: Target) {
+  expect look_up(house.pieter, id).clashes.size == @landed(target, @held(target))
+
+  gaps = house.thandi.send(Server.bookings.gaps(id))
+  starts = List.filled_by(24, i => @now + 10 * (i + 1))
+  expect starts.filter(from => gaps.any(gap => gap.span.from <= from and from + 60 <= gap.span.to))
+    == starts.filter(from => @after(target, :book, from) is not none)
+}
+
+test "the server accepts, flags and offers what a plain model does" (actions: Actions)
+    with scenarios {
+  set_time_limit(5m)
+  play(() => {
+    house = packhouse()
+    Packhouse { thandi, labels, grading, .. } = house
+    ids = [
+      describe(thandi, [labels]),
+      describe(thandi, [grading]),
+      describe(thandi, [labels, grading]),
+    ]
+    var model = Model {}
+    for action in actions {
+      model.act(house, ids, action)
+      for target in Target.all { model.compare(house, ids[Int(target)], target) }
+    }
+  })
+}
