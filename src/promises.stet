@@ -2,7 +2,7 @@
 // uses none of the mutations' searches.
 import ../share/spans { Minute }
 import ./flags { is_flagged }
-import ./schedule { is_clear, share_a_system }
+import ./schedule { is_clear_from, share_a_system }
 import ./state { Change, Changes, State }
 
 // No two changes to one system are booked for the same minute, or under way together.
@@ -33,16 +33,15 @@ pub spec fn takes_only_clear_time(before: State, after: State, now: Minute) -> B
   every id: Text {
     if after.changes.row(id) is some(change) {
       was = before.changes.row(id)
-      plan = change.plan
       match change.stage {
         :booked(start) => if not (was is some(earlier) and is_same_booking(earlier, change)) {
-          start >= now and is_clear(after, id, plan, plan.slot(start), now)
+          start >= now and is_clear_from(after, id, change.plan, start, now)
         }
         :installing(_) | :undoing(_, _) => if was?.stage
             is not some(:installing(_) | :undoing(_, _)) {
           was is some(earlier)
             and not is_flagged(before, earlier, now)
-            and is_clear(after, id, plan, plan.slot(now), now)
+            and is_clear_from(after, id, change.plan, start: now, now)
         }
         else => true
       }

@@ -60,6 +60,15 @@ pub spec fn is_clear(db: State, id: Str, plan: Plan, span: Span, now: Minute) ->
   is_quiet(db.runs, db.systems, plan, span) and is_unheld(db.changes, id, plan, span, now)
 }
 
+// The time that it takes to install the change from `start`, and then to undo it, is clear.
+pub spec fn is_clear_from(db: State, id: Str, plan: Plan, start: Minute, now: Minute) -> Bool {
+  every slot: Span {
+    if slot.from == start and slot.to == start + plan.install_minutes + plan.undo_minutes {
+      is_clear(db, id, plan, slot, now)
+    }
+  }
+}
+
 pub fn runs_during(runs: Runs, span: Span) -> List<Run> {
   claim every id: Text {
     if runs.row(id) is some(run) and run.span.overlaps(span) { result.has(run) }
