@@ -6,7 +6,7 @@ The brief doesn't settle these. Each has the answer that the app gives today.
 - **May a change end at the very minute that a run begins?** Yes, and it may begin at the minute that one ends. Times are whole minutes, and the seconds are dropped. A team that wants a margin adds it to the minutes for undoing.
 - **Does a change stay blocked if the run that landed on it is moved or removed?** No. The flag follows the runs as they are now.
 - **Does each supervisor have their own lines, and each developer their own changes?** No. The teams are small and cover for each other, so the history says who did what.
-- **Who checks the list of lines that rely on a system?** Developers keep it, as the brief says, so a line that they leave off isn't protected. Everyone can see the list, and each edit is in the history.
+- **Who checks the list of lines that rely on a system?** Developers keep it, as the brief says, so a line that they leave off isn't protected. They can't take one off while it flags a change, but they can give up the booking, take it off and book again. Everyone can see the list, and each edit is in the history.
 
 ## Rules that always hold
 
@@ -25,28 +25,30 @@ Nobody gets in without the manager's invitation. Everyone who is signed in sees 
 - A developer can never add, alter or remove a run, even by removing its line.
 - A run is never refused because of a change, even one that's under way.
 - A gap that's offered is long enough to install the change and undo it, and overlaps no run on any line that relies on one of its systems.
+- A gap that's offered can be booked, and no time that's free for long enough is left out.
 - A change is never booked over such a run, or in the past.
 - A change that's booked or under way is flagged for as long as such a run overlaps it.
+- Editing or removing a system never clears a flag. A line can't be taken off a system while one of its runs overlaps a change to that system, and a system can't be removed while an open change touches it.
 - A flagged change can't be marked started.
 - A change can't be marked started unless there's time, from that minute, to install it and undo it before the next such run.
 
 ### The record can be trusted
 - Two changes to one system are never booked for the same time, or under way together.
-- A booking is for the systems and minutes that the change had when it was booked. They can't be edited once it has started.
+- A booking is for the systems and minutes that the change had when it was booked. They can't be edited once it has started, and nor can the minute that it started at.
 - A change that has ended stays as it ended.
 - The history is never edited.
 
 ## Other rules
 - Every time is South African Standard Time, wherever the reader is.
 - A run lasts up to 24 hours, and ends on the next day if its end isn't after its start. It can be entered for up to 14 days in a row, and if one day is refused, all are.
-- A run is refused if it's already over, is over a year away, or overlaps another on its own line. One that has begun can be given an earlier end that day.
+- A run is refused if it's already over, begins over 366 days away, or overlaps another on its own line. One that has begun can be given an earlier end that day.
 - Gaps are offered for 14 days from the next five-minute mark. One has a warning if a line that relies on the change has no later run entered.
 - Installing and undoing each take from 1 to 1,440 minutes.
 - A booked change's systems and minutes can only be edited if it still fits at that time, and that time hasn't passed.
 - A change can be started from 15 minutes before its booking until the booking ends. After that it's missed, and needs another gap.
-- A change that's running late keeps its systems until it's marked installed or undone. It's flagged as soon as undoing it would reach a run.
-- A change is looked after by whoever described it, and then by whoever starts it. They get an email when someone's edit flags it.
-- A line can't be taken off a system while one of its runs overlaps a change to that system.
-- A line can't be removed while it has runs or relies on a system, nor a system while an open change touches it. No two lines, and no two systems, share a name.
+- A change that's running late keeps its systems until it's marked installed or undone. It's flagged as soon as undoing it would reach a run. If it reaches another change's booking, that one isn't flagged, but can't be started.
+- A change that's being undone holds its systems for all of its minutes for undoing, from when that began. One that's under way always holds the current minute, even if the server's clock is set back.
+- A change is looked after by whoever described it, and then by whoever starts it. They get an email when someone's edit flags it, unless they've been disabled or the flag has gone by the time it's sent.
+- A line can't be removed while it has runs or relies on a system. No two lines, and no two systems, share a name.
 - The list of ended changes has the latest 200. The calendar and the history go back to the start.
 - The sample can't be unloaded.
