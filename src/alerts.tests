@@ -1,9 +1,12 @@
 import calls { Seen }
 import server/scenarios { checkpoint, kill, last_as_reply, set_peer, start, wait }
+import ../share/clock { march }
+import ./bookings { book_at }
+import ./changes { describe }
 import ./main { play }
 import ./people { developer, disable }
 import ./runs { pack }
-import ./systems { Packhouse }
+import ./systems { Packhouse, packhouse }
 import ./work { begin, booked_for_noon }
 import ./history
 
@@ -41,6 +44,23 @@ test "the mail about a change that's under way goes only to whoever started it" 
     mails = since.outgoing_calls("MAIL Riaan@example.com")
     expect mails.size == 1 and since.outgoing_calls("MAIL").size == 1
     expect last_as_reply(mails).contains("Finish it or undo it before then.")
+  })
+}
+
+test "the mail gives the run that starts first, even if another ends sooner" with scenarios {
+  play(() => {
+    Packhouse { thandi, pieter, cartons, bagging, labels, .. } = packhouse()
+    id = describe(thandi, [labels])
+    book_at(thandi, id, march(1, "11:00"))
+    begin(thandi, id)
+    set_peer("smtp", :down)
+    pack(pieter, cartons, 1, "11:10", "17:00")
+    pack(pieter, bagging, 1, "11:50", "13:00")
+    since = checkpoint()
+    set_peer("smtp", :ok)
+    wait(5m)
+    expect last_as_reply(since.outgoing_calls("MAIL"))
+      .contains("“Upgrade” is flagged. Cartons is packing on Mon 1 Mar, 11:10–17:00.")
   })
 }
 
