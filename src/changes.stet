@@ -34,6 +34,7 @@ pub fn listed(db: State, id: Str, change: Change, now: Minute) -> ListedChange {
   claim result.clashes.is_empty() != flags.is_flagged(db, change, now)
   claim (result.status is :flagged)
     == (change.stage is :booked(_) and flags.is_flagged(db, change, now))
+  claim every run in result.clashes { result.clashes[0].span.from <= run.span.from }
 
   Change { revision, plan, stage, owner_id } = change
   clashes = flags.clashes(db, change, now).map(run => runs.packing(db, run))

@@ -15,7 +15,7 @@ pub spec fn is_flagged(db: State, change: Change, now: Minute) -> Bool {
     and not schedule.is_quiet(db.runs, db.systems, change.plan, held)
 }
 
-// Returns the runs that have landed on a change that's booked or under way.
+// Returns the runs that have landed on a change that's booked or under way, soonest first.
 pub fn clashes(db: State, change: Change, now: Minute) -> List<Run> {
   claim if change.stage is :booked(start) {
     result.is_empty()

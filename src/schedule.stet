@@ -95,6 +95,9 @@ pub fn runs_in_the_way(runs: Runs, systems: Systems, plan: Plan, span: Span) -> 
   claim result.is_empty() == is_quiet(runs, systems, plan, span)
   claim are_those_in_the_way(result, runs, systems, plan, span)
 
+  // Whoever is shown only the first takes it for their deadline.
+  claim every run in result { result[0].span.from <= run.span.from }
+
   runs_during(runs, span).filter(run => relies_on(systems, run.line_id, plan.system_ids))
 }
 
