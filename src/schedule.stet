@@ -98,7 +98,8 @@ pub fn runs_in_the_way(runs: Runs, systems: Systems, plan: Plan, span: Span) -> 
   // Whoever is shown only the first takes it for their deadline.
   claim every run in result { result[0].span.from <= run.span.from }
 
-  runs_during(runs, span).filter(run => relies_on(systems, run.line_id, plan.system_ids))
+  found = runs_during(runs, span).filter(run => relies_on(systems, run.line_id, plan.system_ids))
+  found.sorted_by(run => run.span.from)
 }
 
 // Returns the changes that haven't ended, with their ids.

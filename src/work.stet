@@ -53,7 +53,7 @@ export query outlook(_: User, now: Now, db: State, id: Text) -> Outlook {
   coming = schedule.runs_in_the_way(db.runs, db.systems, change.plan, clock.days_from(minute, 1))
   Outlook {
     start_obstacle: start_obstacle(db, id, change, minute),
-    next_run: coming.min_by(run => run.span.from).map(run => runs.packing(db, run)),
+    next_run: coming.first().map(run => runs.packing(db, run)),
   }
 }
 
