@@ -64,6 +64,24 @@ test "the mail gives the run that starts first, even if another ends sooner" wit
   })
 }
 
+test "a run that lands on a change that's running late is mailed, though it's flagged already"
+    with scenarios {
+  play(() => {
+    (Packhouse { thandi, pieter, cartons, .. }, id) = booked_for_noon()
+    pack(pieter, cartons, 1, "13:30", "17:00")
+    wait(1h)
+    begin(thandi, id)
+    wait(71m)  // Undoing it would reach that run now.
+    since = checkpoint()
+    pack(pieter, cartons, 1, "13:15", "13:30")
+    wait(1m)
+
+    mails = since.outgoing_calls("MAIL")
+    expect mails.size == 1
+    expect last_as_reply(mails).contains("Cartons is packing on Mon 1 Mar, 13:15–13:30.")
+  })
+}
+
 test "a developer who has been disabled gets no mail" with scenarios {
   play(() => {
     (Packhouse { pieter, cartons, .. }, _) = booked_for_noon()
