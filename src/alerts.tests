@@ -1,11 +1,12 @@
-import calls { Seen }
+import calls { Edit, Seen }
 import server/scenarios { checkpoint, kill, last_as_reply, set_peer, start, wait }
 import ../share/clock { march }
+import ../share/spans { Span }
 import ./bookings { book_at }
 import ./changes { describe }
 import ./main { play }
 import ./people { developer, disable }
-import ./runs { pack }
+import ./runs { lemons, pack }
 import ./systems { Packhouse, packhouse }
 import ./work { begin, booked_for_noon }
 import ./history
@@ -79,6 +80,48 @@ test "a run that lands on a change that's running late is mailed, though it's fl
     mails = since.outgoing_calls("MAIL")
     expect mails.size == 1
     expect last_as_reply(mails).contains("Cartons is packing on Mon 1 Mar, 13:15–13:30.")
+  })
+}
+
+type Tens = Int where 0 <= it <= 6
+
+// After some tens of minutes, a supervisor enters a run, or moves their last one.
+data Extra { after: Tens, is_bagging: Bool, is_moved: Bool, from_now: Tens, length: Tens }
+type Extras = List<Extra> where 2 <= it.size <= 6
+
+test "a developer who's at work is mailed about all the packing that lands on them" (extras: Extras)
+    with scenarios {
+  set_time_limit(2m)
+  play(() => {
+    Packhouse { thandi, pieter, cartons, bagging, labels, .. } = packhouse()
+    (id, started) = (describe(thandi, [labels]), march(1, "11:00"))
+    book_at(thandi, id, started)
+    begin(thandi, id)
+
+    var now = started
+    for extra in extras {
+      wait(10m * extra.after, jumps: 1)
+      now += 10 * extra.after
+      from = now + 10 * extra.from_now
+      span = Span { from, to: from + 10 * (extra.length + 1) }
+      line_id = if extra.is_bagging { bagging } else { cartons }
+      details = lemons(line_id, 1, clock.time_text(span.from), clock.time_text(span.to))
+      (earlier, since) = (pieter.send(Server.runs.list()), checkpoint())
+      reply = if extra.is_moved and earlier.last() is some(run) {
+        pieter.post_call(Server.runs.update(run.id, Edit.of(run.details, details)))
+      } else {
+        pieter.post_call(Server.runs.add(details, 1))
+      }
+
+      wait(2s)
+      mails = since.outgoing_calls("MAIL")
+      was_known = earlier.any(run => run.details.line_id == line_id and run.span.covers(span))
+      lands = reply.status() == 200 and from < max(started + 60, now + 20) and not was_known
+      expect mails.size == if lands { 1 } else { 0 }
+      if lands {
+        expect last_as_reply(mails).contains("is packing on {clock.span_text(span)}.")
+      }
+    }
   })
 }
 
