@@ -31,7 +31,9 @@ fn send(id: Str) {
 
   db = database.state()
   change = db.changes.get(id) else return
-  run = flags.clashes(db, change, clock.minute_of(Clock.now())).first() else return
+  now = clock.minute_of(Clock.now())
+  packing = flags.clashes(db, change, now).map(run => bookings.packing_text(db, run))
+  soonest = packing.first() else return
   owner = database.members().get(change.owner_id) else return
   if owner.disabled { return }
 
@@ -45,11 +47,17 @@ fn send(id: Str) {
     "It can't be started until you move it."
   }
 
+  others: Text = if packing.size > 1 {
+    "\n\nMore packing overlaps it too. {packing[1..].join(" ")}"
+  } else {
+    ""
+  }
+
   message = smtp.Mail {
     sender: smtp.Mailbox { name: "Quiet Hours", address: mailer.sender },
     to: [smtp.Mailbox { name: "", address }],
     subject: "A packing run has landed on your change",
-    text: "“{change.plan.title}” is flagged. {bookings.packing_text(db, run)} {advice}\n\n{link}\n",
+    text: "“{change.plan.title}” is flagged. {soonest} {advice}{others}\n\n{link}\n",
   }
 
   with mail.Transport = mailer.relay { jobs.require_sent(mail.try_send("", message)) }

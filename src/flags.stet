@@ -31,10 +31,17 @@ pub fn clashes(db: State, change: Change, now: Minute) -> List<Run> {
   schedule.runs_in_the_way(db.runs, db.systems, change.plan, held)
 }
 
-// Returns the changes that a mutation has flagged, with their ids.
+// Returns the changes that a mutation has flagged, with their ids. A booking has to move however
+// many runs land on it, but one that's under way is flagged again by each, since it may have less
+// time than its developer was told.
 pub fn newly_flagged(before: State, after: State, now: Minute) -> List<(Text, Change)> {
   schedule.open_changes(after.changes).filter(((_, change)) => {
-    clashes(before, change, now).is_empty() and not clashes(after, change, now).is_empty()
+    (known, landed) = (clashes(before, change, now), clashes(after, change, now))
+    if change.stage.is_under_way() {
+      landed.any(run => not known.any(it => it.line_id == run.line_id and it.span.covers(run.span)))
+    } else {
+      known.is_empty() and not landed.is_empty()
+    }
   })
 }
 
