@@ -3,6 +3,7 @@ import tasks
 import test_tabs { css }
 import server/scenarios { TestClient, kill, wait }
 import ../share/clock { march }
+import ../share/plans { Plan }
 import ./bookings { book_at }
 import ./changes { describe, look_up, seen_now }
 import ./main { play }
@@ -257,5 +258,19 @@ test "a change that's under way shows its deadlines, and is installed or undone"
       tab.click("Mark undone")
       expect tab.is_visible("It took 45 min to try it and undo it.")
     }
+  })
+}
+
+test "the last moment to begin undoing is shown in time, even if undoing takes a day"
+    with scenarios, test_tabs {
+  play(() => {
+    Packhouse { thandi, pieter, cartons, grading, .. } = packhouse()
+    plan = Plan { title: "Move", system_ids: [grading], install_minutes: 30, undo_minutes: 1_440 }
+    id = thandi.send(Server.changes.add(plan))
+    pack(pieter, cartons, 2, "11:40", "17:00")
+    book_at(thandi, id, march(1, "11:00"))
+    begin(thandi, id)
+    expect thandi.open_tab("/changes/{id}").texts(css(".stats dd"))
+      == ["11:30", "In 30 min", "11:40", "In 40 min", "11:40", "In 24 h 40 min"]
   })
 }
