@@ -2,7 +2,7 @@
 import calls { Seen }
 import server/backend { Now, Tx, User }
 import ../share/clock
-import ../share/plans { Stage }
+import ../share/plans { Plan, Stage }
 import ../share/spans { Minute, Span }
 import ./bookings
 import ./changes { SeenChange }
@@ -48,7 +48,20 @@ fn start_obstacle(db: State, id: Str, change: Change, now: Minute) -> Text? {
 // `next_run` is the first within a day that needs one of the change's systems. It may have begun.
 pub data Outlook { start_obstacle: Text?, next_run: Packing? }
 
+// A developer who goes by `next_run` is never caught out: the lines are still until it begins. If
+// there's none, they could work for a day, and still have time to undo the change.
+spec fn gives_fair_warning(db: State, plan: Plan, next_run: Packing?, now: Minute) -> Bool {
+  until = if next_run is some(run) { run.span.from } else { now + 24 * 60 + plan.undo_minutes }
+  every span: Span {
+    if span.from == now and span.to <= until { is_quiet(db.runs, db.systems, plan, span) }
+  }
+}
+
 export query outlook(_: User, now: Now, db: State, id: Text) -> Outlook {
+  claim if succeeds and db.changes.row(id) is some(saved) {
+    gives_fair_warning(db, saved.plan, result.next_run, clock.minute_of(now))
+  }
+
   (change, minute) = (db.change(id), clock.minute_of(now))
   coming = schedule.runs_in_the_way(db.runs, db.systems, change.plan, clock.days_from(minute, 1))
   Outlook {
