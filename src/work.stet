@@ -45,7 +45,8 @@ fn start_obstacle(db: State, id: Str, change: Change, now: Minute) -> Text? {
   rivals.first().map(rival => "Starting now would overlap “{rival.plan.title}” on the same system.")
 }
 
-// `next_run` is the first within a day that needs one of the change's systems. It may have begun.
+// `next_run` is the first that needs one of the change's systems, if undoing would have to begin
+// within a day to be done before it. It may have begun.
 pub data Outlook { start_obstacle: Text?, next_run: Packing? }
 
 // A developer who goes by `next_run` is never caught out: the lines are still until it begins. If
@@ -63,7 +64,8 @@ export query outlook(_: User, now: Now, db: State, id: Text) -> Outlook {
   }
 
   (change, minute) = (db.change(id), clock.minute_of(now))
-  coming = schedule.runs_in_the_way(db.runs, db.systems, change.plan, clock.days_from(minute, 1))
+  ahead = Span { from: minute, to: minute + clock.minutes_a_day + change.plan.undo_minutes }
+  coming = schedule.runs_in_the_way(db.runs, db.systems, change.plan, ahead)
   Outlook {
     start_obstacle: start_obstacle(db, id, change, minute),
     next_run: coming.first().map(run => runs.packing(db, run)),
