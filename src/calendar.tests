@@ -6,7 +6,7 @@ import ./changes { describe, seen_now }
 import ./main { play }
 import ./runs { pack }
 import ./systems { Packhouse, packhouse }
-import ./work { begin, booked_for_noon }
+import ./work { begin, booked_for_noon, undoing_until_half_past }
 
 test "the calendar draws runs and quiet hours, for all systems or for one"
     with scenarios, test_tabs {
@@ -34,6 +34,15 @@ test "the calendar draws runs and quiet hours, for all systems or for one"
     tab.click("Today")
     tab.click("Later week")
     expect tab.is_visible("Mon 8 Mar – Sun 14 Mar")
+  })
+}
+
+test "a change that's undone early is drawn only in the time that it holds"
+    with scenarios, test_tabs {
+  play(() => {
+    tab = undoing_until_half_past().0.pieter.open_tab("/")
+    expect drawn_hours(tab, ".bar.undo") == "12:00–12:30"
+    expect drawn_hours(tab, ".bar.install") == "12:00–12:10"
   })
 }
 
