@@ -94,6 +94,24 @@ pub fn held_time(plan: Plan, stage: Stage, now: Minute) -> Span? {
   }
 }
 
+// The part of a change's time that's drawn as installing. One that has ended is drawn whole.
+pub fn install_time(plan: Plan, stage: Stage, now: Minute) -> Span? {
+  // It begins when the time that's held does, and leaves the end of that for undoing.
+  claim if held_time(plan, stage, now) is some(held) {
+    until = result?.to else held.from
+    (result?.from else held.from) == held.from
+      and if stage is :undoing(_, since) {
+        until == max(held.from, since) and until + plan.undo_minutes <= held.to
+      } else {
+        until + plan.undo_minutes == held.to
+      }
+  }
+
+  if stage is :installed(took) | :undone(took) { return took }
+  held = try held_time(plan, stage, now)
+  Span { from: held.from, to: held.from + plan.install_minutes }
+}
+
 // A stage as people see it, with what the runs and the clock have done to a booking. The most
 // pressing comes first.
 pub table Status | label: Str {

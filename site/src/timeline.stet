@@ -1,6 +1,7 @@
 // Draws a week as a strip for each day, with a lane for each line and for each change.
 import icons { Icon }
 import ../../share/clock { day_text, hours_text, length_text, span_text }
+import ../../share/plans
 import ../../share/spans { Minute, Span }
 import ../../src/calendar { Lane, Week }
 import ../../src/changes { ListedChange }
@@ -43,7 +44,7 @@ view Day(day: Span, week: Week, now: Minute) {
     <div class="lanes">
       <Backdrop day={day} quiet={week.quiet} now={now}/>
       for lane in week.lanes key lane.line { <LineLane day={day} lane={lane}/> }
-      for change in week.changes { <ChangeLane day={day} change={change}/> }
+      for change in week.changes { <ChangeLane day={day} change={change} now={now}/> }
     </div>
   </div>
 }
@@ -83,15 +84,9 @@ view LineLane(day: Span, lane: Lane) {
   </div>
 }
 
-view ChangeLane(day: Span, change: ListedChange) {
+view ChangeLane(day: Span, change: ListedChange, now: Minute) {
   span = change.span else return
   part = span.within(day) else return
-  is_open = change.stage.ended_at() is none
-  installing = if is_open {
-    Span { from: span.from, to: span.from + change.plan.install_minutes }
-  } else {
-    span
-  }
 
   <a class="lane change is-{tone(change)}" href="/changes/{change.id}">
     <span class="lane-name">
@@ -100,7 +95,9 @@ view ChangeLane(day: Span, change: ListedChange) {
     </span>
     <div class="track">
       <Bar class="bar undo" day={day} span={span}/>
-      <Bar class="bar install" day={day} span={installing}/>
+      if plans.install_time(change.plan, change.stage, now) is some(installing) {
+        <Bar class="bar install" day={day} span={installing}/>
+      }
       <Caption day={day} beside={part}><b>{change.plan.title}</b>" {hours_text(span)}"</Caption>
     </div>
   </a>
