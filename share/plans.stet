@@ -109,7 +109,8 @@ pub fn install_time(plan: Plan, stage: Stage, now: Minute) -> Span? {
 
   if stage is :installed(took) | :undone(took) { return took }
   held = try held_time(plan, stage, now)
-  Span { from: held.from, to: held.from + plan.install_minutes }
+  to = if stage is :undoing(_, since) { since } else { held.to - plan.undo_minutes }
+  if held.from < to { Span { from: held.from, to } } else { none }
 }
 
 // A stage as people see it, with what the runs and the clock have done to a booking. The most
