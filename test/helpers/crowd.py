@@ -2,6 +2,8 @@
 
 The server stops a request that takes too long, so a call that grows too fast fails.
 """
+import datetime
+
 from server import run, timed
 
 
@@ -12,11 +14,30 @@ def check(manager, developer):
         for number in range(100)
     ]
     plan = dict(title="Upgrade", system_ids=systems, install_minutes=1, undo_minutes=1)
-    for _ in range(600):
-        developer("changes/add", plan=plan)
+    ids = [developer("changes/add", plan=plan) for _ in range(600)]
+    date = datetime.date.today() + datetime.timedelta(3)
+    midnight = (date - datetime.date(1970, 1, 1)).days * 1440 - 120
+    for number, id in enumerate(ids[:300]):
+        developer("bookings/book", seen=dict(id=id, revision=1), start=midnight + 2 * number)
+    for id in ids[400:]:
+        developer("bookings/cancel", seen=dict(id=id, revision=1))
 
-    # Every screen waits for this one.
-    assert [len(change["lines"]) for change in timed(manager, "changes/open")] == [100] * 600
+    # Runs are still saved, on lines that the changes don't need and then on one that they do.
+    hours = dict(date=str(date), starts="00:00", ends="10:00")
+    for line_id in lines[100:112]:
+        manager("runs/add", details=dict(line_id=line_id, fruit="Lemons", **hours), days=1)
+    assert len(timed(manager, "flags/landings", line_id=lines[99], days=1, **hours)) == 300
+    timed(manager, "runs/add", details=dict(line_id=lines[99], fruit="Lemons", **hours), days=1)
+
+    # Each query that reads the changes still answers. Every screen waits for the first.
+    listed = timed(manager, "changes/open")
+    assert [len(change["clashes"]) for change in listed] == [1] * 300 + [0] * 100
+    assert all(change["lines"] == [f"Line {number}" for number in range(100)] for change in listed)
+    assert len(timed(manager, "changes/ended")) == 200
+    assert len(timed(manager, "changes/one", id=ids[0])["systems"]) == 100
+    assert len(timed(manager, "calendar/week", first_day=None, system_id="")["changes"]) == 300
+    assert len(timed(developer, "bookings/gaps", id=ids[0])) == 2
+    assert "has landed" in timed(developer, "work/outlook", id=ids[0])["start_obstacle"]
 
 
 run(check)
