@@ -83,12 +83,16 @@ pub fn runs_during(runs: Runs, span: Span) -> List<Run> {
   nearby.values().filter(run => run.span.overlaps(span))
 }
 
+// This is called for each run near each change, so it uses `read`, which doesn't copy the system.
 pub fn relies_on(systems: Systems, line_id: Str, system_ids: [Text]) -> Bool {
-  system_ids.any(id => systems.get(id) is some(system) and system.line_ids.has(line_id))
+  system_ids.any(id => systems.read(id, system => system.line_ids.has(line_id)) else false)
 }
 
+// Returns the ids of the lines that rely on any of the plan's systems, in the order they were
+// added.
 pub fn reliant_lines(db: State, plan: Plan) -> List<Text> {
-  db.lines.all().keys().filter(id => relies_on(db.systems, id, plan.system_ids))
+  reliant = Set.of(plan.system_ids.flat_map(id => db.systems.get(id)?.line_ids else []))
+  db.lines.all().keys().filter(id => reliant.has(id))
 }
 
 pub fn runs_in_the_way(runs: Runs, systems: Systems, plan: Plan, span: Span) -> List<Run> {
