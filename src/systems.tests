@@ -69,6 +69,20 @@ test "a system has a name of its own, and only lines that exist" with scenarios 
   })
 }
 
+test "a name that differs only in what the page doesn't show is taken" with scenarios {
+  play(() => {
+    thandi = developer()
+    _ = thandi.send(Server.lines.add("Line 1"))
+    _ = add_system(thandi, "Line 1", [])
+    for twin in ["Line  1", "Line\t1", "Line\u{a0}1", "Li\u{ad}ne 1", "\u{200b} Line 1"] {
+      expect thandi.send(Server.lines.add(twin)) fails e and e.message.contains("already a line")
+      expect add_system(thandi, twin, []) fails e and e.message.contains("already a system")
+    }
+
+    for other in ["Line1", "Line 11", "Líne 1"] { _ = thandi.send(Server.lines.add(other)) }
+  })
+}
+
 test "a system can't take another's name, or be removed from a screen that's behind"
     with scenarios {
   play(() => {
