@@ -49,6 +49,6 @@ Nobody gets in without the manager's invitation. Everyone who is signed in sees 
 - A change that's running late keeps its systems until it's marked installed or undone. It's flagged as soon as undoing it would reach a run. If it reaches another change's booking, that one isn't flagged, but can't be started.
 - A change that's being undone holds its systems for all of its minutes for undoing, from when that began. One that's under way always holds the current minute, even if the server's clock is set back.
 - A change is looked after by whoever described it, and then by whoever starts it. They get an email when someone's edit flags it, and while it's under way, whenever more packing lands on it. The email has every run in its way, soonest first. None is sent if they've been disabled, or if the flag has gone by then.
-- A line can't be removed while it has runs or relies on a system. No two lines, and no two systems, share a name.
+- A line can't be removed while it has runs or relies on a system. No two lines, and no two systems, share a name. Case, extra spaces and invisible characters don't make a name different.
 - The list of ended changes has the latest 200. The calendar and the history go back to the start.
 - The sample can't be unloaded.

@@ -1,6 +1,5 @@
 // The packing lines.
 import calls { Edit, Seen }
-import unicode
 import server/backend { Tx, User }
 import ./access
 import ./state { Line, State }
@@ -47,7 +46,7 @@ export mutation remove(_: User, edit db: State, edit tx: Tx, seen: Seen<ListedLi
 
 fn check_name_is_free(db: State, id: Str, name: Str) {
   for row in db.lines.all() {
-    if row.key() != id and unicode.name_key(row.value().name) == unicode.name_key(name) {
+    if row.key() != id and state.name_key(row.value().name) == state.name_key(name) {
       fail calls.invalid("There's already a line with that name.")
     }
   }

@@ -1,6 +1,7 @@
 // What the server saves, and the rules that it follows. Rows are held in memory, and each change is
 // synced to a log on disk before the reply is sent.
 import calls
+import unicode
 import server/members
 import server/saved_state
 import server/store
@@ -21,6 +22,12 @@ pub type UserName = Text
 
 pub type Name = Text
   where not it.is_blank() and it.char_count() <= 40, "Enter a name of up to 40 characters."
+
+// Names are the same if they differ only in case, or in spacing and marks that a page doesn't show.
+pub fn name_key(name: Str) -> Text {
+  visible = unicode.split_where(name, unicode.is_default_ignorable).join("")
+  unicode.name_key(unicode.words(visible).join(" "))
+}
 
 pub type Fruit = Text
   where not it.is_blank() and it.char_count() <= 60, "Say what's packed, in up to 60 characters."

@@ -1,6 +1,5 @@
 // The packhouse's software, and the lines that rely on each part of it.
 import calls { Edit, Seen }
-import unicode
 import server/backend { Tx, User }
 import ../share/clock
 import ./access
@@ -65,7 +64,7 @@ export mutation remove(_: User, edit db: State, edit tx: Tx, seen: Seen<ListedSy
 fn checked(db: State, id: Str, details: SystemDetails) -> System {
   SystemDetails { name, purpose, line_ids } = details
   for row in db.systems.all() {
-    if row.key() != id and unicode.name_key(row.value().name) == unicode.name_key(name) {
+    if row.key() != id and state.name_key(row.value().name) == state.name_key(name) {
       fail calls.invalid("There's already a system with that name.")
     }
   }
