@@ -147,7 +147,9 @@ pub State is saved_state.Stored {
     role = roles.with_rank(tx.role)
 
     only_own_name = names.all_changes(before.names, (member_id, _, _) => member_id == tx.user_id)
-    tx.guard_rule("only a manager can set someone else's name", only_own_name or role.may(:manage))
+    kept_names =
+      tx.keeps_rule("only a manager can set someone else's name", only_own_name or role is :manager)
+    proved require kept_names
 
     same_lists = lines.all_changes(before.lines, (_, _, _) => false)
       and systems.all_changes(before.systems, (_, _, _) => false)

@@ -77,6 +77,9 @@ export mutation start(_: User, edit db: State, edit tx: Tx, seen: Seen<SeenChang
   claim succeeds
     == (changes.to_act_on(old db, old tx, seen) is some(saved)
       and is_startable(old db, seen.value.id, saved, clock.minute_of(old tx.now)))
+  claim if succeeds {
+    db.changes.row(seen.value.id)?.stage == :installing(clock.minute_of(old tx.now))
+  }
 
   (id, change, now) = (seen.value.id, changes.as_seen(db, tx, seen), clock.minute_of(tx.now))
   if start_obstacle(db, id, change, now) is some(reason) { fail calls.invalid(reason) }
@@ -87,6 +90,12 @@ export mutation start(_: User, edit db: State, edit tx: Tx, seen: Seen<SeenChang
 export mutation begin_undoing(_: User, edit db: State, edit tx: Tx, seen: Seen<SeenChange>) {
   claim succeeds == (changes.to_act_on(old db, old tx, seen)?.stage is some(:installing(_)))
 
+  // The time that it holds, and so its flag, go by this minute.
+  claim if succeeds {
+    db.changes.row(seen.value.id)?.stage is some(:undoing(_, since))
+      and since == clock.minute_of(old tx.now)
+  }
+
   change = changes.as_seen(db, tx, seen)
   :installing(from) = change.stage else fail calls.invalid("That change isn't being installed.")
   db.changes.put(seen.value.id, change.moved_to(:undoing(from, clock.minute_of(tx.now))))
@@ -96,6 +105,9 @@ export mutation begin_undoing(_: User, edit db: State, edit tx: Tx, seen: Seen<S
 export mutation finish(_: User, edit db: State, edit tx: Tx, seen: Seen<SeenChange>) {
   claim succeeds
     == (changes.to_act_on(old db, old tx, seen)?.stage is some(:installing(_) | :undoing(_, _)))
+  claim if succeeds {
+    db.changes.row(seen.value.id)?.stage is some(:installed(_) | :undone(_))
+  }
 
   (change, now) = (changes.as_seen(db, tx, seen), clock.minute_of(tx.now))
   outcome: Stage = match change.stage {
