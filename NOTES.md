@@ -3,10 +3,16 @@
 ## Open questions
 The brief doesn't settle these. Each has the answer that the app gives today.
 
+**Settle the first two before the app goes into use.** Each lets a developer start a change while a line that needs it is packing.
+
+- **Should a developer be able to take a line off a system alone?** Today they can, since the brief has them keep that list, and a line that's left off isn't protected. They can't take one off while it flags a change, but they can give up the booking, take it off, book again and start during its run. They can also swap two lines' names, so that each one's runs seem to be the other's. The history has each step, but nobody is told. The alternative is that only a manager may take off or rename a line that has runs to come.
+- **Should a developer be able to clear a flag by describing the change differently?** Today they can cut its minutes for undoing to 1, or name other systems, and then start it at the same time. The history only says that it was edited. The alternative is that a manager approves such an edit, or at least that the history gives the old and new figures. Refusing it wouldn't be enough, since they could describe a new change.
+- **Who should be told when a change runs late?** Today nobody is mailed, even once undoing it would reach a run, though it's then flagged on every screen. If it reaches another change's booking, that one isn't flagged, but can't be started. The alternative is to mail the developers and the supervisors at that minute.
+- **Who should get a flag's email?** Today it's only whoever looks after the change, even if someone else booked it. If they've been disabled, nobody gets it. The alternative is to mail all the developers.
+- **Should there be a limit on open changes?** There's none, since the team is small and invited. Every save looks at each one, so a developer who booked many thousands could slow the server until runs couldn't be saved.
 - **May a change end at the very minute that a run begins?** Yes, and it may begin at the minute that one ends. Times are whole minutes, and the seconds are dropped. A team that wants a margin adds it to the minutes for undoing.
 - **Does a change stay blocked if the run that landed on it is moved or removed?** No. The flag follows the runs as they are now.
 - **Does each supervisor have their own lines, and each developer their own changes?** No. The teams are small and cover for each other, so the history says who did what.
-- **Who checks the list of lines that rely on a system?** Developers keep it, as the brief says, so a line that they leave off isn't protected. They can't take one off while it flags a change, but they can give up the booking, take it off and book again. Everyone can see the list, and each edit is in the history.
 
 ## Rules that always hold
 
@@ -46,7 +52,8 @@ Nobody gets in without the manager's invitation. Everyone who is signed in sees 
 - Installing and undoing each take from 1 to 1,440 minutes.
 - A booked change's systems and minutes can only be edited if it still fits at that time, and that time hasn't passed.
 - A change can be started from 15 minutes before its booking until the booking ends. After that it's missed, and needs another gap.
-- A change that's running late keeps its systems until it's marked installed or undone. It's flagged as soon as undoing it would reach a run. If it reaches another change's booking, that one isn't flagged, but can't be started.
+- A change that's running late keeps its systems until it's marked installed or undone. It's flagged as soon as undoing it would reach a run.
+- While a change is being installed, its screen shows the next run from a day before undoing would have to begin.
 - A change that's being undone holds its systems for all of its minutes for undoing, from when that began. One that's under way always holds the current minute, even if the server's clock is set back.
 - A change is looked after by whoever described it, and then by whoever starts it. They get an email when someone's edit flags it, and while it's under way, whenever more packing lands on it. The email has every run in its way, soonest first. None is sent if they've been disabled, or if the flag has gone by then.
 - A line can't be removed while it has runs or relies on a system. No two lines, and no two systems, share a name. Case, extra spaces and invisible characters don't make a name different.
