@@ -1,7 +1,9 @@
 import test_tabs { css }
-import server/scenarios { TestClient }
+import server/scenarios { TestClient, wait }
 import ./main { play }
-import ./people { developer, supervisor }
+import ./people { developer, manager, supervisor }
+import ./runs { pack }
+import ./history
 import ./lines
 
 // Two people, and the ids of two lines and two systems.
@@ -98,4 +100,103 @@ test "a system can't take another's name, or be removed from a screen that's beh
 fn rename(person: TestClient, system: ListedSystem, name: Str) {
   renamed = SystemDetails { ..system.details, name }
   _ = person.send(Server.systems.update(system.id, Edit.of(system.details, renamed)))
+}
+
+// ## Busy lines
+
+fn look_up_system(person: TestClient, id: Str) -> ListedSystem {
+  copy person.send(Server.systems.list()).first_where(it => it.id == id) else never
+}
+
+pub fn set_lines(person: TestClient, id: Str, line_ids: List<Text>) {
+  details = look_up_system(person, id).details
+  edited = SystemDetails { ..details, line_ids }
+  _ = person.send(Server.systems.update(id, Edit.of(details, edited)))
+}
+
+type WayRound = take_off | rename_line | remove_system
+
+// Each of these would let a change to Grading go ahead while Cartons is packing.
+fn WayRound.try_as(self, person: TestClient, house: Packhouse) {
+  match self {
+    :take_off => set_lines(person, house.grading, [])
+    :rename_line => _ = person.send(Server.lines.rename(house.cartons, Edit.of("Cartons", "Spare")))
+    :remove_system =>
+      person.send(Server.systems.remove(Seen.of(look_up_system(person, house.grading))))
+  }
+}
+
+fn all_saved(person: TestClient) -> (List<ListedSystem>, List<lines.ListedLine>, Int) {
+  entries = person.send(Server.history.list(none)).entries
+  (person.send(Server.systems.list()), person.send(Server.lines.list()), entries.size)
+}
+
+test "only a manager can take a busy line off a system, rename it, or remove its system"
+    with scenarios {
+  play(() => {
+    (house, way) = (packhouse(), each(WayRound.take_off, :rename_line, :remove_system))
+    pack(house.pieter, house.cartons, 1, "10:30", "16:00")
+    saved = all_saved(house.thandi)
+    expect way.try_as(house.thandi, house) fails e
+      and e.kind is :forbidden
+      and e.message.starts_with("Cartons has a run that hasn't ended, so only a manager can")
+    expect all_saved(house.thandi) == saved
+    way.try_as(manager(), house)
+    expect all_saved(house.thandi) != saved
+  })
+}
+
+test "a developer can still edit what leaves a busy line protected" with scenarios {
+  play(() => {
+    Packhouse { thandi, pieter, cartons, bagging, labels, grading } = packhouse()
+    reports = add_system(thandi, "Reports", [])
+    pack(pieter, cartons, 1, "10:30", "16:00")
+    expect set_lines(thandi, labels, []) fails e and e.message.starts_with("Cartons has a run")
+    expect look_up_system(thandi, labels).details.line_ids == [cartons, bagging]
+
+    set_lines(thandi, labels, [copy cartons])
+    _ = thandi.send(Server.lines.rename(bagging, Edit.of("Bagging", "Nets")))
+    _ = thandi.send(Server.lines.rename(cartons, Edit.of("Cartons", "Cartons")))
+    set_lines(thandi, reports, [cartons])
+    rename(thandi, look_up_system(thandi, grading), "Sizing")
+    weighers = look_up_system(thandi, add_system(thandi, "Weighers", [bagging]))
+    thandi.send(Server.systems.remove(Seen.of(weighers)))
+  })
+}
+
+test "a line is busy until the minute that its last run ends" with scenarios {
+  play(() => {
+    Packhouse { thandi, pieter, cartons, grading, .. } = packhouse()
+    pack(pieter, cartons, 1, "10:30", "16:00")
+    has_later_run = each(false, true)
+    if has_later_run { pack(pieter, cartons, 31, "10:30", "16:00") }
+    wait(4h + 59m)
+    expect set_lines(thandi, grading, []) fails e and e.kind is :forbidden
+    wait(1m)
+    expect (set_lines(thandi, grading, []) fails e and e.kind is :forbidden) == has_later_run
+    expect look_up_system(thandi, grading).details.line_ids.is_empty() != has_later_run
+  })
+}
+
+test "the page tells a developer that it takes a manager" with scenarios, test_tabs {
+  play(() => {
+    Packhouse { thandi, pieter, cartons, .. } = packhouse()
+    pack(pieter, cartons, 1, "10:30", "16:00")
+    tab = thandi.open_tab("/systems")
+    refusal = "Cartons has a run that hasn't ended, so only a manager can"
+    tab.click("Edit Grading")
+    tab.click("Cartons")
+    tab.click("Save")
+    expect tab.is_visible("{refusal} take it off Grading.")
+    tab.click("Cancel")
+    tab.click("Rename Cartons")
+    tab.type("Name", "Spare")
+    tab.click("Save")
+    expect tab.is_visible("{refusal} rename it.")
+    tab.click("Cancel")
+    tab.click("Remove Grading")
+    tab.click("Remove")
+    expect tab.screen().contains("{refusal} remove Grading.")
+    expect tab.texts(css(".lines small")) == ["Labels, Grading", "Labels"]
+  })
 }
