@@ -63,6 +63,26 @@ pub spec fn keeps_flags(before: State, after: State, now: Minute) -> Bool {
   }
 }
 
+// A run that hasn't ended goes on holding up changes to each system that it did, and its line goes
+// by the same name.
+pub spec fn keeps_runs_protected(before: State, after: State, now: Minute) -> Bool {
+  every run_id: Text {
+    if before.runs.row(run_id) is some(run) and now < run.span.to {
+      has_same_name = if before.lines.row(run.line_id) is some(line) {
+        after.lines.row(run.line_id)?.name == line.name
+      } else {
+        true
+      }
+
+      has_same_name and every id: Text {
+        if before.systems.row(id) is some(was) and was.line_ids.has(run.line_id) {
+          after.systems.row(id) is some(system) and system.line_ids.has(run.line_id)
+        }
+      }
+    }
+  }
+}
+
 spec fn is_same_booking(one: Change, other: Change) -> Bool {
   one.stage == other.stage
     and one.plan.system_ids == other.plan.system_ids

@@ -83,6 +83,23 @@ pub fn runs_during(runs: Runs, span: Span) -> List<Run> {
   nearby.values().filter(run => run.span.overlaps(span))
 }
 
+// A line is busy while it has a run that hasn't ended.
+pub spec fn is_busy(runs: Runs, line_id: Str, now: Minute) -> Bool {
+  any id: Text { runs.row(id) is some(run) and run.line_id == line_id and now < run.span.to }
+}
+
+// Returns the id of one of these lines that's busy, if any is.
+pub fn busy_line(runs: Runs, line_ids: [Text], now: Minute) -> Text? {
+  claim match result {
+    some(id) => line_ids.has(id) and is_busy(runs, id, now)
+    none => every id in line_ids { not is_busy(runs, id, now) }
+  }
+
+  if line_ids.is_empty() { return none }
+  coming = runs.all_by(it => it.ends).after(now).values()
+  coming.first_where(run => line_ids.has(run.line_id))?.line_id
+}
+
 // This is called for each run near each change, so it uses `read`, which doesn't copy the system.
 pub fn relies_on(systems: Systems, line_id: Str, system_ids: [Text]) -> Bool {
   system_ids.any(id => systems.read(id, system => system.line_ids.has(line_id)) else false)

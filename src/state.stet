@@ -14,6 +14,7 @@ import ./flags
 import ./history
 import ./promises
 import ./roles { Role }
+import ./schedule
 import ./system_rules
 
 // A form shows the message that follows each `where`.
@@ -190,6 +191,24 @@ pub State is saved_state.Stored {
       tx.keeps_rule("a line stays on a system while it flags a change to it", lines_stay_on)
     proved require kept_lines_on
 
+    busy_lines_stay_on = systems.all_changes(
+      before.systems,
+      (_, was, system) => system_rules.keeps_busy_lines(before.runs, was, system, now),
+    )
+    kept_busy_lines_on = tx.keeps_rule(
+      "only a manager ends a busy line's reliance on a system",
+      busy_lines_stay_on or role is :manager,
+    )
+    proved require kept_busy_lines_on
+
+    busy_names_stay = lines.all_changes(before.lines, (id, was, line) => {
+      was is none or line == was or schedule.busy_line(before.runs, [id], now) is none
+    })
+
+    kept_busy_names =
+      tx.keeps_rule("only a manager renames a busy line", busy_names_stay or role is :manager)
+    proved require kept_busy_names
+
     systems_stay = systems.all_changes(
       before.systems,
       (id, _, system) => system is not none or system_rules.is_untouched(changes, id),
@@ -253,6 +272,7 @@ pub State is saved_state.Stored {
       proved require if promises.are_apart(before.changes) { promises.are_apart(changes) }
       proved require promises.takes_only_clear_time(before, after, now)
       proved require promises.keeps_flags(before, after, now)
+      proved require role is :manager or promises.keeps_runs_protected(before, after, now)
     }
   }
 }

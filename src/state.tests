@@ -72,13 +72,29 @@ fn unlink(edit db: State) {
 }
 
 test "a line stays on a system while it flags a change to it" {
-  expect is_allowed(:developer, with_upgrade(:booked(70)), unlink)
+  expect is_allowed(:manager, with_upgrade(:booked(70)), unlink)
   flagged = with_upgrade(each(:booked(71), :installing(71), :undoing(71, 91)))
   expect not Role.all.any(role => is_allowed(role, flagged, unlink))
 }
 
+test "only a manager ends a busy line's reliance on a system, or renames it" {
+  var before = with_upgrade(:cancelled(0))
+  ends = each(0, 1)  // It's minute 0 now.
+  before.runs.put("lemons", run(-60, ends))
+  allowed: List<Role> = if ends == 0 { [:developer, :manager] } else { [:manager] }
+  expect Role.all.filter(role => is_allowed(role, before, unlink)) == allowed
+  expect Role.all.filter(role => is_allowed(role, before, db => db.systems.remove("labels")))
+    == allowed
+  renamed = Line { name: "Spare" }
+  expect Role.all.filter(role => is_allowed(role, before, db => db.lines.put("one", renamed)))
+    == allowed
+}
+
 test "one mutation can't take a line off a system and start the change that it flags" {
-  expect not is_allowed(:developer, with_upgrade(:booked(71)), db => {
+  // The run is over, so that the rule about busy lines has no say.
+  var before = with_upgrade(:booked(-10))
+  before.runs.put("lemons", run(-60, 0))
+  expect not is_allowed(:developer, before, db => {
     unlink(edit db)
     db.changes.put("upgrade", upgrade(:installing(0)))
   })
@@ -86,7 +102,7 @@ test "one mutation can't take a line off a system and start the change that it f
 
 test "a system that an open change touches isn't removed" {
   expect who_may(db => db.systems.remove("labels")).is_empty()
-  expect is_allowed(:developer, with_upgrade(:cancelled(0)), db => db.systems.remove("labels"))
+  expect is_allowed(:manager, with_upgrade(:cancelled(0)), db => db.systems.remove("labels"))
 }
 
 test "a change is only to systems that are listed" {

@@ -3,7 +3,7 @@
 import ../share/spans { Minute }
 import ./flags
 import ./schedule
-import ./state { Changes, State, System }
+import ./state { Changes, Runs, State, System }
 
 // This goes by the flags as they were, so that one mutation can't drop a line and start a change.
 pub fn keeps_flagging_lines(
@@ -20,6 +20,12 @@ pub fn keeps_flagging_lines(
         or (system is some(later) and later.line_ids.has(run.line_id))
     })
   })
+}
+
+pub fn keeps_busy_lines(runs: Runs, was: System?, system: System?, now: Minute) -> Bool {
+  earlier = was else return true
+  dropped = earlier.line_ids.filter(id => not (system is some(later) and later.line_ids.has(id)))
+  schedule.busy_line(runs, dropped, now) is none
 }
 
 pub fn is_untouched(changes: Changes, id: Str) -> Bool {
