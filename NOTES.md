@@ -3,9 +3,6 @@
 ## Open questions
 The brief doesn't settle these. Each has the answer that the app gives today.
 
-**Settle the first two before the app goes into use.** Each lets a developer start a change while a line that needs it is packing.
-
-- **Should a developer be able to take a line off a system alone?** Today they can, since the brief has them keep that list, and a line that's left off isn't protected. They can't take one off while it flags a change, but they can give up the booking, take it off, book again and start during its run. They can also swap two lines' names, so that each one's runs seem to be the other's. The history has each step, but nobody is told. The alternative is that only a manager may take off or rename a line that has runs to come.
 - **Should a developer be able to clear a flag by describing the change differently?** Today they can cut its minutes for undoing to 1, or name other systems, and then start it at the same time. The history only says that it was edited. The alternative is that a manager approves such an edit, or at least that the history gives the old and new figures. Refusing it wouldn't be enough, since they could describe a new change.
 - **Who should be told when a change runs late?** Today nobody is mailed, even once undoing it would reach a run, though it's then flagged on every screen. If it reaches another change's booking, that one isn't flagged, but can't be started. The alternative is to mail the developers and the supervisors at that minute.
 - **Who should get a flag's email?** Today it's only whoever looks after the change, even if someone else booked it. If they've been disabled, nobody gets it. The alternative is to mail all the developers.
@@ -22,6 +19,7 @@ Nobody gets in without the manager's invitation. Everyone who is signed in sees 
 | | Viewer | Developer | Supervisor | Manager |
 |-|-|-|-|-|
 | List systems and lines | | yes | | yes |
+| Take a busy line off a system, rename it, or remove a system that it relies on | | | | yes |
 | Enter, edit and remove runs | | | yes | yes |
 | Describe, book and carry out changes | | yes | | |
 | Invite people and give out roles | | | | yes |
@@ -29,6 +27,7 @@ Nobody gets in without the manager's invitation. Everyone who is signed in sees 
 
 ### Packing comes first
 - A developer can never add, alter or remove a run, even by removing its line.
+- A line is *busy* while it has a run that hasn't ended, however far off. Only a manager can end a busy line's reliance on a system, or rename it.
 - A run is never refused because of a change, even one that's under way.
 - A gap that's offered is long enough to install the change and undo it, and overlaps no run on any line that relies on one of its systems.
 - A gap that's offered can be booked, and no time that's free for long enough is left out.
@@ -56,6 +55,7 @@ Nobody gets in without the manager's invitation. Everyone who is signed in sees 
 - While a change is being installed, its screen shows the next run from a day before undoing would have to begin.
 - A change that's being undone holds its systems for all of its minutes for undoing, from when that began. One that's under way always holds the current minute, even if the server's clock is set back.
 - A change is looked after by whoever described it, and then by whoever starts it. They get an email when someone's edit flags it, and while it's under way, whenever more packing lands on it. The email has every run in its way, soonest first. None is sent if they've been disabled, or if the flag has gone by then.
+- A developer who's refused over a busy line is told which line, and that a manager can do it. If a manager would be refused too, they're given that reason instead.
 - A line can't be removed while it has runs or relies on a system. No two lines, and no two systems, share a name. Case, extra spaces and invisible characters don't make a name different.
 - The list of ended changes has the latest 200. The calendar and the history go back to the start.
 - The sample can't be unloaded.

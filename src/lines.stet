@@ -25,6 +25,7 @@ export mutation rename(_: User, edit db: State, edit tx: Tx, id: Text, name: Edi
   saved = access.line(db, tx, id)
   new_name = name.over(saved.name)
   check_name_is_free(db, id, new_name)
+  if new_name != saved.name { access.permit_if_busy(db, tx, [id], "rename it") }
   db.lines.put(id, Line { name: new_name })
   new_name
 }

@@ -44,6 +44,7 @@ export mutation update(
     flags.check_can_unlink(db, id, line_id, now)
   }
 
+  access.permit_if_busy(db, tx, dropped, "take it off {saved.name}")
   db.systems.put(id, system)
   SystemDetails(system)
 }
@@ -58,6 +59,7 @@ export mutation remove(_: User, edit db: State, edit tx: Tx, seen: Seen<ListedSy
     }
   }
 
+  access.permit_if_busy(db, tx, saved.line_ids, "remove {saved.name}")
   db.systems.remove(id)
 }
 
