@@ -1,10 +1,12 @@
 import calls { Seen }
+import test_tabs { css }
 import server/scenarios { TestClient, wait }
 import ./main { play }
-import ./people { developer }
+import ./people { developer, manager }
 import ./runs { pack }
-import ./systems { Packhouse, packhouse }
+import ./systems { Packhouse, add_system, packhouse, set_lines }
 import ./work { Step, booked_for_noon }
+import ./history
 
 // Describes a change that takes an hour: 40 minutes to install, and 20 to undo.
 pub fn describe(person: TestClient, system_ids: List<Text>, title: Str = "Upgrade") -> Text {
@@ -15,6 +17,13 @@ pub fn look_up(person: TestClient, id: Str) -> ListedChange { person.send(Server
 
 pub fn seen_now(person: TestClient, id: Str) -> Seen<SeenChange> {
   Seen.of(SeenChange { id, revision: look_up(person, id).revision })
+}
+
+pub fn edit_plan(person: TestClient, id: Str, make_edit: fn(edit Plan)) {
+  saved = look_up(person, id).plan
+  var edited = copy saved
+  make_edit(edit edited)
+  _ = person.send(Server.changes.update(id, Edit.of(saved, edited)))
 }
 
 test "a change names the lines that rely on its systems, and keeps those from being removed"
@@ -51,6 +60,53 @@ test "a flagged change can be reworded, which keeps its owner and outdates other
     for step in Step.all {
       expect thandi.send(step.call(seen)) fails e and e.code == "changed_elsewhere"
     }
+  })
+}
+
+test "a flagged change keeps its systems and minutes until its booking is given up" with scenarios {
+  play(() => {
+    (Packhouse { thandi, pieter, cartons, grading, .. }, id) = booked_for_noon()
+    reports = add_system(thandi, "Reports", [])
+    pack(pieter, cartons, 1, "12:45", "17:00")
+    advice = "Move it or give up its booking first."
+    expect edit_plan(thandi, id, plan => plan.undo_minutes = 5) fails e
+      and e.message.contains(advice)
+    expect edit_plan(thandi, id, plan => plan.install_minutes = 5) fails e
+      and e.message.contains(advice)
+    expect edit_plan(thandi, id, plan => plan.system_ids = [copy reports]) fails e
+      and e.message.contains(advice)
+    edit_plan(thandi, id, plan => plan.title = "Cameras")
+    expect set_lines(manager(), grading, []) fails e and e.message.contains("overlaps “Cameras”")
+    expect look_up(thandi, id).status is :flagged
+
+    thandi.send(Server.bookings.give_up(seen_now(thandi, id)))
+    edit_plan(thandi, id, plan => plan.undo_minutes = 5)
+    edit_plan(thandi, id, plan => plan.system_ids = [copy reports])
+    expect thandi.send(Server.history.of_change(id)).map(entry => entry.did)[..4] == [
+      "edited “Cameras”, changing its systems from Grading to Reports",
+      "edited “Cameras”, changing its time to undo from 20 to 5 minutes",
+      "gave up the booking for “Cameras”",
+      "edited “Cameras”",
+    ]
+  })
+}
+
+test "the page says why a flagged change can't be cut, and shows the cut once it has moved"
+    with scenarios, test_tabs {
+  play(() => {
+    (Packhouse { thandi, pieter, cartons, .. }, id) = booked_for_noon()
+    pack(pieter, cartons, 1, "12:45", "17:00")
+    tab = thandi.open_tab("/changes/{id}/edit")
+    tab.type("Minutes to undo", "5")
+    tab.click("Save")
+    expect tab.is_visible(
+      "This change is flagged, so its systems and minutes can't be edited. Move it or give up its booking first."
+    )
+
+    thandi.send(Step.book.call(seen_now(thandi, id)))
+    tab.click("Save")
+    expect tab.texts(css(".history p"))[0]
+      == "Thandi edited “Upgrade”, changing its time to undo from 20 to 5 minutes"
   })
 }
 
