@@ -2,6 +2,7 @@
 // for one that's being added, and `change` is none for one that's being removed.
 import ../share/plans { Stage }
 import ../share/spans { Minute, Span }
+import ./flags
 import ./schedule
 import ./state { Change, State }
 
@@ -28,6 +29,11 @@ pub fn is_booked_alone(db: State, id: Str, was: Change?, change: Change?, now: M
   booked = change else return true
   slot = new_booking(was, booked) else return true
   schedule.changes_in_the_way(db.changes, id, booked.plan, slot, now).is_empty()
+}
+
+pub fn keeps_needs_while_flagged(before: State, was: Change?, change: Change?, now: Minute) -> Bool {
+  (some(earlier), some(later)) = (was, change) else return true
+  earlier.plan.has_same_needs(later.plan) or flags.clashes(before, earlier, now).is_empty()
 }
 
 fn is_being_started(was: Change?, change: Change) -> Bool {

@@ -2,7 +2,7 @@ import calls { Edit, Seen }
 import test_tabs { css }
 import server/scenarios { wait }
 import ../share/plans { Plan }
-import ./changes { look_up, seen_now }
+import ./changes { edit_plan, look_up, seen_now }
 import ./main { play }
 import ./people { manager }
 import ./runs { lemons, pack }
@@ -50,6 +50,24 @@ test "the history has each step of a change, however it ends" with scenarios {
 
     deeds = thandi.send(Server.history.of_change(id)).map(entry => entry.did).reversed()
     expect deeds[2] == "edited “Upgrade”" and deeds[3..] == words.map(word => "{word} “Upgrade”")
+  })
+}
+
+test "an edit's entry has the old and the new of whichever systems and minutes it alters"
+    with scenarios {
+  (has_labels, install, undo) = (each(false, true), each(40, 90), each(20, 1))
+  play(() => {
+    (Packhouse { thandi, labels, .. }, id) = booked_for_noon()
+    edit_plan(thandi, id, plan => {
+      if has_labels { plan.system_ids.push(labels) }
+      plan = Plan { ..plan, title: "Cameras", install_minutes: install, undo_minutes: undo }
+    })
+
+    did = copy thandi.send(Server.history.of_change(id))[0].did
+    expect did.starts_with("edited “Cameras”")
+    expect did.contains("systems from Grading to Grading, Labels") == has_labels
+    expect did.contains("to install from 40 to {install} minutes") == (install != 40)
+    expect did.contains("to undo from 20 to {undo} minute") == (undo != 20)
   })
 }
 

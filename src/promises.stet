@@ -49,14 +49,15 @@ pub spec fn takes_only_clear_time(before: State, after: State, now: Minute) -> B
   }
 }
 
-// If neither a change nor the runs are altered, nothing clears that change's flag.
+// A flag only goes if the runs are altered, or if its change is moved or takes a step. No edit to a
+// change, a line or a system clears one.
 pub spec fn keeps_flags(before: State, after: State, now: Minute) -> Bool {
   has_same_runs = every id: Text { after.runs.row(id) == before.runs.row(id) }
   every id: Text {
     if has_same_runs
         and before.changes.row(id) is some(was)
         and after.changes.row(id) is some(change)
-        and is_same_booking(was, change)
+        and change.stage == was.stage
         and is_flagged(before, was, now) {
       is_flagged(after, change, now)
     }

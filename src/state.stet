@@ -240,6 +240,13 @@ pub State is saved_state.Stored {
       tx.keeps_rule("two changes to a system aren't booked for the same time", booked_alone)
     proved require kept_booked_alone
 
+    needs_stay = changes.all_changes(before.changes, (_, was, change) => {
+      change_rules.keeps_needs_while_flagged(before, was, change, now)
+    })
+
+    kept_needs = tx.keeps_rule("a flagged change keeps its systems and minutes", needs_stay)
+    proved require kept_needs
+
     started_in_quiet = changes.all_changes(before.changes, (_, was, change) => {
       change_rules.is_started_in_quiet_time(after, was, change, now)
     })

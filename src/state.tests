@@ -138,6 +138,21 @@ test "a change isn't booked in the time that another needs for undoing" {
   expect is_allowed(:developer, before, db => db.changes.put("new", upgrade(:booked(10))))
 }
 
+test "a flagged change keeps its systems and minutes" {
+  start = each(70, 71)
+  var before = with_upgrade(:booked(start)), edited = upgrade(:booked(start))
+  before.systems.put("reports", System { name: "Reports", purpose: "", line_ids: [] })
+  edited.plan.title = "Cameras"
+  expect is_allowed(:developer, before, db => db.changes.put("upgrade", edited))
+
+  edited.plan = each(
+    Plan { ..edited.plan, install_minutes: 1 },
+    Plan { ..edited.plan, undo_minutes: 1 },
+    Plan { ..edited.plan, system_ids: ["reports"] },
+  )
+  expect is_allowed(:developer, before, db => db.changes.put("upgrade", edited)) == (start == 70)
+}
+
 test "a change is never started with a run in its way" {
   expect may_move(:booked(10), :installing(0))
   expect not may_move(:booked(71), :installing(0))
