@@ -3,7 +3,6 @@
 ## Open questions
 The brief doesn't settle these. Each has the answer that the app gives today.
 
-- **Should a developer be able to clear a flag by describing the change differently?** Today they can cut its minutes for undoing to 1, or name other systems, and then start it at the same time. The history only says that it was edited. The alternative is that a manager approves such an edit, or at least that the history gives the old and new figures. Refusing it wouldn't be enough, since they could describe a new change.
 - **Who should be told when a change runs late?** Today nobody is mailed, even once undoing it would reach a run, though it's then flagged on every screen. If it reaches another change's booking, that one isn't flagged, but can't be started. The alternative is to mail the developers and the supervisors at that minute.
 - **Who should get a flag's email?** Today it's only whoever looks after the change, even if someone else booked it. If they've been disabled, nobody gets it. The alternative is to mail all the developers.
 - **Should there be a limit on open changes?** There's none, since the team is small and invited. Every save looks at each one, so a developer who booked many thousands could slow the server until runs couldn't be saved.
@@ -33,7 +32,7 @@ Nobody gets in without the manager's invitation. Everyone who is signed in sees 
 - A gap that's offered can be booked, and no time that's free for long enough is left out.
 - A change is never booked over such a run, or in the past.
 - A change that's booked or under way is flagged for as long as such a run overlaps it.
-- Editing or removing a system never clears a flag. A line can't be taken off a system while one of its runs overlaps a change to that system, and a system can't be removed while an open change touches it.
+- No edit to a change, a line or a system clears a flag. A flagged change's systems and minutes can't be edited until it has been moved or its booking given up. A line can't be taken off a system while one of its runs overlaps a change to that system, and a system can't be removed while an open change touches it.
 - A flagged change can't be marked started.
 - A change can't be marked started unless there's time, from that minute, to install it and undo it before the next such run.
 
@@ -49,7 +48,8 @@ Nobody gets in without the manager's invitation. Everyone who is signed in sees 
 - A run is refused if it's already over, begins over 366 days away, or overlaps another on its own line. One that has begun can be given an earlier end that day.
 - Gaps are offered for 14 days from the next five-minute mark. One has a warning if a line that relies on the change has no later run entered.
 - Installing and undoing each take from 1 to 1,440 minutes.
-- A booked change's systems and minutes can only be edited if it still fits at that time, and that time hasn't passed.
+- A booked change's systems and minutes can only be edited if it still fits at that time, and that time hasn't passed. A flagged booking's title and steps for undoing can be edited.
+- Whenever a change's systems or minutes are edited, the history gives the old and the new.
 - A change can be started from 15 minutes before its booking until the booking ends. After that it's missed, and needs another gap.
 - A change that's running late keeps its systems until it's marked installed or undone. It's flagged as soon as undoing it would reach a run.
 - While a change is being installed, its screen shows the next run from a day before undoing would have to begin.

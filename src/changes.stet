@@ -105,7 +105,14 @@ export mutation update(_: User, edit db: State, edit tx: Tx, id: Text, plan: Edi
   if edited == saved.plan { return edited }
   check_systems(db, edited)
   if saved.stage is :booked(start) and not edited.has_same_needs(saved.plan) {
-    if bookings.obstacle(db, id, edited, start, clock.minute_of(tx.now)) is some(reason) {
+    now = clock.minute_of(tx.now)
+    if not flags.clashes(db, saved, now).is_empty() {
+      fail calls.invalid(
+        "This change is flagged, so its systems and minutes can't be edited. Move it or give up its booking first."
+      )
+    }
+
+    if bookings.obstacle(db, id, edited, start, now) is some(reason) {
       fail calls.invalid("That wouldn't fit its booking. {reason} Give up the booking first.")
     }
   }

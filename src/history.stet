@@ -3,6 +3,7 @@
 import server/backend { User }
 import server/saved_state { Tx }
 import ../share/clock { span_text }
+import ../share/plans { Plan }
 import ../share/spans { Minute }
 import ./account
 import ./state { Change, Entry, Line, Run, State, System }
@@ -58,7 +59,7 @@ pub fn entries_for(before: State, after: State, flagged: [(Text, Change)], tx: T
 
   _ = after.changes.all_changes(before.changes, (id, was, change) => {
     if change is some(saved) {
-      entries.push(entry(tx, change_deed(was, saved), change_id: id))
+      entries.push(entry(tx, change_deed(after, was, saved), change_id: id))
     }
 
     true
@@ -95,10 +96,13 @@ fn run_text(db: State, run: Run) -> Text {
   "{run.fruit} on {db.line_name(run.line_id)} ({span_text(run.span)})"
 }
 
-fn change_deed(was: Change?, change: Change) -> Text {
+fn change_deed(db: State, was: Change?, change: Change) -> Text {
   title: Text = "“{change.plan.title}”"
   earlier = was else return "described {title}"
-  if earlier.plan != change.plan { return "edited {title}" }
+  if earlier.plan != change.plan {
+    return "edited {title}{needs_text(db, earlier.plan, change.plan)}"
+  }
+
   match change.stage {
     :unbooked => "gave up the booking for {title}"
     :booked(start) => "booked {title} for {span_text(change.plan.slot(start))}"
@@ -108,4 +112,27 @@ fn change_deed(was: Change?, change: Change) -> Text {
     :undone(_) => "undid {title}"
     :cancelled(_) => "cancelled {title}"
   }
+}
+
+// Gives the old and the new of whichever systems and minutes an edit has altered.
+fn needs_text(db: State, was: Plan, plan: Plan) -> Text {
+  var altered = List<Text>()
+  if was.system_ids != plan.system_ids {
+    altered.push("its systems from {systems_text(db, was)} to {systems_text(db, plan)}")
+  }
+
+  for (step, earlier, later) in [
+    ("install", was.install_minutes, plan.install_minutes),
+    ("undo", was.undo_minutes, plan.undo_minutes),
+  ] {
+    if earlier != later {
+      altered.push("its time to {step} from {earlier} to {later.with_noun("minute", "minutes")}")
+    }
+  }
+
+  if altered.is_empty() { "" } else { ", changing {altered.join(", and ")}" }
+}
+
+fn systems_text(db: State, plan: Plan) -> Text {
+  plan.system_ids.map(id => db.system_name(id)).join(", ")
 }

@@ -49,7 +49,8 @@ test "the history has each step of a change, however it ends" with scenarios {
     for step in steps { thandi.send(step.call(seen_now(thandi, id))) }
 
     deeds = thandi.send(Server.history.of_change(id)).map(entry => entry.did).reversed()
-    expect deeds[2] == "edited “Upgrade”" and deeds[3..] == words.map(word => "{word} “Upgrade”")
+    expect deeds[2] == "edited “Upgrade”, changing its time to undo from 20 to 5 minutes"
+    expect deeds[3..] == words.map(word => "{word} “Upgrade”")
   })
 }
 
