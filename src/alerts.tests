@@ -1,15 +1,20 @@
 import calls { Edit, Seen }
-import server/scenarios { checkpoint, kill, last_as_reply, set_peer, start, wait }
+import server/scenarios { Checkpoint, checkpoint, kill, last_as_reply, set_peer, start, wait }
 import ../share/clock { march }
 import ../share/spans { Span }
 import ./bookings { book_at }
 import ./changes { describe }
 import ./main { play }
-import ./people { developer, disable }
+import ./people { developer, disable, give_role, invite_only, viewer }
 import ./runs { lemons, pack }
 import ./systems { Packhouse, packhouse }
 import ./work { begin, booked_for_noon }
 import ./history
+
+// Returns the name of whoever each mail went to, in order of name.
+pub fn mailed(since: Checkpoint) -> List<Text> {
+  since.outgoing_calls("MAIL").map(mail => Text(mail.text.cut('@').0.replace("MAIL ", ""))).sorted()
+}
 
 test "a developer gets one mail when their change is flagged, and none for other runs"
     with scenarios {
@@ -133,6 +138,29 @@ test "a developer who has been disabled gets no mail" with scenarios {
     pack(pieter, cartons, 1, "12:30", "17:00")
     wait(1m)
     expect since.outgoing_calls("MAIL").is_empty()
+  })
+}
+
+test "if a change's developer can't act, the other developers are mailed, or else the manager"
+    with scenarios {
+  (is_disabled, has_colleagues) = (each(true, false), each(true, false))
+  play(() => {
+    (Packhouse { pieter, cartons, .. }, _) = booked_for_noon()
+    _ = (viewer(), developer("Dumi"))
+    disable("Dumi")
+    invite_only("Ivy", :developer)
+    if has_colleagues { _ = (developer("Ann"), developer("Bo")) }
+    if is_disabled { disable("Thandi") } else { give_role("Thandi", :viewer) }
+
+    since = checkpoint()
+    pack(pieter, cartons, 1, "12:30", "17:00")
+    wait(1m)
+    expected: List<Text> = if has_colleagues { ["Ann", "Bo"] } else { ["admin"] }
+    expect mailed(since) == expected
+    for mail in since.outgoing_calls("MAIL") {
+      expect mail.contains("“Upgrade” is flagged. Cartons is packing on Mon 1 Mar, 12:30–17:00.")
+      expect mail.contains("Thandi can no longer look after it")
+    }
   })
 }
 

@@ -24,6 +24,18 @@ pub fn disable(name: Str) {
   admin.send(Server.people.set_disabled(id_of(admin, name), true))
 }
 
+pub fn give_role(name: Str, role: Role) {
+  admin = manager()
+  admin.send(Server.people.set_role(id_of(admin, name), role))
+}
+
+// They get their invitation, but don't accept it.
+pub fn invite_only(name: Str, role: Role) {
+  since = checkpoint()
+  manager().send(Server.people.invite(name, "{name}@example.com", role))
+  _ = mailed_code(name, since)
+}
+
 fn id_of(staff: TestClient, name: Str) -> Text {
   everyone = staff.send(Server.people.list())
   copy (everyone.first_where(it => it.email == "{name}@example.com") else panic("not listed")).id
