@@ -5,7 +5,8 @@ import ../share/spans { Span }
 import ./bookings { book_at }
 import ./changes { describe }
 import ./main { play }
-import ./people { developer, disable, give_role, invite_only, viewer }
+import ./people { developer, disable, give_role, invite_only, invited, viewer }
+import ./roles { Role }
 import ./runs { lemons, pack }
 import ./systems { Packhouse, packhouse }
 import ./work { begin, booked_for_noon }
@@ -161,6 +162,60 @@ test "if a change's developer can't act, the other developers are mailed, or els
       expect mail.contains("“Upgrade” is flagged. Cartons is packing on Mon 1 Mar, 12:30–17:00.")
       expect mail.contains("Thandi can no longer look after it")
     }
+  })
+}
+
+type Standing = active | disabled | invited
+data Colleague { role: Role, standing: Standing }
+type Colleagues = List<Colleague> where it.size <= 4
+
+fn Colleague.join(self, name: Str) {
+  if @standing is :invited { invite_only(name, @role) } else { _ = invited(name, @role) }
+  if @standing is :disabled { disable(name) }
+}
+
+// The change's developer is given a role and may be disabled, before the flag or while the relay is
+// down after it.
+data Fate { role: Role, is_disabled: Bool, is_after_flag: Bool }
+
+fn Fate.befall(self, name: Str) {
+  give_role(name, @role)
+  if @is_disabled { disable(name) }
+}
+
+test "whoever is in the team, a flag is mailed once to just those who should hear of it" (
+  colleagues: Colleagues,
+  fate: Fate,
+) with scenarios {
+  set_time_limit(2m)
+  play(() => {
+    (Packhouse { pieter, cartons, .. }, _) = booked_for_noon()
+    var active: List<(Text, Role)> = [("admin", :manager), ("Pieter", :supervisor)]
+    for i, colleague in colleagues {
+      colleague.join("C{i}")
+      if colleague.standing is :active { active.push(("C{i}", colleague.role)) }
+    }
+
+    if not fate.is_disabled { active.push(("Thandi", fate.role)) }
+    if not fate.is_after_flag { fate.befall("Thandi") }
+    set_peer("smtp", :down)
+    pack(pieter, cartons, 1, "12:30", "17:00")
+    wait(2s)
+    if fate.is_after_flag { fate.befall("Thandi") }
+    since = checkpoint()
+    set_peer("smtp", :ok)
+    wait(1m)
+
+    developers = active.filter(it => it.1 is :developer).map(it => it.0)
+    expected: List<Text> = if developers.has("Thandi") {
+      ["Thandi"]
+    } else if developers.is_empty() {
+      active.filter(it => it.1 is :manager).map(it => it.0)
+    } else {
+      developers
+    }
+
+    expect mailed(since) == expected.sorted()
   })
 }
 
