@@ -4,7 +4,6 @@
 The brief doesn't settle these. Each has the answer that the app gives today.
 
 - **Who should be told when a change runs late?** Today nobody is mailed, even once undoing it would reach a run, though it's then flagged on every screen. If it reaches another change's booking, that one isn't flagged, but can't be started. The alternative is to mail the developers and the supervisors at that minute.
-- **Who should get a flag's email?** Today it's only whoever looks after the change, even if someone else booked it. If they've been disabled, nobody gets it. The alternative is to mail all the developers.
 - **Should there be a limit on open changes?** There's none, since the team is small and invited. Every save looks at each one, so a developer who booked many thousands could slow the server until runs couldn't be saved.
 - **May a change end at the very minute that a run begins?** Yes, and it may begin at the minute that one ends. Times are whole minutes, and the seconds are dropped. A team that wants a margin adds it to the minutes for undoing.
 - **Does a change stay blocked if the run that landed on it is moved or removed?** No. The flag follows the runs as they are now.
@@ -54,7 +53,9 @@ Nobody gets in without the manager's invitation. Everyone who is signed in sees 
 - A change that's running late keeps its systems until it's marked installed or undone. It's flagged as soon as undoing it would reach a run.
 - While a change is being installed, its screen shows the next run from a day before undoing would have to begin.
 - A change that's being undone holds its systems for all of its minutes for undoing, from when that began. One that's under way always holds the current minute, even if the server's clock is set back.
-- A change is looked after by whoever described it, and then by whoever starts it. They get an email when someone's edit flags it, and while it's under way, whenever more packing lands on it. The email has every run in its way, soonest first. None is sent if they've been disabled, or if the flag has gone by then.
+- A change is looked after by whoever described it, and then by whoever starts it. They get an email when someone's edit flags it, and while it's under way, whenever more packing lands on it. The email has every run in its way, soonest first.
+- If a change's developer is disabled or is no longer a developer, its emails go to every developer in their place, or to every manager if there's none. That goes for the sample's developers too, who have no accounts. Nobody who is disabled or hasn't accepted their invitation is counted or mailed.
+- Each person gets an email of their own. One that's held up isn't sent if the flag has gone by then. If its reader should no longer get it, it goes to whoever should, who may get it twice if several people's mail is passed on.
 - A developer who's refused over a busy line is told which line, and that a manager can do it. If a manager would be refused too, they're given that reason instead.
 - A line can't be removed while it has runs or relies on a system. No two lines, and no two systems, share a name. Case, extra spaces and invisible characters don't make a name different.
 - The list of ended changes has the latest 200. The calendar and the history go back to the start.

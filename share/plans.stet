@@ -57,23 +57,23 @@ pub fn Stage.ended_at(self) -> Minute? {
   }
 }
 
+// Flags and bookings all rest on `held_time`, so this spells out where each stage's time begins and
+// ends. Promises use it, since its sums can't overflow.
+pub spec fn held_bounds(plan: Plan, stage: Stage, now: Minute) -> (Int, Int)? {
+  (install, undo) = (plan.install_minutes, plan.undo_minutes)
+  match stage {
+    :booked(start) => (start, start + install + undo)
+    :installing(start) => (min(start, now), max(start + install, now) + undo)
+    :undoing(start, since) => (min(start, now), max(max(start, since) + undo, now + 1))
+    else => none
+  }
+}
+
 // The time that an open change has its systems for. One that's running late keeps them, and while
 // it's being installed it still needs all of its minutes for undoing.
 pub fn held_time(plan: Plan, stage: Stage, now: Minute) -> Span? {
-  // Flags and bookings all rest on this, so each stage's time is spelled out.
-  spec install = plan.install_minutes
-  spec undo = plan.undo_minutes
-  claim (result is not none) == (stage is :booked(_) | :installing(_) | :undoing(_, _))
-  claim if result is some(held) {
-    match stage {
-      :booked(start) => held.from == start and held.to == start + install + undo
-      :installing(start) =>
-        held.from == min(start, now) and held.to == max(start + install, now) + undo
-      :undoing(start, since) =>
-        held.from == min(start, now) and held.to == max(max(start, since) + undo, now + 1)
-      else => false
-    }
-  }
+  claim (result is none) == (held_bounds(plan, stage, now) is none)
+  claim if result is some(held) { held_bounds(plan, stage, now) == (held.from, held.to) }
 
   // A system that's being worked on is never free, even if the clock has been set back.
   claim if stage is :installing(_) | :undoing(_, _) {

@@ -24,13 +24,14 @@ table refusal(duty: Duty) -> Str {
 pub fn permit_if_busy(db: State, tx: Tx, line_ids: [Text], deed: Str) {
   spec now = clock.minute_of(tx.now)
   claim succeeds
-    == (roles.with_rank(tx.role) is :manager or every id in line_ids {
-      not schedule.is_busy(db.runs, id, now)
-    })
+    == (roles.with_rank(tx.role) is :manager
+      or every id in line_ids { not schedule.is_busy(db.runs, id, now) })
 
   if roles.with_rank(tx.role).may(:manage) { return }
   id = schedule.busy_line(db.runs, line_ids, clock.minute_of(tx.now)) else return
-  fail calls.forbidden("{db.line_name(id)} has a run that hasn't ended, so only a manager can {deed}.")
+  fail calls.forbidden(
+    "{db.line_name(id)} has a run that hasn't ended, so only a manager can {deed}."
+  )
 }
 
 pub fn line(db: State, tx: Tx, id: Str) -> Line {

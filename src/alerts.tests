@@ -5,12 +5,13 @@ import ../share/spans { Span }
 import ./bookings { book_at }
 import ./changes { describe }
 import ./main { play }
-import ./people { developer, disable, give_role, invite_only, invited, viewer }
+import ./people { developer, disable, give_role, invite_only, invited, manager, viewer }
 import ./roles { Role }
 import ./runs { lemons, pack }
 import ./systems { Packhouse, packhouse }
 import ./work { begin, booked_for_noon }
 import ./history
+import ./sample
 
 // Returns the name of whoever each mail went to, in order of name.
 pub fn mailed(since: Checkpoint) -> List<Text> {
@@ -138,7 +139,7 @@ test "a developer who has been disabled gets no mail" with scenarios {
     since = checkpoint()
     pack(pieter, cartons, 1, "12:30", "17:00")
     wait(1m)
-    expect since.outgoing_calls("MAIL").is_empty()
+    expect mailed(since) == ["admin"]
   })
 }
 
@@ -221,7 +222,7 @@ test "whoever is in the team, a flag is mailed once to just those who should hea
 
 type Meanwhile = server_restarts | developer_leaves | run_is_removed
 
-test "a mail that's held up is sent later, unless its developer or its flag has gone"
+test "a mail that's held up is sent later, to whoever can act by then, unless its flag has gone"
     with scenarios {
   play(() => {
     (Packhouse { pieter, cartons, .. }, _) = booked_for_noon()
@@ -242,6 +243,39 @@ test "a mail that's held up is sent later, unless its developer or its flag has 
     since = checkpoint()
     set_peer("smtp", :ok)
     wait(5m)
-    expect since.outgoing_calls("MAIL").size == if meanwhile is :server_restarts { 1 } else { 0 }
+    expected: List<Text> = match meanwhile {
+      :server_restarts => ["Thandi"]
+      :developer_leaves => ["admin"]
+      :run_is_removed => []
+    }
+
+    expect mailed(since) == expected
+  })
+}
+
+test "a mail that's held up goes back to its developer if they return" with scenarios {
+  play(() => {
+    (Packhouse { pieter, cartons, .. }, _) = booked_for_noon()
+    set_peer("smtp", :down)
+    pack(pieter, cartons, 1, "12:30", "17:00")
+    for role in [Role.viewer, :developer] {
+      give_role("Thandi", role)
+      wait(1m)
+    }
+
+    since = checkpoint()
+    set_peer("smtp", :ok)
+    wait(10m)
+    expect mailed(since) == ["Thandi"]
+  })
+}
+
+test "the sample's developers have no accounts, so others get their mail" with scenarios {
+  play(() => {
+    (admin, _) = (manager(), developer())
+    since = checkpoint()
+    admin.send(Server.runs.add(admin.send(Server.sample.load()), 1))
+    wait(1m)
+    expect mailed(since) == ["Thandi"]
   })
 }

@@ -31,7 +31,12 @@ pub fn is_booked_alone(db: State, id: Str, was: Change?, change: Change?, now: M
   schedule.changes_in_the_way(db.changes, id, booked.plan, slot, now).is_empty()
 }
 
-pub fn keeps_needs_while_flagged(before: State, was: Change?, change: Change?, now: Minute) -> Bool {
+pub fn keeps_needs_while_flagged(
+  before: State,
+  was: Change?,
+  change: Change?,
+  now: Minute,
+) -> Bool {
   (some(earlier), some(later)) = (was, change) else return true
   earlier.plan.has_same_needs(later.plan) or flags.clashes(before, earlier, now).is_empty()
 }

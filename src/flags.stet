@@ -11,8 +11,8 @@ import ./schedule
 import ./state { Change, Run, Runs, State }
 
 pub spec fn is_flagged(db: State, change: Change, now: Minute) -> Bool {
-  plans.held_time(change.plan, change.stage, now) is some(held)
-    and not schedule.is_quiet(db.runs, db.systems, change.plan, held)
+  plans.held_bounds(change.plan, change.stage, now) is some((from, to))
+    and not schedule.is_quiet_between(db.runs, db.systems, change.plan, from, to)
 }
 
 // Returns the runs that have landed on a change that's booked or under way, soonest first.
@@ -35,6 +35,12 @@ pub fn clashes(db: State, change: Change, now: Minute) -> List<Run> {
 // many runs land on it, but one that's under way is flagged again by each, since it may have less
 // time than its developer was told.
 pub fn newly_flagged(before: State, after: State, now: Minute) -> List<(Text, Change)> {
+  // Most saves, such as each mail's, alter neither of these, and needn't look at the changes.
+  if after.runs.all_changes(before.runs, (_, _, _) => false)
+      and after.systems.all_changes(before.systems, (_, _, _) => false) {
+    return []
+  }
+
   schedule.open_changes(after.changes).filter(((_, change)) => {
     (known, landed) = (clashes(before, change, now), clashes(after, change, now))
     if change.stage.is_under_way() {
@@ -87,9 +93,11 @@ pub spec fn flags_nothing(db: State, system_id: Str, line_id: Str, now: Minute) 
 }
 
 spec fn is_still_for(runs: Runs, line_id: Str, change: Change, now: Minute) -> Bool {
-  held = plans.held_time(change.plan, change.stage, now) else return true
+  (from, to) = plans.held_bounds(change.plan, change.stage, now) else return true
   every id: Text {
-    if runs.row(id) is some(run) and run.line_id == line_id { not run.span.overlaps(held) }
+    if runs.row(id) is some(run) and run.line_id == line_id {
+      run.span.to <= from or to <= run.span.from
+    }
   }
 }
 

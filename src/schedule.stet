@@ -7,8 +7,12 @@ import ./state { Change, Changes, Run, Runs, State, Systems }
 // This is the brief's rule, over every saved row: no line that relies on one of the plan's systems
 // packs during `span`. It shares no code with the searches that are proved against it.
 pub spec fn is_quiet(runs: Runs, systems: Systems, plan: Plan, span: Span) -> Bool {
+  is_quiet_between(runs, systems, plan, span.from, span.to)
+}
+
+pub spec fn is_quiet_between(runs: Runs, systems: Systems, plan: Plan, from: Int, to: Int) -> Bool {
   every run_id: Text {
-    if runs.row(run_id) is some(run) and run.span.from < span.to and span.from < run.span.to {
+    if runs.row(run_id) is some(run) and run.span.from < to and from < run.span.to {
       every id in plan.system_ids {
         if systems.row(id) is some(system) { not system.line_ids.has(run.line_id) }
       }
@@ -49,8 +53,8 @@ pub spec fn is_unheld(changes: Changes, id: Str, plan: Plan, span: Span, now: Mi
     if other_id != id
         and changes.row(other_id) is some(other)
         and share_a_system(other.plan, plan)
-        and plans.held_time(other.plan, other.stage, now) is some(held) {
-      held.to <= span.from or span.to <= held.from
+        and plans.held_bounds(other.plan, other.stage, now) is some((from, to)) {
+      to <= span.from or span.to <= from
     }
   }
 }
@@ -85,7 +89,9 @@ pub fn runs_during(runs: Runs, span: Span) -> List<Run> {
 
 // A line is busy while it has a run that hasn't ended.
 pub spec fn is_busy(runs: Runs, line_id: Str, now: Minute) -> Bool {
-  any id: Text { runs.row(id) is some(run) and run.line_id == line_id and now < run.span.to }
+  any id: Text {
+    runs.row(id) is some(run) and run.line_id == line_id and now < run.span.to
+  }
 }
 
 // Returns the id of one of these lines that's busy, if any is.

@@ -135,7 +135,7 @@ pub State is saved_state.Stored {
 
   fn add_to_change(before: State, edit after: State, edit tx: saved_state.Tx) {
     flagged = flags.newly_flagged(before, after, clock.minute_of(tx.now))
-    for (id, change) in flagged { alerts.queue(edit tx, id, change.owner_id) }
+    for (id, change) in flagged { alerts.queue(edit tx, id, change) }
     for entry in history.entries_for(before, after, flagged, tx) {
       after.history.insert(tx.new_id(), entry)
     }

@@ -40,7 +40,10 @@ view EditChange(id: Text) at "/changes/{id}/edit" in Shell {
   live all_systems = await Server.systems.list()
   var draft = Draft.of(@change.plan)
 
-  <Heading title="Edit a change" about="If it's booked, it still has to fit at that time. While it's flagged, its systems and minutes are fixed."/>
+  <Heading
+    title="Edit a change"
+    about="If it's booked, it still has to fit at that time. While it's flagged, its systems and minutes are fixed."
+  />
   <form
     class="card plan-form"
     edits={edit @draft}
