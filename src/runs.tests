@@ -19,7 +19,7 @@ pub fn pack(person: TestClient, line_id: Str, day: Int, starts: Str, ends: Str) 
   person.send(Server.runs.add(lemons(line_id, day, starts, ends), 1))
 }
 
-fn move_run(person: TestClient, run: ListedRun, day: Int, starts: Str, ends: Str) {
+pub fn move_run(person: TestClient, run: ListedRun, day: Int, starts: Str, ends: Str) {
   moved = lemons(run.details.line_id, day, starts, ends)
   _ = person.send(Server.runs.update(run.id, Edit.of(run.details, moved)))
 }

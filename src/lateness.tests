@@ -1,0 +1,137 @@
+import tasks
+import test_tabs { css }
+import server/scenarios { Checkpoint, checkpoint, kill, start, wait }
+import ./alerts { mailed }
+import ./changes { look_up, seen_now }
+import ./main { play }
+import ./people { developer, disable, invite_only, supervisor, viewer }
+import ./runs { lemons, move_run, pack }
+import ./systems { Packhouse }
+import ./work { begin, booked_for_noon }
+import ./history
+
+// Cartons packs from 13:00. Upgrade was started at 12:00, which is now, so undoing it would reach
+// that run from 12:41. Sipho is a second supervisor.
+fn started_at_noon() -> (Packhouse, Text) {
+  (house, id) = booked_for_noon()
+  _ = supervisor("Sipho")
+  pack(house.pieter, house.cartons, 1, "13:00", "17:00")
+  wait(1h)
+  begin(house.thandi, id)
+  (house, id)
+}
+
+const everyone_concerned: List<Text> = ["Pieter", "Sipho", "Thandi"]
+
+fn late_entries(house: Packhouse, id: Str) -> Int {
+  house.pieter.send(Server.history.of_change(id)).count(entry => entry.did.contains("running late"))
+}
+
+// Nothing has been mailed yet, and within a minute they've each had one mail.
+fn expect_mail_in_a_minute(since: Checkpoint) {
+  expect mailed(since).is_empty()
+  wait(1m)
+  expect mailed(since) == everyone_concerned
+}
+
+test "a change that runs late into packing is mailed once, to its developer and the supervisors"
+    with scenarios {
+  play(() => {
+    (house, id) = started_at_noon()
+    _ = (developer("Riaan"), viewer())
+    since = checkpoint()
+    wait(40m)
+    expect_mail_in_a_minute(since)
+    for mail in since.outgoing_calls("MAIL") {
+      expect mail.contains("“Upgrade” is running late, and Thandi is working on it.")
+      expect mail.contains("Cartons is packing on Mon 1 Mar, 13:00–17:00.")
+      expect mail.contains("https://app.example/changes/{id}")
+    }
+
+    expect late_entries(house, id) == 1
+    wait(9m)
+    kill()
+    start([])
+    wait(40m)
+    expect mailed(since) == everyone_concerned
+    expect house.pieter.send(Server.history.of_change(id)).size == 4
+  })
+}
+
+test "a change that runs into a run again, after that was moved, is mailed again" with scenarios {
+  play(() => {
+    (house, id) = started_at_noon()
+    wait(45m)
+    since = checkpoint()
+    move_run(house.pieter, house.pieter.send(Server.runs.list())[0], 1, "15:00", "17:00")
+    expect look_up(house.pieter, id).clashes.is_empty()
+    wait(1h + 55m)
+    expect late_entries(house, id) == 1
+    expect_mail_in_a_minute(since)
+    expect late_entries(house, id) == 2
+  })
+}
+
+test "a change that's installed at its last safe minute isn't mailed" with scenarios {
+  play(() => {
+    (house, id) = started_at_noon()
+    since = checkpoint()
+    wait(40m)
+    house.thandi.send(Server.work.finish(seen_now(house.thandi, id)))
+    wait(1h)
+    expect mailed(since).is_empty() and late_entries(house, id) == 0
+  })
+}
+
+test "a change that's still being undone when the run begins is mailed then" with scenarios {
+  play(() => {
+    (house, id) = started_at_noon()
+    since = checkpoint()
+    wait(40m)
+    house.thandi.send(Server.work.begin_undoing(seen_now(house.thandi, id)))
+    wait(19m)
+    expect_mail_in_a_minute(since)
+    expect late_entries(house, id) == 1
+  })
+}
+
+test "a change that ran late while the server was down is mailed when it starts" with scenarios {
+  play(() => {
+    (house, id) = started_at_noon()
+    since = checkpoint()
+    wait(30m)
+    kill()
+    wait(20m)
+    start([])
+    wait(5s)
+    expect mailed(since) == everyone_concerned
+    wait(40m)
+    expect mailed(since) == everyone_concerned and late_entries(house, id) == 1
+  })
+}
+
+test "a late change's mail goes to those who stand in, and not to anyone who can't sign in"
+    with scenarios {
+  has_colleague = each(true, false)
+  play(() => {
+    _ = started_at_noon()
+    if has_colleague { _ = developer("Riaan") }
+    invite_only("Ivy", :supervisor)
+    for name in ["Thandi", "Sipho"] { disable(name) }
+    since = checkpoint()
+    wait(41m)
+    expect mailed(since) == ["Pieter", if has_colleague { "Riaan" } else { "admin" }]
+  })
+}
+
+test "the history shows that the clock flagged a late change" with scenarios, test_tabs {
+  play(() => {
+    (house, id) = started_at_noon()
+    wait(40m)
+    tab = house.pieter.open_tab("/changes/{id}")
+    wait(1m)
+    expect tab.texts(css(".history p"))[0]
+      == "The clock flagged “Upgrade”, which is running late into packing"
+    expect tab.texts(css(".history small"))[0] == "Mon 1 Mar, 12:41"
+  })
+}
