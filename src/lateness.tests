@@ -23,7 +23,7 @@ fn started_at_noon() -> (Packhouse, Text) {
 
 const everyone_concerned: List<Text> = ["Pieter", "Sipho", "Thandi"]
 
-fn late_entries(house: Packhouse, id: Str) -> Int {
+pub fn late_entries(house: Packhouse, id: Str) -> Int {
   house.pieter.send(Server.history.of_change(id)).count(entry => entry.did.contains("running late"))
 }
 

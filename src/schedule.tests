@@ -4,6 +4,7 @@ import calls { Seen }
 import server/scenarios { kill, wait }
 import ../share/clock { march }
 import ./changes { describe, look_up, seen_now }
+import ./lateness { late_entries }
 import ./main { play }
 import ./runs { lemons }
 import ./systems { Packhouse, packhouse }
@@ -28,6 +29,7 @@ data Model {
   now: Int = march(1, "11:00"),
   shifts: List<Shift> = [],
   progress: List<Progress> = [:waiting, :waiting, :waiting],  // by Target
+  times_late: List<Int> = [0, 0, 0],                          // likewise
 }
 
 fn minutes(from: Int, to: Int) -> List<Int> { List.filled_by(to - from, i => from + i) }
@@ -43,6 +45,17 @@ fn Model.held(self, target: Target) -> List<Int> {
 
 fn Model.landed(self, target: Target, time: [Int]) -> Int {
   @shifts.count(shift => target.stops(shift.line) and time.any(it => shift.from <= it < shift.to))
+}
+
+fn Model.is_flagged(self, target: Target) -> Bool { @landed(target, @held(target)) > 0 }
+
+// Lets a minute pass, and counts each change that's flagged by that alone.
+fn Model.tick(edit self) {
+  unflagged = Target.all.filter(target => not @is_flagged(target))
+  @now += 1
+  for target in unflagged {
+    if @is_flagged(target) { @times_late[Int(target)] += 1 }
+  }
 }
 
 fn Model.fits(self, target: Target, from: Int) -> Bool {
@@ -77,7 +90,7 @@ type Action =
   | take_step(Target, Step, from_now: Tens)
   | push_on(Target)  // Steps that are chosen by chance seldom get a change under way.
   | pass(Tens)
-  | restart
+  | restart(down_for: Tens)
 
 type Actions = List<Action> where 10 <= it.size <= 30
 
@@ -125,15 +138,20 @@ fn Model.act(edit self, house: Packhouse, ids: [Text], action: Action) {
     :push_on(target) => for step in [Step.begin_undoing, :start, :book, :start] {
       @take_step(house, ids[Int(target)], target, step, now)
     }
-    :pass(tens) => {
-      wait(10m * tens, jumps: 1)
-      @now += 10 * tens
-    }
-    :restart => {
+    :pass(tens) => @pass(tens)
+    :restart(down_for) => {
       kill()
+      @pass(down_for)
       scenarios.start([])
     }
   }
+
+  if action is :pass(_) | :restart(_) { wait(1s) }  // for the mail
+}
+
+fn Model.pass(edit self, tens: Tens) {
+  wait(10m * tens, jumps: 1)
+  for _ in 0..10 * tens { @tick() }
 }
 
 fn Model.compare(self, house: Packhouse, id: Str, target: Target) {
@@ -145,8 +163,9 @@ fn Model.compare(self, house: Packhouse, id: Str, target: Target) {
     == starts.filter(from => @after(target, :book, from) is not none)
 }
 
-test "the server accepts, flags and offers what a plain model does" (actions: Actions)
-    with scenarios {
+test "the server accepts, flags, offers and reports as late what a plain model does" (
+  actions: Actions,
+) with scenarios {
   set_time_limit(5m)
   play(() => {
     house = packhouse()
@@ -157,9 +176,13 @@ test "the server accepts, flags and offers what a plain model does" (actions: Ac
       describe(thandi, [labels, grading]),
     ]
     var model = Model {}
+    since = scenarios.checkpoint()
     for action in actions {
       model.act(house, ids, action)
       for target in Target.all { model.compare(house, ids[Int(target)], target) }
+      expect since.outgoing_calls("MAIL Pieter@").size == model.times_late.sum()
     }
+
+    for i, id in ids { expect late_entries(house, id) == model.times_late[i] }
   })
 }
