@@ -3,7 +3,6 @@
 ## Open questions
 The brief doesn't settle these. Each has the answer that the app gives today.
 
-- **Who should be told when a change runs late?** Today nobody is mailed, even once undoing it would reach a run, though it's then flagged on every screen. If it reaches another change's booking, that one isn't flagged, but can't be started. The alternative is to mail the developers and the supervisors at that minute.
 - **Should there be a limit on open changes?** There's none, since the team is small and invited. Every save looks at each one, so a developer who booked many thousands could slow the server until runs couldn't be saved.
 - **May a change end at the very minute that a run begins?** Yes, and it may begin at the minute that one ends. Times are whole minutes, and the seconds are dropped. A team that wants a margin adds it to the minutes for undoing.
 - **Does a change stay blocked if the run that landed on it is moved or removed?** No. The flag follows the runs as they are now.
@@ -54,6 +53,7 @@ Nobody gets in without the manager's invitation. Everyone who is signed in sees 
 - While a change is being installed, its screen shows the next run from a day before undoing would have to begin.
 - A change that's being undone holds its systems for all of its minutes for undoing, from when that began. One that's under way always holds the current minute, even if the server's clock is set back.
 - A change is looked after by whoever described it, and then by whoever starts it. They get an email when someone's edit flags it, and while it's under way, whenever more packing lands on it. The email has every run in its way, soonest first.
+- Each time that the clock alone flags a change that's under way, its developer and every supervisor are mailed within a minute, and the history gets one entry, by "The clock". The email says that it's running late, who is working on it, and the runs in its way. A restart doesn't repeat it, and if the server was down at that minute, it's done on starting. A change that's flagged already isn't reported as late, and nor is one that's flagged by setting the clock back.
 - If a change's developer is disabled or is no longer a developer, its emails go to every developer in their place, or to every manager if there's none. That goes for the sample's developers too, who have no accounts. Nobody who is disabled or hasn't accepted their invitation is counted or mailed.
 - Each person gets an email of their own. One that's held up isn't sent if the flag has gone by then. If its reader should no longer get it, it goes to whoever should, who may get it twice if several people's mail is passed on.
 - A developer who's refused over a busy line is told which line, and that a manager can do it. If a manager would be refused too, they're given that reason instead.

@@ -1,5 +1,5 @@
 // Tells a developer that their change has been flagged, since they may not look at the calendar
-// again before they get up to make it.
+// again before they get up to make it. If it's running late, the supervisors are told too.
 import error
 import json { Json }
 import smtp
@@ -12,12 +12,12 @@ import ./account
 import ./bookings
 import ./flags
 import ./mail_settings
-import ./recipients
+import ./recipients { News }
 import ./state { Change, State, database }
 
 // Each person has a job and a mail of their own, so that a bad address holds up nobody else, and
 // nobody sees another's. `others` has the ids of the rest who were queued for the same news.
-data Alert { change_id: Text, to: Text = "", others: List<Text> = [] }
+data Alert { news: News, change_id: Text, to: Text = "", others: List<Text> = [] }
 Alert is Json { is_saved = true }
 
 data FlagMail {}
@@ -31,18 +31,18 @@ FlagMail is jobs.Queue {
     if saved.text().starts_with("\{") {
       saved.read<Alert>()
     } else {
-      Alert { change_id: saved.text() }
+      Alert { news: :run_landed, change_id: saved.text() }
     }
   }
 }
 
-pub fn queue(edit tx: Tx, id: Str, change: Change) {
-  add_jobs(edit tx, Alert { change_id: id }, change)
+pub fn queue(edit tx: Tx, news: News, id: Str, change: Change) {
+  add_jobs(edit tx, Alert { news, change_id: id }, change)
 }
 
 // Adds a job for each person who should get the alert, and isn't among its `others`.
 fn add_jobs(edit tx: Tx, alert: Alert, change: Change) {
-  people = recipients.looking_after(tx.members.list().items, change.owner_id)
+  people = recipients.of(alert.news, tx.members.list().items, change.owner_id)
   ids = people.map(person => person.id).filter(id => not alert.others.has(id))
   for to in ids {
     others = alert.others + ids.filter(id => id != to)
@@ -76,7 +76,7 @@ fn send(alert: Alert) -> Outcome {
   now = clock.minute_of(Clock.now())
   packing = flags.clashes(db, change, now).map(run => bookings.packing_text(db, run))
   soonest = packing.first() else return :flag_has_gone
-  people = recipients.looking_after(accounts.list().items, change.owner_id)
+  people = recipients.of(alert.news, accounts.list().items, change.owner_id)
   person = accounts.get(alert.to) else return :wrong_person
   if not people.has(person) { return :wrong_person }
 
@@ -84,7 +84,8 @@ fn send(alert: Alert) -> Outcome {
     smtp.Address.parse_international(person.name) else fail jobs.give_up(error.other("bad address"))
   mailer = mail_settings.mailer()
   link: Href = "{mail_settings.site_url()}/changes/{alert.change_id}"
-  (subject, advice) = wording(db, change, is_owner: person.id == change.owner_id)
+  has_owner = recipients.is_developer(people, change.owner_id)
+  Wording { subject, opening } = wording(db, alert.news, change, soonest, has_owner)
   more: Text = if packing.size > 1 {
     "\n\nMore packing overlaps it too. {packing[1..].join(" ")}"
   } else {
@@ -95,30 +96,38 @@ fn send(alert: Alert) -> Outcome {
     sender: smtp.Mailbox { name: "Quiet Hours", address: mailer.sender },
     to: [smtp.Mailbox { name: "", address }],
     subject,
-    text: "“{change.plan.title}” is flagged. {soonest} {advice}{more}\n\n{link}\n",
+    text: "{opening}{more}\n\n{link}\n",
   }
 
   with mail.Transport = mailer.relay { jobs.require_sent(mail.try_send("", message)) }
   :sent
 }
 
-// Returns the mail's subject, and what its reader should do.
-fn wording(db: State, change: Change, is_owner: Bool) -> (Text, Text) {
-  is_under_way = change.stage.is_under_way()
-  if is_owner {
-    advice = if is_under_way {
-      "Finish it or undo it before then."
-    } else {
-      "It can't be started until you move it."
-    }
+data Wording { subject: Text, opening: Text }
 
-    return ("A packing run has landed on your change", advice)
+// `soonest` says when the first run in the change's way is packing. `has_owner` is false if others
+// stand in for its developer.
+fn wording(db: State, news: News, change: Change, soonest: Str, has_owner: Bool) -> Wording {
+  (title, owner) = (change.plan.title, account.name_of(db, change.owner_id))
+  stand_in: Text = "{owner} can no longer look after it, so another developer has to"
+  if news is :running_late {
+    warning = "Its systems may not be fit for packing until it's marked installed or undone."
+    handover: Text = if has_owner { "" } else { " {stand_in} finish it or undo it." }
+    return Wording {
+      subject: "A change is running late into packing",
+      opening: "“{title}” is running late, and {owner} is working on it. {soonest} {warning}{handover}",
+    }
   }
 
-  step = if is_under_way { "finish it or undo it before then" } else { "move it" }
-  owner = account.name_of(db, change.owner_id)
-  (
-    "A packing run has landed on a change",
-    "{owner} can no longer look after it, so another developer has to {step}.",
-  )
+  advice: Text = match (has_owner, change.stage.is_under_way()) {
+    (true, true) => "Finish it or undo it before then."
+    (true, false) => "It can't be started until you move it."
+    (false, true) => "{stand_in} finish it or undo it before then."
+    (false, false) => "{stand_in} move it."
+  }
+
+  Wording {
+    subject: "A packing run has landed on {if has_owner { "your" } else { "a" }} change",
+    opening: "“{title}” is flagged. {soonest} {advice}",
+  }
 }

@@ -217,6 +217,9 @@ test "whoever is in the team, a flag is mailed once to just those who should hea
     }
 
     expect mailed(since) == expected.sorted()
+    for mail in since.outgoing_calls("MAIL") {
+      expect mail.contains("until you move it") == developers.has("Thandi")
+    }
   })
 }
 

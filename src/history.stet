@@ -15,7 +15,8 @@ pub data HistoryPage { entries: List<ListedEntry>, next: Text? }
 
 fn listed(db: State, id: Str, entry: Entry) -> ListedEntry {
   Entry { at, user_id, did, change_id } = entry
-  ListedEntry { id, at, who: account.name_of(db, user_id), did, change_id }
+  who: Text = if user_id.is_empty() { "The clock" } else { account.name_of(db, user_id) }
+  ListedEntry { id, at, who, did, change_id }
 }
 
 // Gives the newest entries first.
@@ -33,6 +34,12 @@ export query of_change(_: User, db: State, id: Text) -> List<ListedEntry> {
 
 fn entry(tx: Tx, did: Str, change_id: Text? = none) -> Entry {
   Entry { at: clock.minute_of(tx.now), user_id: tx.user_id, did, change_id }
+}
+
+// This isn't the doing of whoever's save finds it.
+pub fn late_entry(id: Str, change: Change, now: Minute) -> Entry {
+  did: Text = "flagged “{change.plan.title}”, which is running late into packing"
+  Entry { at: now, user_id: "", did, change_id: id }
 }
 
 pub fn entries_for(before: State, after: State, flagged: [(Text, Change)], tx: Tx) -> List<Entry> {

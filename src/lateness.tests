@@ -1,6 +1,6 @@
 import tasks
 import test_tabs { css }
-import server/scenarios { Checkpoint, checkpoint, kill, start, wait }
+import server/scenarios { Checkpoint, checkpoint, kill, last_as_reply, start, wait }
 import ./alerts { mailed }
 import ./changes { look_up, seen_now }
 import ./main { play }
@@ -121,6 +121,8 @@ test "a late change's mail goes to those who stand in, and not to anyone who can
     since = checkpoint()
     wait(41m)
     expect mailed(since) == ["Pieter", if has_colleague { "Riaan" } else { "admin" }]
+    expect last_as_reply(since.outgoing_calls("MAIL"))
+      .contains("Thandi can no longer look after it")
   })
 }
 
@@ -133,5 +135,53 @@ test "the history shows that the clock flagged a late change" with scenarios, te
     expect tab.texts(css(".history p"))[0]
       == "The clock flagged “Upgrade”, which is running late into packing"
     expect tab.texts(css(".history small"))[0] == "Mon 1 Mar, 12:41"
+  })
+}
+
+test "a change is reported once if other saves come at the moment that it runs late"
+    with scenarios {
+  play(() => {
+    (house, id) = started_at_noon()
+    undoing = Server.work.begin_undoing(seen_now(house.thandi, id))
+    adding = Server.runs.add(lemons(house.bagging, 1, "13:00", "17:00"), 1)
+    since = checkpoint()
+    wait(40m)
+    scenarios.move_clock(1m)  // It's 12:41, and the server's timer hasn't noticed.
+    simulate(only: [], () => {
+      tasks.map_index(2, i => if i == 0 {
+        house.thandi.send(undoing)
+      } else {
+        house.pieter.send(adding)
+      })
+    })
+
+    wait(2m)
+    expect mailed(since) == everyone_concerned
+    entries = house.pieter.send(Server.history.of_change(id))
+    expect entries.map(entry => entry.who)[..3] == ["Thandi", "The clock", "Thandi"]
+  })
+}
+
+test "a change that a run has flagged isn't reported again as it runs late" with scenarios {
+  play(() => {
+    (house, id) = started_at_noon()
+    since = checkpoint()
+    pack(house.pieter, house.cartons, 1, "12:50", "13:00")
+    wait(90m)
+    expect mailed(since) == ["Thandi"] and late_entries(house, id) == 0
+  })
+}
+
+test "a late change is still reported on time after the clock has been set back" with scenarios {
+  play(() => {
+    (house, id) = booked_for_noon()
+    _ = supervisor("Sipho")
+    wait(5h)
+    scenarios.move_clock(-4h)
+    pack(house.pieter, house.cartons, 1, "13:00", "17:00")
+    begin(house.thandi, id)
+    since = checkpoint()
+    wait(40m)
+    expect_mail_in_a_minute(since)
   })
 }

@@ -10,8 +10,12 @@ fn with_role(everyone: [Member], role: Role) -> List<Member> {
   everyone.filter(it => not it.disabled and not it.invited and roles.with_rank(it.role) == role)
 }
 
+pub fn is_developer(people: [Member], id: Str) -> Bool {
+  with_role(people, :developer).any(it => it.id == id)
+}
+
 // Returns the change's developer, or those who stand in if they've left or have another role.
-pub fn looking_after(everyone: [Member], owner_id: Str) -> List<Member> {
+fn looking_after(everyone: [Member], owner_id: Str) -> List<Member> {
   spec has_owner = any it in everyone { it.id == owner_id and can_act_as(it, :developer) }
   spec has_developer = any it in everyone { can_act_as(it, :developer) }
   claim every person in result {
@@ -36,6 +40,24 @@ pub fn looking_after(everyone: [Member], owner_id: Str) -> List<Member> {
 
   developers = with_role(everyone, :developer)
   if developers.is_empty() { return with_role(everyone, :manager) }
-  owner = developers.filter(it => it.id == owner_id)
-  if owner.is_empty() { developers } else { owner }
+  if is_developer(everyone, owner_id) {
+    developers.filter(it => it.id == owner_id)
+  } else {
+    developers
+  }
+}
+
+pub type News = run_landed | running_late
+
+// The supervisors hear that a change is late, since they'd otherwise start a line on it.
+pub fn of(news: News, everyone: [Member], owner_id: Str) -> List<Member> {
+  claim every person in result { not person.disabled and not person.invited }
+  claim every person in everyone {
+    result.has(person)
+      == (looking_after(everyone, owner_id).has(person)
+        or (news is :running_late and can_act_as(person, :supervisor)))
+  }
+
+  people = looking_after(everyone, owner_id)
+  if news is :running_late { people + with_role(everyone, :supervisor) } else { people }
 }

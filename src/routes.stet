@@ -9,6 +9,7 @@ import ./calendar
 import ./changes
 import ./flags
 import ./history
+import ./lateness
 import ./lines
 import ./people
 import ./reset
@@ -43,6 +44,7 @@ pub fn add(edit router: backend.Router) {
   backend.add_sign_out(edit router, database)
   router.background(() => account_mail.send_links(database))
   router.background(() => alerts.send_queued())
+  router.background(() => lateness.watch_clock())
 }
 
 // Says who sent each request.

@@ -12,6 +12,7 @@ import ./alerts
 import ./change_rules
 import ./flags
 import ./history
+import ./lateness
 import ./promises
 import ./roles { Role }
 import ./schedule
@@ -70,7 +71,7 @@ pub ChangeIndexes is store.Indexes<Text, Change> {
   }
 }
 
-// `did` follows a person's name, as in "added the line Bagging".
+// `did` follows a person's name, as in "added the line Bagging". `user_id` is "" for the clock.
 pub data Entry { at: Minute, user_id: Text, did: Text, change_id: Text? }
 pub data EntryIndexes { change: store.Index<Text> }
 
@@ -93,6 +94,9 @@ pub type State {
   pub runs: Runs = store.Table(),
   pub changes: Changes = store.Table(),
   pub history: store.Table<Text, Entry, store.InMemory, EntryIndexes> = store.Table(),
+
+  // The minute of the last save. Every change that had run late by then has been reported.
+  pub saved_at: Minute = 0,
 }
 
 pub State is store.Tables
@@ -134,8 +138,15 @@ pub State is saved_state.Stored {
   staff_role = Role.manager.rank()  // The lowest rank for an export that takes `Staff`.
 
   fn add_to_change(before: State, edit after: State, edit tx: saved_state.Tx) {
-    flagged = flags.newly_flagged(before, after, clock.minute_of(tx.now))
-    for (id, change) in flagged { alerts.queue(edit tx, id, change) }
+    now = clock.minute_of(tx.now)
+    for (id, change) in lateness.newly_late(before, now) {
+      alerts.queue(edit tx, :running_late, id, change)
+      after.history.insert(tx.new_id(), history.late_entry(id, change, now))
+    }
+
+    after.saved_at = now
+    flagged = flags.newly_flagged(before, after, now)
+    for (id, change) in flagged { alerts.queue(edit tx, :run_landed, id, change) }
     for entry in history.entries_for(before, after, flagged, tx) {
       after.history.insert(tx.new_id(), entry)
     }
@@ -144,7 +155,7 @@ pub State is saved_state.Stored {
   // This runs after every change, whichever mutation, job or sign-up made it. If a rule is broken,
   // nothing is saved. Each `proved require` has the prover show that no mutation can break one.
   fn rules(before: State, after: State, edit tx: saved_state.Tx) {
-    State { names, lines, systems, runs, changes, history: entries } = after
+    State { names, lines, systems, runs, changes, history: entries, saved_at: _ } = after
     role = roles.with_rank(tx.role)
 
     only_own_name = names.all_changes(before.names, (member_id, _, _) => member_id == tx.user_id)
