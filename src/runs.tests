@@ -120,6 +120,21 @@ test "a run can only be given an end that has passed if it has begun, and then o
   })
 }
 
+test "entering, editing and removing a run leave the one that it meets as it was" with scenarios {
+  play(() => {
+    Packhouse { pieter, cartons, .. } = packhouse()
+    pack(pieter, cartons, 1, "12:00", "13:00")
+    pack(pieter, cartons, 1, "14:00", "17:00")
+    [first, second] = pieter.send(Server.runs.list()) else never
+    move_run(pieter, first, 1, "12:00", "14:00")
+    expect pieter.send(Server.runs.list())[1..] == [second]
+    pieter.send(Server.runs.remove(Seen.of(pieter.send(Server.runs.list())[0])))
+    expect pieter.send(Server.runs.list()) == [second]
+    pack(pieter, cartons, 1, "12:00", "14:00")
+    expect pieter.send(Server.runs.list())[1..] == [second]
+  })
+}
+
 test "a run is entered for 1 to 14 days in a row" {
   expect [0, 1, 14, 15].filter_map(days => Days.of(days)) == [1, 14]
 }
