@@ -25,6 +25,7 @@ Nobody gets in without the manager's invitation. Everyone who is signed in sees 
 ### Packing comes first
 - A developer can never add, alter or remove a run, even by removing its line.
 - A line is *busy* while it has a run that hasn't ended, however far off. Only a manager can end a busy line's reliance on a system, or rename it.
+- Entering, editing or removing a run never alters another run.
 - A run is never refused because of a change, even one that's under way.
 - A gap that's offered is long enough to install the change and undo it, and overlaps no run on any line that relies on one of its systems.
 - A gap that's offered can be booked, and no time that's free for long enough is left out.

@@ -3,7 +3,7 @@
 import ../share/spans { Minute }
 import ./flags { is_flagged }
 import ./schedule { is_clear_from, share_a_system }
-import ./state { Change, Changes, State }
+import ./state { Change, Changes, Runs, State }
 
 // No two changes to one system are booked for the same minute, or under way together.
 pub spec fn are_apart(changes: Changes) -> Bool {
@@ -79,6 +79,19 @@ pub spec fn keeps_runs_protected(before: State, after: State, now: Minute) -> Bo
         if before.systems.row(id) is some(was) and was.line_ids.has(run.line_id) {
           after.systems.row(id) is some(system) and system.line_ids.has(run.line_id)
         }
+      }
+    }
+  }
+}
+
+// A save that enters, edits or removes one run alters no other that was there.
+pub spec fn keeps_other_runs(before: Runs, after: Runs) -> Bool {
+  every id: Text {
+    every other_id: Text {
+      if id != other_id
+          and after.row(id) != before.row(id)
+          and before.row(other_id) is some(other) {
+        after.row(other_id) == other
       }
     }
   }

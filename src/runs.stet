@@ -80,6 +80,12 @@ spec fn is_acceptable(
 
 spec fn is_planner(tx: Tx) -> Bool { roles.with_rank(tx.role) is :supervisor | :manager }
 
+spec fn leaves_others_alone(before: Runs, after: Runs, id: Str) -> Bool {
+  every other_id: Text {
+    other_id == id or after.row(other_id) == before.row(other_id)
+  }
+}
+
 // Adds the same run on each of `days` days in a row.
 export mutation add(_: User, edit db: State, edit tx: Tx, details: RunDetails, days: Days) {
   spec minute = clock.minute_of(old tx.now)
@@ -92,6 +98,10 @@ export mutation add(_: User, edit db: State, edit tx: Tx, details: RunDetails, d
     every day in 0..days {
       any id: Text { db.runs.row(id) == details.run(days_later: day) }
     }
+  }
+
+  claim every id: Text {
+    if (old db.runs).row(id) is some(other) { db.runs.row(id) == other }
   }
 
   access.permit(tx, :plan_runs)
@@ -127,6 +137,8 @@ export mutation update(
       and db.runs.row(id) == (details.over(RunDetails(was)).run() catch _ { was })
   }
 
+  claim leaves_others_alone(old db.runs, db.runs, id)
+
   saved = access.run(db, tx, id)
   run = details.over(RunDetails(saved)).run()
 
@@ -139,6 +151,9 @@ export mutation update(
 }
 
 export mutation remove(_: User, edit db: State, edit tx: Tx, seen: Seen<ListedRun>) {
+  claim if succeeds { db.runs.row(seen.value.id) is none }
+  claim leaves_others_alone(old db.runs, db.runs, seen.value.id)
+
   id = seen.value.id
   saved = access.run(db, tx, id)
   seen.check_unchanged(listed(db, id, saved))

@@ -32,7 +32,14 @@ export mutation load(_: User, edit db: State, edit tx: Tx) -> RunDetails {
   for (id, name) in developers { db.names.put(id, name) }
   for (id, name) in lines { db.lines.put(id, Line { name }) }
   for (id, system) in systems { db.systems.put(id, system) }
-  for run in packing_plan(today) { db.runs.insert(tx.new_id(), run) }
+  for run in packing_plan(today) {
+    invariant every id: Text {
+      if (old db.runs).row(id) is some(other) { db.runs.row(id) == other }
+    }
+
+    db.runs.insert(tx.new_id(), run)
+  }
+
   add_changes(edit db, edit tx, today)
   RunDetails(Run {
     line_id: lemons,

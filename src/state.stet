@@ -290,6 +290,7 @@ pub State is saved_state.Stored {
       proved require if promises.are_apart(before.changes) { promises.are_apart(changes) }
       proved require promises.takes_only_clear_time(before, after, now)
       proved require promises.keeps_flags(before, after, now)
+      proved require promises.keeps_other_runs(before.runs, runs)
       proved require role is :manager or promises.keeps_runs_protected(before, after, now)
     }
   }
