@@ -83,6 +83,7 @@ test "a change that runs late keeps its system until it has been undone" with sc
     wait(1h)
     begin(thandi, first)
     wait(70m)
+    expect look_up(thandi, second).status is :booked
     expect begin(thandi, second) fails e and e.message.contains("on the same system")
     thandi.send(Server.work.begin_undoing(seen_now(thandi, first)))
     wait(25m)
