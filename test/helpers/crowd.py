@@ -39,5 +39,13 @@ def check(manager, developer):
     assert len(timed(developer, "bookings/gaps", id=ids[0])) == 2
     assert "has landed" in timed(developer, "work/outlook", id=ids[0])["start_obstacle"]
 
+    # So do the edits that have to look for flags and busy lines.
+    was = dict(name="0", purpose="", line_ids=lines[:100])
+    details = dict(was=was, now=dict(was, line_ids=lines[99:100]))
+    timed(developer, "systems/update", id=systems[0], details=details)
+    timed(developer, "lines/rename", id=lines[0], name=dict(was="Line 0", now="Spare"))
+    edited = dict(plan, system_ids=systems[1:], undo_minutes=2)
+    timed(developer, "changes/update", id=ids[300], plan=dict(was=plan, now=edited))
+
 
 run(check)
