@@ -101,22 +101,26 @@ spec fn is_still_for(runs: Runs, line_id: Str, change: Change, now: Minute) -> B
   }
 }
 
-// Refuses to take a line off a system while one of its runs is holding up a change to that system.
+// Refuses to take lines off a system while a run on one is holding up a change to that system.
 // A developer could otherwise clear the flag that way.
-pub fn check_can_unlink(db: State, system_id: Str, line_id: Str, now: Minute) {
-  proved require db.systems.row(system_id) is some(system) and system.line_ids.has(line_id)
-  claim succeeds == flags_nothing(db, system_id, line_id, now)
+pub fn check_can_unlink(db: State, system_id: Str, line_ids: [Text], now: Minute) {
+  proved require db.systems.row(system_id) is some(system)
+    and line_ids.all(id => system.line_ids.has(id))
+  claim succeeds == every line_id in line_ids { flags_nothing(db, system_id, line_id, now) }
 
+  if line_ids.is_empty() { return }
   open = schedule.open_changes(db.changes)
   for done, (_, change) in open {
     invariant every earlier in open[..done] {
-      if earlier.1.plan.system_ids.has(system_id) { is_still_for(db.runs, line_id, earlier.1, now) }
+      if earlier.1.plan.system_ids.has(system_id) {
+        every line_id in line_ids { is_still_for(db.runs, line_id, earlier.1, now) }
+      }
     }
 
     if change.plan.system_ids.has(system_id)
-        and clashes(db, change, now).any(run => run.line_id == line_id) {
+        and clashes(db, change, now).first_where(run => line_ids.has(run.line_id)) is some(run) {
       fail calls.invalid(
-        "A run on {db.line_name(line_id)} overlaps “{change.plan.title}”, so that line can't be taken off this system until the change has moved or ended."
+        "A run on {db.line_name(run.line_id)} overlaps “{change.plan.title}”, so that line can't be taken off this system until the change has moved or ended."
       )
     }
   }

@@ -36,14 +36,8 @@ export mutation update(
 ) -> SystemDetails {
   saved = access.system(db, tx, id)
   system = checked(db, id, details.over(SystemDetails(saved)))
-  now = clock.minute_of(tx.now)
   dropped = saved.line_ids.filter(it => not system.line_ids.has(it))
-  for done, line_id in dropped {
-    invariant every earlier in dropped[..done] { flags.flags_nothing(db, id, earlier, now) }
-
-    flags.check_can_unlink(db, id, line_id, now)
-  }
-
+  flags.check_can_unlink(db, id, dropped, clock.minute_of(tx.now))
   access.permit_if_busy(db, tx, dropped, "take it off {saved.name}")
   db.systems.put(id, system)
   SystemDetails(system)
