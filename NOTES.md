@@ -1,12 +1,7 @@
 # Notes
 
 ## Open questions
-The brief doesn't settle these. Each has the answer that the app gives today.
-
-- **Should there be a limit on open changes?** There's none, since the team is small and invited. Every save looks at each one, so a developer who booked many thousands could slow the server until runs couldn't be saved.
-- **May a change end at the very minute that a run begins?** Yes, and it may begin at the minute that one ends. Times are whole minutes, and the seconds are dropped. A team that wants a margin adds it to the minutes for undoing.
-- **Does a change stay blocked if the run that landed on it is moved or removed?** No. The flag follows the runs as they are now.
-- **Does each supervisor have their own lines, and each developer their own changes?** No. The teams are small and cover for each other, so the history says who did what.
+- **Should it take a manager to rename a system that a busy line relies on?** Today it doesn't. So a developer can rename Grading, add another "Grading" with no lines, and start a change to that while the line is packing. The history has each step, and the change's screen says that no line relies on it. A manager's say would stop that, but not a developer who names some other system.
 
 ## Rules that always hold
 
@@ -43,6 +38,10 @@ Nobody gets in without the manager's invitation. Everyone who is signed in sees 
 
 ## Other rules
 - Every time is South African Standard Time, wherever the reader is.
+- Times are whole minutes, and the seconds are dropped. A change may end at the minute that a run begins, and begin at the minute that one ends.
+- People in a role cover for each other. Any supervisor can alter any run, and any developer can work on any change.
+- There's no limit on open changes.
+- A flag follows the runs as they are now, so it goes if the run is moved or removed.
 - A run lasts up to 24 hours, and ends on the next day if its end isn't after its start. It can be entered for up to 14 days in a row, and if one day is refused, all are.
 - A run is refused if it's already over, begins over 366 days away, or overlaps another on its own line. One that has begun can be given an earlier end that day.
 - Gaps are offered for 14 days from the next five-minute mark. One has a warning if a line that relies on the change has no later run entered.
@@ -50,7 +49,7 @@ Nobody gets in without the manager's invitation. Everyone who is signed in sees 
 - A booked change's systems and minutes can only be edited if it still fits at that time, and that time hasn't passed. A flagged booking's title and steps for undoing can be edited.
 - Whenever a change's systems or minutes are edited, the history gives the old and the new.
 - A change can be started from 15 minutes before its booking until the booking ends. After that it's missed, and needs another gap.
-- A change that's running late keeps its systems until it's marked installed or undone. It's flagged as soon as undoing it would reach a run.
+- A change that's running late keeps its systems until it's marked installed or undone. It's flagged as soon as undoing it would reach a run. A booking that it reaches isn't flagged, and can't be started until its systems are free.
 - While a change is being installed, its screen shows the next run from a day before undoing would have to begin.
 - A change that's being undone holds its systems for all of its minutes for undoing, from when that began. One that's under way always holds the current minute, even if the server's clock is set back.
 - A change is looked after by whoever described it, and then by whoever starts it. They get an email when someone's edit flags it, and while it's under way, whenever more packing lands on it. The email has every run in its way, soonest first.
