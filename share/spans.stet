@@ -47,8 +47,10 @@ pub fn gaps(window: Span, busy: [Span], needed: Int) -> List<Span> {
   in_order = busy.sorted_by(span => span.from)
   var found = List<Span>(), free_from = window.from
   for done, span in in_order {
-    // The spans so far all end by `free_from`, and since they're in order, none reaches into a gap.
+    // The spans so far all end by `free_from`.
     invariant every earlier in in_order[..done] { earlier.to <= free_from }
+
+    // Since the spans are in order, none reaches into a gap.
     invariant every gap in found { is_free(gap.from, gap.to, in_order) }
 
     free_until = min(span.from, window.to)

@@ -115,6 +115,7 @@ export mutation add(_: User, edit db: State, edit tx: Tx, details: RunDetails, d
           and added.span.to <= details.run().span.from + day * clock.minutes_a_day)
     }
 
+    // So each day that was accepted would have been without them.
     invariant every earlier in 0..day {
       is_acceptable(old db.lines, old db.runs, details.run(days_later: earlier), now, none)
     }
