@@ -55,7 +55,7 @@ Nobody gets in without the manager's invitation. Everyone who is signed in sees 
 - A change is looked after by whoever described it, and then by whoever starts it. They get an email when someone's edit flags it, and while it's under way, whenever more packing lands on it. The email has every run in its way, soonest first.
 - Each time that the clock alone flags a change that's under way, its developer and every supervisor are mailed within a minute, and the history gets one entry, by "The clock". The email says that it's running late, who is working on it, and the runs in its way. A restart doesn't repeat it, and if the server was down at that minute, it's done on starting. A change that's flagged already isn't reported as late, and nor is one that's flagged by setting the clock back.
 - If a change's developer is disabled or is no longer a developer, its emails go to every developer in their place, or to every manager if there's none. That goes for the sample's developers too, who have no accounts. Nobody who is disabled or hasn't accepted their invitation is counted or mailed.
-- Each person gets an email of their own. One that's held up isn't sent if the flag has gone by then. If its reader should no longer get it, it goes to whoever should, who may get it twice if several people's mail is passed on.
+- Each person gets an email of their own. One that's held up isn't sent if the flag has gone by then. If its reader has left, has another role or is no longer needed, it goes to whoever should get it by then, who may get it twice if several people's mail is passed on.
 - A developer who's refused over a busy line is told which line, and that a manager can do it. If a manager would be refused too, they're given that reason instead.
 - A line can't be removed while it has runs or relies on a system. No two lines, and no two systems, share a name. Case, extra spaces and invisible characters don't make a name different.
 - The list of ended changes has the latest 200. The calendar and the history go back to the start.

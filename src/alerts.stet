@@ -16,8 +16,9 @@ import ./recipients { News }
 import ./state { Change, State, database }
 
 // Each person has a job and a mail of their own, so that a bad address holds up nobody else, and
-// nobody sees another's. `others` has the ids of the rest who were queued for the same news.
-data Alert { news: News, change_id: Text, to: Text = "", others: List<Text> = [] }
+// nobody sees another's. `rank` is the role that they were chosen in, and `others` has the ids of
+// the rest who were queued for the same news.
+data Alert { news: News, change_id: Text, to: Text = "", rank: Int = 0, others: List<Text> = [] }
 Alert is Json { is_saved = true }
 
 data FlagMail {}
@@ -43,10 +44,10 @@ pub fn queue(edit tx: Tx, news: News, id: Str, change: Change) {
 // Adds a job for each person who should get the alert, and isn't among its `others`.
 fn add_jobs(edit tx: Tx, alert: Alert, change: Change) {
   people = recipients.of(alert.news, tx.members.list().items, change.owner_id)
-  ids = people.map(person => person.id).filter(id => not alert.others.has(id))
-  for to in ids {
-    others = alert.others + ids.filter(id => id != to)
-    FlagMail {}.add(edit tx, to, Alert { ..alert, to, others })
+  added = people.filter(person => not alert.others.has(person.id))
+  for person in added {
+    others = alert.others + added.map(it => it.id).filter(id => id != person.id)
+    FlagMail {}.add(edit tx, person.id, Alert { ..alert, to: person.id, rank: person.role, others })
   }
 }
 
@@ -78,7 +79,7 @@ fn send(alert: Alert) -> Outcome {
   soonest = packing.first() else return :flag_has_gone
   people = recipients.of(alert.news, accounts.list().items, change.owner_id)
   person = accounts.get(alert.to) else return :wrong_person
-  if not people.has(person) { return :wrong_person }
+  if person.role != alert.rank or not people.has(person) { return :wrong_person }
 
   address =
     smtp.Address.parse_international(person.name) else fail jobs.give_up(error.other("bad address"))

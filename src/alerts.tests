@@ -223,7 +223,7 @@ test "whoever is in the team, a flag is mailed once to just those who should hea
   })
 }
 
-type Meanwhile = server_restarts | developer_leaves | run_is_removed
+type Meanwhile = server_restarts | developer_leaves | developer_is_promoted | run_is_removed
 
 test "a mail that's held up is sent later, to whoever can act by then, unless its flag has gone"
     with scenarios {
@@ -232,13 +232,15 @@ test "a mail that's held up is sent later, to whoever can act by then, unless it
     set_peer("smtp", :down)
     pack(pieter, cartons, 1, "12:30", "17:00")
     wait(10s)
-    meanwhile = each(Meanwhile.server_restarts, :developer_leaves, :run_is_removed)
+    meanwhile =
+      each(Meanwhile.server_restarts, :developer_leaves, :developer_is_promoted, :run_is_removed)
     match meanwhile {
       :server_restarts => {
         kill()
         start([])
       }
       :developer_leaves => disable("Thandi")
+      :developer_is_promoted => give_role("Thandi", :manager)
       :run_is_removed =>
         pieter.send(Server.runs.remove(Seen.of(pieter.send(Server.runs.list())[0])))
     }
@@ -249,6 +251,7 @@ test "a mail that's held up is sent later, to whoever can act by then, unless it
     expected: List<Text> = match meanwhile {
       :server_restarts => ["Thandi"]
       :developer_leaves => ["admin"]
+      :developer_is_promoted => ["Thandi", "admin"]
       :run_is_removed => []
     }
 

@@ -1,10 +1,10 @@
 import tasks
 import test_tabs { css }
-import server/scenarios { Checkpoint, checkpoint, kill, last_as_reply, start, wait }
+import server/scenarios { Checkpoint, checkpoint, kill, last_as_reply, set_peer, start, wait }
 import ./alerts { mailed }
 import ./changes { look_up, seen_now }
 import ./main { play }
-import ./people { developer, disable, invite_only, supervisor, viewer }
+import ./people { developer, disable, give_role, invite_only, supervisor, viewer }
 import ./runs { lemons, move_run, pack }
 import ./systems { Packhouse }
 import ./work { begin, booked_for_noon }
@@ -123,6 +123,21 @@ test "a late change's mail goes to those who stand in, and not to anyone who can
     expect mailed(since) == ["Pieter", if has_colleague { "Riaan" } else { "admin" }]
     expect last_as_reply(since.outgoing_calls("MAIL"))
       .contains("Thandi can no longer look after it")
+  })
+}
+
+test "a late change's mail that's held up is passed on if its developer becomes a supervisor"
+    with scenarios {
+  play(() => {
+    _ = (started_at_noon(), developer("Riaan"))
+    wait(40m)
+    set_peer("smtp", :down)
+    wait(1m)
+    give_role("Thandi", :supervisor)
+    since = checkpoint()
+    set_peer("smtp", :ok)
+    wait(5m)
+    expect mailed(since) == ["Pieter", "Riaan", "Sipho", "Thandi"]
   })
 }
 
