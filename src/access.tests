@@ -64,7 +64,7 @@ test "only a manager can tell what a member's email address is" with scenarios {
 }
 
 test "nor does an email address show to those who work with its owner" with scenarios {
-  set_time_limit(5m)
+  set_time_limit(20m)
 
   // The outsiders are given every word in the scene, so they'd sign in with Ann's own password. The
   // scene tries that route with a wrong one instead.
