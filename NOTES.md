@@ -1,7 +1,7 @@
 # Notes
 
 ## Open questions
-- **Should it take a manager to rename a system that a busy line relies on?** Today it doesn't. So a developer can rename Grading, add another "Grading" with no lines, and start a change to that while the line is packing. The history has each step, and the change's screen says that no line relies on it. A manager's say would stop that, but not a developer who names some other system.
+- **If a shift's run is moved alone to another line or date, is the day that it moves to settled too?** Today only the day that it came from is. The shift's own run on the other day still follows an edit, and an edit that would overlap the moved run is refused. Settling both could leave a line without a run that its shift gives it, and that time would be offered as a gap.
 
 ## Rules that always hold
 
@@ -11,17 +11,18 @@ Nobody gets in without the manager's invitation. Everyone who is signed in sees 
 | | Viewer | Developer | Supervisor | Manager |
 |-|-|-|-|-|
 | List systems and lines | | yes | | yes |
-| Take a busy line off a system, rename it, or remove a system that it relies on | | | | yes |
+| Take a busy line off a system, rename it, or rename or remove a system that it relies on | | | | yes |
 | Enter, edit and remove runs | | | yes | yes |
+| Enter, edit and stop shifts, and call off packing | | | yes | yes |
 | Describe, book and carry out changes | | yes | | |
 | Invite people and give out roles | | | | yes |
 | Load the sample, with its changes, into an empty packhouse | | | | yes |
 
 ### Packing comes first
 - A developer can never add, alter or remove a run, even by removing its line.
-- A line is *busy* while it has a run that hasn't ended, however far off. Only a manager can end a busy line's reliance on a system, or rename it.
-- Entering, editing or removing a run never alters another run.
-- A run is never refused because of a change, even one that's under way.
+- A line is *busy* while it has a run that hasn't ended, however far off. Only a manager can end a busy line's reliance on a system, or rename the line or that system.
+- Entering, editing or removing one run never alters another run.
+- A run, a shift or a call-off is never refused because of a change, even one that's under way.
 - A gap that's offered is long enough to install the change and undo it, and overlaps no run on any line that relies on one of its systems.
 - A gap that's offered can be booked, and no time that's free for long enough is left out.
 - A change is never booked over such a run, or in the past.
@@ -29,6 +30,15 @@ Nobody gets in without the manager's invitation. Everyone who is signed in sees 
 - No edit to a change, a line or a system clears a flag. A flagged change's systems and minutes can't be edited until it has been moved or its booking given up. A line can't be taken off a system while one of its runs overlaps a change to that system, and a system can't be removed while an open change touches it.
 - A flagged change can't be marked started.
 - A change can't be marked started unless there's time, from that minute, to install it and undo it before the next such run.
+
+### Shifts and call-offs
+A *step* enters a shift, edits or stops one from a date, or calls off packing. A run's date is the one on which it begins.
+- A shift's day on a line is *settled* once its run has begun, been called off, or been edited or removed alone. It stays settled, even if its line or weekday is dropped and added again.
+- Editing or stopping a shift touches only its own runs from the chosen date, and never alters a settled day or gives it another run.
+- Calling off removes only runs that were previewed, and never one that has begun.
+- A step saves nothing if the runs that it would alter or remove aren't as previewed, or if a run would overlap another on its line.
+- Each step is saved whole or not at all.
+- A line can't be removed while a shift that hasn't ended names it.
 
 ### The record can be trusted
 - Two changes to one system are never booked for the same time, or under way together.
@@ -44,6 +54,16 @@ Nobody gets in without the manager's invitation. Everyone who is signed in sees 
 - A flag follows the runs as they are now, so it goes if the run is moved or removed.
 - A run lasts up to 24 hours, and ends on the next day if its end isn't after its start. It can be entered for up to 14 days in a row, and if one day is refused, all are.
 - A run is refused if it's already over, begins over 366 days away, or overlaps another on its own line. One that has begun can be given an earlier end that day.
+- A shift has 1 to 10 lines, at least one weekday, and dates from today to 365 days ahead. It makes a run for each line on each of its days, but for those that would already be over. A new shift that makes none is refused.
+- A shift is edited or stopped from today or a later date. From then on its runs follow the form, whatever earlier edits said, though none comes before its first date. An edit's last date can't be before the date that it applies from.
+- A shift ends at midnight after its last date, or with that date's night run if that's later. Until then it's listed with all of its dates, past ones too, and names the lines of all of them. After that it can't be edited or stopped.
+- Saving a shift's run as it was doesn't settle its day. Stopping a shift settles none, so an edit can bring those runs back.
+- A call-off is for chosen lines and 1 to 14 dates in a row. It removes each of their runs that hasn't begun, whether it's a shift's, was edited alone or is a single one. If there's none, it's refused. A day that had no run to call off isn't settled.
+- A preview counts the runs to be added, altered and removed, and names the changes that the added and altered ones land on. It lists each run that's called off. Of the runs on its dates that it leaves, it lists those that are packing now or were edited alone, unless they're over.
+- A step is also previewed afresh if someone else has edited or stopped its shift meanwhile.
+- A step that's refused over an overlap names the earliest run in its way, and that run's line.
+- A step's flags and emails go by the runs before and after the whole of it. It has one entry in the history, besides any for flags, with its lines, dates and number of runs, and an edit's old and new details.
+- The calendar gives a quiet stretch's whole length on each day that it crosses, even if it runs on outside the week. One that has begun counts from now, and one that no run follows is "Open-ended". A block's full times show on hover, on keyboard focus and on a tap.
 - Gaps are offered for 14 days from the next five-minute mark. One has a warning if a line that relies on the change has no later run entered.
 - Installing and undoing each take from 1 to 1,440 minutes.
 - A booked change's systems and minutes can only be edited if it still fits at that time, and that time hasn't passed. A flagged booking's title and steps for undoing can be edited.
