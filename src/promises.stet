@@ -64,8 +64,8 @@ pub spec fn keeps_flags(before: State, after: State, now: Minute) -> Bool {
   }
 }
 
-// A run that hasn't ended goes on holding up changes to each system that it did, and its line goes
-// by the same name.
+// A run that hasn't ended goes on holding up changes to each system that it did, and its line and
+// those systems go by the same names.
 pub spec fn keeps_runs_protected(before: State, after: State, now: Minute) -> Bool {
   every run_id: Text {
     if before.runs.row(run_id) is some(run) and now < run.span.to {
@@ -77,7 +77,9 @@ pub spec fn keeps_runs_protected(before: State, after: State, now: Minute) -> Bo
 
       has_same_name and every id: Text {
         if before.systems.row(id) is some(was) and was.line_ids.has(run.line_id) {
-          after.systems.row(id) is some(system) and system.line_ids.has(run.line_id)
+          after.systems.row(id) is some(system)
+            and system.line_ids.has(run.line_id)
+            and system.name == was.name
         }
       }
     }

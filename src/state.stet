@@ -220,6 +220,16 @@ pub State is saved_state.Stored {
       tx.keeps_rule("only a manager renames a busy line", busy_names_stay or role is :manager)
     proved require kept_busy_names
 
+    system_names_stay = systems.all_changes(
+      before.systems,
+      (_, was, system) => system_rules.keeps_name_while_busy(before.runs, was, system, now),
+    )
+    kept_system_names = tx.keeps_rule(
+      "only a manager renames a system that a busy line relies on",
+      system_names_stay or role is :manager,
+    )
+    proved require kept_system_names
+
     systems_stay = systems.all_changes(
       before.systems,
       (id, _, system) => system is not none or system_rules.is_untouched(changes, id),

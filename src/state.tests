@@ -77,7 +77,7 @@ test "a line stays on a system while it flags a change to it" {
   expect not Role.all.any(role => is_allowed(role, flagged, unlink))
 }
 
-test "only a manager ends a busy line's reliance on a system, or renames it" {
+test "only a manager ends a busy line's reliance on a system, or renames either" {
   var before = with_upgrade(:cancelled(0))
   ends = each(0, 1)  // It's minute 0 now.
   before.runs.put("lemons", run(-60, ends))
@@ -87,6 +87,9 @@ test "only a manager ends a busy line's reliance on a system, or renames it" {
     == allowed
   renamed = Line { name: "Spare" }
   expect Role.all.filter(role => is_allowed(role, before, db => db.lines.put("one", renamed)))
+    == allowed
+  printing = System { name: "Printing", purpose: "", line_ids: ["one"] }
+  expect Role.all.filter(role => is_allowed(role, before, db => db.systems.put("labels", printing)))
     == allowed
 }
 

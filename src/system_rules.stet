@@ -28,6 +28,11 @@ pub fn keeps_busy_lines(runs: Runs, was: System?, system: System?, now: Minute) 
   schedule.busy_line(runs, dropped, now) is none
 }
 
+pub fn keeps_name_while_busy(runs: Runs, was: System?, system: System?, now: Minute) -> Bool {
+  (some(earlier), some(later)) = (was, system) else return true
+  later.name == earlier.name or schedule.busy_line(runs, earlier.line_ids, now) is none
+}
+
 pub fn is_untouched(changes: Changes, id: Str) -> Bool {
   not schedule.open_changes(changes).any(((_, change)) => change.plan.system_ids.has(id))
 }

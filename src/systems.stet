@@ -39,6 +39,10 @@ export mutation update(
   dropped = saved.line_ids.filter(it => not system.line_ids.has(it))
   flags.check_can_unlink(db, id, dropped, clock.minute_of(tx.now))
   access.permit_if_busy(db, tx, dropped, "take it off {saved.name}")
+  if system.name != saved.name {
+    access.permit_if_busy(db, tx, saved.line_ids, "rename {saved.name}")
+  }
+
   db.systems.put(id, system)
   SystemDetails(system)
 }

@@ -114,13 +114,14 @@ pub fn set_lines(person: TestClient, id: Str, line_ids: List<Text>) {
   _ = person.send(Server.systems.update(id, Edit.of(details, edited)))
 }
 
-type WayRound = take_off | rename_line | remove_system
+type WayRound = take_off | rename_line | rename_system | remove_system
 
 // Each of these would let a change to Grading go ahead while Cartons is packing.
 fn WayRound.try_as(self, person: TestClient, house: Packhouse) {
   match self {
     :take_off => set_lines(person, house.grading, [])
     :rename_line => _ = person.send(Server.lines.rename(house.cartons, Edit.of("Cartons", "Spare")))
+    :rename_system => rename(person, look_up_system(person, house.grading), "Sizing")
     :remove_system =>
       person.send(Server.systems.remove(Seen.of(look_up_system(person, house.grading))))
   }
@@ -131,10 +132,11 @@ fn all_saved(person: TestClient) -> (List<ListedSystem>, List<lines.ListedLine>,
   (person.send(Server.systems.list()), person.send(Server.lines.list()), entries.size)
 }
 
-test "only a manager can take a busy line off a system, rename it, or remove its system"
+test "only a manager can take a busy line off a system, rename it, or rename or remove its system"
     with scenarios {
   play(() => {
-    (house, way) = (packhouse(), each(WayRound.take_off, :rename_line, :remove_system))
+    (house, way) =
+      (packhouse(), each(WayRound.take_off, :rename_line, :rename_system, :remove_system))
     pack(house.pieter, house.cartons, 1, "10:30", "16:00")
     saved = all_saved(house.thandi)
     expect way.try_as(house.thandi, house) fails e
@@ -158,9 +160,12 @@ test "a developer can still edit what leaves a busy line protected" with scenari
     _ = thandi.send(Server.lines.rename(bagging, Edit.of("Bagging", "Nets")))
     _ = thandi.send(Server.lines.rename(cartons, Edit.of("Cartons", "Cartons")))
     set_lines(thandi, reports, [cartons])
-    rename(thandi, look_up_system(thandi, grading), "Sizing")
-    weighers = look_up_system(thandi, add_system(thandi, "Weighers", [bagging]))
-    thandi.send(Server.systems.remove(Seen.of(weighers)))
+    details = look_up_system(thandi, grading).details
+    reworded = SystemDetails { ..details, purpose: "Sorts fruit by size." }
+    expect thandi.send(Server.systems.update(grading, Edit.of(details, reworded))) == reworded
+    weighers = add_system(thandi, "Weighers", [bagging])
+    rename(thandi, look_up_system(thandi, weighers), "Scales")
+    thandi.send(Server.systems.remove(Seen.of(look_up_system(thandi, weighers))))
   })
 }
 
@@ -188,6 +193,10 @@ test "the page tells a developer that it takes a manager" with scenarios, test_t
     tab.click("Cartons")
     tab.click("Save")
     expect tab.is_visible("{refusal} take it off Grading.")
+    tab.click("Cartons")
+    tab.type("Name", "Sizing")
+    tab.click("Save")
+    expect tab.is_visible("{refusal} rename Grading.")
     tab.click("Cancel")
     tab.click("Rename Cartons")
     tab.type("Name", "Spare")
