@@ -70,3 +70,4 @@
 .attention a { padding: .7rem 1rem; color: inherit; text-decoration: none }
 .toolbar { justify-content: space-between; gap: .75rem }
 .toolbar select { width: auto }
+.times { --popover-width: max-content; max-width: calc(100vw - 1rem); padding: .5rem .75rem; font-size: .875rem; white-space: normal }

@@ -6,15 +6,18 @@ import ../share/spans { Minute, Span }
 import ./changes { ListedChange }
 import ./runs { Packing }
 import ./schedule
-import ./state { Run, State }
+import ./state { Run, Runs, State }
 
 // The page goes by the server's clock, since that's the one that decides.
 export query this_minute(_: User, now: Now) -> Minute { clock.minute_of(now) }
 
 pub data Lane { line: Text, runs: List<Packing> }
 
-// `quiet` has the times still to come when none of the lanes has a run.
-pub data Week { span: Span, lanes: List<Lane>, quiet: List<Span>, changes: List<ListedChange> }
+// A stretch that's still to come, when none of the lanes has a run. It's given whole, even if it
+// runs on outside the week. If no run follows it, it has no end, and `span` stops with the week.
+pub data Quiet { span: Span, has_end: Bool }
+
+pub data Week { span: Span, lanes: List<Lane>, quiet: List<Quiet>, changes: List<ListedChange> }
 
 // Gives the seven days from `first_day`, or from today. Given a system's id, it has only that
 // system's lines and changes.
@@ -27,7 +30,7 @@ export query week(_: User, now: Now, db: State, first_day: Date?, system_id: Tex
   Week {
     span,
     lanes: line_ids.map(id => lane(db, id, shown_runs)),
-    quiet: quiet_times(span, shown_runs, minute),
+    quiet: quiet_times(db.runs, line_ids, span, minute),
     changes: changes_during(db, span, minute)
       .filter(change => system is none or change.plan.system_ids.has(system_id)),
   }
@@ -38,9 +41,27 @@ fn lane(db: State, line_id: Str, all_runs: [Run]) -> Lane {
   Lane { line: db.line_name(line_id), runs: own_runs.map(run => runs.packing(db, run)) }
 }
 
-fn quiet_times(span: Span, busy: [Run], now: Minute) -> List<Span> {
-  if span.to <= now { return [] }
-  spans.gaps(Span { from: max(span.from, now), to: span.to }, busy.map(run => run.span), 1)
+fn quiet_times(all_runs: Runs, line_ids: [Text], week: Span, now: Minute) -> List<Quiet> {
+  if week.to <= now { return [] }
+
+  // The window reaches to a run on each side of the week, so that no stretch is cut short.
+  var from = now, next_end: Minute? = none
+  for row in all_runs.all_by(it => it.ends).after(now).through(week.from).reversed() {
+    if not line_ids.has(row.value().line_id) { continue }
+    from = row.value().span.to
+    break
+  }
+
+  for row in all_runs.all_by(it => it.ends).after(week.to) {
+    if not line_ids.has(row.value().line_id) { continue }
+    next_end = row.value().span.to
+    break
+  }
+
+  window = Span { from, to: next_end else week.to }
+  busy = schedule.runs_during(all_runs, window).filter(run => line_ids.has(run.line_id))
+  found = spans.gaps(window, busy.map(run => run.span), 1).filter(gap => gap.overlaps(week))
+  found.map(span => Quiet { span, has_end: span.to < window.to })
 }
 
 fn changes_during(db: State, span: Span, now: Minute) -> List<ListedChange> {

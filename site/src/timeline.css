@@ -13,13 +13,20 @@ h3 small { display: block; color: inherit }
 .track { position: relative }
 .bar, .caption, .lane-name { overflow: hidden; white-space: nowrap; text-overflow: ellipsis }
 .bar, .caption, .now { position: absolute; inset-block: 0 }
-.track .bar { border-radius: 4px; text-indent: .45rem; pointer-events: auto }
+.track .bar { border-radius: 4px; pointer-events: auto }
+.bar > :global(button) { display: flex; width: 100%; height: 100%; min-height: 0; gap: 0; border-radius: inherit; outline-offset: -2px; white-space: pre }
+.packing > :global(button) { justify-content: start; padding-inline: .45rem 0 }
+.packing b { overflow: hidden; text-overflow: ellipsis }
+.packing b + span { flex: none; max-width: 100%; overflow: hidden; padding-right: .3rem; text-overflow: ellipsis }
 b { font-weight: 600 }
 .packing { background: light-dark(#fbc687, #7d4712); color: light-dark(#4d2700, #ffe9d0) }
 
 .backdrop { position: absolute; inset: 0 0 0 var(--name-width) }
 .backdrop::after { content: ""; position: absolute; inset: 0; opacity: .07; pointer-events: none; background: linear-gradient(to right, var(--foreground) 1px, transparent 1px) 0 0 / 12.5% 100% }
-.backdrop .quiet { padding-top: .7rem; text-align: center; color: var(--primary-text) }
+.backdrop .quiet { color: var(--primary-text) }
+.quiet > :global(button) { justify-content: center; align-items: start; padding-top: .7rem }
+.from-earlier::before { content: "← " }
+.goes-on::after { content: " →" }
 .now { z-index: 1; width: 2px; background: var(--foreground); opacity: .55 }
 
 .change { --change: var(--tone); color: var(--tone); text-decoration: none; pointer-events: auto }
@@ -33,5 +40,6 @@ b { font-weight: 600 }
   .day { display: block }
   h3 { padding-bottom: .3rem }
   h3 small { display: inline; margin-left: .4rem }
-  .backdrop .quiet { font-size: 0 }
+  .quiet > :global(button) { font-size: 0 }
+  .packing > :global(button) { display: block; overflow: hidden; text-align: start; text-overflow: ellipsis }
 }

@@ -1,9 +1,10 @@
 // Draws a week as a strip for each day, with a lane for each line and for each change.
 import icons { Icon }
-import ../../share/clock { day_text, hours_text, length_text, span_text }
+import widgets/menus { Popover }
+import ../../share/clock { day_text, hours_text, length_text, moment_text, span_text }
 import ../../share/plans
 import ../../share/spans { Minute, Span }
-import ../../src/calendar { Lane, Week }
+import ../../src/calendar { Lane, Quiet, Week }
 import ../../src/changes { ListedChange }
 import ./parts { tone }
 
@@ -49,18 +50,38 @@ view Day(day: Span, week: Week, now: Minute) {
   </div>
 }
 
-view Backdrop(day: Span, quiet: [Span], now: Minute) {
+view Backdrop(day: Span, quiet: [Quiet], now: Minute) {
   <div class="backdrop">
-    for gap in quiet key gap.to {
-      part = gap.within(day) else continue
-      <Bar class="bar quiet" day={day} span={part} data-tip="Quiet: {span_text(gap)}">
-        if part.minutes() >= least_labelled_minutes { {length_text(part.minutes())} }
+    for gap in quiet key gap.span.to {
+      part = gap.span.within(day) else continue
+      <Bar class="bar quiet" day={day} span={part}>
+        <Reveal in_full={quiet_text(gap)}>
+          if part.minutes() >= least_labelled_minutes {
+            <span class.from-earlier={gap.span.from < day.from} class.goes-on={gap.span.to > day.to}>
+              if gap.has_end { {length_text(gap.span.minutes())} } else { "Open-ended" }
+            </span>
+          }
+        </Reveal>
       </Bar>
     }
     if day.has(now) {
       <span class="now" style.left="{day.percent(now - day.from)}%"></span>
     }
   </div>
+}
+
+fn quiet_text(gap: Quiet) -> Text {
+  if not gap.has_end { return "Quiet from {moment_text(gap.span.from)}, with no later run entered" }
+  "Quiet for {length_text(gap.span.minutes())}: {span_text(gap.span)}"
+}
+
+// Fills a bar, which may be too short for its times. A finger gets no tooltip, so a press shows
+// them too.
+view Reveal(in_full: Str, children: view()) {
+  <Popover class="plain" aria-label={in_full} data-tip={in_full} popup_label="Times" popup_class="times">
+    view label() { children() }
+    {in_full}
+  </Popover>
 }
 
 view LineLane(day: Span, lane: Lane) {
@@ -71,13 +92,10 @@ view LineLane(day: Span, lane: Lane) {
     <span class="lane-name">{lane.line}</span>
     <div class="track">
       for run in @todays_runs key run.span.from {
-        <Bar
-          class="bar packing"
-          day={day}
-          span={run.span}
-          data-tip="{run.fruit}: {span_text(run.span)}"
-        >
-          <b>{run.fruit}</b>" {hours_text(run.span)}"
+        <Bar class="bar packing" day={day} span={run.span}>
+          <Reveal in_full="{run.fruit} on {run.line}: {span_text(run.span)}">
+            <b>{run.fruit}</b><span>" {hours_text(run.span)}"</span>
+          </Reveal>
         </Bar>
       }
     </div>
@@ -88,7 +106,7 @@ view ChangeLane(day: Span, change: ListedChange, now: Minute) {
   span = change.span else return
   part = span.within(day) else return
 
-  <a class="lane change is-{tone(change)}" href="/changes/{change.id}">
+  <a class="lane change is-{tone(change)}" href="/changes/{change.id}" data-tip="{change.plan.title}: {span_text(span)}">
     <span class="lane-name">
       if not change.clashes.is_empty() { <Icon name={icons.flag}/> }
       {change.status.label}
