@@ -19,6 +19,9 @@ pub fn time_of(minute: Minute) -> TimeOfDay {
 
 pub fn midnight(date: Date) -> Minute { date.day_number() * minutes_a_day - utc_offset }
 
+// This counts as a Date's `day_number` does.
+pub fn day_of(minute: Minute) -> Int { (minute + utc_offset).floor_div(minutes_a_day) }
+
 pub fn start_of_day(minute: Minute) -> Minute { midnight(date_of(minute)) }
 
 pub fn at(date: Date, clock: TimeOfDay) -> Minute {
@@ -37,12 +40,39 @@ pub fn shift(date: Date, starts: TimeOfDay, ends: TimeOfDay) -> Span {
   Span { from, to: if to > from { to } else { to + minutes_a_day } }
 }
 
-const weekdays: [Str] = ["Mon", "Tue", "Wed", "Thu", "Fri", "Sat", "Sun"]
-
-pub fn day_text(minute: Minute) -> Text {
-  date = date_of(minute)
-  "{weekdays[date.weekday() - 1]} {date.day} {time.month_names[date.month - 1].first_bytes(3)}"
+pub table Weekday | label: Str {
+  monday          | "Mon"
+  tuesday         | "Tue"
+  wednesday       | "Wed"
+  thursday        | "Thu"
+  friday          | "Fri"
+  saturday        | "Sat"
+  sunday          | "Sun"
 }
+
+// Day 0 was a Thursday.
+pub fn weekday(day: Int) -> Weekday { Weekday.all[(day + 3).floor_mod(7)] }
+
+pub fn weekdays_text(chosen: [Weekday]) -> Text {
+  in_order = Weekday.all.filter(day => chosen.has(day))
+  if in_order.size > 2 and Int(in_order[in_order.size - 1]) - Int(in_order[0]) < in_order.size {
+    return "{in_order[0].label}–{in_order[in_order.size - 1].label}"
+  }
+
+  in_order.map(day => Text(day.label)).join(", ")
+}
+
+pub fn date_text(date: Date) -> Text {
+  "{weekday(date.day_number()).label} {date.day} {time.month_names[date.month - 1].first_bytes(3)}"
+}
+
+pub fn dates_text(first: Date, last: Date) -> Text {
+  if first == last { return date_text(first) }
+  year: Text = if first.year == last.year { "" } else { " {last.year}" }
+  "{date_text(first)} to {date_text(last)}{year}"
+}
+
+pub fn day_text(minute: Minute) -> Text { date_text(date_of(minute)) }
 
 pub fn time_text(minute: Minute) -> Text {
   clock = time_of(minute)

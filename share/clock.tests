@@ -24,3 +24,12 @@ test "a date and a time read back as they were entered" (date: Date, clock: Time
 }
 
 expect [45, 60, 135].map(length_text) == ["45 min", "1 h", "2 h 15 min"]
+
+test "a minute's day and weekday are those of its date" (date: Date, clock: TimeOfDay) {
+  day = day_of(at(date, clock))
+  expect day == date.day_number() and Int(weekday(day)) == date.weekday() - 1
+}
+
+expect weekdays_text([:wednesday, :monday, :tuesday]) == "Mon–Wed"
+expect weekdays_text([:monday, :tuesday, :thursday]) == "Mon, Tue, Thu"
+expect dates_text(march_date(1), Date.of(2028, 2, 29) else never) == "Mon 1 Mar to Tue 29 Feb 2028"

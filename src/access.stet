@@ -9,8 +9,10 @@ import ./state { Change, Line, Run, State, System }
 
 pub fn duties(rank: Int) -> List<Duty> { Duty.all.filter(duty => roles.with_rank(rank).may(duty)) }
 
-pub fn permit(tx: Tx, duty: Duty) {
-  if not roles.with_rank(tx.role).may(duty) { fail calls.forbidden(refusal(duty)) }
+pub fn permit(tx: Tx, duty: Duty) { permit_rank(tx.role, duty) }
+
+pub fn permit_rank(rank: Int, duty: Duty) {
+  if not roles.with_rank(rank).may(duty) { fail calls.forbidden(refusal(duty)) }
 }
 
 table refusal(duty: Duty) -> Str {

@@ -3,13 +3,15 @@ import test_tabs
 import server/access_test { Customer }
 import server/scenarios { Reply, TestClient, anonymous, as_user, checkpoint, wait }
 import server/two_worlds { Worlds }
-import ../share/clock { march }
+import ../share/clock { march, march_date }
 import ./account { mailed_code }
 import ./bookings { book_at }
 import ./changes { describe, seen_now }
 import ./main { play }
 import ./people { developer, disable, invited, manager, supervisor, viewer }
 import ./runs { ListedRun, lemons, pack }
+import ./state { Pattern }
+import ./steps { days_on, take_step }
 import ./systems { Packhouse, add_system, packhouse }
 import ./work { Step, booked_for_noon }
 import ./flags
@@ -117,7 +119,13 @@ fn try_other_routes(outsiders: [TestClient], admin: TestClient, line_id: Str) {
     _ = person.post_call(Server.runs.update(run.id, Edit.of(run.details, longer)))
     _ = person.post_call(Server.runs.remove(Seen.of(last_run(admin))))
     _ = person.post_call(Server.sample.load())
+    _ = person.post_call(Server.steps.preview(:enter(one_day(line_id, 4))))
+    _ = person.post_call(Server.steps.save(:enter(one_day(line_id, 4))))
   }
+}
+
+fn one_day(line_id: Str, day: Int) -> Pattern {
+  Pattern { ..days_on([line_id]), first: march_date(day), last: march_date(day) }
 }
 
 fn last_run(person: TestClient) -> ListedRun {
@@ -129,7 +137,7 @@ const for_visitors = "/_calls/account/sign_in /_calls/reset/* /_calls/session /_
 
 const for_everyone = """
   /_calls/account/* /_calls/reset/* /_calls/session /_calls/sign_out /_calls/lines/list
-  /_calls/systems/list /_calls/runs/list /_calls/calendar/*
+  /_calls/systems/list /_calls/runs/list /_calls/shifts/list /_calls/calendar/*
   /_calls/changes/open /_calls/changes/ended /_calls/changes/one
   /_calls/bookings/gaps /_calls/flags/landings /_calls/work/outlook /_calls/history/*
   """
@@ -137,7 +145,7 @@ const for_everyone = """
 const for_developers =
   "/_calls/lines/* /_calls/systems/* /_calls/changes/* /_calls/bookings/* /_calls/work/*"
 
-const for_supervisors = "/_calls/runs/*"
+const for_supervisors = "/_calls/runs/* /_calls/steps/*"
 
 // This is called for each of two sets of users, on one server.
 fn set_up_users(name: Str) -> Customer {
@@ -174,4 +182,5 @@ fn use_run_routes(packer: TestClient, line_id: Str) {
     Server.runs.update(first.id, Edit.of(first.details, lemons(line_id, 2, "07:00", "17:00")))
   )
   packer.send(Server.runs.remove(Seen.of(second)))
+  _ = take_step(packer, :enter(one_day(line_id, 4)))
 }

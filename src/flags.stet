@@ -65,11 +65,19 @@ export query landings(
   days: Days,
 ) -> List<Landing> {
   shifts = List.filled_by(days, day => clock.days_later(clock.shift(date, starts, ends), day))
+  landed_on(db, shifts.map(span => (line_id, span)), clock.minute_of(now))
+}
+
+// Returns the changes that packing on these lines at these times would land on.
+pub fn landed_on(db: State, packing: [(Text, Span)], now: Minute) -> List<Landing> {
   var found = List<Landing>()
   for (id, change) in schedule.open_changes(db.changes) {
-    held = change.held_time(clock.minute_of(now)) else continue
-    if not schedule.relies_on(db.systems, line_id, change.plan.system_ids) { continue }
-    if not shifts.any(shift => shift.overlaps(held)) { continue }
+    held = change.held_time(now) else continue
+    is_hit = packing.any(((line_id, span)) => {
+      span.overlaps(held) and schedule.relies_on(db.systems, line_id, change.plan.system_ids)
+    })
+
+    if not is_hit { continue }
     owner = account.name_of(db, change.owner_id)
     found.push(Landing {
       id,

@@ -6,7 +6,7 @@ import ../share/clock { span_text }
 import ../share/plans { Plan }
 import ../share/spans { Minute }
 import ./account
-import ./state { Change, Entry, Line, Run, State, System }
+import ./state { Change, Entry, Line, Pattern, Run, State, System }
 
 pub data ListedEntry { key id: Text, at: Minute, who: Text, did: Text, change_id: Text? }
 
@@ -58,11 +58,7 @@ pub fn entries_for(before: State, after: State, flagged: [(Text, Change)], tx: T
     true
   })
 
-  _ = after.runs.all_changes(before.runs, (_, was, run) => {
-    did = deed(was.map(it => run_text(before, it)), run.map(it => run_text(after, it)))
-    entries.push(entry(tx, did))
-    true
-  })
+  for did in packing_deeds(before, after) { entries.push(entry(tx, did)) }
 
   _ = after.changes.all_changes(before.changes, (id, was, change) => {
     if change is some(saved) {
@@ -81,6 +77,36 @@ pub fn entries_for(before: State, after: State, flagged: [(Text, Change)], tx: T
   entries
 }
 
+// A step is one deed, however many runs it reaches.
+fn packing_deeds(before: State, after: State) -> List<Text> {
+  var deeds = List<Text>()
+  _ = after.steps.all_changes(before.steps, (_, _, taken) => {
+    if taken?.step is some(step) { deeds.push(step_deed(before, after, step)) }
+    true
+  })
+
+  if not deeds.is_empty() { return deeds }
+  _ = after.runs.all_changes(before.runs, (_, was, run) => {
+    deeds.push(deed(was.map(it => run_text(before, it)), run.map(it => run_text(after, it))))
+    true
+  })
+
+  deeds
+}
+
+fn step_deed(before: State, after: State, step: state.Step) -> Text {
+  :enter(pattern) = step
+  added = after.runs.size() - before.runs.size()
+  "entered a shift of {pattern_text(after, pattern)}, adding {added.with_noun("run", "runs")}"
+}
+
+fn pattern_text(db: State, pattern: Pattern) -> Text {
+  Pattern { line_ids, fruit, starts, ends, weekdays, first, last } = pattern
+  hours = clock.hours_text(clock.shift(first, starts, ends))
+  days: Text = "{clock.weekdays_text(weekdays)}, {clock.dates_text(first, last)}"
+  "{fruit} on {db.line_names(line_ids).join(", ")} ({hours}, {days})"
+}
+
 // Words what was done to a row, given how it read before and after.
 fn deed(was: Text?, now: Text?) -> Text {
   match (was, now) {
@@ -95,7 +121,7 @@ fn deed(was: Text?, now: Text?) -> Text {
 fn line_text(line: Line) -> Text { "the line {line.name}" }
 
 fn system_text(db: State, system: System) -> Text {
-  names = system.line_ids.map(id => db.line_name(id))
+  names = db.line_names(system.line_ids)
   "{system.name} (for {if names.is_empty() { "no line" } else { names.join(", ") }})"
 }
 

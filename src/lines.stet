@@ -1,7 +1,9 @@
 // The packing lines.
 import calls { Edit, Seen }
 import server/backend { Tx, User }
+import ../share/clock
 import ./access
+import ./shifts
 import ./state { Line, State }
 
 pub type Name = state.Name
@@ -36,6 +38,10 @@ export mutation remove(_: User, edit db: State, edit tx: Tx, seen: Seen<ListedLi
   seen.check_unchanged(ListedLine { id, name: saved.name })
   if db.runs.count_by(it => it.line, id) > 0 {
     fail calls.invalid("{saved.name} has runs on the calendar, so it can't be removed.")
+  }
+
+  if shifts.is_in_a_shift(db.shifts, id, clock.minute_of(tx.now)) {
+    fail calls.invalid("{saved.name} is in a shift that hasn't ended, so it can't be removed.")
   }
 
   if db.systems.all().values().first_where(system => system.line_ids.has(id)) is some(system) {

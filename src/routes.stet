@@ -15,7 +15,9 @@ import ./people
 import ./reset
 import ./runs
 import ./sample
+import ./shifts
 import ./state { database }
+import ./steps
 import ./systems
 import ./work
 
@@ -39,6 +41,8 @@ pub fn add(edit router: backend.Router) {
   reset.add_routes(edit router)
   runs.add_routes(edit router)
   sample.add_routes(edit router)
+  shifts.add_routes(edit router)
+  steps.add_routes(edit router)
   systems.add_routes(edit router)
   work.add_routes(edit router)
   backend.add_sign_out(edit router, database)

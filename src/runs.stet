@@ -135,13 +135,14 @@ export mutation update(
 ) -> RunDetails {
   claim if succeeds {
     old db.runs.row(id) is some(was)
-      and db.runs.row(id) == (details.over(RunDetails(was)).run() catch _ { was })
+      and db.runs.row(id)
+        == Run { ..(details.over(RunDetails(was)).run() catch _ { was }), source: was.source }
   }
 
   claim leaves_others_alone(old db.runs, db.runs, id)
 
   saved = access.run(db, tx, id)
-  run = details.over(RunDetails(saved)).run()
+  run = Run { ..details.over(RunDetails(saved)).run(), source: saved.source }
 
   // A run that has begun may have finished early, so it can be given any end today.
   now = clock.minute_of(tx.now)

@@ -1,11 +1,12 @@
 // What the server saves, and the rules that it follows. Rows are held in memory, and each change is
 // synced to a log on disk before the reply is sent.
 import calls
+import time { Date, TimeOfDay }
 import unicode
 import server/members
 import server/saved_state
 import server/store
-import ../share/clock
+import ../share/clock { Weekday }
 import ../share/plans { Plan, Stage }
 import ../share/spans { Minute, Span }
 import ./alerts
@@ -16,6 +17,7 @@ import ./lateness
 import ./promises
 import ./roles { Role }
 import ./schedule
+import ./shifts
 import ./system_rules
 
 // A form shows the message that follows each `where`.
@@ -42,7 +44,9 @@ pub data Line { name: Name }
 // `line_ids` has the lines that can't pack without it.
 pub data System { name: Name, purpose: Note, line_ids: Ids }
 
-pub data Run { line_id: Text, fruit: Fruit, span: Span }
+pub type Source = single | shift(id: Text)
+
+pub data Run { line_id: Text, fruit: Fruit, span: Span, source: Source = :single }
   where span.to - span.from <= clock.minutes_a_day
 
 pub data RunIndexes { ends: store.Index<Minute>, line: store.Index<Text> }
@@ -53,6 +57,29 @@ pub RunIndexes is store.Indexes<Text, Run> {
     @line.add(run.line_id)
   }
 }
+
+pub type ShiftLines = List<Text>
+  where 1 <= it.size <= 10 and Set.of(it).size == it.size, "Choose from 1 to 10 lines."
+
+pub type Weekdays = List<Weekday> where 1 <= it.size <= 7, "Choose at least one weekday."
+
+// What a shift packs, on the dates from `first` to `last`.
+pub data Pattern {
+  line_ids: ShiftLines,
+  fruit: Fruit,
+  starts: TimeOfDay,
+  ends: TimeOfDay,
+  weekdays: Weekdays,
+  first: Date,
+  last: Date,
+}
+
+// The patterns are in order of date, and no two share one.
+pub data Shift { first: Date, patterns: List<Pattern> }
+
+// A save that may reach many runs. A shift has the id of the step that entered it.
+pub type Step = | enter(Pattern)
+pub data TakenStep { step: Step }
 
 // `revision` goes up with each edit or step, so that one from an old screen can be refused.
 pub data Change { plan: Plan, owner_id: Text, stage: Stage = :unbooked, revision: Int = 1 }
@@ -84,6 +111,7 @@ pub EntryIndexes is store.Indexes<Text, Entry> {
 pub type Systems = store.Table<Text, System>
 pub type Changes = store.Table<Text, Change, store.InMemory, ChangeIndexes>
 pub type Runs = store.Table<Text, Run, store.InMemory, RunIndexes>
+pub type Shifts = store.Table<Text, Shift>
 
 // Everyone who is signed in may see all of these rows. Each table is keyed by its rows' ids.
 pub type State {
@@ -92,6 +120,8 @@ pub type State {
   pub lines: store.Table<Text, Line> = store.Table(),
   pub systems: Systems = store.Table(),
   pub runs: Runs = store.Table(),
+  pub shifts: Shifts = store.Table(),
+  pub steps: store.Table<Text, TakenStep> = store.Table(),
   pub changes: Changes = store.Table(),
   pub history: store.Table<Text, Entry, store.InMemory, EntryIndexes> = store.Table(),
 
@@ -113,6 +143,14 @@ pub fn State.is_empty(self) -> Bool {
 }
 
 pub fn State.line_name(self, id: Str) -> Text { @lines.get(id)?.name else "A removed line" }
+
+pub fn State.line_names(self, ids: [Text]) -> List<Text> { ids.map(id => @line_name(id)) }
+
+pub fn State.check_lines(self, ids: [Text]) {
+  if not ids.all(id => @lines.has(id)) {
+    fail calls.invalid("One of those lines has been removed.")
+  }
+}
 
 pub fn State.system_name(self, id: Str) -> Text { @systems.get(id)?.name else "A removed system" }
 
@@ -155,7 +193,18 @@ pub State is saved_state.Stored {
   // This runs after every change, whichever mutation, job or sign-up made it. If a rule is broken,
   // nothing is saved. Each `proved require` has the prover show that no mutation can break one.
   fn rules(before: State, after: State, edit tx: saved_state.Tx) {
-    State { names, lines, systems, runs, changes, history: entries, saved_at: _ } = after
+    State {
+      names,
+      lines,
+      systems,
+      runs,
+      shifts: all_shifts,
+      steps,
+      changes,
+      history: entries,
+      saved_at: _,
+    } = after
+
     role = roles.with_rank(tx.role)
 
     only_own_name = names.all_changes(before.names, (member_id, _, _) => member_id == tx.user_id)
@@ -178,6 +227,14 @@ pub State is saved_state.Stored {
     )
     proved require kept_runs
 
+    same_shifts = all_shifts.all_changes(before.shifts, (_, _, _) => false)
+      and steps.all_changes(before.steps, (_, _, _) => false)
+    kept_shifts = tx.keeps_rule(
+      "only supervisors and managers plan shifts",
+      same_shifts or role is :supervisor | :manager,
+    )
+    proved require kept_shifts
+
     lines_stay = lines.all_changes(
       before.lines,
       (id, _, line) => line is not none or runs.count_by(it => it.line, id) == 0,
@@ -194,6 +251,14 @@ pub State is saved_state.Stored {
     proved require kept_changes
 
     now = clock.minute_of(tx.now)
+    shift_lines_stay = lines.all_changes(
+      before.lines,
+      (id, _, line) => line is not none or not shifts.is_in_a_shift(all_shifts, id, now),
+    )
+    kept_shift_lines =
+      tx.keeps_rule("a line that a shift names isn't removed until that ends", shift_lines_stay)
+    proved require kept_shift_lines
+
     lines_stay_on = systems.all_changes(before.systems, (id, was, system) => {
       system_rules.keeps_flagging_lines(before, id, was, system, now)
     })

@@ -52,6 +52,37 @@ test "a line that has runs isn't removed" {
   expect who_may(db => db.lines.remove("one")).is_empty()
 }
 
+// A shift on Line 2, which has no runs. It's in the first hours of 1970 now.
+fn shift_until(last: Date) -> Shift {
+  (noon, first) = (TimeOfDay.of(12, 0, 0) else never, Date.from_day_number(-9))
+  pattern = Pattern {
+    line_ids: ["two"],
+    fruit: "Navels",
+    starts: noon,
+    ends: noon,
+    weekdays: [:monday],
+    first,
+    last,
+  }
+
+  Shift { first, patterns: [pattern] }
+}
+
+test "only supervisors and managers plan shifts" {
+  shift = shift_until(Date.from_day_number(0))
+  expect who_may(db => db.shifts.put("new", shift)) == [:supervisor, :manager]
+  expect who_may(db => db.steps.put("new", TakenStep { step: :enter(shift.patterns[0]) }))
+    == [:supervisor, :manager]
+}
+
+test "a line that a shift names isn't removed until that ends" {
+  var before = packhouse()
+  last_day = each(-1, 0)
+  before.lines.put("two", Line { name: "Line 2" })
+  before.shifts.put("days", shift_until(Date.from_day_number(last_day)))
+  expect is_allowed(:manager, before, db => db.lines.remove("two")) == (last_day == -1)
+}
+
 test "only developers work on changes" {
   expect who_may(db => db.changes.put("new", upgrade(:unbooked))) == [:developer]
   expect who_may(db => db.changes.put("upgrade", upgrade(:cancelled(0)))) == [:developer]

@@ -69,9 +69,6 @@ fn checked(db: State, id: Str, details: SystemDetails) -> System {
     }
   }
 
-  if not line_ids.all(line_id => db.lines.has(line_id)) {
-    fail calls.invalid("One of those lines has been removed.")
-  }
-
+  db.check_lines(line_ids)
   System { name, purpose, line_ids }
 }
