@@ -11,7 +11,7 @@ import ./main { play }
 import ./people { developer, disable, invited, manager, supervisor, viewer }
 import ./runs { ListedRun, lemons, pack }
 import ./state { Pattern }
-import ./steps { days_on, take_step }
+import ./steps { Stakes, days_on, take_step }
 import ./systems { Packhouse, add_system, packhouse }
 import ./work { Step, booked_for_noon }
 import ./flags
@@ -120,7 +120,7 @@ fn try_other_routes(outsiders: [TestClient], admin: TestClient, line_id: Str) {
     _ = person.post_call(Server.runs.remove(Seen.of(last_run(admin))))
     _ = person.post_call(Server.sample.load())
     _ = person.post_call(Server.steps.preview(:enter(one_day(line_id, 4))))
-    _ = person.post_call(Server.steps.save(:enter(one_day(line_id, 4))))
+    _ = person.post_call(Server.steps.save(:enter(one_day(line_id, 4)), Seen.of(Stakes {})))
   }
 }
 

@@ -1,12 +1,14 @@
 // Who did what. Entries are worked out from the rows that a mutation has altered, so that no
 // mutation can forget to add one.
+import time { Date }
 import server/backend { User }
 import server/saved_state { Tx }
 import ../share/clock { span_text }
 import ../share/plans { Plan }
 import ../share/spans { Minute }
 import ./account
-import ./state { Change, Entry, Line, Pattern, Run, State, System }
+import ./shifts
+import ./state { Change, Entry, Line, Pattern, Run, Runs, Shift, State, System }
 
 pub data ListedEntry { key id: Text, at: Minute, who: Text, did: Text, change_id: Text? }
 
@@ -95,9 +97,43 @@ fn packing_deeds(before: State, after: State) -> List<Text> {
 }
 
 fn step_deed(before: State, after: State, step: state.Step) -> Text {
-  :enter(pattern) = step
-  added = after.runs.size() - before.runs.size()
-  "entered a shift of {pattern_text(after, pattern)}, adding {added.with_noun("run", "runs")}"
+  what: Text = match step {
+    :enter(pattern) => "entered a shift of {pattern_text(after, pattern)}"
+    :update(id, form) => {
+      was = shift_text(before, id, form.first)
+      pattern = shifts.applied(saved_shift(before, id), form)
+      "edited a shift from {clock.date_text(form.first)}, changing {was} to {pattern_text(after, pattern)}"
+    }
+    :stop(id, from) => "stopped a shift of {shift_text(before, id, from)} from {clock.date_text(from)}"
+  }
+
+  "{what}, {counts_text(before.runs, after.runs)}"
+}
+
+fn saved_shift(db: State, id: Str) -> Shift {
+  db.shifts.get(id) else panic("a step is refused if its shift isn't there")
+}
+
+// Gives what a shift packs from this date on, or if that's after its end, what it packs last.
+fn shift_text(db: State, id: Str, from: Date) -> Text {
+  patterns = saved_shift(db, id).patterns
+  reached = patterns.find_where(pattern => from <= pattern.last) else patterns.size - 1
+  patterns[reached..].map(pattern => pattern_text(db, pattern)).join(" and ")
+}
+
+fn counts_text(before: Runs, after: Runs) -> Text {
+  var added = 0, altered = 0, removed = 0
+  _ = after.all_changes(before, (_, was, run) => {
+    if was is none { added += 1 } else if run is none { removed += 1 } else { altered += 1 }
+    true
+  })
+
+  var parts = List<Text>()
+  for (verb, count) in [("adding", added), ("altering", altered), ("removing", removed)] {
+    if count > 0 { parts.push("{verb} {count.with_noun("run", "runs")}") }
+  }
+
+  if parts.is_empty() { "altering no runs" } else { parts.join(" and ") }
 }
 
 fn pattern_text(db: State, pattern: Pattern) -> Text {

@@ -8,7 +8,7 @@ import ../share/spans { Minute, Span }
 import ./access
 import ./roles
 import ./schedule
-import ./state { Changes, Line, Run, Runs, State }
+import ./state { Changes, Line, Run, Runs, Source, State }
 
 pub type Days = Int where 1 <= it <= 14, "Choose from 1 to 14 days."
 
@@ -20,7 +20,13 @@ pub data RunDetails {
   ends: TimeOfDay,
 }
 
-pub data ListedRun { key id: Text, line: Text, span: Span, details: RunDetails }
+pub data ListedRun {
+  key id: Text,
+  line: Text,
+  span: Span,
+  details: RunDetails,
+  source: Source = :single,
+}
 
 // A run as it's shown beside a change, or on the calendar.
 pub data Packing { line: Text, fruit: Text, span: Span }
@@ -48,7 +54,13 @@ fn RunDetails.run(self, days_later: Int = 0) -> Run {
 }
 
 fn listed(db: State, id: Str, run: Run) -> ListedRun {
-  ListedRun { id, line: db.line_name(run.line_id), span: run.span, details: RunDetails(run) }
+  ListedRun {
+    id,
+    line: db.line_name(run.line_id),
+    span: run.span,
+    details: RunDetails(run),
+    source: run.source,
+  }
 }
 
 // Gives the runs from today on, soonest first. One that ended earlier today may need extending.
@@ -135,19 +147,24 @@ export mutation update(
 ) -> RunDetails {
   claim if succeeds {
     old db.runs.row(id) is some(was)
-      and db.runs.row(id)
-        == Run { ..(details.over(RunDetails(was)).run() catch _ { was }), source: was.source }
+      and db.runs.row(id) is some(run)
+      and run == Run { ..(details.over(RunDetails(was)).run() catch _ { was }), source: run.source }
   }
 
   claim leaves_others_alone(old db.runs, db.runs, id)
 
   saved = access.run(db, tx, id)
-  run = Run { ..details.over(RunDetails(saved)).run(), source: saved.source }
+  var run = Run { ..details.over(RunDetails(saved)).run(), source: saved.source }
 
   // A run that has begun may have finished early, so it can be given any end today.
   now = clock.minute_of(tx.now)
   ends_after = if saved.span.from <= now { clock.start_of_day(now) } else { now }
   check_run(db, run, ends_after, replaces: saved)
+  if run != saved and saved.source is :shift(shift_id) {
+    run.source = :edited(shift_id)
+    db.settle(saved)
+  }
+
   db.runs.put(id, run)
   RunDetails(run)
 }
@@ -159,6 +176,7 @@ export mutation remove(_: User, edit db: State, edit tx: Tx, seen: Seen<ListedRu
   id = seen.value.id
   saved = access.run(db, tx, id)
   seen.check_unchanged(listed(db, id, saved))
+  db.settle(saved)
   db.runs.remove(id)
 }
 

@@ -44,17 +44,22 @@ pub data Line { name: Name }
 // `line_ids` has the lines that can't pack without it.
 pub data System { name: Name, purpose: Note, line_ids: Ids }
 
-pub type Source = single | shift(id: Text)
+// A shift's run is `edited` once it has been edited alone, and no longer follows that shift.
+pub type Source = single | shift(id: Text) | edited(id: Text)
 
 pub data Run { line_id: Text, fruit: Fruit, span: Span, source: Source = :single }
   where span.to - span.from <= clock.minutes_a_day
 
-pub data RunIndexes { ends: store.Index<Minute>, line: store.Index<Text> }
+// A run's date is the one on which it begins.
+pub fn Run.day(self) -> Int { clock.day_of(@span.from) }
+
+pub data RunIndexes { ends: store.Index<Minute>, line: store.Index<Text>, shift: store.Index<Text> }
 
 pub RunIndexes is store.Indexes<Text, Run> {
   fn add_keys(edit self, _id: Text, run: Run) {
     @ends.add(run.span.to)
     @line.add(run.line_id)
+    if run.source is :shift(id) | :edited(id) { @shift.add(id) }
   }
 }
 
@@ -74,11 +79,12 @@ pub data Pattern {
   last: Date,
 }
 
-// The patterns are in order of date, and no two share one.
-pub data Shift { first: Date, patterns: List<Pattern> }
+// The patterns are in order of date, and no two share one. `revision` goes up with each step.
+pub data Shift { first: Date, patterns: List<Pattern>, revision: Int = 1 }
 
-// A save that may reach many runs. A shift has the id of the step that entered it.
-pub type Step = | enter(Pattern)
+// A save that may reach many runs. A shift has the id of the step that entered it, and an update
+// applies from its pattern's first date.
+pub type Step = enter(Pattern) | update(id: Text, pattern: Pattern) | stop(id: Text, from: Date)
 pub data TakenStep { step: Step }
 
 // `revision` goes up with each edit or step, so that one from an old screen can be refused.
@@ -122,6 +128,9 @@ pub type State {
   pub runs: Runs = store.Table(),
   pub shifts: Shifts = store.Table(),
   pub steps: store.Table<Text, TakenStep> = store.Table(),
+
+  // By shift id, line id and day. One whose run has begun is settled without being here.
+  pub settled: store.Table<(Text, Text, Int), ()> = store.Table(),
   pub changes: Changes = store.Table(),
   pub history: store.Table<Text, Entry, store.InMemory, EntryIndexes> = store.Table(),
 
@@ -150,6 +159,11 @@ pub fn State.check_lines(self, ids: [Text]) {
   if not ids.all(id => @lines.has(id)) {
     fail calls.invalid("One of those lines has been removed.")
   }
+}
+
+// If this is a shift's run, that shift leaves its line's day alone from now on.
+pub fn State.settle(edit self, run: Run) {
+  if run.source is :shift(id) { @settled.put((id, run.line_id, run.day()), ()) }
 }
 
 pub fn State.system_name(self, id: Str) -> Text { @systems.get(id)?.name else "A removed system" }
@@ -200,6 +214,7 @@ pub State is saved_state.Stored {
       runs,
       shifts: all_shifts,
       steps,
+      settled,
       changes,
       history: entries,
       saved_at: _,
@@ -229,6 +244,7 @@ pub State is saved_state.Stored {
 
     same_shifts = all_shifts.all_changes(before.shifts, (_, _, _) => false)
       and steps.all_changes(before.steps, (_, _, _) => false)
+      and settled.all_changes(before.settled, (_, _, _) => false)
     kept_shifts = tx.keeps_rule(
       "only supervisors and managers plan shifts",
       same_shifts or role is :supervisor | :manager,

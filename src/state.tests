@@ -73,6 +73,7 @@ test "only supervisors and managers plan shifts" {
   expect who_may(db => db.shifts.put("new", shift)) == [:supervisor, :manager]
   expect who_may(db => db.steps.put("new", TakenStep { step: :enter(shift.patterns[0]) }))
     == [:supervisor, :manager]
+  expect who_may(db => db.settled.put(("days", "two", 0), ())) == [:supervisor, :manager]
 }
 
 test "a line that a shift names isn't removed until that ends" {

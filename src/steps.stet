@@ -1,30 +1,95 @@
 // The steps that plan many runs at once. Each is previewed, and then saved as one change.
+import calls { Seen }
 import server/backend { Now, Tx, User }
 import ../share/clock
+import ../share/spans { Minute, Span }
 import ./access
 import ./flags { Landing }
+import ./runs { Packing }
 import ./shifts
-import ./state { Shift, State, Step, TakenStep }
+import ./state { Run, Shift, State, Step, TakenStep }
 
-pub data Preview { added: Int, landings: List<Landing> }
+// What a step would do. `altered` has each run's id, what it is and what it becomes. `left` has the
+// runs that it leaves since they're packing now or were edited alone.
+pub data Effect {
+  added: List<Run> = [],
+  altered: List<(Text, Run, Run)> = [],
+  removed: List<(Text, Run)> = [],
+  left: List<Run> = [],
+}
+
+pub fn Effect.packing(self) -> List<Run> { @added + @altered.map(((_, _, becomes)) => becomes) }
+
+fn effect_of(db: State, step: Step, step_id: Str, now: Minute) -> Effect {
+  match step {
+    :enter(pattern) => shifts.entering(db, step_id, pattern, now)
+    :update(id, pattern) => shifts.updating(db, id, pattern, now)
+    :stop(id, from) => shifts.stopping(db, id, from, now)
+  }
+}
+
+pub data StakedRun { id: Text, line_id: Text, fruit: Text, span: Span }
+
+fn StakedRun.new(id: Str, run: Run) -> StakedRun {
+  StakedRun { id, line_id: run.line_id, fruit: run.fruit, span: run.span }
+}
+
+// What has to be as it was previewed for a step to be saved. `revision` is its shift's.
+pub data Stakes {
+  altered: List<StakedRun> = [],
+  removed: List<StakedRun> = [],
+  revision: Int? = none,
+}
+
+fn Stakes.new(db: State, step: Step, effect: Effect) -> Stakes {
+  Stakes {
+    altered: effect.altered.map(((id, run, _)) => StakedRun(id, run)),
+    removed: effect.removed.map(((id, run)) => StakedRun(id, run)),
+    revision: if step is :update(id, _) | :stop(id, _) {
+      db.shifts.get(id)?.revision
+    } else {
+      none
+    },
+  }
+}
+
+pub data Preview { added: Int, stakes: Stakes, landings: List<Landing>, left: List<Packing> }
 
 // This is refused for the same reasons that saving the step would be.
 export query preview(user: User, now: Now, db: State, step: Step) -> Preview {
   access.permit_rank(user.role, :plan_runs)
   minute = clock.minute_of(now)
-  :enter(pattern) = step
-  added = shifts.first_runs(db, "", pattern, minute)
+  effect = effect_of(db, step, "", minute)
   Preview {
-    added: added.size,
-    landings: flags.landed_on(db, added.map(run => (run.line_id, run.span)), minute),
+    added: effect.added.size,
+    stakes: Stakes(db, step, effect),
+    landings: flags.landed_on(db, effect.packing().map(run => (run.line_id, run.span)), minute),
+    left: soonest_first(db, effect.left),
   }
 }
 
-export mutation save(_: User, edit db: State, edit tx: Tx, step: Step) {
+fn soonest_first(db: State, found: [Run]) -> List<Packing> {
+  found.map(run => runs.packing(db, run)).sorted_by(run => run.span.from)
+}
+
+export mutation save(_: User, edit db: State, edit tx: Tx, step: Step, seen: Seen<Stakes>) {
   access.permit(tx, :plan_runs)
-  (id, now) = (tx.new_id(), clock.minute_of(tx.now))
-  :enter(pattern) = step
-  for run in shifts.first_runs(db, id, pattern, now) { db.runs.insert(tx.new_id(), run) }
-  db.shifts.insert(id, Shift { first: pattern.first, patterns: [pattern] })
-  db.steps.insert(id, TakenStep { step })
+  (step_id, now) = (tx.new_id(), clock.minute_of(tx.now))
+  effect = effect_of(db, step, step_id, now)
+  seen.check_unchanged(
+    Stakes(db, step, effect),
+    "The runs have changed since that preview, so nothing was saved.",
+  )
+
+  for (id, _) in effect.removed { db.runs.remove(id) }
+  for (id, _, becomes) in effect.altered { db.runs.put(id, becomes) }
+  for run in effect.added { db.runs.insert(tx.new_id(), run) }
+  match step {
+    :enter(pattern) =>
+      db.shifts.insert(step_id, Shift { first: pattern.first, patterns: [pattern] })
+    :update(id, pattern) => db.shifts.put(id, shifts.updated(shifts.unended(db, id, now), pattern))
+    :stop(id, from) => db.shifts.put(id, shifts.stopped(shifts.unended(db, id, now), from))
+  }
+
+  db.steps.insert(step_id, TakenStep { step })
 }

@@ -1,14 +1,15 @@
-import calls { Seen }
+import calls { Edit, Seen }
 import time { Date }
-import server/scenarios { TestClient, wait }
+import server/scenarios { TestClient, checkpoint, wait }
 import ../share/clock { Weekday, march_date, o_clock }
-import ./changes { describe }
+import ./changes { describe, look_up }
 import ./main { play }
 import ./people { manager, viewer }
-import ./runs { move_run, pack }
+import ./runs { ListedRun, move_run, pack }
 import ./state { Pattern }
 import ./systems { Packhouse, packhouse }
-import ./bookings
+import ./alerts
+import ./bookings { book_at }
 import ./history
 import ./lines
 
@@ -39,10 +40,18 @@ fn friday_nights(house: Packhouse) -> Pattern {
   }
 }
 
+fn until(house: Packhouse, ends: Str) -> Pattern { Pattern { ..days(house), ends: o_clock(ends) } }
+
+// Returns the shift's id.
+pub fn enter_days(house: Packhouse) -> Text {
+  _ = take_step(house.pieter, :enter(days(house)))
+  copy house.pieter.send(Server.shifts.list()).last()?.id else never
+}
+
 // Previews a step and saves it.
 pub fn take_step(person: TestClient, step: Step) -> Preview {
   shown = person.send(Server.steps.preview(step))
-  person.send(Server.steps.save(step))
+  person.send(Server.steps.save(step, Seen.of(shown.stakes)))
   shown
 }
 
@@ -56,7 +65,7 @@ fn refusal(person: TestClient, step: Step) -> Text {
     e.message
   }
 
-  expect person.send(Server.steps.save(step)) fails e and e.message == message
+  expect person.send(Server.steps.save(step, Seen.of(Stakes {}))) fails e and e.message == message
   expect (planned(person), deeds(person)) == saved
   message
 }
@@ -101,15 +110,21 @@ test "a shift leaves out the runs that would already be over" with scenarios {
   })
 }
 
-test "a developer and a viewer see a shift, but can't enter one" with scenarios {
+test "a developer and a viewer see a shift, but can't take any step" with scenarios {
   play(() => {
     house = packhouse()
-    _ = take_step(house.pieter, :enter(days(house)))
+    id = enter_days(house)
+    steps: List<Step> = [
+      :enter(friday_nights(house)),
+      :update(id, until(house, "18:00")),
+      :stop(id, march_date(2)),
+    ]
     for person in [house.thandi, viewer()] {
       expect person.send(Server.shifts.list()).map(shift => shift.patterns.map(it => it.pattern))
         == [[days(house)]]
-      expect refusal(person, :enter(friday_nights(house)))
-        .starts_with("Only a supervisor or a manager")
+      for step in steps {
+        expect refusal(person, step).starts_with("Only a supervisor or a manager")
+      }
     }
   })
 }
@@ -171,8 +186,10 @@ test "a shift that would overlap a run is refused whole, and names the earliest"
     expect refusal(pieter, :enter(days(house)))
       == "Cartons already has a run on Thu 11 Mar, 05:00–06:01."
     pieter.send(Server.runs.remove(Seen.of(on_cartons)))
-    _ = take_step(pieter, :enter(days(house)))
+    id = enter_days(house)
     expect planned(pieter).size == 21
+    expect refusal(pieter, :update(id, until(house, "17:30")))
+      == "Bagging already has a run on Wed 10 Mar, 17:00–20:00."
   })
 }
 
@@ -188,5 +205,174 @@ test "a line can't be removed while a shift names it, even if it has no runs" wi
       and e.message == "Spare is in a shift that hasn't ended, so it can't be removed."
     wait(1m)
     thandi.send(removal)
+  })
+}
+
+// ## Editing and stopping a shift
+
+// Gives how many runs are added, altered and removed.
+fn Preview.counts(self) -> (Int, Int, Int) { (@added, @stakes.altered.size, @stakes.removed.size) }
+
+fn worded(found: [Packing]) -> List<Text> {
+  found.map(run => "{run.line} {clock.span_text(run.span)}")
+}
+
+pub fn run_on(person: TestClient, line: Str, day: Int) -> ListedRun {
+  all_runs = person.send(Server.runs.list())
+  copy all_runs.first_where(run => run.line == line and run.details.date == march_date(day))
+    else never
+}
+
+fn dates_of(person: TestClient, line: Str) -> List<Int> {
+  person.send(Server.runs.list())
+    .filter(run => run.line == line)
+    .map(run => Int(run.details.date.day))
+}
+
+fn listed_dates(person: TestClient) -> List<Text> {
+  patterns = person.send(Server.shifts.list()).flat_map(shift => shift.patterns)
+  patterns.map(it => "{it.lines.join("+")} {it.pattern.first.day}-{it.pattern.last.day}")
+}
+
+test "a day that's settled stays as it is, even if its weekday is dropped and added again"
+    with scenarios {
+  play(() => {
+    house = packhouse()
+    (pieter, id) = (house.pieter, enter_days(house))
+    move_run(pieter, run_on(pieter, "Cartons", 3), 3, "06:00", "20:00")
+    pieter.send(Server.runs.remove(Seen.of(run_on(pieter, "Bagging", 4))))
+    kept: List<Text> = [
+      "Cartons Mon 1 Mar, 06:00–17:00",
+      "Bagging Mon 1 Mar, 06:00–17:00",
+      "Cartons Wed 3 Mar, 06:00–20:00",
+    ]
+
+    later = Pattern { ..until(house, "18:00"), starts: o_clock("07:00") }
+    shown = take_step(pieter, :update(id, later))
+    expect shown.counts() == (0, 16, 0) and worded(shown.left) == kept
+    expect planned(pieter).filter(run => not run.ends_with("07:00–18:00")) == kept
+
+    no_thursdays = Pattern { ..later, weekdays: [:monday, :tuesday, :wednesday, :friday] }
+    expect take_step(pieter, :update(id, no_thursdays)).counts() == (0, 0, 3)
+    expect take_step(pieter, :update(id, later)).counts() == (3, 0, 0)
+    expect dates_of(pieter, "Cartons") == [1, 2, 3, 4, 5, 8, 9, 10, 11, 12]
+    expect dates_of(pieter, "Bagging") == [1, 2, 3, 5, 8, 9, 10, 11, 12]
+
+    expect worded(take_step(pieter, :stop(id, march_date(1))).left) == kept
+    expect planned(pieter) == kept and listed_dates(pieter).is_empty()
+    expect deeds(pieter)[0]
+      == "stopped a shift of Navels on Cartons, Bagging (07:00–18:00, Mon–Fri, Mon 1 Mar to Fri 12 Mar) from Mon 1 Mar, removing 16 runs"
+    expect refusal(pieter, :update(id, later)) == "That shift has ended."
+  })
+}
+
+test "a shift's run that's saved as it was still follows its shift" with scenarios {
+  play(() => {
+    house = packhouse()
+    (pieter, id) = (house.pieter, enter_days(house))
+    run = run_on(pieter, "Cartons", 3)
+    _ = pieter.send(Server.runs.update(run.id, Edit.of(run.details, run.details)))
+    expect take_step(pieter, :update(id, until(house, "18:00"))).counts() == (0, 18, 0)
+  })
+}
+
+test "from an edit's date, the runs follow its form, whatever earlier edits said" with scenarios {
+  play(() => {
+    house = packhouse()
+    (pieter, id) = (house.pieter, enter_days(house))
+    at_first = planned(pieter)
+    cartons_alone = Pattern {
+      ..days_on([house.cartons]),
+      weekdays: Weekday.all[..6].list(),
+      first: march_date(8),
+      last: march_date(20),
+    }
+
+    expect take_step(pieter, :update(id, cartons_alone)).counts() == (7, 0, 5)
+    expect planned(pieter)[..10] == at_first[..10]
+    expect dates_of(pieter, "Cartons").size == 5 + 12 and dates_of(pieter, "Bagging").size == 5
+    expect listed_dates(pieter) == ["Cartons+Bagging 1-7", "Cartons 8-20"]
+    expect deeds(pieter)[0]
+      == "edited a shift from Mon 8 Mar, changing Navels on Cartons, Bagging (06:00–17:00, Mon–Fri, Mon 1 Mar to Fri 12 Mar) to Navels on Cartons (06:00–17:00, Mon–Sat, Mon 8 Mar to Sat 20 Mar), adding 7 runs and removing 5 runs"
+
+    _ = take_step(pieter, :update(id, Pattern { ..days(house), first: march_date(4) }))
+    expect planned(pieter) == at_first
+    expect listed_dates(pieter) == ["Cartons+Bagging 1-3", "Cartons+Bagging 4-12"]
+  })
+}
+
+test "an edit is from today or later, and can't give a shift an earlier first date" with scenarios {
+  play(() => {
+    house = packhouse()
+    pieter = house.pieter
+    _ = take_step(pieter, :enter(Pattern { ..days(house), first: march_date(8) }))
+    id = pieter.send(Server.shifts.list())[0].id
+    yesterday = Date.of(2027, 2, 28) else never
+    expect refusal(pieter, :stop(id, yesterday)).contains("has passed")
+    for (pattern, reason) in [
+      (Pattern { ..days(house), first: yesterday }, "has passed"),
+      (Pattern { ..days(house), last: march_date(5) }, "can't be before Mon 8 Mar"),
+      (Pattern { ..days(house), first: march_date(13) }, "can't be before Sat 13 Mar"),
+      (Pattern { ..days(house), last: Date.of(2028, 3, 1) else never }, "over 365 days away"),
+    ] {
+      expect refusal(pieter, :update(id, pattern)).contains(reason)
+    }
+
+    expect take_step(pieter, :update(id, until(house, "18:00"))).counts() == (0, 10, 0)
+    expect listed_dates(pieter) == ["Cartons+Bagging 8-12"]
+  })
+}
+
+test "an edit is refused if it would overlap the shift's own run from the night before"
+    with scenarios {
+  play(() => {
+    house = packhouse()
+    (pieter, id) = (house.pieter, enter_days(house))
+    _ = take_step(pieter, :update(id, Pattern {
+      ..until(house, "07:00"),
+      starts: o_clock("19:00"),
+    }))
+
+    expect refusal(pieter, :update(id, Pattern { ..days(house), first: march_date(4) }))
+      == "Cartons already has a run on Wed 3 Mar, 19:00 to Thu 4 Mar, 07:00."
+  })
+}
+
+test "a step saves nothing if its runs or its shift aren't as previewed" with scenarios {
+  meanwhile = each("edit", "removal", "begins", "step")
+  play(() => {
+    house = packhouse()
+    (pieter, id) = (house.pieter, enter_days(house))
+    step = Step.update(id, Pattern { ..until(house, "18:00"), first: march_date(2) })
+    shown = pieter.send(Server.steps.preview(step))
+    match meanwhile {
+      "edit" => move_run(manager(), run_on(pieter, "Cartons", 3), 3, "06:00", "20:00")
+      "removal" => manager().send(Server.runs.remove(Seen.of(run_on(pieter, "Bagging", 4))))
+      "begins" => wait(19h, jumps: 1)
+      else => _ = take_step(manager(), :update(id, Pattern { ..days(house), last: march_date(14) }))
+    }
+
+    saved = (planned(pieter), deeds(pieter))
+    expect pieter.send(Server.steps.save(step, Seen.of(shown.stakes))) fails e
+      and e.code == "changed_elsewhere"
+    expect (planned(pieter), deeds(pieter)) == saved
+  })
+}
+
+test "an edit flags a booking that it lands on, and its developer is mailed once" with scenarios {
+  play(() => {
+    house = packhouse()
+    (thandi, pieter, id) = (house.thandi, house.pieter, enter_days(house))
+    upgrade = describe(thandi, [house.grading])
+    book_at(thandi, upgrade, clock.march(2, "17:00"))
+    since = checkpoint()
+    expect take_step(pieter, :update(id, until(house, "17:30"))).landings.map(it => it.id)
+      == [upgrade]
+    expect deeds(pieter)[0].starts_with("flagged")
+      and deeds(pieter)[1].ends_with("altering 18 runs")
+    _ = take_step(pieter, :update(id, until(house, "18:00")))
+    expect look_up(thandi, upgrade).status is :flagged
+    wait(1m)
+    expect alerts.mailed(since) == ["Thandi"]
   })
 }
