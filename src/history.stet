@@ -8,7 +8,7 @@ import ../share/plans { Plan }
 import ../share/spans { Minute }
 import ./account
 import ./shifts
-import ./state { Change, Entry, Line, Pattern, Run, Runs, Shift, State, System }
+import ./state { CallOff, Change, Entry, Line, Pattern, Run, Runs, Shift, State, System }
 
 pub data ListedEntry { key id: Text, at: Minute, who: Text, did: Text, change_id: Text? }
 
@@ -105,6 +105,10 @@ fn step_deed(before: State, after: State, step: state.Step) -> Text {
       "edited a shift from {clock.date_text(form.first)}, changing {was} to {pattern_text(after, pattern)}"
     }
     :stop(id, from) => "stopped a shift of {shift_text(before, id, from)} from {clock.date_text(from)}"
+    :call_off(CallOff { line_ids, first, days }) => {
+      last = first.plus_days(days - 1) else panic("those dates have a run")
+      "called off {after.line_names(line_ids).join(", ")} for {clock.dates_text(first, last)}"
+    }
   }
 
   "{what}, {counts_text(before.runs, after.runs)}"

@@ -16,6 +16,7 @@ import ./history
 import ./lateness
 import ./promises
 import ./roles { Role }
+import ./runs { Days }
 import ./schedule
 import ./shifts
 import ./system_rules
@@ -82,9 +83,18 @@ pub data Pattern {
 // The patterns are in order of date, and no two share one. `revision` goes up with each step.
 pub data Shift { first: Date, patterns: List<Pattern>, revision: Int = 1 }
 
+pub type ChosenLines = List<Text> where it.size >= 1 and Set.of(it).size == it.size, "Choose at least one line."
+
+pub data CallOff { line_ids: ChosenLines, first: Date, days: Days }
+
 // A save that may reach many runs. A shift has the id of the step that entered it, and an update
 // applies from its pattern's first date.
-pub type Step = enter(Pattern) | update(id: Text, pattern: Pattern) | stop(id: Text, from: Date)
+pub type Step =
+  | enter(Pattern)
+  | update(id: Text, pattern: Pattern)
+  | stop(id: Text, from: Date)
+  | call_off(CallOff)
+
 pub data TakenStep { step: Step }
 
 // `revision` goes up with each edit or step, so that one from an old screen can be refused.

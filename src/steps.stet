@@ -4,6 +4,7 @@ import server/backend { Now, Tx, User }
 import ../share/clock
 import ../share/spans { Minute, Span }
 import ./access
+import ./call_offs
 import ./flags { Landing }
 import ./runs { Packing }
 import ./shifts
@@ -25,6 +26,7 @@ fn effect_of(db: State, step: Step, step_id: Str, now: Minute) -> Effect {
     :enter(pattern) => shifts.entering(db, step_id, pattern, now)
     :update(id, pattern) => shifts.updating(db, id, pattern, now)
     :stop(id, from) => shifts.stopping(db, id, from, now)
+    :call_off(call_off) => call_offs.calling_off(db, call_off, now)
   }
 }
 
@@ -53,7 +55,13 @@ fn Stakes.new(db: State, step: Step, effect: Effect) -> Stakes {
   }
 }
 
-pub data Preview { added: Int, stakes: Stakes, landings: List<Landing>, left: List<Packing> }
+pub data Preview {
+  added: Int,
+  stakes: Stakes,
+  landings: List<Landing>,
+  called_off: List<Packing>,
+  left: List<Packing>,
+}
 
 // This is refused for the same reasons that saving the step would be.
 export query preview(user: User, now: Now, db: State, step: Step) -> Preview {
@@ -64,6 +72,11 @@ export query preview(user: User, now: Now, db: State, step: Step) -> Preview {
     added: effect.added.size,
     stakes: Stakes(db, step, effect),
     landings: flags.landed_on(db, effect.packing().map(run => (run.line_id, run.span)), minute),
+    called_off: if step is :call_off(_) {
+      soonest_first(db, effect.removed.map(((_, run)) => run))
+    } else {
+      []
+    },
     left: soonest_first(db, effect.left),
   }
 }
@@ -89,6 +102,7 @@ export mutation save(_: User, edit db: State, edit tx: Tx, step: Step, seen: See
       db.shifts.insert(step_id, Shift { first: pattern.first, patterns: [pattern] })
     :update(id, pattern) => db.shifts.put(id, shifts.updated(shifts.unended(db, id, now), pattern))
     :stop(id, from) => db.shifts.put(id, shifts.stopped(shifts.unended(db, id, now), from))
+    :call_off(_) => for (_, run) in effect.removed { db.settle(run) }
   }
 
   db.steps.insert(step_id, TakenStep { step })

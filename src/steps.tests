@@ -1,12 +1,13 @@
 import calls { Edit, Seen }
+import tasks
 import time { Date }
-import server/scenarios { TestClient, checkpoint, wait }
+import server/scenarios { TestClient, checkpoint, kill, start, wait }
 import ../share/clock { Weekday, march_date, o_clock }
 import ./changes { describe, look_up }
 import ./main { play }
-import ./people { manager, viewer }
+import ./people { manager, supervisor, viewer }
 import ./runs { ListedRun, move_run, pack }
-import ./state { Pattern }
+import ./state { CallOff, Pattern }
 import ./systems { Packhouse, packhouse }
 import ./alerts
 import ./bookings { book_at }
@@ -118,6 +119,7 @@ test "a developer and a viewer see a shift, but can't take any step" with scenar
       :enter(friday_nights(house)),
       :update(id, until(house, "18:00")),
       :stop(id, march_date(2)),
+      rain([house.cartons], 2),
     ]
     for person in [house.thandi, viewer()] {
       expect person.send(Server.shifts.list()).map(shift => shift.patterns.map(it => it.pattern))
@@ -359,7 +361,8 @@ test "a step saves nothing if its runs or its shift aren't as previewed" with sc
   })
 }
 
-test "an edit flags a booking that it lands on, and its developer is mailed once" with scenarios {
+test "an edit flags a booking and mails its developer once, and a call-off clears that"
+    with scenarios {
   play(() => {
     house = packhouse()
     (thandi, pieter, id) = (house.thandi, house.pieter, enter_days(house))
@@ -374,5 +377,117 @@ test "an edit flags a booking that it lands on, and its developer is mailed once
     expect look_up(thandi, upgrade).status is :flagged
     wait(1m)
     expect alerts.mailed(since) == ["Thandi"]
+
+    _ = take_step(pieter, rain([house.bagging], 2))
+    expect look_up(thandi, upgrade).status is :flagged
+    _ = take_step(pieter, rain([house.cartons], 2))
+    expect look_up(thandi, upgrade).status is :booked
+  })
+}
+
+// ## Calling off packing
+
+fn rain(line_ids: List<Text>, first: Int, days: Int = 1) -> Step {
+  :call_off(CallOff { line_ids, first: march_date(first), days })
+}
+
+test "a night run is called off whole, by the date that it begins on" with scenarios {
+  play(() => {
+    house = packhouse()
+    (pieter, cartons) = (house.pieter, house.cartons)
+    expect take_step(pieter, :enter(friday_nights(house))).added == 2
+    expect refusal(pieter, rain([cartons], 6)).starts_with("There's nothing to call off.")
+    expect worded(take_step(pieter, rain([cartons], 5)).called_off)
+      == ["Cartons Fri 5 Mar, 18:00 to Sat 6 Mar, 04:00"]
+    expect planned(pieter) == ["Cartons Fri 12 Mar, 18:00 to Sat 13 Mar, 04:00"]
+  })
+}
+
+test "a call-off finds nothing in a run that has begun, or on dates that are far off"
+    with scenarios {
+  play(() => {
+    Packhouse { pieter, cartons, .. } = packhouse()
+    pack(pieter, cartons, 1, "11:00", "17:00")
+    for first in [march_date(1), Date.of(1, 1, 1) else never, Date.of(9999, 12, 31) else never] {
+      expect refusal(pieter, :call_off(CallOff { line_ids: [cartons], first, days: 14 }))
+        .starts_with("There's nothing to call off.")
+    }
+  })
+}
+
+test "a call-off removes only what was previewed, and those days stay settled after a restart"
+    with scenarios {
+  play(() => {
+    house = packhouse()
+    Packhouse { pieter, cartons, bagging, .. } = house
+    id = enter_days(house)
+    pack(pieter, cartons, 2, "18:00", "22:00")
+    step = rain([cartons, bagging], 1, days: 2)
+    shown = pieter.send(Server.steps.preview(step))
+    expect worded(shown.called_off) == [
+      "Cartons Tue 2 Mar, 06:00–17:00",
+      "Bagging Tue 2 Mar, 06:00–17:00",
+      "Cartons Tue 2 Mar, 18:00–22:00",
+    ]
+    expect worded(shown.left) == planned(pieter)[..2]
+
+    pack(supervisor("Anna"), bagging, 2, "18:00", "20:00")
+    earlier = deeds(pieter)
+    expect pieter.send(Server.steps.save(step, Seen.of(shown.stakes))) fails e
+      and e.code == "changed_elsewhere"
+    expect planned(pieter).size == 22
+    expect take_step(pieter, step).called_off.size == 4 and planned(pieter).size == 18
+    expect deeds(pieter)[1..] == earlier
+    expect deeds(pieter)[0]
+      == "called off Cartons, Bagging for Mon 1 Mar to Tue 2 Mar, removing 4 runs"
+
+    kill()
+    start([])
+    expect take_step(pieter, :update(id, until(house, "18:00"))).counts() == (0, 16, 0)
+    expect not planned(pieter).any(run => run.contains("Tue 2 Mar"))
+  })
+}
+
+// ## Whole or not at all
+
+test "of several steps on the same runs at once, one is saved" with scenarios {
+  play(() => {
+    house = packhouse()
+    id = enter_days(house)
+    people = ["Ann", "Bo", "Cy"].map(name => supervisor(name))
+    steps: List<Step> = [
+      :update(id, until(house, "18:00")),
+      :stop(id, march_date(8)),
+      rain([house.cartons], 9, days: 2),
+    ]
+    saves = steps.map(
+      step => Server.steps.save(step, Seen.of(house.pieter.send(Server.steps.preview(step)).stakes))
+    )
+    earlier = deeds(house.pieter)
+    replies = simulate(only: [], () => tasks.map_index(3, i => people[i].post_call(saves[i])))
+
+    expect replies.count(reply => reply.status() == 200) == 1
+    expect deeds(house.pieter)[1..] == earlier
+    after = planned(house.pieter)
+    outcomes = [(20, 18), (10, 0), (18, 0)]
+    expect (after.size, after.count(run => run.ends_with("18:00")))
+      == outcomes[replies.find_where(reply => reply.status() == 200) else never]
+  })
+}
+
+test "whatever fails, a call-off is saved whole or not at all" with scenarios {
+  play(() => {
+    house = packhouse()
+    (pieter, id) = (house.pieter, enter_days(house))
+    step = rain([house.cartons, house.bagging], 2, days: 2)
+    save = Server.steps.save(step, Seen.of(pieter.send(Server.steps.preview(step)).stakes))
+    reply = simulate(() => pieter.post_call(save))
+
+    is_saved = deeds(pieter)[0].starts_with("called off")
+    expect is_saved or reply.end is not :status(200)
+    expect planned(pieter).size == if is_saved { 16 } else { 20 }
+
+    // So the days were settled with it.
+    expect pieter.send(Server.steps.preview(:update(id, days(house)))).added == 0
   })
 }
