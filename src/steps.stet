@@ -56,6 +56,7 @@ fn Stakes.new(db: State, step: Step, effect: Effect) -> Stakes {
 }
 
 pub data Preview {
+  at: Minute,
   added: Int,
   stakes: Stakes,
   landings: List<Landing>,
@@ -69,6 +70,7 @@ export query preview(user: User, now: Now, db: State, step: Step) -> Preview {
   minute = clock.minute_of(now)
   effect = effect_of(db, step, "", minute)
   Preview {
+    at: minute,
     added: effect.added.size,
     stakes: Stakes(db, step, effect),
     landings: flags.landed_on(db, effect.packing().map(run => (run.line_id, run.span)), minute),

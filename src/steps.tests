@@ -1,5 +1,6 @@
 import calls { Edit, Seen }
 import tasks
+import test_tabs { css }
 import time { Date }
 import server/scenarios { TestClient, checkpoint, kill, start, wait }
 import ../share/clock { Weekday, march_date, o_clock }
@@ -489,5 +490,64 @@ test "whatever fails, a call-off is saved whole or not at all" with scenarios {
 
     // So the days were settled with it.
     expect pieter.send(Server.steps.preview(:update(id, days(house)))).added == 0
+  })
+}
+
+// ## The page
+
+test "a supervisor previews a shift and saves it, and a viewer sees it and its runs"
+    with scenarios, test_tabs {
+  play(() => {
+    house = packhouse()
+    book_at(house.thandi, describe(house.thandi, [house.grading]), clock.march(2, "09:00"))
+    tab = house.pieter.open_tab("/runs")
+    tab.click("Add shift")
+    tab.click("Cartons")
+    tab.click("Bagging")
+    tab.type("Fruit or order", "Navels")
+    tab.type("Last date", "2027-03-12")
+    tab.click("Preview")
+    expect tab.texts(css(".counts b")) == ["20", "0", "0"]
+    expect tab.texts(css(".landing"))[0]
+      .starts_with("This lands on “Upgrade” (Tue 2 Mar, 09:00–10:00).")
+    expect planned(house.pieter).is_empty()
+
+    tab.click("Back")
+    tab.click("Wed")
+    tab.click("Preview")
+    tab.click("Save shift")
+    expect planned(house.pieter).size == 16
+
+    seen = viewer().open_tab("/runs")
+    expect seen.texts(css(".pattern p"))
+      == ["06:00–17:00, Mon, Tue, Thu, Fri", "Mon 1 Mar to Fri 12 Mar"]
+    expect seen.texts(css(".pattern .badge")) == ["Cartons", "Bagging"]
+    expect seen.count(css(".source")) == 16 and not seen.is_visible("Add shift")
+  })
+}
+
+test "a shift's form says why it's refused" with scenarios, test_tabs {
+  play(() => {
+    house = packhouse()
+    names = List<Text>.filled_by(9, i => "Line {i}")
+    for name in names { _ = house.thandi.send(Server.lines.add(name)) }
+    pack(house.pieter, house.bagging, 10, "16:00", "20:00")
+    tab = house.pieter.open_tab("/runs")
+    tab.click("Add shift")
+    for name in names + ["Cartons", "Bagging", "Mon", "Tue", "Wed", "Thu", "Fri"] {
+      tab.click(name)
+    }
+
+    tab.type("Fruit or order", "Navels")
+    tab.type("Last date", "2027-03-12")
+    tab.click("Preview")
+    expect tab.texts(css(".field-error"))
+      == ["Choose from 1 to 10 lines.", "Choose at least one weekday."]
+
+    tab.click("Cartons")
+    tab.click("Wed")
+    tab.click("Preview")
+    expect tab.texts(css(".form-error"))
+      == ["Bagging already has a run on Wed 10 Mar, 16:00–20:00."]
   })
 }

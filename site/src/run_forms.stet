@@ -5,7 +5,7 @@ import time { Date, TimeOfDay }
 import widgets/dialog { Dialog }
 import ../../share/clock
 import ../../share/spans { Minute, Span }
-import ../../src/flags
+import ../../src/flags { Landing }
 import ../../src/lines { ListedLine }
 import ../../src/runs { Days, ListedRun, RunDetails }
 import ./layout { Field }
@@ -13,7 +13,7 @@ import ./layout { Field }
 pub view AddRunButton(all_lines: [ListedLine], now: Minute) {
   var is_adding = false
 
-  <button class="primary" disabled={all_lines.is_empty()} on.click={@is_adding = true}>
+  <button disabled={all_lines.is_empty()} on.click={@is_adding = true}>
     <Icon name={icons.plus}/>"Add run"
   </button>
   if @is_adding {
@@ -118,15 +118,17 @@ view Landings(line_id: Str, span: Span, days: Days) {
     days,
   )
 
-  for change in @found else [] {
-    <p class="alert landing {if change.is_under_way { "danger" } else { "warning" }}" role="status">
-      if change.is_under_way {
-        "“{change.title}” is under way, and may take until {clock.time_text(change.held.to)}. Your run comes first, but call {change.owner} now."
-      } else {
-        "This lands on “{change.title}” ({clock.span_text(change.held)}). Your run comes first, and {change.owner} will have to move it."
-      }
-    </p>
-  }
+  for change in @found else [] { <LandingNotice change={change}/> }
+}
+
+pub view LandingNotice(change: Landing) {
+  <p class="alert landing {if change.is_under_way { "danger" } else { "warning" }}" role="status">
+    if change.is_under_way {
+      "“{change.title}” is under way, and may take until {clock.time_text(change.held.to)}. Your run comes first, but call {change.owner} now."
+    } else {
+      "This lands on “{change.title}” ({clock.span_text(change.held)}). Your run comes first, and {change.owner} will have to move it."
+    }
+  </p>
 }
 
 fn typed_span(run: Draft<RunDetails>) -> Span? {

@@ -1,6 +1,7 @@
 // The packing plan, from today on.
 import calls
 import fields
+import icons { Icon }
 import extra/data_table { DataTable, column }
 import widgets/dialog
 import ../../share/clock
@@ -8,9 +9,12 @@ import ../../src/account
 import ../../src/calendar
 import ../../src/lines
 import ../../src/runs { ListedRun }
+import ../../src/shifts
 import ./layout { Shell }
 import ./parts { Heading, RowTools }
 import ./run_forms { AddRunButton, RunEditor }
+import ./shift_cards { ShiftCard }
+import ./step_forms { NewShift }
 
 // What the table sorts and searches by.
 data RunRow { id: Text, when: Text, length: Int, line: Text, fruit: Text }
@@ -31,6 +35,7 @@ view RunsScreen() at "/runs" in Shell {
   live now = await Server.calendar.this_minute()
   live all_lines = await Server.lines.list()
   live all_runs = await Server.runs.list()
+  live all_shifts = await Server.shifts.list()
   live by_id = Map.of(@all_runs, run => (run.id, run))
   live may_edit = @me.duties.has(:plan_runs)
   live columns = [
@@ -43,15 +48,30 @@ view RunsScreen() at "/runs" in Shell {
   live table =
     data_table.table(@all_runs.map(RunRow.new), row => row.id, @columns, default_sort: "when")
   var editing_id = ""
+  var is_adding_shift = false
 
   <Heading
     title="Packing runs"
     about="Enter runs as soon as you know of them. Changes have to fit around them."
   >
-    if @may_edit { <AddRunButton all_lines={@all_lines} now={@now}/> }
+    if @may_edit {
+      <div class="row">
+        <AddRunButton all_lines={@all_lines} now={@now}/>
+        <button class="primary" disabled={@all_lines.is_empty()} on.click={@is_adding_shift = true}>
+          <Icon name={icons.repeat}/>"Add shift"
+        </button>
+      </div>
+    }
   </Heading>
   if @all_lines.is_empty() {
     <p class="alert">"The software team has to list the packing lines first."</p>
+  }
+  if not @all_shifts.is_empty() {
+    <h2>"Shifts"</h2>
+    <div class="cards">
+      for shift in @all_shifts { <ShiftCard shift={shift} now={@now}/> }
+    </div>
+    <h2>"Runs"</h2>
   }
   <DataTable table={@table} label="Packing runs" empty="No runs are planned.">
     view cell(row, field) {
@@ -62,6 +82,11 @@ view RunsScreen() at "/runs" in Shell {
           if run.span.has(@now) { " " <span class="badge warning">"Packing now"</span> }
           if run.span.to <= @now { " " <span class="badge">"Over"</span> }
         }
+        "fruit" => {
+          {row.fruit}
+          if run.source is :shift(_) { " " <span class="badge source">"Shift"</span> }
+          if run.source is :edited(_) { " " <span class="badge source">"Shift, edited alone"</span> }
+        }
         "length" => <span class="length">{clock.length_text(row.length)}</span>
         "actions" => if @may_edit { <RunTools run={run} on.open={@editing_id = run.id}/> }
         else => "{@table.cell_text(row, field)}"
@@ -71,6 +96,7 @@ view RunsScreen() at "/runs" in Shell {
   if @by_id.get(@editing_id) is some(run) {
     <RunEditor run={run} all_lines={@all_lines} on.close={@editing_id = ""}/>
   }
+  if @is_adding_shift { <NewShift all_lines={@all_lines} now={@now} on.close={@is_adding_shift = false}/> }
 }
 
 view RunTools(run: ListedRun, on.open) {

@@ -1,0 +1,62 @@
+// The dialogs that plan many runs at once. Each has a form, and then a preview.
+import editing { Draft }
+import time { TimeOfDay }
+import widgets/dialog { Dialog }
+import ../../share/clock { Weekday }
+import ../../share/spans { Minute }
+import ../../src/lines { ListedLine }
+import ../../src/state { Pattern }
+import ./layout { Field }
+import ./step_preview { Previewed, StepPreview }
+
+pub view NewShift(all_lines: [ListedLine], now: Minute, on.close) {
+  var previewed: Previewed? = none
+  var draft = Draft<Pattern>.blank().preset((edit pattern) => {
+    pattern.starts.set(TimeOfDay { hour: 6, minute: 0, second: 0, ms: 0 })
+    pattern.ends.set(TimeOfDay { hour: 17, minute: 0, second: 0, ms: 0 })
+    pattern.weekdays.set([:monday, :tuesday, :wednesday, :thursday, :friday])
+    pattern.first.set(clock.date_of(now))
+  })
+
+  fn preview(pattern: Pattern) { @previewed = await step_preview.fetch(:enter(pattern)) }
+
+  <Dialog aria-label="Add a shift" on.close={on.close()}>
+    <h2>"Add a shift"</h2>
+    <form edits={edit @draft} key={1} hidden={@previewed is not none} on.submit={await preview(form)}>
+      <PatternFields pattern={edit @draft} all_lines={all_lines} first_label="First date"/>
+      <Buttons on.cancel={on.close()}/>
+    </form>
+    <StepPreview previewed={edit @previewed} action="Save shift" on.saved={on.close()}/>
+  </Dialog>
+}
+
+view PatternFields(edit pattern: Draft<Pattern>, all_lines: [ListedLine], first_label: Str) {
+  <fieldset class="choices" form-part={edit @pattern.line_ids}>
+    <legend>"Packing lines"</legend>
+    for line in all_lines {
+      <label><input type="checkbox" value={line.id} checked={edit @pattern.line_ids}/>{line.name}</label>
+    }
+  </fieldset>
+  <Field label="Fruit or order" value={edit @pattern.fruit} required/>
+  <div class="fields">
+    <Field label="Starts" type="time" value={edit @pattern.starts} required/>
+    <Field label="Ends" type="time" value={edit @pattern.ends} required/>
+  </div>
+  <fieldset class="choices" form-part={edit @pattern.weekdays}>
+    <legend>"Weekdays that it begins on"</legend>
+    for day in Weekday.all {
+      <label><input type="checkbox" value={day.name} checked={edit @pattern.weekdays}/>{day.label}</label>
+    }
+  </fieldset>
+  <div class="fields">
+    <Field label={first_label} type="date" value={edit @pattern.first} required/>
+    <Field label="Last date" type="date" value={edit @pattern.last} required/>
+  </div>
+}
+
+view Buttons(on.cancel) {
+  <footer>
+    <button type="button" on.click={on.cancel()}>"Cancel"</button>
+    <button class="primary">"Preview"</button>
+  </footer>
+}
