@@ -69,10 +69,13 @@
 .pattern { display: grid; gap: .2rem }
 .pattern + .pattern { padding-top: .6rem; border-top: 1px solid var(--border) }
 .pattern h3, .pattern p { margin: 0; overflow-wrap: anywhere }
+.source { margin-inline-start: .4rem }
 .choices { display: flex; flex-flow: row wrap; gap: .35rem 1rem }
-.counts { display: grid; grid-template-columns: repeat(3, 1fr); gap: .5rem; outline: 0; text-align: center }
+.counts { display: grid; grid-template-columns: repeat(3, 1fr); gap: .5rem; text-align: center }
 .counts span { padding: .6rem; border-radius: var(--radius); background: var(--muted) }
 .counts b { display: block; font-size: 1.5rem; line-height: 1.2 }
+.preview > p { margin: 0; outline: 0 }
+.preview li + li { margin-top: .35rem }
 .preview h3 { margin: 0 0 .25rem; font-size: .875rem }
 .preview ul { margin: 0; padding: 0; list-style: none; font-size: .875rem }
 

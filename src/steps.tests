@@ -522,7 +522,8 @@ test "a supervisor previews a shift and saves it, and a viewer sees it and its r
     expect seen.texts(css(".pattern p"))
       == ["06:00–17:00, Mon, Tue, Thu, Fri", "Mon 1 Mar to Fri 12 Mar"]
     expect seen.texts(css(".pattern .badge")) == ["Cartons", "Bagging"]
-    expect seen.count(css(".source")) == 16 and not seen.is_visible("Add shift")
+    expect seen.count(css(".source")) == 16 and seen.count(css(".shift button")) == 0
+    expect not seen.is_visible("Add shift") and not seen.is_visible("Call off packing")
   })
 }
 
@@ -549,5 +550,65 @@ test "a shift's form says why it's refused" with scenarios, test_tabs {
     tab.click("Preview")
     expect tab.texts(css(".form-error"))
       == ["Bagging already has a run on Wed 10 Mar, 16:00–20:00."]
+  })
+}
+
+test "a supervisor edits a shift from a date, and then stops it" with scenarios, test_tabs {
+  play(() => {
+    house = packhouse()
+    _ = enter_days(house)
+    move_run(house.pieter, run_on(house.pieter, "Cartons", 10), 10, "06:00", "20:00")
+    tab = house.pieter.open_tab("/runs")
+    expect tab.texts(css(".source")).count(it => it == "Shift, edited alone") == 1
+    tab.click("Edit Navels, Mon 1 Mar to Fri 12 Mar")
+    tab.type("Applies from", "2027-03-08")
+    tab.type("Ends", "18:00")
+    tab.click("Preview")
+    expect tab.texts(css(".counts b")) == ["0", "9", "0"]
+    expect tab.texts(css(".preview h3, .preview li"))
+      == ["Left as they are: edited alone", "Cartons Wed 10 Mar, 06:00–20:00 Lemons"]
+    tab.click("Save shift")
+    expect tab.texts(css(".pattern p")) == [
+      "06:00–17:00, Mon–Fri",
+      "Mon 1 Mar to Sun 7 Mar",
+      "06:00–18:00, Mon–Fri",
+      "Mon 8 Mar to Fri 12 Mar",
+    ]
+
+    tab.click("Stop Navels")
+    tab.click("Preview")
+    expect tab.texts(css(".counts b")) == ["0", "0", "17"]
+    expect tab.texts(css(".preview h3"))
+      == ["Left as they are: packing now", "Left as they are: edited alone"]
+    tab.click("Stop shift")
+    expect tab.count(css(".shift")) == 0 and tab.count(css(".when")) == 3
+  })
+}
+
+test "a call-off is previewed afresh if a run is entered before it's saved"
+    with scenarios, test_tabs {
+  play(() => {
+    house = packhouse()
+    _ = enter_days(house)
+    pack(house.pieter, house.cartons, 2, "18:00", "22:00")
+    tab = house.pieter.open_tab("/runs")
+    tab.click("Call off packing")
+    tab.click("Cartons")
+    tab.click("Bagging")
+    tab.click("Preview")
+    expect tab.texts(css(".form-error"))[0].starts_with("There's nothing to call off.")
+    tab.type("Days in a row", "2")
+    tab.click("Preview")
+    expect tab.texts(css(".counts b")) == ["0", "0", "3"] and tab.count(css(".preview li")) == 3 + 2
+
+    pack(supervisor("Anna"), house.bagging, 2, "18:00", "20:00")
+    wait(1m)
+    tab.click("Call off runs")
+    expect tab.texts(css(".afresh"))[0].contains("nothing was saved")
+      and planned(house.pieter).size == 22
+    expect tab.texts(css(".counts b")) == ["0", "0", "4"]
+    expect tab.texts(css(".preview li")).has("Bagging Tue 2 Mar, 18:00–20:00 Lemons")
+    tab.click("Call off runs")
+    expect tab.count(css(".preview")) == 0 and planned(house.pieter).size == 18
   })
 }

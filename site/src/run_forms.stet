@@ -13,7 +13,7 @@ import ./layout { Field }
 pub view AddRunButton(all_lines: [ListedLine], now: Minute) {
   var is_adding = false
 
-  <button disabled={all_lines.is_empty()} on.click={@is_adding = true}>
+  <button class="primary" disabled={all_lines.is_empty()} on.click={@is_adding = true}>
     <Icon name={icons.plus}/>"Add run"
   </button>
   if @is_adding {

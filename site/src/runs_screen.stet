@@ -14,7 +14,7 @@ import ./layout { Shell }
 import ./parts { Heading, RowTools }
 import ./run_forms { AddRunButton, RunEditor }
 import ./shift_cards { ShiftCard }
-import ./step_forms { NewShift }
+import ./step_forms { NewCallOff, NewShift }
 
 // What the table sorts and searches by.
 data RunRow { id: Text, when: Text, length: Int, line: Text, fruit: Text }
@@ -49,6 +49,7 @@ view RunsScreen() at "/runs" in Shell {
     data_table.table(@all_runs.map(RunRow.new), row => row.id, @columns, default_sort: "when")
   var editing_id = ""
   var is_adding_shift = false
+  var is_calling_off = false
 
   <Heading
     title="Packing runs"
@@ -56,10 +57,13 @@ view RunsScreen() at "/runs" in Shell {
   >
     if @may_edit {
       <div class="row">
-        <AddRunButton all_lines={@all_lines} now={@now}/>
-        <button class="primary" disabled={@all_lines.is_empty()} on.click={@is_adding_shift = true}>
+        <button disabled={@all_lines.is_empty()} on.click={@is_calling_off = true}>
+          <Icon name={icons.cloud_rain}/>"Call off packing"
+        </button>
+        <button disabled={@all_lines.is_empty()} on.click={@is_adding_shift = true}>
           <Icon name={icons.repeat}/>"Add shift"
         </button>
+        <AddRunButton all_lines={@all_lines} now={@now}/>
       </div>
     }
   </Heading>
@@ -69,7 +73,7 @@ view RunsScreen() at "/runs" in Shell {
   if not @all_shifts.is_empty() {
     <h2>"Shifts"</h2>
     <div class="cards">
-      for shift in @all_shifts { <ShiftCard shift={shift} now={@now}/> }
+      for shift in @all_shifts { <ShiftCard shift={shift} all_lines={@all_lines} now={@now} may_edit={@may_edit}/> }
     </div>
     <h2>"Runs"</h2>
   }
@@ -84,8 +88,8 @@ view RunsScreen() at "/runs" in Shell {
         }
         "fruit" => {
           {row.fruit}
-          if run.source is :shift(_) { " " <span class="badge source">"Shift"</span> }
-          if run.source is :edited(_) { " " <span class="badge source">"Shift, edited alone"</span> }
+          if run.source is :shift(_) { <span class="badge source">"Shift"</span> }
+          if run.source is :edited(_) { <span class="badge source">"Shift, edited alone"</span> }
         }
         "length" => <span class="length">{clock.length_text(row.length)}</span>
         "actions" => if @may_edit { <RunTools run={run} on.open={@editing_id = run.id}/> }
@@ -96,6 +100,7 @@ view RunsScreen() at "/runs" in Shell {
   if @by_id.get(@editing_id) is some(run) {
     <RunEditor run={run} all_lines={@all_lines} on.close={@editing_id = ""}/>
   }
+  if @is_calling_off { <NewCallOff all_lines={@all_lines} now={@now} on.close={@is_calling_off = false}/> }
   if @is_adding_shift { <NewShift all_lines={@all_lines} now={@now} on.close={@is_adding_shift = false}/> }
 }
 

@@ -1,11 +1,11 @@
 // The dialogs that plan many runs at once. Each has a form, and then a preview.
 import editing { Draft }
-import time { TimeOfDay }
+import time { Date, TimeOfDay }
 import widgets/dialog { Dialog }
 import ../../share/clock { Weekday }
 import ../../share/spans { Minute }
 import ../../src/lines { ListedLine }
-import ../../src/state { Pattern }
+import ../../src/state { CallOff, Pattern }
 import ./layout { Field }
 import ./step_preview { Previewed, StepPreview }
 
@@ -27,6 +27,68 @@ pub view NewShift(all_lines: [ListedLine], now: Minute, on.close) {
       <Buttons on.cancel={on.close()}/>
     </form>
     <StepPreview previewed={edit @previewed} action="Save shift" on.saved={on.close()}/>
+  </Dialog>
+}
+
+pub view ShiftEditor(id: Text, start: Pattern, all_lines: [ListedLine], on.close) {
+  var previewed: Previewed? = none
+  var draft = Draft<Pattern>.blank().preset((edit pattern) => pattern.set(start))
+
+  fn preview(pattern: Pattern) { @previewed = await step_preview.fetch(:update(id, pattern)) }
+
+  <Dialog aria-label="Edit a shift" on.close={on.close()}>
+    <h2>"Edit a shift"</h2>
+    <form edits={edit @draft} key={id} hidden={@previewed is not none} on.submit={await preview(form)}>
+      <PatternFields pattern={edit @draft} all_lines={all_lines} first_label="Applies from"/>
+      <p class="muted">"From then on, its runs follow this form, whatever earlier edits said. A run that has begun, been called off, or been edited or removed alone stays as it is."</p>
+      <Buttons on.cancel={on.close()}/>
+    </form>
+    <StepPreview previewed={edit @previewed} action="Save shift" on.saved={on.close()}/>
+  </Dialog>
+}
+
+pub view ShiftStopper(id: Text, subject: Str, today: Date, on.close) {
+  var previewed: Previewed? = none
+
+  fn preview(from: Date) { @previewed = await step_preview.fetch(:stop(id, from)) }
+
+  <Dialog aria-label="Stop a shift" on.close={on.close()}>
+    <h2>"Stop {subject}"</h2>
+    <form hidden={@previewed is not none} on.submit={await preview(form)}>
+      <Field label="Stop from" name="from" type="date" value="{today}" required autofocus/>
+      <p class="muted">"Its runs from that date on are removed, so changes may be booked then."</p>
+      <Buttons on.cancel={on.close()}/>
+    </form>
+    <StepPreview previewed={edit @previewed} action="Stop shift" on.saved={on.close()}/>
+  </Dialog>
+}
+
+pub view NewCallOff(all_lines: [ListedLine], now: Minute, on.close) {
+  var previewed: Previewed? = none
+  var draft = Draft<CallOff>.blank().preset((edit call_off) => {
+    call_off.first.set(clock.date_of(now))
+    call_off.days.set(1)
+  })
+
+  fn preview(call_off: CallOff) { @previewed = await step_preview.fetch(:call_off(call_off)) }
+
+  <Dialog aria-label="Call off packing" on.close={on.close()}>
+    <h2>"Call off packing"</h2>
+    <form edits={edit @draft} key={1} hidden={@previewed is not none} on.submit={await preview(form)}>
+      <fieldset class="choices" form-part={edit @draft.line_ids}>
+        <legend>"Packing lines"</legend>
+        for line in all_lines {
+          <label><input type="checkbox" value={line.id} checked={edit @draft.line_ids}/>{line.name}</label>
+        }
+      </fieldset>
+      <div class="fields">
+        <Field label="First date" type="date" value={edit @draft.first} required/>
+        <Field label="Days in a row" type="number" value={edit @draft.days} required/>
+      </div>
+      <p class="muted">"Every run that begins on those dates is removed, unless it has begun."</p>
+      <Buttons on.cancel={on.close()}/>
+    </form>
+    <StepPreview previewed={edit @previewed} action="Call off runs" on.saved={on.close()}/>
   </Dialog>
 }
 

@@ -33,13 +33,14 @@ pub view StepPreview(edit previewed: Previewed?, action: Str, on.saved) {
           "The runs have changed since your preview, so nothing was saved. This is what would happen now."
         </p>
       }
-      <p class="counts" tabindex="-1" autofocus>
-        <span><b>{added}</b>" added"</span>
-        <span><b>{stakes.altered.size}</b>" altered"</span>
-        <span><b>{stakes.removed.size}</b>" removed"</span>
+      <p class="muted" tabindex="-1" autofocus>"Nothing is saved yet. These are the runs that it would reach."</p>
+      <p class="counts">
+        <span><b>{added}</b>" to add"</span>
+        <span><b>{stakes.altered.size}</b>" to alter"</span>
+        <span><b>{stakes.removed.size}</b>" to remove"</span>
       </p>
       for change in landings { <LandingNotice change={change}/> }
-      <RunList title="Called off" found={called_off}/>
+      <RunList title="To be called off" found={called_off}/>
       <RunList title="Left as they are: packing now" found={left.filter(run => run.span.has(at))}/>
       <RunList title="Left as they are: edited alone" found={left.filter(run => not run.span.has(at))}/>
       <footer>
