@@ -1,13 +1,14 @@
 // A sample packhouse in mid-season, for trying the app out.
 import calls
 import server/backend { Tx, User }
-import ../share/clock
+import ../share/clock { Weekday }
 import ../share/plans { Plan, Stage }
 import ../share/spans { Minute, Span }
 import ./access
 import ./bookings
 import ./runs { RunDetails }
-import ./state { Change, Line, Run, State, System }
+import ./shifts
+import ./state { Change, Line, Pattern, Run, Shift, State, System }
 
 // Each of these sorts before any id that's made later.
 const oranges = "0-1"
@@ -19,6 +20,8 @@ const labels = "0-5"
 const grading = "0-6"
 const pallets = "0-7"
 const weighers = "0-8"
+
+const orange_shift = "0-9"
 
 // Returns a rush order that lands on one of the changes, for the page to enter next. It can't be
 // saved here, since even the sample can't book a change over a run.
@@ -32,7 +35,9 @@ export mutation load(_: User, edit db: State, edit tx: Tx) -> RunDetails {
   for (id, name) in developers { db.names.put(id, name) }
   for (id, name) in lines { db.lines.put(id, Line { name }) }
   for (id, system) in systems { db.systems.put(id, system) }
-  for run in packing_plan(today) {
+  pattern = valencias(today)
+  db.shifts.put(orange_shift, Shift { first: pattern.first, patterns: [pattern] })
+  for run in shifts.runs_of(orange_shift, pattern) + single_runs(today) {
     invariant every id: Text {
       if (old db.runs).row(id) is some(other) { db.runs.row(id) == other }
     }
@@ -100,15 +105,21 @@ fn hours(today: Minute, day: Int, from: Int, to: Int) -> Span {
   Span { from: at(today, day, from), to: at(today, day, to) }
 }
 
-fn packing_plan(today: Minute) -> List<Run> {
+fn valencias(today: Minute) -> Pattern {
+  Pattern {
+    line_ids: [oranges],
+    fruit: "Valencias for Rotterdam",
+    starts: clock.time_of(at(today, 0, 6)),
+    ends: clock.time_of(at(today, 0, 17)),
+    weekdays: Weekday.all.list(),
+    first: clock.date_of(today),
+    last: clock.date_of(at(today, 9, 0)),
+  }
+}
+
+fn single_runs(today: Minute) -> List<Run> {
   var plan = List<Run>()
   for day in 0..10 {
-    plan.push(Run {
-      line_id: oranges,
-      fruit: "Valencias for Rotterdam",
-      span: hours(today, day, 6, 17),
-    })
-
     plan.push(Run { line_id: lemons, fruit: "Eureka lemons", span: hours(today, day, 7, 15) })
     if day % 2 == 0 {
       plan.push(Run {

@@ -13,6 +13,9 @@ test "the manager loads the sample at any hour, and one of its changes is flagge
     expect tab.texts(css(".attention strong")) == ["New EU carton label layout"]
     tab.visit("/changes")
     expect tab.texts(css(".change-status")) == ["Flagged", "Booked", "Booked", "Needs a gap"]
+    tab.visit("/runs")
+    expect tab.texts(css(".pattern h3")) == ["Valencias for Rotterdam"]
+    expect manager().send(Server.runs.list()).count(run => run.source is :shift(_)) == 10
   })
 }
 

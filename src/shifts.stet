@@ -142,7 +142,7 @@ fn check_pattern(db: State, pattern: Pattern, now: Minute) {
   }
 }
 
-fn runs_of(id: Str, pattern: Pattern) -> List<Run> {
+pub fn runs_of(id: Str, pattern: Pattern) -> List<Run> {
   Pattern { line_ids, fruit, starts, ends, weekdays, first, last } = pattern
   hours = clock.shift(first, starts, ends)
   var found = List<Run>()
