@@ -17,7 +17,10 @@ pub data ListedShift { key id: Text, patterns: List<ListedPattern> }
 export query list(_: User, now: Now, db: State) -> List<ListedShift> {
   current(db.shifts, clock.minute_of(now)).map(((id, shift)) => ListedShift {
     id,
-    patterns: shift.patterns.map(pattern => ListedPattern { lines: db.line_names(pattern.line_ids), pattern }),
+    patterns: shift.patterns.map(pattern => ListedPattern {
+      lines: db.line_names(pattern.line_ids),
+      pattern,
+    }),
   })
 }
 
@@ -28,7 +31,8 @@ fn current(shifts: Shifts, now: Minute) -> List<(Text, Shift)> {
 // A shift lasts to the end of its last date, or of that date's night run.
 fn has_ended(shift: Shift, now: Minute) -> Bool {
   Pattern { last, starts, ends, weekdays, .. } = shift.patterns.last() else return true
-  is_packing = weekdays.has(clock.weekday(last.day_number())) and now < clock.shift(last, starts, ends).to
+  is_packing =
+    weekdays.has(clock.weekday(last.day_number())) and now < clock.shift(last, starts, ends).to
   last.day_number() < clock.day_of(now) and not is_packing
 }
 
@@ -41,7 +45,10 @@ pub fn entering(db: State, id: Str, pattern: Pattern, now: Minute) -> Effect {
   check_date(pattern.first, now)
   check_pattern(db, pattern, now)
   added = runs_of(id, pattern).filter(run => now < run.span.to)
-  if added.is_empty() { fail calls.invalid("That shift would make no runs. Check its dates and weekdays.") }
+  if added.is_empty() {
+    fail calls.invalid("That shift would make no runs. Check its dates and weekdays.")
+  }
+
   check_overlaps(db, added, _ => false)
   Effect { added }
 }
@@ -158,10 +165,13 @@ pub fn runs_of(id: Str, pattern: Pattern) -> List<Run> {
 // This never looks at changes, since packing comes first.
 fn check_overlaps(db: State, planned: [Run], makes_way: fn(Run) -> Bool) {
   met = planned.flat_map(run => {
-    schedule.runs_during(db.runs, run.span).filter(other => other.line_id == run.line_id and not makes_way(other))
+    schedule.runs_during(db.runs, run.span)
+      .filter(other => other.line_id == run.line_id and not makes_way(other))
   })
 
   if met.min_by(other => other.span.from) is some(other) {
-    fail calls.invalid("{db.line_name(other.line_id)} already has a run on {clock.span_text(other.span)}.")
+    fail calls.invalid(
+      "{db.line_name(other.line_id)} already has a run on {clock.span_text(other.span)}."
+    )
   }
 }
