@@ -42,7 +42,9 @@ pub fn add(edit router: backend.Router) {
   runs.add_routes(edit router)
   sample.add_routes(edit router)
   shifts.add_routes(edit router)
-  steps.add_routes(edit router)
+
+  // A save sends back each run that it alters or removes, and a year's shift has 3,660.
+  router.with(http.Options { max_body: 16_000_000 }, group => steps.add_routes(edit group))
   systems.add_routes(edit router)
   work.add_routes(edit router)
   backend.add_sign_out(edit router, database)

@@ -16,6 +16,7 @@ pub fn fetch(step: Step) -> Previewed {
 // `previewed` is none while the step's form is being filled in.
 pub view StepPreview(edit previewed: Previewed?, action: Str, on.saved) {
   fn save(shown: Previewed) {
+    // allow(unchecked-edit): No refresh reaches a preview, since it's fetched once.
     await Server.steps.save(shown.step, Seen.of(shown.preview.stakes)) catch e {
       if e.code != "changed_elsewhere" { fail e }
       @previewed = Previewed { ..await fetch(shown.step), is_fresh: true }
