@@ -104,7 +104,8 @@ fn step_deed(before: State, after: State, step: state.Step) -> Text {
       pattern = shifts.applied(saved_shift(before, id), form)
       "edited a shift from {clock.date_text(form.first)}, changing {was} to {pattern_text(after, pattern)}"
     }
-    :stop(id, from) => "stopped a shift of {shift_text(before, id, from)} from {clock.date_text(from)}"
+    :stop(id, from) =>
+      "stopped a shift of {shift_text(before, id, from)} from {clock.date_text(from)}"
     :call_off(CallOff { line_ids, first, days }) => {
       last = first.plus_days(days - 1) else panic("those dates have a run")
       "called off {after.line_names(line_ids).join(", ")} for {clock.dates_text(first, last)}"

@@ -73,7 +73,9 @@ view RunsScreen() at "/runs" in Shell {
   if not @all_shifts.is_empty() {
     <h2>"Shifts"</h2>
     <div class="cards">
-      for shift in @all_shifts { <ShiftCard shift={shift} all_lines={@all_lines} now={@now} may_edit={@may_edit}/> }
+      for shift in @all_shifts {
+        <ShiftCard shift={shift} all_lines={@all_lines} now={@now} may_edit={@may_edit}/>
+      }
     </div>
     <h2>"Runs"</h2>
   }
@@ -100,8 +102,12 @@ view RunsScreen() at "/runs" in Shell {
   if @by_id.get(@editing_id) is some(run) {
     <RunEditor run={run} all_lines={@all_lines} on.close={@editing_id = ""}/>
   }
-  if @is_calling_off { <NewCallOff all_lines={@all_lines} now={@now} on.close={@is_calling_off = false}/> }
-  if @is_adding_shift { <NewShift all_lines={@all_lines} now={@now} on.close={@is_adding_shift = false}/> }
+  if @is_calling_off {
+    <NewCallOff all_lines={@all_lines} now={@now} on.close={@is_calling_off = false}/>
+  }
+  if @is_adding_shift {
+    <NewShift all_lines={@all_lines} now={@now} on.close={@is_adding_shift = false}/>
+  }
 }
 
 view RunTools(run: ListedRun, on.open) {

@@ -16,7 +16,11 @@ pub view ShiftCard(shift: ListedShift, all_lines: [ListedLine], now: Minute, may
 
   // An edit replaces all that follows its date, so it starts out lasting as long as the shift does.
   fn begin_editing(pattern: Pattern) {
-    @editing = Pattern { ..pattern, first: if pattern.first < @today { @today } else { pattern.first }, last: @latest.last }
+    @editing = Pattern {
+      ..pattern,
+      first: if pattern.first < @today { @today } else { pattern.first },
+      last: @latest.last,
+    }
   }
 
   <article class="card stack shift">
@@ -28,20 +32,29 @@ pub view ShiftCard(shift: ListedShift, all_lines: [ListedLine], now: Minute, may
           <h3>{fruit}</h3>
           if may_edit and (@today <= last or i == shift.patterns.size - 1) {
             <span class="tools">
-              <button class="ghost icon small" aria-label="Edit {fruit}, {dates}" data-tip="Edit" on.click={begin_editing(listed.pattern)}>
+              <button
+                class="ghost icon small"
+                aria-label="Edit {fruit}, {dates}"
+                data-tip="Edit"
+                on.click={begin_editing(listed.pattern)}
+              >
                 <Icon name={icons.pencil}/>
               </button>
             </span>
           }
         </div>
-        <p>"{clock.hours_text(clock.shift(first, starts, ends))}, {clock.weekdays_text(weekdays)}"</p>
+        <p>
+          "{clock.hours_text(clock.shift(first, starts, ends))}, {clock.weekdays_text(weekdays)}"
+        </p>
         <p class="dates">{dates}</p>
         <Chips names={listed.lines}/>
       </div>
     }
     if may_edit {
       <div>
-        <button class="small" aria-label="Stop {@latest.fruit}" on.click={@is_stopping = true}>"Stop"</button>
+        <button class="small" aria-label="Stop {@latest.fruit}" on.click={@is_stopping = true}>
+          "Stop"
+        </button>
       </div>
     }
   </article>
@@ -49,6 +62,11 @@ pub view ShiftCard(shift: ListedShift, all_lines: [ListedLine], now: Minute, may
     <ShiftEditor id={shift.id} start={start} all_lines={all_lines} on.close={@editing = none}/>
   }
   if @is_stopping {
-    <ShiftStopper id={shift.id} subject={@latest.fruit} today={@today} on.close={@is_stopping = false}/>
+    <ShiftStopper
+      id={shift.id}
+      subject={@latest.fruit}
+      today={@today}
+      on.close={@is_stopping = false}
+    />
   }
 }

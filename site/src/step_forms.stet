@@ -22,7 +22,12 @@ pub view NewShift(all_lines: [ListedLine], now: Minute, on.close) {
 
   <Dialog aria-label="Add a shift" on.close={on.close()}>
     <h2>"Add a shift"</h2>
-    <form edits={edit @draft} key={1} hidden={@previewed is not none} on.submit={await preview(form)}>
+    <form
+      edits={edit @draft}
+      key={1}
+      hidden={@previewed is not none}
+      on.submit={await preview(form)}
+    >
       <PatternFields pattern={edit @draft} all_lines={all_lines} first_label="First date"/>
       <Buttons on.cancel={on.close()}/>
     </form>
@@ -38,9 +43,16 @@ pub view ShiftEditor(id: Text, start: Pattern, all_lines: [ListedLine], on.close
 
   <Dialog aria-label="Edit a shift" on.close={on.close()}>
     <h2>"Edit a shift"</h2>
-    <form edits={edit @draft} key={id} hidden={@previewed is not none} on.submit={await preview(form)}>
+    <form
+      edits={edit @draft}
+      key={id}
+      hidden={@previewed is not none}
+      on.submit={await preview(form)}
+    >
       <PatternFields pattern={edit @draft} all_lines={all_lines} first_label="Applies from"/>
-      <p class="muted">"From then on, its runs follow this form, whatever earlier edits said. A run that has begun, been called off, or been edited or removed alone stays as it is."</p>
+      <p class="muted">
+        "From then on, its runs follow this form, whatever earlier edits said. A run that has begun, been called off, or been edited or removed alone stays as it is."
+      </p>
       <Buttons on.cancel={on.close()}/>
     </form>
     <StepPreview previewed={edit @previewed} action="Save shift" on.saved={on.close()}/>
@@ -74,11 +86,18 @@ pub view NewCallOff(all_lines: [ListedLine], now: Minute, on.close) {
 
   <Dialog aria-label="Call off packing" on.close={on.close()}>
     <h2>"Call off packing"</h2>
-    <form edits={edit @draft} key={1} hidden={@previewed is not none} on.submit={await preview(form)}>
+    <form
+      edits={edit @draft}
+      key={1}
+      hidden={@previewed is not none}
+      on.submit={await preview(form)}
+    >
       <fieldset class="choices" form-part={edit @draft.line_ids}>
         <legend>"Packing lines"</legend>
         for line in all_lines {
-          <label><input type="checkbox" value={line.id} checked={edit @draft.line_ids}/>{line.name}</label>
+          <label>
+            <input type="checkbox" value={line.id} checked={edit @draft.line_ids}/>{line.name}
+          </label>
         }
       </fieldset>
       <div class="fields">
@@ -96,7 +115,9 @@ view PatternFields(edit pattern: Draft<Pattern>, all_lines: [ListedLine], first_
   <fieldset class="choices" form-part={edit @pattern.line_ids}>
     <legend>"Packing lines"</legend>
     for line in all_lines {
-      <label><input type="checkbox" value={line.id} checked={edit @pattern.line_ids}/>{line.name}</label>
+      <label>
+        <input type="checkbox" value={line.id} checked={edit @pattern.line_ids}/>{line.name}
+      </label>
     }
   </fieldset>
   <Field label="Fruit or order" value={edit @pattern.fruit} required/>
@@ -107,7 +128,9 @@ view PatternFields(edit pattern: Draft<Pattern>, all_lines: [ListedLine], first_
   <fieldset class="choices" form-part={edit @pattern.weekdays}>
     <legend>"Weekdays that it begins on"</legend>
     for day in Weekday.all {
-      <label><input type="checkbox" value={day.name} checked={edit @pattern.weekdays}/>{day.label}</label>
+      <label>
+        <input type="checkbox" value={day.name} checked={edit @pattern.weekdays}/>{day.label}
+      </label>
     }
   </fieldset>
   <div class="fields">

@@ -34,7 +34,9 @@ pub view StepPreview(edit previewed: Previewed?, action: Str, on.saved) {
           "The runs have changed since your preview, so nothing was saved. This is what would happen now."
         </p>
       }
-      <p class="muted" tabindex="-1" autofocus>"Nothing is saved yet. These are the runs that it would reach."</p>
+      <p class="muted" tabindex="-1" autofocus>
+        "Nothing is saved yet. These are the runs that it would reach."
+      </p>
       <p class="counts">
         <span><b>{added}</b>" to add"</span>
         <span><b>{stakes.altered.size}</b>" to alter"</span>
@@ -43,7 +45,10 @@ pub view StepPreview(edit previewed: Previewed?, action: Str, on.saved) {
       for change in landings { <LandingNotice change={change}/> }
       <RunList title="To be called off" found={called_off}/>
       <RunList title="Left as they are: packing now" found={left.filter(run => run.span.has(at))}/>
-      <RunList title="Left as they are: edited alone" found={left.filter(run => not run.span.has(at))}/>
+      <RunList
+        title="Left as they are: edited alone"
+        found={left.filter(run => not run.span.has(at))}
+      />
       <footer>
         <button type="button" on.click={@previewed = none}>"Back"</button>
         <button class="primary">{action}</button>
@@ -58,7 +63,11 @@ view RunList(title: Str, found: [Packing]) {
       <h3>{title}</h3>
       <ul>
         for i, run in found key i {
-          <li><strong>{run.line}</strong>" {clock.span_text(run.span)} "<span class="muted">{run.fruit}</span></li>
+          <li>
+            <strong>{run.line}</strong>
+            " {clock.span_text(run.span)} "
+            <span class="muted">{run.fruit}</span>
+          </li>
         }
       </ul>
     </div>

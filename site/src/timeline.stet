@@ -57,7 +57,10 @@ view Backdrop(day: Span, quiet: [Quiet], now: Minute) {
       <Bar class="bar quiet" day={day} span={part}>
         <Reveal in_full={quiet_text(gap)}>
           if part.minutes() >= least_labelled_minutes {
-            <span class.from-earlier={gap.span.from < day.from} class.goes-on={gap.span.to > day.to}>
+            <span
+              class.from-earlier={gap.span.from < day.from}
+              class.goes-on={gap.span.to > day.to}
+            >
               if gap.has_end { {length_text(gap.span.minutes())} } else { "Open-ended" }
             </span>
           }
@@ -71,14 +74,23 @@ view Backdrop(day: Span, quiet: [Quiet], now: Minute) {
 }
 
 fn quiet_text(gap: Quiet) -> Text {
-  if not gap.has_end { return "Quiet from {moment_text(gap.span.from)}, with no later run entered" }
+  if not gap.has_end {
+    return "Quiet from {moment_text(gap.span.from)}, with no later run entered"
+  }
+
   "Quiet for {length_text(gap.span.minutes())}: {span_text(gap.span)}"
 }
 
 // Fills a bar, which may be too short for its times. A finger gets no tooltip, so a press shows
 // them too.
 view Reveal(in_full: Str, children: view()) {
-  <Popover class="plain" aria-label={in_full} data-tip={in_full} popup_label="Times" popup_class="times">
+  <Popover
+    class="plain"
+    aria-label={in_full}
+    data-tip={in_full}
+    popup_label="Times"
+    popup_class="times"
+  >
     view label() { children() }
     {in_full}
   </Popover>
@@ -106,7 +118,11 @@ view ChangeLane(day: Span, change: ListedChange, now: Minute) {
   span = change.span else return
   part = span.within(day) else return
 
-  <a class="lane change is-{tone(change)}" href="/changes/{change.id}" data-tip="{change.plan.title}: {span_text(span)}">
+  <a
+    class="lane change is-{tone(change)}"
+    href="/changes/{change.id}"
+    data-tip="{change.plan.title}: {span_text(span)}"
+  >
     <span class="lane-name">
       if not change.clashes.is_empty() { <Icon name={icons.flag}/> }
       {change.status.label}
