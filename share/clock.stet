@@ -20,7 +20,12 @@ pub fn time_of(minute: Minute) -> TimeOfDay {
 pub fn midnight(date: Date) -> Minute { date.day_number() * minutes_a_day - utc_offset }
 
 // This counts as a Date's `day_number` does.
-pub fn day_of(minute: Minute) -> Int { (minute + utc_offset).floor_div(minutes_a_day) }
+pub fn day_of(minute: Minute) -> Int {
+  claim 24 * 60 * result <= minute + 2 * 60 < 24 * 60 * (result + 1)
+
+  // Some claims call this for every possible run, and would say nothing if it could overflow.
+  minute.floor_div(minutes_a_day) + (minute.floor_mod(minutes_a_day) + utc_offset) / minutes_a_day
+}
 
 pub fn start_of_day(minute: Minute) -> Minute { midnight(date_of(minute)) }
 

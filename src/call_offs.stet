@@ -1,22 +1,57 @@
 // Calling off packing, as for a day of rain.
 import calls
+import time { Date }
 import ../share/clock
 import ../share/spans { Minute }
-import ./state { CallOff, State }
-import ./steps { Effect }
+import ./effects { Effect }
+import ./promises { has_day_of }
+import ./runs { Days }
+import ./shifts
+import ./state { CallOff, Run, Runs, SettledDays, State }
 
 pub fn calling_off(db: State, call_off: CallOff, now: Minute) -> Effect {
+  claim if succeeds { result.carries_out(db, :call_off(call_off), "", now) }
+
   CallOff { line_ids, first, days } = call_off
   db.check_lines(line_ids)
-  dates = clock.days_from(clock.midnight(first), days)
-
-  // No run lasts over a day, so one that ends later than this begins after those dates.
-  nearby = db.runs.all_by(it => it.ends).after(dates.from).before(dates.to + clock.minutes_a_day)
-  found = nearby.to_list().filter(((_, run)) => dates.has(run.span.from) and line_ids.has(run.line_id))
+  found = runs_on(db.runs, line_ids, first, days)
   removed = found.filter(((_, run)) => now < run.span.from)
   if removed.is_empty() {
-    fail calls.invalid("There's nothing to call off. Those lines have no run still to begin on those dates.")
+    fail calls.invalid(
+      "There's nothing to call off. Those lines have no run still to begin on those dates."
+    )
   }
 
   Effect { removed, left: found.map(((_, run)) => run).filter(run => run.span.has(now)) }
+}
+
+// Returns the runs of these lines and dates, with their ids.
+fn runs_on(runs: Runs, line_ids: [Text], first: Date, days: Days) -> List<(Text, Run)> {
+  spec day = first.day_number()
+  claim every it in result {
+    runs.row(it.0) == it.1 and line_ids.has(it.1.line_id) and day <= it.1.day() < day + days
+  }
+
+  claim every id: Text {
+    if runs.row(id) is some(run) and line_ids.has(run.line_id) and day <= run.day() < day + days {
+      result.has((id, run))
+    }
+  }
+
+  dates = clock.days_from(clock.midnight(first), days)
+
+  // No run lasts over a day, so one that ends later than this begins after those dates.
+  nearby = runs.all_by(it => it.ends).after(dates.from).before(dates.to + clock.minutes_a_day)
+  nearby.to_list().filter(((_, run)) => dates.has(run.span.from) and line_ids.has(run.line_id))
+}
+
+pub fn settle(edit settled: SettledDays, called_off: [(Text, Run)]) {
+  claim every it in called_off { has_day_of(settled, it.1) }
+  claim promises.has_all_of(settled, old settled)
+
+  for done, (_, run) in called_off {
+    invariant every it in called_off[..done] { has_day_of(settled, it.1) }
+
+    shifts.settle(edit settled, run)
+  }
 }

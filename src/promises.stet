@@ -1,9 +1,10 @@
 // The harm that `State.rules` is there to prevent. Each of these is proved of every mutation, and
 // uses none of the mutations' searches.
+import time { Date }
 import ../share/spans { Minute }
 import ./flags { is_flagged }
 import ./schedule { is_clear_from, share_a_system }
-import ./state { Change, Changes, Runs, State }
+import ./state { CallOff, Change, Changes, Run, Runs, SettledDays, State, Step }
 
 // No two changes to one system are booked for the same minute, or under way together.
 pub spec fn are_apart(changes: Changes) -> Bool {
@@ -84,6 +85,92 @@ pub spec fn keeps_runs_protected(before: State, after: State, now: Minute) -> Bo
       }
     }
   }
+}
+
+// Gives the step that this save has recorded under an id.
+spec fn new_step(before: State, after: State, id: Text) -> Step? {
+  if after.steps.row(id) == before.steps.row(id) { none } else { after.steps.row(id)?.step }
+}
+
+pub spec fn takes_a_step(before: State, after: State) -> Bool {
+  any id: Text { new_step(before, after, id) is not none }
+}
+
+// A step only adds, alters and removes the runs that are its to.
+pub spec fn keeps_steps_in_bounds(before: State, after: State, now: Minute) -> Bool {
+  every id: Text {
+    if new_step(before, after, id) is some(step) { is_in_bounds(before, after.runs, step, now) }
+  }
+}
+
+pub spec fn is_in_bounds(db: State, after: Runs, step: Step, now: Minute) -> Bool {
+  opaque
+  every id: Text {
+    after.row(id) == db.runs.row(id) or may_turn(db, step, db.runs.row(id), after.row(id), now)
+  }
+}
+
+pub spec fn may_turn(db: State, step: Step, was: Run?, becomes: Run?, now: Minute) -> Bool {
+  match step {
+    :enter(_) => was is none
+    :update(id, pattern) => (if was is some(run) { is_loose(db, id, pattern.first, run, now) })
+      and (if becomes is some(run) { is_loose(db, id, pattern.first, run, now) })
+    :stop(id, from) => becomes is none and was is some(run) and is_loose(db, id, from, run, now)
+    :call_off(CallOff { line_ids, first, days }) => becomes is none
+      and was is some(run)
+      and now < run.span.from
+      and line_ids.has(run.line_id)
+      and first.day_number() <= run.day() < first.day_number() + days
+  }
+}
+
+// The run is this shift's, from this date on, and its line's day isn't settled.
+pub spec fn is_loose(db: State, shift_id: Str, from: Date, run: Run, now: Minute) -> Bool {
+  run.source == :shift(shift_id)
+    and from.day_number() <= run.day()
+    and not is_settled(db, shift_id, run.line_id, run.day(), now)
+}
+
+pub spec fn is_settled(db: State, shift_id: Str, line_id: Str, day: Int, now: Minute) -> Bool {
+  db.settled.row((shift_id, line_id, day)) is not none
+    or has_begun(db.runs, shift_id, line_id, day, now)
+}
+
+pub spec fn has_begun(runs: Runs, shift_id: Str, line_id: Str, day: Int, now: Minute) -> Bool {
+  any id: Text {
+    runs.row(id) is some(run)
+      and run.source == :shift(shift_id)
+      and run.line_id == line_id
+      and run.day() == day
+      and run.span.from <= now
+  }
+}
+
+// A settled day stays settled. Any other is settled as its run is altered or removed, unless that's
+// by an edit or a stop of a shift.
+pub spec fn keeps_days_settled(before: State, after: State) -> Bool {
+  follows_a_shift = any id: Text {
+    new_step(before, after, id) is some(:update(_, _) | :stop(_, _))
+  }
+
+  has_all_of(after.settled, before.settled)
+    and (follows_a_shift or settles_each(before.runs, after.runs, after.settled))
+}
+
+pub spec fn has_all_of(settled: SettledDays, earlier: SettledDays) -> Bool {
+  every key: (Text, Text, Int) {
+    if earlier.row(key) is not none { settled.row(key) is not none }
+  }
+}
+
+pub spec fn settles_each(before: Runs, after: Runs, settled: SettledDays) -> Bool {
+  every id: Text {
+    if before.row(id) is some(run) and after.row(id) != run { has_day_of(settled, run) }
+  }
+}
+
+pub spec fn has_day_of(settled: SettledDays, run: Run) -> Bool {
+  if run.source is :shift(id) { settled.row((id, run.line_id, run.day())) is not none }
 }
 
 // A save that enters, edits or removes one run alters no other that was there.

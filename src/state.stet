@@ -83,7 +83,8 @@ pub data Pattern {
 // The patterns are in order of date, and no two share one. `revision` goes up with each step.
 pub data Shift { first: Date, patterns: List<Pattern>, revision: Int = 1 }
 
-pub type ChosenLines = List<Text> where it.size >= 1 and Set.of(it).size == it.size, "Choose at least one line."
+pub type ChosenLines = List<Text>
+  where it.size >= 1 and Set.of(it).size == it.size, "Choose at least one line."
 
 pub data CallOff { line_ids: ChosenLines, first: Date, days: Days }
 
@@ -129,6 +130,9 @@ pub type Changes = store.Table<Text, Change, store.InMemory, ChangeIndexes>
 pub type Runs = store.Table<Text, Run, store.InMemory, RunIndexes>
 pub type Shifts = store.Table<Text, Shift>
 
+// By shift id, line id and day. One whose run has begun is settled without being here.
+pub type SettledDays = store.Table<(Text, Text, Int), ()>
+
 // Everyone who is signed in may see all of these rows. Each table is keyed by its rows' ids.
 pub type State {
   // By user id. Show these to others, and not email addresses.
@@ -138,9 +142,7 @@ pub type State {
   pub runs: Runs = store.Table(),
   pub shifts: Shifts = store.Table(),
   pub steps: store.Table<Text, TakenStep> = store.Table(),
-
-  // By shift id, line id and day. One whose run has begun is settled without being here.
-  pub settled: store.Table<(Text, Text, Int), ()> = store.Table(),
+  pub settled: SettledDays = store.Table(),
   pub changes: Changes = store.Table(),
   pub history: store.Table<Text, Entry, store.InMemory, EntryIndexes> = store.Table(),
 
@@ -169,11 +171,6 @@ pub fn State.check_lines(self, ids: [Text]) {
   if not ids.all(id => @lines.has(id)) {
     fail calls.invalid("One of those lines has been removed.")
   }
-}
-
-// If this is a shift's run, that shift leaves its line's day alone from now on.
-pub fn State.settle(edit self, run: Run) {
-  if run.source is :shift(id) { @settled.put((id, run.line_id, run.day()), ()) }
 }
 
 pub fn State.system_name(self, id: Str) -> Text { @systems.get(id)?.name else "A removed system" }
@@ -391,7 +388,10 @@ pub State is saved_state.Stored {
       proved require if promises.are_apart(before.changes) { promises.are_apart(changes) }
       proved require promises.takes_only_clear_time(before, after, now)
       proved require promises.keeps_flags(before, after, now)
-      proved require promises.keeps_other_runs(before.runs, runs)
+      proved require promises.takes_a_step(before, after)
+        or promises.keeps_other_runs(before.runs, runs)
+      proved require promises.keeps_steps_in_bounds(before, after, now)
+      proved require promises.keeps_days_settled(before, after)
       proved require role is :manager or promises.keeps_runs_protected(before, after, now)
     }
   }

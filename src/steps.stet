@@ -5,23 +5,16 @@ import ../share/clock
 import ../share/spans { Minute, Span }
 import ./access
 import ./call_offs
+import ./effects { Effect, has_made_what_is_due }
 import ./flags { Landing }
 import ./runs { Packing }
 import ./shifts
-import ./state { Run, Shift, State, Step, TakenStep }
-
-// What a step would do. `altered` has each run's id, what it is and what it becomes. `left` has the
-// runs that it leaves since they're packing now or were edited alone.
-pub data Effect {
-  added: List<Run> = [],
-  altered: List<(Text, Run, Run)> = [],
-  removed: List<(Text, Run)> = [],
-  left: List<Run> = [],
-}
-
-pub fn Effect.packing(self) -> List<Run> { @added + @altered.map(((_, _, becomes)) => becomes) }
+import ./state { Run, Runs, Shift, State, Step, TakenStep }
+import ./promises
 
 fn effect_of(db: State, step: Step, step_id: Str, now: Minute) -> Effect {
+  claim if succeeds { result.carries_out(db, step, step_id, now) }
+
   match step {
     :enter(pattern) => shifts.entering(db, step_id, pattern, now)
     :update(id, pattern) => shifts.updating(db, id, pattern, now)
@@ -87,7 +80,37 @@ fn soonest_first(db: State, found: [Run]) -> List<Packing> {
   found.map(run => runs.packing(db, run)).sorted_by(run => run.span.from)
 }
 
+// Each run that was altered or removed was previewed just as it was, and each that was previewed
+// for removal has gone.
+spec fn is_as_previewed(before: Runs, after: Runs, stakes: Stakes) -> Bool {
+  (every it in stakes.removed { after.row(it.id) is none }) and every id: Text {
+    if before.row(id) is some(run) and after.row(id) != run {
+      previewed = if after.row(id) is none { stakes.removed } else { stakes.altered }
+      any it in previewed {
+        it.id == id and it.line_id == run.line_id and it.fruit == run.fruit and it.span == run.span
+      }
+    }
+  }
+}
+
 export mutation save(_: User, edit db: State, edit tx: Tx, step: Step, seen: Seen<Stakes>) {
+  spec minute = clock.minute_of(old tx.now)
+  claim if succeeds { is_as_previewed(old db.runs, db.runs, seen.value) }
+  claim if succeeds { promises.is_in_bounds(old db, db.runs, step, minute) }
+  claim if succeeds { promises.has_all_of(db.settled, old db.settled) }
+  claim if succeeds and step is :enter(_) | :call_off(_) {
+    promises.settles_each(old db.runs, db.runs, db.settled)
+  }
+
+  // The step is recorded, and within its bounds, the runs are then just the ones that are due.
+  claim if succeeds {
+    any step_id: Text {
+      (old db.steps).row(step_id) is none
+        and db.steps.row(step_id)?.step == step
+        and has_made_what_is_due(old db, db.runs, step, step_id, minute)
+    }
+  }
+
   access.permit(tx, :plan_runs)
   (step_id, now) = (tx.new_id(), clock.minute_of(tx.now))
   effect = effect_of(db, step, step_id, now)
@@ -96,16 +119,16 @@ export mutation save(_: User, edit db: State, edit tx: Tx, step: Step, seen: See
     "The runs have changed since that preview, so nothing was saved.",
   )
 
-  for (id, _) in effect.removed { db.runs.remove(id) }
-  for (id, _, becomes) in effect.altered { db.runs.put(id, becomes) }
-  for run in effect.added { db.runs.insert(tx.new_id(), run) }
+  effect.apply(edit db.runs, edit tx)
+  proof effects.ends_as_meant(effect, old db, db.runs, step, step_id, now)
   match step {
     :enter(pattern) =>
       db.shifts.insert(step_id, Shift { first: pattern.first, patterns: [pattern] })
     :update(id, pattern) => db.shifts.put(id, shifts.updated(shifts.unended(db, id, now), pattern))
     :stop(id, from) => db.shifts.put(id, shifts.stopped(shifts.unended(db, id, now), from))
-    :call_off(_) => for (_, run) in effect.removed { db.settle(run) }
+    :call_off(_) => call_offs.settle(edit db.settled, effect.removed)
   }
 
   db.steps.insert(step_id, TakenStep { step })
+  prove has_made_what_is_due(old db, db.runs, step, step_id, now)
 }
