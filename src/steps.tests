@@ -10,6 +10,7 @@ import ./people { manager, supervisor, viewer }
 import ./runs { ListedRun, move_run, pack }
 import ./state { CallOff, Pattern }
 import ./systems { Packhouse, packhouse }
+import ./work { begin, booked_for_noon }
 import ./alerts
 import ./bookings { book_at }
 import ./history
@@ -383,6 +384,24 @@ test "an edit flags a booking and mails its developer once, and a call-off clear
     expect look_up(thandi, upgrade).status is :flagged
     _ = take_step(pieter, rain([house.cartons], 2))
     expect look_up(thandi, upgrade).status is :booked
+  })
+}
+
+test "no step is refused over a change that's under way, and its developer is told" with scenarios {
+  play(() => {
+    (house, upgrade) = booked_for_noon()
+    wait(1h)
+    begin(house.thandi, upgrade)
+    since = checkpoint()
+    afternoons = Pattern { ..days(house), starts: o_clock("12:30") }
+    expect take_step(house.pieter, :enter(afternoons)).landings.map(it => it.is_under_way) == [true]
+    wait(1m)
+    id = house.pieter.send(Server.shifts.list())[0].id
+    _ = take_step(house.pieter, :update(id, Pattern { ..afternoons, starts: o_clock("12:15") }))
+    wait(1m)
+    expect alerts.mailed(since) == ["Thandi", "Thandi"]
+    _ = take_step(house.pieter, rain([house.cartons], 1))
+    expect look_up(house.thandi, upgrade).clashes.is_empty()
   })
 }
 
