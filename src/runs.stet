@@ -152,6 +152,14 @@ export mutation update(
       and run == Run { ..(details.over(RunDetails(was)).run() catch _ { was }), source: run.source }
   }
 
+  claim if succeeds and old db.runs.row(id) is some(was) and db.runs.row(id) is some(run) {
+    if was.source is :shift(shift_id) {
+      run == was or run.source == :edited(shift_id)
+    } else {
+      run.source == was.source
+    }
+  }
+
   claim leaves_others_alone(old db.runs, db.runs, id)
 
   saved = access.run(db, tx, id)
