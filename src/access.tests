@@ -3,14 +3,14 @@ import test_tabs
 import server/access_test { Customer }
 import server/scenarios { Reply, TestClient, anonymous, as_user, checkpoint, wait }
 import server/two_worlds { Worlds }
-import ../share/clock { march, march_date }
+import ../share/clock { Weekday, march, march_date }
 import ./account { mailed_code }
 import ./bookings { book_at }
 import ./changes { describe, seen_now }
 import ./main { play }
 import ./people { developer, disable, invited, manager, supervisor, viewer }
 import ./runs { ListedRun, lemons, pack }
-import ./state { Pattern }
+import ./state { CallOff, Pattern }
 import ./steps { Stakes, days_on, take_step }
 import ./systems { Packhouse, add_system, packhouse }
 import ./work { Step, booked_for_noon }
@@ -19,6 +19,7 @@ import ./lines
 import ./reset
 import ./sample
 import ./history
+import ./shifts
 
 // Everyone works on the same calendar, so every route is shared. This finds each export by itself,
 // and fails if a role can use one that isn't listed for it below.
@@ -157,6 +158,7 @@ fn set_up_users(name: Str) -> Customer {
   expect leaver.send(Server.history.of_change(change_id)).size == 1
   boss.send(Server.people.set_disabled(leaver_id, true))
   use_run_routes(packer, coder.send(Server.lines.add(name)))
+  use_step_routes(packer, ["A", "B"].map(it => coder.send(Server.lines.add("{name} {it}"))))
   Customer {
     people: [copy coder, copy packer],
     staff: [copy boss],
@@ -182,5 +184,19 @@ fn use_run_routes(packer: TestClient, line_id: Str) {
     Server.runs.update(first.id, Edit.of(first.details, lemons(line_id, 2, "07:00", "17:00")))
   )
   packer.send(Server.runs.remove(Seen.of(second)))
-  _ = take_step(packer, :enter(one_day(line_id, 4)))
+}
+
+fn use_step_routes(packer: TestClient, line_ids: List<Text>) {
+  pattern = Pattern {
+    ..days_on(line_ids),
+    weekdays: Weekday.all.list(),
+    first: march_date(4),
+    last: march_date(6),
+  }
+
+  _ = take_step(packer, :enter(pattern))
+  id = packer.send(Server.shifts.list()).last()?.id else never
+  _ = take_step(packer, :update(id, Pattern { ..pattern, fruit: "Lemons" }))
+  _ = take_step(packer, :stop(id, march_date(6)))
+  _ = take_step(packer, :call_off(CallOff { line_ids, first: march_date(5), days: 1 }))
 }
