@@ -1,7 +1,8 @@
 # Notes
 
 ## Open questions
-- **If a shift's run is moved alone to another line or date, is the day that it moves to settled too?** Today only the day that it came from is. The shift's own run on the other day still follows an edit, and an edit that would overlap the moved run is refused. Settling both could leave a line without a run that its shift gives it, and that time would be offered as a gap.
+- **Should a run that's put back follow its shift's later edits?** Today it doesn't. It's marked as the shift's, but its day was settled by the call-off, and a settled day stays settled. So editing or stopping the shift leaves it, and lists it in the preview.
+- **Should the rest come back when a run to put back would overlap another?** Today nothing is saved, as for any step, so that no run is left out unnoticed. A run that was entered since can be moved or removed first. But if that one was called off too, the two overlap each other, and their line's runs for that date have to be entered by hand. Bringing back just the one that was called off last would avoid that.
 
 ## Rules that always hold
 
@@ -13,7 +14,7 @@ Nobody gets in without the manager's invitation. Everyone who is signed in sees 
 | List systems and lines | | yes | | yes |
 | Take a busy line off a system, rename it, or rename or remove a system that it relies on | | | | yes |
 | Enter, edit and remove runs | | | yes | yes |
-| Enter, edit and stop shifts, and call off packing | | | yes | yes |
+| Enter, edit and stop shifts, and call off and put back packing | | | yes | yes |
 | Describe, book and carry out changes | | yes | | |
 | Invite people and give out roles | | | | yes |
 | Load the sample, with its changes, into an empty packhouse | | | | yes |
@@ -22,7 +23,7 @@ Nobody gets in without the manager's invitation. Everyone who is signed in sees 
 - A developer can never add, alter or remove a run, even by removing its line.
 - A line is *busy* while it has a run that hasn't ended, however far off. Only a manager can end a busy line's reliance on a system, or rename the line or that system.
 - Entering, editing or removing one run never alters another run.
-- A run, a shift or a call-off is never refused because of a change, even one that's under way.
+- A run, a shift, a call-off or putting one back is never refused because of a change, even one that's under way.
 - A gap that's offered is long enough to install the change and undo it, and overlaps no run on any line that relies on one of its systems.
 - A gap that's offered can be booked, and no time that's free for long enough is left out.
 - A change is never booked over such a run, or in the past.
@@ -32,11 +33,12 @@ Nobody gets in without the manager's invitation. Everyone who is signed in sees 
 - A change can't be marked started unless there's time, from that minute, to install it and undo it before the next such run.
 
 ### Shifts and call-offs
-A *step* enters a shift, edits or stops one from a date, or calls off packing. A run's date is the one on which it begins.
-- A shift's day on a line is *settled* once its run has begun, been called off, or been edited or removed alone. It stays settled, even if its line or weekday is dropped and added again.
+A *step* enters a shift, edits or stops one from a date, calls off packing or puts it back. A run's date is the one on which it begins.
+- A shift's day on a line is *settled* once its run has begun, been called off, or been edited or removed alone. It stays settled, even if its line or weekday is dropped and added again, or its run is put back.
 - Editing or stopping a shift touches only its own runs from the chosen date, and never alters a settled day or gives it another run.
 - Calling off removes only runs that were previewed, and never one that has begun.
-- A step saves nothing if the runs that it would alter or remove aren't as previewed, or if a run would overlap another on its line.
+- Putting back only adds runs that were called off and previewed, and alters or removes no run.
+- A step saves nothing if the runs that it would alter, remove or put back aren't as previewed, or if a run would overlap another on its line.
 - Each step is saved whole or not at all.
 - A line can't be removed while a shift that hasn't ended names it.
 
@@ -57,11 +59,14 @@ A *step* enters a shift, edits or stops one from a date, or calls off packing. A
 - A shift has 1 to 10 lines, at least one weekday, and dates from today to 365 days ahead. It makes a run for each line on each of its days, but for those that would already be over. A new shift that makes none is refused.
 - A shift is edited or stopped from today or a later date. From then on its runs follow the form, whatever earlier edits said, though none comes before its first date. An edit's last date can't be before the date that it applies from.
 - A shift ends at midnight after its last date, or with that date's night run if that's later. Until then it's listed with all of its dates, past ones too, and names the lines of all of them. After that it can't be edited or stopped.
+- A shift's run that's moved alone to another line or date settles only the day that it came from.
 - Saving a shift's run as it was doesn't settle its day. Stopping a shift settles none, so an edit can bring those runs back.
 - A call-off is for chosen lines and 1 to 14 dates in a row. It removes each of their runs that hasn't begun, whether it's a shift's, was edited alone or is a single one. If there's none, it's refused. A day that had no run to call off isn't settled.
-- A preview counts the runs to be added, altered and removed, and names the changes that the added and altered ones land on. It lists each run that's called off. Of the runs on its dates that it leaves, it lists those that are packing now or were edited alone, unless they're over.
+- Putting back is for chosen lines and 1 to 14 dates in a row too, whichever call-offs their runs went in. Each comes back with its line, what's packed, its times and its shift, even if that shift has since been edited or stopped. One that would be over is left out, and one that would have begun comes back whole. If there's none, it's refused.
+- A run comes back once, unless it's called off again. One that was removed in any other way doesn't come back, and nor does one that was called off before putting back existed, or whose line has been removed.
+- A preview counts the runs to be added, altered and removed, and names the changes that the added and altered ones land on. It lists each run that's called off or put back. Of the runs on its dates that an edit, a stop or a call-off leaves, it lists those that are packing now, were edited alone or were put back, unless they're over.
 - A step is also previewed afresh if someone else has edited or stopped its shift meanwhile.
-- A step that's refused over an overlap names the earliest run in its way, and that run's line.
+- A step that's refused over an overlap names the earliest run in its way, and that run's line. If runs to put back overlap each other, it names the earliest two instead.
 - A step's flags and emails go by the runs before and after the whole of it. It has one entry in the history, besides any for flags, with its lines, dates and number of runs, and an edit's old and new details.
 - The calendar gives a quiet stretch's whole length on each day that it crosses, even if it runs on outside the week. One that has begun counts from now, and one that no run follows is "Open-ended". A block's full times show on hover, on keyboard focus and on a tap.
 - Gaps are offered for 14 days from the next five-minute mark. One has a warning if a line that relies on the change has no later run entered.
