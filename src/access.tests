@@ -198,5 +198,6 @@ fn use_step_routes(packer: TestClient, line_ids: List<Text>) {
   id = packer.send(Server.shifts.list()).last()?.id else never
   _ = take_step(packer, :update(id, Pattern { ..pattern, fruit: "Lemons" }))
   _ = take_step(packer, :stop(id, march_date(6)))
-  _ = take_step(packer, :call_off(CallOff { line_ids, first: march_date(5), days: 1 }))
+  _ = take_step(packer, :call_off(CallOff { line_ids, first: march_date(4), days: 2 }))
+  _ = take_step(packer, :put_back(CallOff { line_ids, first: march_date(4), days: 1 }))
 }

@@ -1,4 +1,4 @@
-// Calling off packing, as for a day of rain.
+// Calling off packing, as for a day of rain, and putting it back if the rain stays away.
 import calls
 import time { Date }
 import ../share/clock
@@ -23,6 +23,23 @@ pub fn calling_off(db: State, call_off: CallOff, now: Minute) -> Effect {
   }
 
   Effect { removed, left: found.map(((_, run)) => run).filter(run => run.span.has(now)) }
+}
+
+pub fn putting_back(db: State, chosen: CallOff, now: Minute) -> Effect {
+  claim if succeeds { result.carries_out(db, :put_back(chosen), "", now) }
+
+  CallOff { line_ids, first, days } = chosen
+  db.check_lines(line_ids)
+  restored = runs_on(db.called_off, line_ids, first, days).filter(((_, run)) => now < run.span.to)
+  if restored.is_empty() {
+    fail calls.invalid(
+      "There's nothing to put back. Those lines have no called-off run still to end on those dates."
+    )
+  }
+
+  effect = Effect { restored }
+  shifts.check_overlaps(db, effect)
+  effect
 }
 
 // Returns the runs of these lines and dates, with their ids.

@@ -5,10 +5,11 @@ import ./promises { may_turn }
 import ./shifts
 import ./state { Run, Runs, State, Step }
 
-// `altered` has each run's id, what it is and what it becomes. `left` has the runs that the step
-// leaves since they're packing now or were edited alone.
+// `altered` has each run's id, what it is and what it becomes. `restored` has those that are put
+// back. `left` has the runs that the step leaves since they're packing now or were edited alone.
 pub data Effect {
   added: List<Run> = [],
+  restored: List<(Text, Run)> = [],
   altered: List<(Text, Run, Run)> = [],
   removed: List<(Text, Run)> = [],
   left: List<Run> = [],
@@ -19,7 +20,7 @@ pub fn Effect.packing(self) -> List<Run> {
     if @makes(run) { result.has(run) }
   }
 
-  @added + @altered.map(((_, _, becomes)) => becomes)
+  @added + @restored.map(((_, run)) => run) + @altered.map(((_, _, becomes)) => becomes)
 }
 
 // Returns the runs that are altered or removed, as they are now.
@@ -32,6 +33,7 @@ pub fn Effect.leaving(self) -> List<Run> {
 pub fn Effect.apply(self, edit runs: Runs, edit tx: Tx) {
   claim if @fits(old runs) { @turns(old runs, runs) }
 
+  insert_each(edit runs, @restored)
   add_each(edit runs, edit tx, @added)
   alter_each(edit runs, @altered)
   remove_each(edit runs, @removed)
@@ -73,6 +75,10 @@ spec fn only_adds(added: [Run], before: Runs, after: Runs) -> Bool {
   }
 }
 
+pub fn insert_each(edit runs: Runs, inserted: [(Text, Run)]) {
+  for (id, run) in inserted { runs.insert(id, run) }
+}
+
 fn alter_each(edit runs: Runs, altered: [(Text, Run, Run)]) {
   claim every id: Text {
     if any it in altered { it.0 == id } {
@@ -85,7 +91,7 @@ fn alter_each(edit runs: Runs, altered: [(Text, Run, Run)]) {
   for (id, _, becomes) in altered { runs.put(id, becomes) }
 }
 
-fn remove_each(edit runs: Runs, removed: [(Text, Run)]) {
+pub fn remove_each(edit runs: Runs, removed: [(Text, Run)]) {
   claim every it in removed { runs.row(it.0) is none }
   claim every id: Text {
     runs.row(id) == (old runs).row(id) or any it in removed { it.0 == id }

@@ -106,13 +106,17 @@ fn step_deed(before: State, after: State, step: state.Step) -> Text {
     }
     :stop(id, from) =>
       "stopped a shift of {shift_text(before, id, from)} from {clock.date_text(from)}"
-    :call_off(CallOff { line_ids, first, days }) => {
-      last = first.plus_days(days - 1) else panic("those dates have a run")
-      "called off {after.line_names(line_ids).join(", ")} for {clock.dates_text(first, last)}"
-    }
+    :call_off(chosen) => "called off {chosen_text(after, chosen)}"
+    :put_back(chosen) => "put back {chosen_text(after, chosen)}"
   }
 
   "{what}, {counts_text(before.runs, after.runs)}"
+}
+
+fn chosen_text(db: State, chosen: CallOff) -> Text {
+  CallOff { line_ids, first, days } = chosen
+  last = first.plus_days(days - 1) else panic("those dates have a run")
+  "{db.line_names(line_ids).join(", ")} for {clock.dates_text(first, last)}"
 }
 
 fn saved_shift(db: State, id: Str) -> Shift {

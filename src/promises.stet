@@ -121,7 +121,18 @@ pub spec fn may_turn(db: State, step: Step, was: Run?, becomes: Run?, now: Minut
       and now < run.span.from
       and line_ids.has(run.line_id)
       and first.day_number() <= run.day() < first.day_number() + days
+    :put_back(chosen) =>
+      was is none and becomes is some(run) and may_come_back(db, chosen, run, now)
   }
+}
+
+// The run is just as one that was called off on these lines and dates, and isn't over.
+pub spec fn may_come_back(db: State, chosen: CallOff, run: Run, now: Minute) -> Bool {
+  CallOff { line_ids, first, days } = chosen
+  now < run.span.to
+    and line_ids.has(run.line_id)
+    and first.day_number() <= run.day() < first.day_number() + days
+    and any id: Text { db.called_off.row(id) == run }
 }
 
 // The run is this shift's, from this date on, and its line's day isn't settled.

@@ -307,7 +307,7 @@ pub fn runs_of(id: Str, pattern: Pattern) -> List<Run> {
 }
 
 // This never looks at changes, since packing comes first.
-fn check_overlaps(db: State, effect: Effect) {
+pub fn check_overlaps(db: State, effect: Effect) {
   claim if succeeds {
     every run: Run {
       every id: Text {

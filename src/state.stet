@@ -86,6 +86,7 @@ pub data Shift { first: Date, patterns: List<Pattern>, revision: Int = 1 }
 pub type ChosenLines = List<Text>
   where it.size >= 1 and Set.of(it).size == it.size, "Choose at least one line."
 
+// The lines and dates to call off, or to put back.
 pub data CallOff { line_ids: ChosenLines, first: Date, days: Days }
 
 // A save that may reach many runs. A shift has the id of the step that entered it, and an update
@@ -95,6 +96,7 @@ pub type Step =
   | update(id: Text, pattern: Pattern)
   | stop(id: Text, from: Date)
   | call_off(CallOff)
+  | put_back(CallOff)
 
 pub data TakenStep { step: Step }
 
@@ -140,6 +142,9 @@ pub type State {
   pub lines: store.Table<Text, Line> = store.Table(),
   pub systems: Systems = store.Table(),
   pub runs: Runs = store.Table(),
+
+  // The runs that were called off and haven't been put back, under the ids that they had.
+  pub called_off: Runs = store.Table(),
   pub shifts: Shifts = store.Table(),
   pub steps: store.Table<Text, TakenStep> = store.Table(),
   pub settled: SettledDays = store.Table(),
@@ -219,6 +224,7 @@ pub State is saved_state.Stored {
       lines,
       systems,
       runs,
+      called_off,
       shifts: all_shifts,
       steps,
       settled,
@@ -243,6 +249,7 @@ pub State is saved_state.Stored {
     proved require kept_lists
 
     same_runs = runs.all_changes(before.runs, (_, _, _) => false)
+      and called_off.all_changes(before.called_off, (_, _, _) => false)
     kept_runs = tx.keeps_rule(
       "only supervisors and managers alter runs",
       same_runs or role is :supervisor | :manager,

@@ -46,6 +46,7 @@ test "only supervisors and managers alter runs" {
   expect who_may(db => db.runs.put("new", run(300, 400))) == [:supervisor, :manager]
   expect who_may(db => db.runs.put("lemons", run(100, 150))) == [:supervisor, :manager]
   expect who_may(db => db.runs.remove("lemons")) == [:supervisor, :manager]
+  expect who_may(db => db.called_off.put("new", run(300, 400))) == [:supervisor, :manager]
 }
 
 test "a line that has runs isn't removed" {

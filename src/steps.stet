@@ -20,6 +20,7 @@ fn effect_of(db: State, step: Step, step_id: Str, now: Minute) -> Effect {
     :update(id, pattern) => shifts.updating(db, id, pattern, now)
     :stop(id, from) => shifts.stopping(db, id, from, now)
     :call_off(call_off) => call_offs.calling_off(db, call_off, now)
+    :put_back(chosen) => call_offs.putting_back(db, chosen, now)
   }
 }
 
@@ -33,6 +34,7 @@ fn StakedRun.new(id: Str, run: Run) -> StakedRun {
 pub data Stakes {
   altered: List<StakedRun> = [],
   removed: List<StakedRun> = [],
+  restored: List<StakedRun> = [],
   revision: Int? = none,
 }
 
@@ -40,6 +42,7 @@ fn Stakes.new(db: State, step: Step, effect: Effect) -> Stakes {
   Stakes {
     altered: effect.altered.map(((id, run, _)) => StakedRun(id, run)),
     removed: effect.removed.map(((id, run)) => StakedRun(id, run)),
+    restored: effect.restored.map(((id, run)) => StakedRun(id, run)),
     revision: if step is :update(id, _) | :stop(id, _) {
       db.shifts.get(id)?.revision
     } else {
@@ -54,6 +57,7 @@ pub data Preview {
   stakes: Stakes,
   landings: List<Landing>,
   called_off: List<Packing>,
+  put_back: List<Packing>,
   left: List<Packing>,
 }
 
@@ -64,7 +68,7 @@ export query preview(user: User, now: Now, db: State, step: Step) -> Preview {
   effect = effect_of(db, step, "", minute)
   Preview {
     at: minute,
-    added: effect.added.size,
+    added: effect.added.size + effect.restored.size,
     stakes: Stakes(db, step, effect),
     landings: flags.landed_on(db, effect.packing().map(run => (run.line_id, run.span)), minute),
     called_off: if step is :call_off(_) {
@@ -72,6 +76,7 @@ export query preview(user: User, now: Now, db: State, step: Step) -> Preview {
     } else {
       []
     },
+    put_back: soonest_first(db, effect.restored.map(((_, run)) => run)),
     left: soonest_first(db, effect.left),
   }
 }
@@ -126,7 +131,11 @@ export mutation save(_: User, edit db: State, edit tx: Tx, step: Step, seen: See
       db.shifts.insert(step_id, Shift { first: pattern.first, patterns: [pattern] })
     :update(id, pattern) => db.shifts.put(id, shifts.updated(shifts.unended(db, id, now), pattern))
     :stop(id, from) => db.shifts.put(id, shifts.stopped(shifts.unended(db, id, now), from))
-    :call_off(_) => call_offs.settle(edit db.settled, effect.removed)
+    :call_off(_) => {
+      call_offs.settle(edit db.settled, effect.removed)
+      effects.insert_each(edit db.called_off, effect.removed)
+    }
+    :put_back(_) => effects.remove_each(edit db.called_off, effect.restored)
   }
 
   db.steps.insert(step_id, TakenStep { step })

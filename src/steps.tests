@@ -33,7 +33,7 @@ pub fn days_on(line_ids: List<Text>) -> Pattern {
 
 pub fn days(house: Packhouse) -> Pattern { days_on([house.cartons, house.bagging]) }
 
-fn friday_nights(house: Packhouse) -> Pattern {
+pub fn friday_nights(house: Packhouse) -> Pattern {
   Pattern {
     ..days_on([house.cartons]),
     starts: o_clock("18:00"),
@@ -43,7 +43,9 @@ fn friday_nights(house: Packhouse) -> Pattern {
   }
 }
 
-fn until(house: Packhouse, ends: Str) -> Pattern { Pattern { ..days(house), ends: o_clock(ends) } }
+pub fn until(house: Packhouse, ends: Str) -> Pattern {
+  Pattern { ..days(house), ends: o_clock(ends) }
+}
 
 // Returns the shift's id.
 pub fn enter_days(house: Packhouse) -> Text {
@@ -59,7 +61,7 @@ pub fn take_step(person: TestClient, step: Step) -> Preview {
 }
 
 // Returns the message that a step is refused with, by its preview and by a save that skips that.
-fn refusal(person: TestClient, step: Step) -> Text {
+pub fn refusal(person: TestClient, step: Step) -> Text {
   saved = (planned(person), deeds(person))
   message = {
     _ = person.send(Server.steps.preview(step))
@@ -217,7 +219,7 @@ test "a line can't be removed while a shift names it, even if it has no runs" wi
 // Gives how many runs are added, altered and removed.
 fn Preview.counts(self) -> (Int, Int, Int) { (@added, @stakes.altered.size, @stakes.removed.size) }
 
-fn worded(found: [Packing]) -> List<Text> {
+pub fn worded(found: [Packing]) -> List<Text> {
   found.map(run => "{run.line} {clock.span_text(run.span)}")
 }
 
@@ -407,7 +409,7 @@ test "no step is refused over a change that's under way, and its developer is to
 
 // ## Calling off packing
 
-fn rain(line_ids: List<Text>, first: Int, days: Int = 1) -> Step {
+pub fn rain(line_ids: List<Text>, first: Int, days: Int = 1) -> Step {
   :call_off(CallOff { line_ids, first: march_date(first), days })
 }
 

@@ -27,7 +27,7 @@ pub view StepPreview(edit previewed: Previewed?, action: Str, on.saved) {
   }
 
   if @previewed is some(shown) {
-    Preview { at, added, stakes, landings, called_off, left } = shown.preview
+    Preview { at, added, stakes, landings, called_off, left, .. } = shown.preview
     <form class="preview" on.submit={await save(shown)}>
       if shown.is_fresh {
         <p class="alert warning afresh" role="alert">

@@ -1,0 +1,254 @@
+// Putting back packing. steps.tests has calling it off.
+import calls { Seen }
+import tasks
+import server/scenarios { checkpoint, kill, start, wait }
+import ../share/clock { march_date }
+import ./alerts
+import ./bookings { book_at }
+import ./changes { describe, look_up }
+import ./main { play }
+import ./people { manager, supervisor, viewer }
+import ./runs { ListedRun, move_run, pack }
+import ./state { Step }
+import ./steps {
+  deeds, enter_days, friday_nights, planned, rain, refusal, run_on, take_step, worded,
+}
+import ./systems { Packhouse, packhouse }
+import ./lines
+
+const nothing_to_put_back = "There's nothing to put back."
+
+// `at_first` has the 21 runs from before the call-off.
+data RainedOff { house: Packhouse, both: List<Text>, shift_id: Text, at_first: List<ListedRun> }
+
+// Days and one run of Lemons are entered, and both lines are called off for 2 and 3 March.
+fn rained_off() -> RainedOff {
+  house = packhouse()
+  both: List<Text> = [house.cartons, house.bagging]
+  shift_id = enter_days(house)
+  pack(house.pieter, house.cartons, 2, "18:00", "22:00")
+  at_first = house.pieter.send(Server.runs.list())
+  expect at_first.size == 21
+    and take_step(house.pieter, rain(both, 2, days: 2)).called_off.size == 5
+  RainedOff { house, both, shift_id, at_first }
+}
+
+fn sun(line_ids: List<Text>, first: Int, days: Int = 1) -> Step {
+  :put_back(CallOff { line_ids, first: march_date(first), days })
+}
+
+test "called-off runs come back once, just as they were, with one entry" with scenarios {
+  play(() => {
+    RainedOff { house, both, shift_id, at_first } = rained_off()
+    (pieter, step) = (house.pieter, sun(both, 2, days: 2))
+    for person in [house.thandi, viewer()] {
+      expect refusal(person, step).starts_with("Only a supervisor or a manager")
+    }
+
+    earlier = deeds(pieter)
+    shown = take_step(pieter, step)
+    expect shown.added == 5 and shown.stakes.altered.is_empty() and shown.stakes.removed.is_empty()
+    expect worded(shown.put_back) == [
+      "Cartons Tue 2 Mar, 06:00–17:00",
+      "Bagging Tue 2 Mar, 06:00–17:00",
+      "Cartons Tue 2 Mar, 18:00–22:00",
+      "Cartons Wed 3 Mar, 06:00–17:00",
+      "Bagging Wed 3 Mar, 06:00–17:00",
+    ]
+    all_runs = pieter.send(Server.runs.list())
+    expect all_runs == at_first
+    expect all_runs.filter(run => run.source != :shift(shift_id)).map(run => run.details.fruit)
+      == ["Lemons"]
+    expect deeds(pieter)[1..] == earlier
+    expect deeds(pieter)[0] == "put back Cartons, Bagging for Tue 2 Mar to Wed 3 Mar, adding 5 runs"
+    expect refusal(pieter, step).starts_with(nothing_to_put_back)
+
+    // Nor does one come back a second time once it has been removed.
+    pieter.send(Server.runs.remove(Seen.of(run_on(pieter, "Bagging", 2))))
+    expect refusal(pieter, step).starts_with(nothing_to_put_back)
+  })
+}
+
+test "part of a call-off is put back, the rest after a restart, and a run can go and come again"
+    with scenarios {
+  play(() => {
+    RainedOff { house, both, at_first, .. } = rained_off()
+    Packhouse { pieter, cartons, bagging, .. } = house
+    expect worded(take_step(pieter, sun([cartons], 3)).put_back)
+      == ["Cartons Wed 3 Mar, 06:00–17:00"]
+    expect planned(pieter).size == 17
+    kill()
+    start([])
+    expect take_step(manager(), sun(both, 1, days: 14)).added == 4
+    _ = take_step(pieter, rain([bagging], 3))
+    expect take_step(pieter, sun([bagging], 3)).added == 1
+    expect pieter.send(Server.runs.list()) == at_first
+  })
+}
+
+test "several call-offs are put back at once, and a run that was edited alone comes back so"
+    with scenarios {
+  play(() => {
+    RainedOff { house, both, shift_id, .. } = rained_off()
+    pieter = house.pieter
+    move_run(pieter, run_on(pieter, "Cartons", 5), 6, "07:00", "12:00")
+    moved = run_on(pieter, "Cartons", 6)
+    _ = take_step(pieter, rain([house.cartons], 6))
+    expect take_step(pieter, sun(both, 3, days: 4)).added == 3
+    expect run_on(pieter, "Cartons", 6) == moved and moved.source == :edited(shift_id)
+  })
+}
+
+test "a run that would have begun comes back whole, and one that would be over doesn't"
+    with scenarios {
+  (hour, count) = each((12, 3), (17, 1), (22, 0))
+  play(() => {
+    RainedOff { house, both, .. } = rained_off()
+    wait(13h + 1h * hour, jumps: 1)
+    if count == 0 {
+      expect refusal(house.pieter, sun(both, 2)).starts_with(nothing_to_put_back)
+      return
+    }
+
+    on_the_day: List<Text> = [
+      "Cartons Tue 2 Mar, 06:00–17:00",
+      "Bagging Tue 2 Mar, 06:00–17:00",
+      "Cartons Tue 2 Mar, 18:00–22:00",
+    ]
+    expect worded(take_step(house.pieter, sun(both, 2)).put_back) == on_the_day[3 - count..]
+    expect planned(house.pieter).filter(run => run.contains("Tue 2 Mar")) == on_the_day[3 - count..]
+  })
+}
+
+test "a night run is put back by the date that it begins on, even if that was yesterday"
+    with scenarios {
+  play(() => {
+    house = packhouse()
+    (pieter, cartons) = (house.pieter, house.cartons)
+    _ = take_step(pieter, :enter(friday_nights(house)))
+    _ = take_step(pieter, rain([cartons], 5))
+    wait(4 * 24h + 16h + 59m, jumps: 1)
+    expect refusal(pieter, sun([cartons], 6)).starts_with(nothing_to_put_back)
+    expect worded(take_step(pieter, sun([cartons], 5)).put_back)
+      == ["Cartons Fri 5 Mar, 18:00 to Sat 6 Mar, 04:00"]
+  })
+}
+
+test "runs that were removed in any other way don't come back" with scenarios {
+  play(() => {
+    RainedOff { house, both, shift_id, .. } = rained_off()
+    pieter = house.pieter
+    pieter.send(Server.runs.remove(Seen.of(run_on(pieter, "Bagging", 4))))
+    _ = take_step(pieter, :stop(shift_id, march_date(8)))
+    for first in [march_date(4), Date.of(1, 1, 1) else never, Date.of(9999, 12, 31) else never] {
+      expect refusal(pieter, :put_back(CallOff { line_ids: both, first, days: 9 }))
+        .starts_with(nothing_to_put_back)
+    }
+  })
+}
+
+test "nothing is put back on a line that has been removed" with scenarios {
+  play(() => {
+    Packhouse { thandi, pieter, .. } = packhouse()
+    spare = thandi.send(Server.lines.add("Spare"))
+    pack(pieter, spare, 2, "06:00", "17:00")
+    _ = take_step(pieter, rain([spare], 2))
+    thandi.send(Server.lines.remove(Seen.of(thandi.send(Server.lines.list())[2])))
+    expect refusal(pieter, sun([spare], 2)) == "One of those lines has been removed."
+  })
+}
+
+test "a run that's put back on a booking flags it, and mails its developer once" with scenarios {
+  play(() => {
+    Packhouse { thandi, pieter, cartons, bagging, grading, .. } = rained_off().house
+    upgrade = describe(thandi, [grading])
+    book_at(thandi, upgrade, clock.march(3, "09:00"))
+    since = checkpoint()
+    expect take_step(pieter, sun([bagging], 3)).landings.is_empty()
+    expect look_up(thandi, upgrade).status is :booked
+
+    earlier = deeds(pieter)
+    expect take_step(pieter, sun([cartons], 3)).landings.map(it => it.title) == ["Upgrade"]
+    expect look_up(thandi, upgrade).status is :flagged
+    expect deeds(pieter)[2..] == earlier
+    expect deeds(pieter)[..2] == [
+      "flagged “Upgrade”, which a run now overlaps",
+      "put back Cartons for Wed 3 Mar, adding 1 run",
+    ]
+    wait(1m)
+    expect alerts.mailed(since) == ["Thandi"]
+  })
+}
+
+test "nothing is put back if the runs aren't as previewed" with scenarios {
+  (meanwhile, afresh, in_the_end) =
+    each(("put back", 3, 21), ("called off", 6, 21), ("edited", 5, 21), ("over", 3, 17))
+  play(() => {
+    RainedOff { house, both, .. } = rained_off()
+    Packhouse { pieter, cartons, bagging, .. } = house
+    (anna, step) = (supervisor("Anna"), sun(both, 2, days: 3))
+    shown = pieter.send(Server.steps.preview(step))
+    match meanwhile {
+      "put back" => expect take_step(anna, sun([cartons], 2)).added == 2
+      "called off" => _ = take_step(anna, rain([bagging], 4))
+      "edited" => {
+        _ = take_step(anna, sun([bagging], 3))
+        move_run(anna, run_on(anna, "Bagging", 3), 3, "06:00", "20:00")
+        _ = take_step(anna, rain([bagging], 3))
+      }
+      else => wait(30h, jumps: 1)
+    }
+
+    saved = (planned(pieter), deeds(pieter))
+    expect pieter.send(Server.steps.save(step, Seen.of(shown.stakes))) fails e
+      and e.code == "changed_elsewhere"
+    expect (planned(pieter), deeds(pieter)) == saved
+    expect take_step(pieter, step).added == afresh and planned(pieter).size == in_the_end
+  })
+}
+
+test "nothing is put back over a run that was entered since, until that's moved" with scenarios {
+  play(() => {
+    RainedOff { house, both, .. } = rained_off()
+    (pieter, step) = (house.pieter, sun(both, 2, days: 2))
+    pack(pieter, house.bagging, 3, "16:59", "20:00")
+    expect refusal(pieter, step) == "Bagging already has a run on Wed 3 Mar, 16:59–20:00."
+    move_run(pieter, run_on(pieter, "Bagging", 3), 3, "17:00", "20:00")
+    expect take_step(pieter, step).added == 5 and planned(pieter).size == 22
+  })
+}
+
+test "of several people who put back the same run at once, one does" with scenarios {
+  play(() => {
+    RainedOff { house, both, .. } = rained_off()
+    people = ["Ann", "Bo", "Cy"].map(name => supervisor(name))
+    saves = [sun(both, 2, days: 2), sun(both, 2), sun([house.cartons], 2)].map(
+      step => Server.steps.save(step, Seen.of(house.pieter.send(Server.steps.preview(step)).stakes))
+    )
+    earlier = deeds(house.pieter)
+    replies = simulate(only: [], () => tasks.map_index(3, i => people[i].post_call(saves[i])))
+
+    expect replies.count(reply => reply.status() == 200) == 1
+    expect deeds(house.pieter)[1..] == earlier
+    expect planned(house.pieter).size
+      == [21, 19, 18][replies.find_where(reply => reply.status() == 200) else never]
+  })
+}
+
+test "whatever fails, putting back is saved whole or not at all" with scenarios {
+  play(() => {
+    RainedOff { house, both, at_first, .. } = rained_off()
+    (pieter, step) = (house.pieter, sun(both, 2, days: 2))
+    save = Server.steps.save(step, Seen.of(pieter.send(Server.steps.preview(step)).stakes))
+    reply = simulate(() => pieter.post_call(save))
+
+    if deeds(pieter)[0].starts_with("put back") {
+      expect refusal(pieter, step).starts_with(nothing_to_put_back)
+    } else {
+      expect reply.end is not :status(200)
+      expect planned(pieter).size == 16 and take_step(pieter, step).added == 5
+    }
+
+    expect pieter.send(Server.runs.list()) == at_first
+  })
+}
