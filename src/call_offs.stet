@@ -37,10 +37,28 @@ pub fn putting_back(db: State, chosen: CallOff, now: Minute) -> Effect {
     )
   }
 
+  check_apart(db, restored)
   effect = Effect { restored }
   shifts.check_overlaps(db, effect)
   effect
 }
+
+// A run can be entered in the time of one that was called off, and then be called off too.
+fn check_apart(db: State, restored: [(Text, Run)]) {
+  // This has the latest run so far on each line.
+  var latest = Map<Text, Run>()
+  for (_, run) in restored.sorted_by(it => it.1.span.from) {
+    if latest.get(run.line_id) is some(earlier) and run.span.from < earlier.span.to {
+      fail calls.invalid(
+        "Two called-off runs on {db.line_name(run.line_id)} overlap: {run_text(earlier)} and {run_text(run)}. Enter the one that you need by hand, and put back the other lines and dates."
+      )
+    }
+
+    latest[run.line_id] = run
+  }
+}
+
+fn run_text(run: Run) -> Text { "{run.fruit} ({clock.span_text(run.span)})" }
 
 // Returns the runs of these lines and dates, with their ids.
 fn runs_on(runs: Runs, line_ids: [Text], first: Date, days: Days) -> List<(Text, Run)> {

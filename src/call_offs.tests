@@ -218,6 +218,37 @@ test "nothing is put back over a run that was entered since, until that's moved"
   })
 }
 
+test "two called-off runs that overlap each other aren't put back, but two that only meet are"
+    with scenarios {
+  starts = each("16:59", "17:00")
+  play(() => {
+    RainedOff { house, both, .. } = rained_off()
+    Packhouse { pieter, cartons, bagging, .. } = house
+    pack(pieter, bagging, 3, starts, "20:00")
+    _ = take_step(pieter, rain([bagging], 3))
+    if starts == "17:00" {
+      expect take_step(pieter, sun(both, 2, days: 2)).added == 6
+      return
+    }
+
+    expect refusal(pieter, sun(both, 2, days: 2)).starts_with(
+      "Two called-off runs on Bagging overlap: Navels (Wed 3 Mar, 06:00–17:00) and Lemons (Wed 3 Mar, 16:59–20:00)."
+    )
+    expect take_step(pieter, sun(both, 2)).added == 3
+    expect take_step(pieter, sun([cartons], 3)).added == 1
+  })
+}
+
+test "a run that's entered again just as it was, and called off too, doesn't come back twice"
+    with scenarios {
+  play(() => {
+    Packhouse { pieter, cartons, .. } = rained_off().house
+    pack(pieter, cartons, 2, "18:00", "22:00")
+    _ = take_step(pieter, rain([cartons], 2))
+    expect refusal(pieter, sun([cartons], 2)).starts_with("Two called-off runs on Cartons overlap")
+  })
+}
+
 test "of several people who put back the same run at once, one does" with scenarios {
   play(() => {
     RainedOff { house, both, .. } = rained_off()
