@@ -198,6 +198,10 @@ fn use_step_routes(packer: TestClient, line_ids: List<Text>) {
   id = packer.send(Server.shifts.list()).last()?.id else never
   _ = take_step(packer, :update(id, Pattern { ..pattern, fruit: "Lemons" }))
   _ = take_step(packer, :stop(id, march_date(6)))
-  _ = take_step(packer, :call_off(CallOff { line_ids, first: march_date(4), days: 2 }))
-  _ = take_step(packer, :put_back(CallOff { line_ids, first: march_date(4), days: 1 }))
+
+  // This leaves one day to call off and one to put back, so that both calls still work.
+  both_days = CallOff { line_ids, first: march_date(4), days: 2 }
+  _ = take_step(packer, :call_off(both_days))
+  _ = take_step(packer, :put_back(both_days))
+  _ = take_step(packer, :call_off(CallOff { ..both_days, days: 1 }))
 }
