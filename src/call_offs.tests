@@ -1,6 +1,7 @@
 // Putting back packing. steps.tests has calling it off.
 import calls { Seen }
 import tasks
+import test_tabs { css }
 import server/scenarios { checkpoint, kill, start, wait }
 import ../share/clock { march_date }
 import ./alerts
@@ -11,7 +12,7 @@ import ./people { manager, supervisor, viewer }
 import ./runs { ListedRun, move_run, pack }
 import ./state { Step }
 import ./steps {
-  deeds, enter_days, friday_nights, planned, rain, refusal, run_on, take_step, worded,
+  deeds, enter_days, friday_nights, planned, rain, refusal, run_on, take_step, until, worded,
 }
 import ./systems { Packhouse, packhouse }
 import ./lines
@@ -144,6 +145,36 @@ test "runs that were removed in any other way don't come back" with scenarios {
       expect refusal(pieter, :put_back(CallOff { line_ids: both, first, days: 9 }))
         .starts_with(nothing_to_put_back)
     }
+  })
+}
+
+test "a day that's put back stays settled, and an edit or a stop lists its run as left"
+    with scenarios, test_tabs {
+  play(() => {
+    RainedOff { house, shift_id, .. } = rained_off()
+    pieter = house.pieter
+    _ = take_step(pieter, sun([house.cartons], 2))
+    shown = take_step(pieter, :update(shift_id, until(house, "18:00")))
+    expect shown.added == 0 and shown.stakes.altered.size == 14
+    expect worded(shown.left) == planned(pieter)[..2]
+    expect worded(shown.left_put_back) == ["Cartons Tue 2 Mar, 06:00–17:00"]
+
+    tab = pieter.open_tab("/runs")
+    tab.click("Stop Navels")
+    tab.type("Stop from", "2027-03-02")
+    tab.click("Preview")
+    expect tab.texts(css(".preview h3, .preview li"))
+      == ["Left as they are: called off and put back", "Cartons Tue 2 Mar, 06:00–17:00 Navels"]
+    tab.click("Stop shift")
+
+    // The shift's edit and stop don't reach a run that's still called off, either.
+    _ = take_step(pieter, sun([house.bagging], 3))
+    expect planned(pieter)[2..] == [
+      "Cartons Tue 2 Mar, 06:00–17:00",
+      "Cartons Tue 2 Mar, 18:00–22:00",
+      "Bagging Wed 3 Mar, 06:00–17:00",
+    ]
+    expect run_on(pieter, "Bagging", 3).source == :shift(shift_id)
   })
 }
 

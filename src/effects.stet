@@ -6,7 +6,8 @@ import ./shifts
 import ./state { Run, Runs, State, Step }
 
 // `altered` has each run's id, what it is and what it becomes. `restored` has those that are put
-// back. `left` has the runs that the step leaves since they're packing now or were edited alone.
+// back. `left` has the runs that the step leaves since they're packing now, were edited alone or
+// were put back earlier.
 pub data Effect {
   added: List<Run> = [],
   restored: List<(Text, Run)> = [],

@@ -51,6 +51,7 @@ fn Stakes.new(db: State, step: Step, effect: Effect) -> Stakes {
   }
 }
 
+// Of the runs that the step leaves, `left` has those that are packing now or were edited alone.
 pub data Preview {
   at: Minute,
   added: Int,
@@ -59,6 +60,7 @@ pub data Preview {
   called_off: List<Packing>,
   put_back: List<Packing>,
   left: List<Packing>,
+  left_put_back: List<Packing>,
 }
 
 // This is refused for the same reasons that saving the step would be.
@@ -77,8 +79,14 @@ export query preview(user: User, now: Now, db: State, step: Step) -> Preview {
       []
     },
     put_back: soonest_first(db, effect.restored.map(((_, run)) => run)),
-    left: soonest_first(db, effect.left),
+    left: soonest_first(db, effect.left.filter(run => not was_put_back(run, minute))),
+    left_put_back: soonest_first(db, effect.left.filter(run => was_put_back(run, minute))),
   }
+}
+
+// There's no other reason for a step to leave a shift's run that's unedited and hasn't begun.
+fn was_put_back(left: Run, now: Minute) -> Bool {
+  left.source is :shift(_) and now < left.span.from
 }
 
 fn soonest_first(db: State, found: [Run]) -> List<Packing> {

@@ -27,7 +27,7 @@ pub view StepPreview(edit previewed: Previewed?, action: Str, on.saved) {
   }
 
   if @previewed is some(shown) {
-    Preview { at, added, stakes, landings, called_off, left, .. } = shown.preview
+    Preview { at, added, stakes, landings, called_off, left, left_put_back, .. } = shown.preview
     <form class="preview" on.submit={await save(shown)}>
       if shown.is_fresh {
         <p class="alert warning afresh" role="alert">
@@ -49,6 +49,7 @@ pub view StepPreview(edit previewed: Previewed?, action: Str, on.saved) {
         title="Left as they are: edited alone"
         found={left.filter(run => not run.span.has(at))}
       />
+      <RunList title="Left as they are: called off and put back" found={left_put_back}/>
       <footer>
         <button type="button" on.click={@previewed = none}>"Back"</button>
         <button class="primary">{action}</button>
