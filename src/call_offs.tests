@@ -314,3 +314,60 @@ test "whatever fails, putting back is saved whole or not at all" with scenarios 
     expect pieter.send(Server.runs.list()) == at_first
   })
 }
+
+// ## The page
+
+test "a supervisor puts back packing, and it's previewed afresh if another got there first"
+    with scenarios, test_tabs {
+  play(() => {
+    house = rained_off().house
+    book_at(house.thandi, describe(house.thandi, [house.grading]), clock.march(3, "09:00"))
+    for person in [house.thandi, viewer()] {
+      expect not person.open_tab("/runs").is_visible("Put back packing")
+    }
+
+    tab = house.pieter.open_tab("/runs")
+    tab.click("Put back packing")
+    tab.click("Cartons")
+    tab.click("Bagging")
+    tab.click("Preview")
+    expect tab.texts(css(".form-error"))[0].starts_with(nothing_to_put_back)
+    tab.type("First date", "2027-03-02")
+    tab.type("Days in a row", "2")
+    tab.click("Preview")
+    expect tab.texts(css(".counts b")) == ["5", "0", "0"] and tab.count(css(".preview li")) == 5
+    expect tab.texts(css(".landing"))[0]
+      .starts_with("This lands on “Upgrade” (Wed 3 Mar, 09:00–10:00).")
+
+    _ = take_step(supervisor("Anna"), sun([house.cartons], 2))
+    wait(1m)
+    tab.click("Put back runs")
+    expect tab.texts(css(".afresh"))[0].contains("nothing was saved")
+      and planned(house.pieter).size == 18
+    expect tab.texts(css(".preview h3, .preview li")) == [
+      "To be put back",
+      "Bagging Tue 2 Mar, 06:00–17:00 Navels",
+      "Cartons Wed 3 Mar, 06:00–17:00 Navels",
+      "Bagging Wed 3 Mar, 06:00–17:00 Navels",
+    ]
+    tab.click("Put back runs")
+    expect tab.count(css(".preview")) == 0 and tab.count(css(".when")) == 21
+    expect tab.count(css(".source", text: "Shift")) == 20
+  })
+}
+
+test "the page says so if all of the previewed runs have been put back meanwhile"
+    with scenarios, test_tabs {
+  play(() => {
+    house = rained_off().house
+    tab = house.pieter.open_tab("/runs")
+    tab.click("Put back packing")
+    tab.click("Cartons")
+    tab.type("First date", "2027-03-02")
+    tab.click("Preview")
+    _ = take_step(manager(), sun([house.cartons], 2))
+    tab.click("Put back runs")
+    expect tab.texts(css(".form-error"))[0].starts_with(nothing_to_put_back)
+    expect planned(house.pieter).size == 18
+  })
+}

@@ -108,7 +108,9 @@ fn replacing(db: State, id: Str, from: Date, wanted: [Run], now: Minute) -> Effe
   due = wanted.filter(run => now < run.span.to and not is_settled(db, id, begun, run))
   left = own
     .map(((_, run)) => run)
-    .filter(run => now < run.span.to and (run.source is :edited(_) or is_settled(db, id, begun, run)))
+    .filter(
+      run => now < run.span.to and (run.source is :edited(_) or is_settled(db, id, begun, run))
+    )
   Effect { ..difference(loose, due), left }
 }
 

@@ -14,7 +14,7 @@ import ./layout { Shell }
 import ./parts { Heading, RowTools }
 import ./run_forms { AddRunButton, RunEditor }
 import ./shift_cards { ShiftCard }
-import ./step_forms { NewCallOff, NewShift }
+import ./step_forms { NewShift, Weather, WeatherStep }
 
 // What the table sorts and searches by.
 data RunRow { id: Text, when: Text, length: Int, line: Text, fruit: Text }
@@ -49,7 +49,7 @@ view RunsScreen() at "/runs" in Shell {
     data_table.table(@all_runs.map(RunRow.new), row => row.id, @columns, default_sort: "when")
   var editing_id = ""
   var is_adding_shift = false
-  var is_calling_off = false
+  var weather: Weather? = none
 
   <Heading
     title="Packing runs"
@@ -57,8 +57,11 @@ view RunsScreen() at "/runs" in Shell {
   >
     if @may_edit {
       <div class="row">
-        <button disabled={@all_lines.is_empty()} on.click={@is_calling_off = true}>
+        <button disabled={@all_lines.is_empty()} on.click={@weather = :rain}>
           <Icon name={icons.cloud_rain}/>"Call off packing"
+        </button>
+        <button disabled={@all_lines.is_empty()} on.click={@weather = :sun}>
+          <Icon name={icons.sun}/>"Put back packing"
         </button>
         <button disabled={@all_lines.is_empty()} on.click={@is_adding_shift = true}>
           <Icon name={icons.repeat}/>"Add shift"
@@ -102,8 +105,8 @@ view RunsScreen() at "/runs" in Shell {
   if @by_id.get(@editing_id) is some(run) {
     <RunEditor run={run} all_lines={@all_lines} on.close={@editing_id = ""}/>
   }
-  if @is_calling_off {
-    <NewCallOff all_lines={@all_lines} now={@now} on.close={@is_calling_off = false}/>
+  if @weather is some(weather) {
+    <WeatherStep weather={weather} all_lines={@all_lines} now={@now} on.close={@weather = none}/>
   }
   if @is_adding_shift {
     <NewShift all_lines={@all_lines} now={@now} on.close={@is_adding_shift = false}/>

@@ -75,20 +75,29 @@ pub view ShiftStopper(id: Text, subject: Str, today: Date, on.close) {
   </Dialog>
 }
 
-pub view NewCallOff(all_lines: [ListedLine], now: Minute, on.close) {
+// Calling off and putting back have the same form.
+pub table Weather | title: Str         | action: Str {
+  rain            | "Call off packing" | "Call off runs"
+  sun             | "Put back packing" | "Put back runs"
+}
+
+pub view WeatherStep(weather: Weather, all_lines: [ListedLine], now: Minute, on.close) {
   var previewed: Previewed? = none
   var draft = Draft<CallOff>.blank().preset((edit call_off) => {
     call_off.first.set(clock.date_of(now))
     call_off.days.set(1)
   })
 
-  fn preview(call_off: CallOff) { @previewed = await step_preview.fetch(:call_off(call_off)) }
+  fn preview(chosen: CallOff) {
+    @previewed =
+      await step_preview.fetch(if weather is :rain { :call_off(chosen) } else { :put_back(chosen) })
+  }
 
-  <Dialog aria-label="Call off packing" on.close={on.close()}>
-    <h2>"Call off packing"</h2>
+  <Dialog aria-label={weather.title} on.close={on.close()}>
+    <h2>{weather.title}</h2>
     <form
       edits={edit @draft}
-      key={1}
+      key={weather.name}
       hidden={@previewed is not none}
       on.submit={await preview(form)}
     >
@@ -104,10 +113,15 @@ pub view NewCallOff(all_lines: [ListedLine], now: Minute, on.close) {
         <Field label="First date" type="date" value={edit @draft.first} required/>
         <Field label="Days in a row" type="number" value={edit @draft.days} required/>
       </div>
-      <p class="muted">"Every run that begins on those dates is removed, unless it has begun."</p>
+      <p class="muted">
+        match weather {
+          :rain => "Every run that begins on those dates is removed, unless it has begun."
+          :sun => "Every run that was called off for those dates comes back as it was, unless it would be over. It won't follow later edits to its shift."
+        }
+      </p>
       <Buttons on.cancel={on.close()}/>
     </form>
-    <StepPreview previewed={edit @previewed} action="Call off runs" on.saved={on.close()}/>
+    <StepPreview previewed={edit @previewed} action={weather.action} on.saved={on.close()}/>
   </Dialog>
 }
 

@@ -27,7 +27,8 @@ pub view StepPreview(edit previewed: Previewed?, action: Str, on.saved) {
   }
 
   if @previewed is some(shown) {
-    Preview { at, added, stakes, landings, called_off, left, left_put_back, .. } = shown.preview
+    Preview { at, added, stakes, landings, called_off, put_back, left, left_put_back } =
+      shown.preview
     <form class="preview" on.submit={await save(shown)}>
       if shown.is_fresh {
         <p class="alert warning afresh" role="alert">
@@ -44,6 +45,7 @@ pub view StepPreview(edit previewed: Previewed?, action: Str, on.saved) {
       </p>
       for change in landings { <LandingNotice change={change}/> }
       <RunList title="To be called off" found={called_off}/>
+      <RunList title="To be put back" found={put_back}/>
       <RunList title="Left as they are: packing now" found={left.filter(run => run.span.has(at))}/>
       <RunList
         title="Left as they are: edited alone"
