@@ -19,6 +19,7 @@ data Packed { line: Int, from: Int, to: Int, day: Day? = none }
 data Model {
   now: Int = 11,
   packed: List<Packed> = [],
+  called_off: List<Packed> = [],
   settled: List<Day> = [],
   first_days: List<Int> = [],  // by shift
 }
@@ -86,6 +87,15 @@ fn Model.call_off(edit self, lines: Lines, first: Int, days: Int) {
   )
   for run in off { @settle(run) }
   @packed.retain(run => not off.has(run))
+  @called_off += off
+}
+
+fn Model.put_back(edit self, lines: Lines, first: Int, days: Int) {
+  back = @called_off.filter(
+    run => chosen(lines).has(run.line) and first <= run.from / 24 < first + days and run.to > @now
+  )
+  @called_off.retain(run => not back.has(run))
+  @packed += back
 }
 
 // Gives how many runs were added, altered and removed.
@@ -105,6 +115,7 @@ type Action =
   | update(Which, Form)
   | stop(Which, days_off: Few)
   | call_off(Lines, days_off: Few, more_days: Few)
+  | put_back(Lines, days_after_yesterday: Few, more_days: Few)
   | pack(is_bagging: Bool, Hours, days_off: Few)
   | move_run(Which, Hours, days_later: Few)
   | remove_run(Which)
@@ -148,6 +159,7 @@ fn Trial.details(self, run: Packed) -> RunDetails {
 fn Trial.take_step(edit self, step: Step, next: Model, is_valid: Bool) {
   pieter = @house.pieter
   if not is_valid or next.has_overlap() {
+    expect pieter.send(Server.steps.preview(step)) fails e and e.kind is :invalid
     expect pieter.send(Server.steps.save(step, Seen.of(Stakes {}))) fails e and e.kind is :invalid
     return
   }
@@ -203,6 +215,12 @@ fn Trial.act(edit self, action: Action) {
       call_off = CallOff { line_ids: @line_ids(chosen(lines)), first: date_on(first), days }
       @take_step(:call_off(call_off), next, is_valid: next.packed != @model.packed)
     }
+    :put_back(lines, days_after_yesterday, more_days) => {
+      (first, days) = (next.day(days_after_yesterday - 1), 2 * more_days + 1)
+      next.put_back(lines, first, days)
+      put_back = CallOff { line_ids: @line_ids(chosen(lines)), first: date_on(first), days }
+      @take_step(:put_back(put_back), next, is_valid: next.packed != @model.packed)
+    }
     :pack(is_bagging, hours, days_off) => {
       run = hours.on(if is_bagging { 1 } else { 0 }, next.day(days_off + 1))
       next.packed.push(run)
@@ -252,6 +270,26 @@ test "the server previews and saves the runs that a plain model does" (
   play(() => {
     var trial = Trial { house: packhouse() }
     for action in [Action.enter(first)] + actions {
+      trial.act(action)
+      trial.compare()
+    }
+  })
+}
+
+// Few of the trials above put anything back, so each of these begins with one or two shifts that
+// are called off. Two may overlap.
+test "the server puts back the runs that a plain model does" (
+  first: Form,
+  second: Form?,
+  actions: Actions,
+) with scenarios {
+  set_time_limit(5m)
+  play(() => {
+    var trial = Trial { house: packhouse() }
+    var opening: List<Action> = [:enter(first), :call_off(:both, 1, 3)]
+    if second is some(form) { opening += [:enter(form), :call_off(:both, 1, 3)] }
+    ending: List<Action> = [:put_back(:cartons, 0, 3), :put_back(:bagging, 0, 3)]
+    for action in opening + actions + ending {
       trial.act(action)
       trial.compare()
     }

@@ -404,6 +404,10 @@ test "no step is refused over a change that's under way, and its developer is to
     expect alerts.mailed(since) == ["Thandi", "Thandi"]
     _ = take_step(house.pieter, rain([house.cartons], 1))
     expect look_up(house.thandi, upgrade).clashes.is_empty()
+    today = CallOff { line_ids: [house.cartons], first: march_date(1), days: 1 }
+    expect take_step(house.pieter, :put_back(today)).landings.map(it => it.is_under_way) == [true]
+    wait(1m)
+    expect alerts.mailed(since) == ["Thandi", "Thandi", "Thandi"]
   })
 }
 
