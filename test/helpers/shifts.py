@@ -53,6 +53,9 @@ def check(manager, developer):
     rain = dict(line_ids=lines, first=date(1), days=14)
     assert take_step(manager, call_off=rain) == (0, 0, 40 * 14, 0)
     assert len(timed(manager, "runs/list")) == 40 * (DAYS - 14)
+    assert take_step(manager, put_back=rain) == (40 * 14, 0, 0, 300)
+    assert len(timed(manager, "runs/list")) == 40 * DAYS
+    assert take_step(manager, call_off=rain) == (0, 0, 40 * 14, 0)
     assert take_step(manager, stop=[days, date(1)]) == (0, 0, year - 140, 0)
 
 
