@@ -27,6 +27,7 @@ pub fn calling_off(db: State, call_off: CallOff, now: Minute) -> Effect {
 
 pub fn putting_back(db: State, chosen: CallOff, now: Minute) -> Effect {
   claim if succeeds { result.carries_out(db, :put_back(chosen), "", now) }
+  claim if succeeds { only_restores(result, db) }
 
   CallOff { line_ids, first, days } = chosen
   db.check_lines(line_ids)
@@ -43,11 +44,34 @@ pub fn putting_back(db: State, chosen: CallOff, now: Minute) -> Effect {
   effect
 }
 
+// It only puts back runs as they're kept, and none of those overlaps another on its line.
+pub spec fn only_restores(effect: Effect, db: State) -> Bool {
+  effect.added.is_empty() and are_apart(effect.restored) and every it in effect.restored {
+    db.called_off.row(it.0) == it.1 and every id: Text {
+      if db.runs.row(id) is some(other) { not promises.collide(it.1, other) }
+    }
+  }
+}
+
+spec fn are_apart(found: [(Text, Run)]) -> Bool {
+  every it in found {
+    every other in found { it == other or not promises.collide(it.1, other.1) }
+  }
+}
+
 // A run can be entered in the time of one that was called off, and then be called off too.
 fn check_apart(db: State, restored: [(Text, Run)]) {
+  claim if succeeds { are_apart(restored) }
+
   // This has the latest run so far on each line.
   var latest = Map<Text, Run>()
-  for (_, run) in restored.sorted_by(it => it.1.span.from) {
+  in_order = restored.sorted_by(it => it.1.span.from)
+  for done, (_, run) in in_order {
+    invariant are_apart(in_order[..done])
+    invariant every it in in_order[..done] {
+      latest.get(it.1.line_id) is some(last) and it.1.span.to <= last.span.to
+    }
+
     if latest.get(run.line_id) is some(earlier) and run.span.from < earlier.span.to {
       fail calls.invalid(
         "Two called-off runs on {db.line_name(run.line_id)} overlap: {run_text(earlier)} and {run_text(run)}. Enter the one that you need by hand, and put back the other lines and dates."

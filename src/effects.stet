@@ -42,12 +42,14 @@ pub fn Effect.apply(self, edit runs: Runs, edit tx: Tx) {
 
 spec fn Effect.turns(self, before: Runs, after: Runs) -> Bool {
   does_each = (every run in @added { is_new(run, before, after) })
+    and (every it in @restored { before.row(it.0) is none and after.row(it.0) == it.1 })
     and (every it in @altered { after.row(it.0) == it.2 })
     and (every it in @removed { after.row(it.0) is none })
   does_each and every id: Text {
     after.row(id) == before.row(id)
       or @reaches(id)
       or (before.row(id) is none and after.row(id) is some(run) and @added.has(run))
+      or any it in @restored { it.0 == id }
   }
 }
 
@@ -77,6 +79,11 @@ spec fn only_adds(added: [Run], before: Runs, after: Runs) -> Bool {
 }
 
 pub fn insert_each(edit runs: Runs, inserted: [(Text, Run)]) {
+  claim every it in inserted { (old runs).row(it.0) is none and runs.row(it.0) == it.1 }
+  claim every id: Text {
+    runs.row(id) == (old runs).row(id) or any it in inserted { it.0 == id }
+  }
+
   for (id, run) in inserted { runs.insert(id, run) }
 }
 
@@ -111,6 +118,7 @@ pub spec fn is_due(db: State, step: Step, step_id: Str, run: Run, now: Minute) -
       and db.shifts.row(id) is some(shift)
       and shift.first.day_number() <= run.day()
       and not promises.is_settled(db, id, run.line_id, run.day(), now)
+    :put_back(chosen) => promises.may_come_back(db, chosen, run, now)
     else => false
   }
 }
@@ -153,6 +161,7 @@ pub proof fn ends_as_meant(
 // It stays within the step's bounds, and there, it leaves just the runs that are due.
 pub spec fn Effect.carries_out(self, db: State, step: Step, step_id: Str, now: Minute) -> Bool {
   keeps_bounds = (every run in @added { may_turn(db, step, none, run, now) })
+    and (every it in @restored { may_turn(db, step, none, it.1, now) })
     and (every it in @altered { may_turn(db, step, it.1, it.2, now) })
     and (every it in @removed { may_turn(db, step, it.1, none, now) })
   makes_what_is_due = every run: Run {
@@ -184,7 +193,7 @@ pub spec fn Effect.is_consistent(self) -> Bool {
 }
 
 pub spec fn Effect.makes(self, run: Run) -> Bool {
-  @added.has(run) or any it in @altered { it.2 == run }
+  @added.has(run) or (any it in @restored { it.1 == run }) or any it in @altered { it.2 == run }
 }
 
 pub spec fn Effect.displaces(self, run: Run) -> Bool {

@@ -184,6 +184,35 @@ pub spec fn has_day_of(settled: SettledDays, run: Run) -> Bool {
   if run.source is :shift(id) { settled.row((id, run.line_id, run.day())) is not none }
 }
 
+// A call-off keeps each run that it removes, and putting back moves one out of those, so it can
+// only come back once. No other save touches the runs that are kept.
+pub spec fn keeps_called_off_runs(before: State, after: State) -> Bool {
+  has_same = every id: Text { after.called_off.row(id) == before.called_off.row(id) }
+  (has_same or takes_a_step(before, after)) and every id: Text {
+    if new_step(before, after, id) is some(step) {
+      moves_runs(step, before, after.runs, after.called_off)
+    }
+  }
+}
+
+pub spec fn moves_runs(step: Step, db: State, runs: Runs, called_off: Runs) -> Bool {
+  opaque
+  every id: Text {
+    (live, off) = (db.runs.row(id), db.called_off.row(id))
+    (live_after, off_after) = (runs.row(id), called_off.row(id))
+    stays = live_after == live and off_after == off
+    match step {
+      :call_off(_) => stays or (off is none and off_after == live and live_after is none)
+      :put_back(_) => stays or (live is none and live_after == off and off_after is none)
+      else => off_after == off
+    }
+  }
+}
+
+pub spec fn collide(one: Run, other: Run) -> Bool {
+  one.line_id == other.line_id and one.span.from < other.span.to and other.span.from < one.span.to
+}
+
 // A save that enters, edits or removes one run alters no other that was there.
 pub spec fn keeps_other_runs(before: Runs, after: Runs) -> Bool {
   every id: Text {

@@ -14,6 +14,7 @@ import ./promises
 
 fn effect_of(db: State, step: Step, step_id: Str, now: Minute) -> Effect {
   claim if succeeds { result.carries_out(db, step, step_id, now) }
+  claim if succeeds and step is :put_back(_) { call_offs.only_restores(result, db) }
 
   match step {
     :enter(pattern) => shifts.entering(db, step_id, pattern, now)
@@ -106,14 +107,45 @@ spec fn is_as_previewed(before: Runs, after: Runs, stakes: Stakes) -> Bool {
   }
 }
 
+// The runs that were added are just the ones that were previewed to be put back.
+spec fn adds_as_previewed(before: Runs, after: Runs, stakes: Stakes) -> Bool {
+  has_each = every it in stakes.restored {
+    after.row(it.id) is some(run)
+      and it.line_id == run.line_id
+      and it.fruit == run.fruit
+      and it.span == run.span
+  }
+
+  has_each and every id: Text {
+    after.row(id) == before.row(id) or any it in stakes.restored { it.id == id }
+  }
+}
+
+spec fn adds_no_overlap(before: Runs, after: Runs) -> Bool {
+  every id: Text {
+    every other_id: Text {
+      if id != other_id
+          and before.row(id) is none
+          and after.row(id) is some(run)
+          and after.row(other_id) is some(other) {
+        not promises.collide(run, other)
+      }
+    }
+  }
+}
+
 export mutation save(_: User, edit db: State, edit tx: Tx, step: Step, seen: Seen<Stakes>) {
   spec minute = clock.minute_of(old tx.now)
   claim if succeeds { is_as_previewed(old db.runs, db.runs, seen.value) }
   claim if succeeds { promises.is_in_bounds(old db, db.runs, step, minute) }
   claim if succeeds { promises.has_all_of(db.settled, old db.settled) }
-  claim if succeeds and step is :enter(_) | :call_off(_) {
+  claim if succeeds and step is :enter(_) | :call_off(_) | :put_back(_) {
     promises.settles_each(old db.runs, db.runs, db.settled)
   }
+
+  claim if succeeds { promises.moves_runs(step, old db, db.runs, db.called_off) }
+  claim if succeeds and step is :put_back(_) { adds_as_previewed(old db.runs, db.runs, seen.value) }
+  claim if succeeds and step is :put_back(_) { adds_no_overlap(old db.runs, db.runs) }
 
   // The step is recorded, and within its bounds, the runs are then just the ones that are due.
   claim if succeeds {
