@@ -1,5 +1,5 @@
 import calls { Seen }
-import test_tabs { css }
+import test_tabs { BrowserTab, css, role }
 import server/scenarios { TestClient, wait }
 import ./main { play }
 import ./people { developer, manager }
@@ -126,4 +126,62 @@ test "the list of ended changes has the latest 200" with scenarios {
 
 test "installing and undoing each take from 1 to 1,440 minutes" {
   expect [0, 1, 1_440, 1_441].filter_map(minutes => plans.Minutes.of(minutes)) == [1, 1_440]
+}
+
+// ## Choosing systems
+
+const systems_field = "Systems it touches"
+
+// Opens Plan a change, filled in for Upgrade, or Edit a change for it. Either has just Grading.
+fn upgrade_form(house: Packhouse, is_new: Bool) -> BrowserTab {
+  if not is_new {
+    return house.thandi.open_tab("/changes/{describe(house.thandi, [copy house.grading])}/edit")
+  }
+
+  tab = house.thandi.open_tab("/changes/new")
+  tab.type("What's changing", "Upgrade")
+  tab.type("Minutes to install", "40")
+  tab.type("Minutes to undo", "20")
+  pick(tab, "Grading")
+  tab
+}
+
+fn pick(tab: BrowserTab, name: Str) {
+  tab.type(role(:field, systems_field), name)
+  tab.click(role(:option, name))
+}
+
+fn send_form(tab: BrowserTab) { tab.click(css(".plan-form button.primary")) }
+
+fn saved_systems(person: TestClient) -> List<List<Text>> {
+  person.send(Server.changes.open()).map(change => change.systems)
+}
+
+test "a system that's typed but not picked stops the form, which keeps what was entered"
+    with scenarios, test_tabs {
+  (is_new, typed) = (each(true, false), each("Labels", "xyz"))
+  play(() => {
+    house = packhouse()
+    pack(house.pieter, house.bagging, 1, "06:00", "17:00")
+    tab = upgrade_form(house, is_new)
+    earlier = saved_systems(house.thandi)
+    tab.type(role(:field, systems_field), typed)
+    tab.press("tab")
+    send_form(tab)
+    expect tab.texts(css(".field-error"))
+      == ["What's typed here hasn't been picked. Pick a system from the list, or clear it."]
+    expect saved_systems(house.thandi) == earlier
+    fields: List<Text> = [
+      "What's changing",
+      role(:field, systems_field),
+      "Minutes to install",
+      "Minutes to undo",
+    ]
+    expect fields.map(field => tab.value(field)) == ["Upgrade", typed, "40", "20"]
+
+    pick(tab, "Labels")
+    send_form(tab)
+    expect saved_systems(house.thandi) == [["Grading", "Labels"]]
+    expect tab.texts(css(".gaps strong"))[0].starts_with("Mon 1 Mar, 17:00")
+  })
 }
