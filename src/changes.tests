@@ -185,3 +185,50 @@ test "a system that's typed but not picked stops the form, which keeps what was 
     expect tab.texts(css(".gaps strong"))[0].starts_with("Mon 1 Mar, 17:00")
   })
 }
+
+type Typing = a_name | part_of_one | no_such_name | spaces | nothing
+type Gesture = pick(is_labels: Bool) | write(Typing) | tab | escape | send
+type Gestures = List<Gesture> where 4 <= it.size <= 12
+
+table text_of(typing: Typing) -> Str {
+  :a_name       => "Labels"
+  :part_of_one  => " gra"
+  :no_such_name => "xyz"
+  :spaces       => "  "
+  :nothing      => ""
+}
+
+fn chips(tab: BrowserTab) -> List<Text> {
+  tab.texts(css(".systems-field .chip")).map(chip => chip.replace(" ×", ""))
+}
+
+// This goes by what's on the screen when the form is sent, however it came to be there.
+test "a change is saved with exactly the systems that its form showed, or isn't saved" (
+  is_new: Bool,
+  gestures: Gestures,
+) with scenarios, test_tabs {
+  set_time_limit(5m)
+  play(() => {
+    house = packhouse()
+    (tab, field) = (upgrade_form(house, is_new), role(:field, systems_field))
+    earlier = saved_systems(house.thandi)
+    for gesture in gestures + [Gesture.send] {
+      match gesture {
+        :pick(is_labels) => {
+          name = if is_labels { "Labels" } else { "Grading" }
+          if not chips(tab).has(name) { pick(tab, name) }
+        }
+        :write(typing) => tab.type(field, text_of(typing))
+        :tab => tab.press_in(field, "tab")
+        :escape => tab.press_in(field, "escape")
+        :send => {
+          (shown, is_ready) = (chips(tab), tab.value(field).is_blank())
+          send_form(tab)
+          expect saved_systems(house.thandi) == if is_ready { [shown] } else { earlier }
+          expect tab.count(css(".field-error")) == if is_ready { 0 } else { 1 }
+          if is_ready { return }
+        }
+      }
+    }
+  })
+}
