@@ -43,6 +43,7 @@ A *step* enters a shift, edits or stops one from a date, calls off packing or pu
 - A line can't be removed while a shift that hasn't ended names it.
 
 ### The record can be trusted
+- A change is saved with exactly the systems that its form showed, or isn't saved. So neither form is sent while its systems field has text that hasn't been picked, other than spaces.
 - Two changes to one system are never booked for the same time, or under way together.
 - A booking is for the systems and minutes that the change had when it was booked. They can't be edited once it has started, and nor can the minute that it started at.
 - A change that has ended stays as it ended.

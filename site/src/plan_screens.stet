@@ -10,6 +10,8 @@ import ../../src/systems { ListedSystem }
 import ./layout { Field, Shell }
 import ./parts { Heading }
 
+const unpicked = "What's typed here hasn't been picked. Pick a system from the list, or clear it."
+
 view NewChange() at "/changes/new" in Shell {
   live all_systems = await Server.systems.list()
   var draft = Draft<Plan>.blank()
@@ -72,6 +74,7 @@ view PlanFields(edit plan: Draft<Plan>, all_systems: [ListedSystem]) {
     <MultiSelect
       id="systems"
       form-part={edit @plan.system_ids}
+      form-problem={if not @typed.is_blank() { unpicked }}
       chosen={@chosen}
       options={@options.filter(option => text_search.contains(option.label, @typed))}
       no_options="No such system is listed."
