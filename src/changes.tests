@@ -232,3 +232,27 @@ test "a change is saved with exactly the systems that its form showed, or isn't 
     }
   })
 }
+
+test "a change's only system can be removed, and another has to be picked"
+    with scenarios, test_tabs {
+  (is_new, by_key) = (each(true, false), each(true, false))
+  play(() => {
+    house = packhouse()
+    tab = upgrade_form(house, is_new)
+    earlier = saved_systems(house.thandi)
+    if by_key {
+      tab.press_in(role(:field, systems_field), "backspace")
+    } else {
+      tab.click("Remove: Grading")
+    }
+
+    expect chips(tab).is_empty() and tab.count(css(".field-error")) == 0
+    send_form(tab)
+    expect tab.texts(css(".field-error")) == ["Choose from 1 to 100 systems."]
+    expect saved_systems(house.thandi) == earlier
+
+    pick(tab, "Labels")
+    send_form(tab)
+    expect saved_systems(house.thandi) == [["Labels"]]
+  })
+}
