@@ -187,7 +187,7 @@ test "a system that's typed but not picked stops the form, which keeps what was 
 }
 
 type Typing = a_name | part_of_one | no_such_name | spaces | nothing
-type Gesture = pick(is_labels: Bool) | write(Typing) | tab | escape | send
+type Gesture = toggle(is_labels: Bool) | write(Typing) | backspace | tab | escape | send
 type Gestures = List<Gesture> where 4 <= it.size <= 12
 
 table text_of(typing: Typing) -> Str {
@@ -214,15 +214,17 @@ test "a change is saved with exactly the systems that its form showed, or isn't 
     earlier = saved_systems(house.thandi)
     for gesture in gestures + [Gesture.send] {
       match gesture {
-        :pick(is_labels) => {
+        :toggle(is_labels) => {
           name = if is_labels { "Labels" } else { "Grading" }
-          if not chips(tab).has(name) { pick(tab, name) }
+          if chips(tab).has(name) { tab.click("Remove: {name}") } else { pick(tab, name) }
         }
         :write(typing) => tab.type(field, text_of(typing))
+        :backspace => tab.press_in(field, "backspace")
         :tab => tab.press_in(field, "tab")
         :escape => tab.press_in(field, "escape")
         :send => {
-          (shown, is_ready) = (chips(tab), tab.value(field).is_blank())
+          shown = chips(tab)
+          is_ready = not shown.is_empty() and tab.value(field).is_blank()
           send_form(tab)
           expect saved_systems(house.thandi) == if is_ready { [shown] } else { earlier }
           expect tab.count(css(".field-error")) == if is_ready { 0 } else { 1 }

@@ -1,4 +1,6 @@
 // The screens that describe a change and edit one.
+must only panic explicitly
+
 import editing { Draft }
 import router
 import text_search
