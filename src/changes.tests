@@ -207,7 +207,7 @@ test "a change is saved with exactly the systems that its form showed, or isn't 
   is_new: Bool,
   gestures: Gestures,
 ) with scenarios, test_tabs {
-  set_time_limit(5m)
+  set_time_limit(120s)
   play(() => {
     house = packhouse()
     (tab, field) = (upgrade_form(house, is_new), role(:field, systems_field))
@@ -256,5 +256,21 @@ test "a change's only system can be removed, and another has to be picked"
     pick(tab, "Labels")
     send_form(tab)
     expect saved_systems(house.thandi) == [["Labels"]]
+  })
+}
+
+test "a 101st system is shown, and is refused when the form is sent" with scenarios, test_tabs {
+  play(() => {
+    thandi = packhouse().thandi
+    id = describe(thandi, List.filled_by(100, i => add_system(thandi, "Scale {i}", [])))
+    tab = thandi.open_tab("/changes/{id}/edit")
+    pick(tab, "Labels")
+    send_form(tab)
+    expect chips(tab).size == 101
+    expect tab.texts(css(".field-error")) == ["Choose from 1 to 100 systems."]
+
+    tab.click("Remove: Scale 0")
+    send_form(tab)
+    expect look_up(thandi, id).systems[98..] == ["Scale 99", "Labels"]
   })
 }

@@ -68,7 +68,13 @@ view EditChange(id: Text) at "/changes/{id}/edit" in Shell {
 view PlanFields(edit plan: Draft<Plan>, all_systems: [ListedSystem]) {
   var typed = ""
   live options = all_systems.map(system => Option { value: system.id, label: system.details.name })
-  live chosen = (@plan.system_ids.value() else []).map(id => option_for(@options, id))
+  live chosen = @plan.system_ids.map(id => option_for(@options, id.text()))
+
+  // The list is filled an item at a time, since it needn't be valid until the form is sent.
+  fn choose(picked: [Option]) {
+    @plan.system_ids.clear()
+    for option in picked { @plan.system_ids.add().set(option.value) }
+  }
 
   <Field label="What's changing" value={edit @plan.title} required autofocus/>
   <div class="systems-field">
@@ -81,7 +87,7 @@ view PlanFields(edit plan: Draft<Plan>, all_systems: [ListedSystem]) {
       options={@options.filter(option => text_search.contains(option.label, @typed))}
       no_options="No such system is listed."
       on.search={@typed = value}
-      on.change={@plan.system_ids.set(value.map(option => option.value))}
+      on.change={choose(value)}
     />
   </div>
   <div class="fields">
