@@ -1,6 +1,6 @@
 import calls { Edit, Seen }
 import tasks
-import test_tabs { css }
+import test_tabs { BrowserTab, css }
 import time { Date }
 import server/scenarios { TestClient, checkpoint, kill, start, wait }
 import ../share/clock { Weekday, march_date, o_clock }
@@ -635,5 +635,63 @@ test "a call-off is previewed afresh if a run is entered before it's saved"
     expect tab.texts(css(".preview li")).has("Bagging Tue 2 Mar, 18:00–20:00 Lemons")
     tab.click("Call off runs")
     expect tab.count(css(".preview")) == 0 and planned(house.pieter).size == 18
+  })
+}
+
+// ## An editor that's left open
+
+// Returns the tab in which Pieter has changed the fruit of Days, and hasn't previewed it.
+fn valencias_form(house: Packhouse) -> BrowserTab {
+  tab = house.pieter.open_tab("/runs")
+  tab.click("Edit Navels, Mon 1 Mar to Fri 12 Mar")
+  tab.type("Fruit or order", "Valencias")
+  tab
+}
+
+// Counts the runs that pack this fruit until this time.
+fn count_until(person: TestClient, fruit: Str, ends: Str) -> Int {
+  person.send(Server.runs.list())
+    .count(run => run.details.fruit == fruit and run.details.ends == o_clock(ends))
+}
+
+const shift_changed = "This shift has changed since your form was filled in, so nothing was saved."
+
+test "an edit doesn't undo a colleague's, and can be made again from the shift as it is"
+    with scenarios, test_tabs {
+  (ends, last_day, count) = each(("21:00", 12, 18), ("17:00", 26, 40))
+  play(() => {
+    house = packhouse()
+    (pieter, id) = (house.pieter, enter_days(house))
+    tab = valencias_form(house)
+    theirs = Pattern { ..until(house, ends), last: march_date(last_day) }
+    _ = take_step(supervisor("Anna"), :update(id, theirs))
+    wait(1m)
+    tab.click("Preview")
+    expect tab.texts(css(".form-error")) == [shift_changed] and not tab.is_visible("Save shift")
+    expect count_until(pieter, "Navels", ends) == count
+
+    tab.click("Start again")
+    expect ["Fruit or order", "Ends", "Last date"].map(field => tab.value(field))
+      == ["Navels", ends, "2027-03-{last_day}"]
+    expect tab.count(css(".form-error")) == 0 and not tab.is_visible("Start again")
+    tab.type("Fruit or order", "Valencias")
+    tab.click("Preview")
+    tab.click("Save shift")
+    expect count_until(pieter, "Valencias", ends) == planned(pieter).size - 2
+    expect planned(pieter).size == max(count, 20)
+  })
+}
+
+test "an edit goes ahead if a colleague has only called off packing" with scenarios, test_tabs {
+  play(() => {
+    house = packhouse()
+    _ = enter_days(house)
+    tab = valencias_form(house)
+    _ = take_step(supervisor("Anna"), rain([house.cartons], 4))
+    wait(1m)
+    tab.click("Preview")
+    expect tab.texts(css(".counts b")) == ["0", "17", "0"]
+    tab.click("Save shift")
+    expect count_until(house.pieter, "Valencias", "17:00") == 17
   })
 }
