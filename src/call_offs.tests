@@ -34,7 +34,7 @@ fn rained_off() -> RainedOff {
   RainedOff { house, both, shift_id, at_first }
 }
 
-fn sun(line_ids: List<Text>, first: Int, days: Int = 1) -> Step {
+pub fn sun(line_ids: List<Text>, first: Int, days: Int = 1) -> Step {
   :put_back(CallOff { line_ids, first: march_date(first), days })
 }
 

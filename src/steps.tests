@@ -695,3 +695,61 @@ test "an edit goes ahead if a colleague has only called off packing" with scenar
     expect count_until(house.pieter, "Valencias", "17:00") == 17
   })
 }
+
+table Meanwhile   | alters_shift: Bool {
+  edit_later      | true
+  edit_and_revert | true
+  stop_later      | true
+  stop_today      | true
+  call_off        | false
+  put_back        | false
+  edit_a_run      | false
+  remove_a_run    | false
+  enter_another   | false
+}
+
+fn Meanwhile.happen(self, house: Packhouse, id: Str) {
+  anna = supervisor("Anna")
+  steps: List<Step> = match self {
+    :edit_later => [:update(id, Pattern { ..until(house, "21:00"), first: march_date(8) })]
+    :edit_and_revert => [:update(id, until(house, "21:00")), :update(id, days(house))]
+    :stop_later => [:stop(id, march_date(8))]
+    :stop_today => [:stop(id, march_date(1))]
+    :call_off => [rain([house.cartons], 4)]
+    :put_back => [rain([house.cartons], 4), call_offs.sun([house.cartons], 4)]
+    :enter_another => [:enter(friday_nights(house))]
+    :edit_a_run => return move_run(anna, run_on(anna, "Cartons", 3), 3, "06:00", "20:00")
+    :remove_a_run => return anna.send(Server.runs.remove(Seen.of(run_on(anna, "Cartons", 3))))
+  }
+
+  for step in steps { _ = take_step(anna, step) }
+}
+
+// Pieter presses on through every preview, on a page that may not have heard what Anna did.
+test "an edit is saved only if its shift is as it was when the form was filled in"
+    with scenarios, test_tabs {
+  meanwhile = Meanwhile.all[each(0..Meanwhile.all.size)]
+  (has_previewed, is_behind) = (each(false, true), each(false, true))
+  play(() => {
+    house = packhouse()
+    (pieter, id) = (house.pieter, enter_days(house))
+    tab = valencias_form(house)
+    if has_previewed { tab.click("Preview") }
+    if is_behind { tab.set_network(:hold_streams) }
+    meanwhile.happen(house, id)
+    theirs = (pieter.send(Server.runs.list()), deeds(pieter))
+    wait(3s)
+    for button in ["Preview", "Save shift", "Save shift"] {
+      if tab.is_visible(button) { tab.click(button) }
+      wait(1s)
+    }
+
+    if meanwhile.alters_shift {
+      expect (pieter.send(Server.runs.list()), deeds(pieter)) == theirs
+      expect tab.texts(css(".form-error")) == [shift_changed]
+      expect tab.is_visible("Start again") == (meanwhile is not :stop_today)
+    } else {
+      expect count_until(pieter, "Valencias", "17:00") >= 17 and tab.count(css("dialog")) == 0
+    }
+  })
+}
