@@ -36,6 +36,7 @@ Nobody gets in without the manager's invitation. Everyone who is signed in sees 
 A *step* enters a shift, edits or stops one from a date, calls off packing or puts it back. A run's date is the one on which it begins.
 - A shift's day on a line is *settled* once its run has begun, been called off, or been edited or removed alone. It stays settled, even if its line or weekday is dropped and added again, or its run is put back.
 - Editing or stopping a shift touches only its own runs from the chosen date, and never alters a settled day or gives it another run.
+- An edit to a shift never overrides one that was saved after its form was filled in. If the shift has been edited or stopped since then, nothing is saved. Calling off, putting back, and editing or removing a run alone don't count.
 - Calling off removes only runs that were previewed, and never one that has begun.
 - Putting back only adds runs that were called off and previewed, and alters or removes no run.
 - A step saves nothing if the runs that it would alter, remove or put back aren't as previewed, or if a run would overlap another on its line.
@@ -66,7 +67,7 @@ A *step* enters a shift, edits or stops one from a date, calls off packing or pu
 - Putting back is for chosen lines and 1 to 14 dates in a row too, whichever call-offs their runs went in. Each comes back with its line, what's packed, its times and its shift, even if that shift has since been edited or stopped. One that would be over is left out, and one that would have begun comes back whole. If there's none, it's refused.
 - A run comes back once, unless it's called off again. One that was removed in any other way doesn't come back, and nor does one that was called off before putting back existed, or whose line has been removed.
 - A preview counts the runs to be added, altered and removed, and names the changes that the added and altered ones land on. It lists each run that's called off or put back. Of the runs on its dates that an edit, a stop or a call-off leaves, it lists those that are packing now, were edited alone or were put back, unless they're over.
-- A step is also previewed afresh if someone else has edited or stopped its shift meanwhile.
+- If someone else edits or stops a shift, an editor that's open shows the shift as it is now, and can start again from that unless it has ended. What was typed isn't carried over. A stop that has been previewed is previewed afresh.
 - A step that's refused over an overlap names the earliest run in its way, and that run's line. If runs to put back overlap each other, it names the earliest two instead.
 - A step's flags and emails go by the runs before and after the whole of it. It has one entry in the history, besides any for flags, with its lines, dates and number of runs, and an edit's old and new details.
 - The calendar gives a quiet stretch's whole length on each day that it crosses, even if it runs on outside the week. One that has begun counts from now, and one that no run follows is "Open-ended". A block's full times show on hover, on keyboard focus and on a tap.

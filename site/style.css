@@ -69,6 +69,8 @@
 .pattern { display: grid; gap: .2rem }
 .pattern + .pattern { padding-top: .6rem; border-top: 1px solid var(--border) }
 .pattern h3, .pattern p { margin: 0; overflow-wrap: anywhere }
+.outdated { display: grid; gap: .6rem }
+.outdated > p { margin: 0 }
 .source { margin-inline-start: .4rem }
 .choices { display: flex; flex-flow: row wrap; gap: .35rem 1rem }
 .counts { display: grid; grid-template-columns: repeat(3, 1fr); gap: .5rem; text-align: center }

@@ -4,7 +4,7 @@ import time { Date }
 import ../share/spans { Minute }
 import ./flags { is_flagged }
 import ./schedule { is_clear_from, share_a_system }
-import ./state { CallOff, Change, Changes, Run, Runs, SettledDays, State, Step }
+import ./state { CallOff, Change, Changes, Run, Runs, SettledDays, Shifts, State, Step }
 
 // No two changes to one system are booked for the same minute, or under way together.
 pub spec fn are_apart(changes: Changes) -> Bool {
@@ -83,6 +83,15 @@ pub spec fn keeps_runs_protected(before: State, after: State, now: Minute) -> Bo
             and system.name == was.name
         }
       }
+    }
+  }
+}
+
+// A shift that's altered gets a higher revision, so no form that was filled in earlier matches it.
+pub spec fn outdates_forms(before: Shifts, after: Shifts) -> Bool {
+  every id: Text {
+    if before.row(id) is some(was) {
+      after.row(id) is some(shift) and (shift == was or shift.revision > was.revision)
     }
   }
 }

@@ -36,7 +36,7 @@ export mutation load(_: User, edit db: State, edit tx: Tx) -> RunDetails {
   for (id, name) in lines { db.lines.put(id, Line { name }) }
   for (id, system) in systems { db.systems.put(id, system) }
   pattern = valencias(today)
-  db.shifts.put(orange_shift, Shift { first: pattern.first, patterns: [pattern] })
+  db.shifts.insert(orange_shift, Shift { first: pattern.first, patterns: [pattern] })
   for run in shifts.runs_of(orange_shift, pattern) + single_runs(today) {
     invariant every id: Text {
       if (old db.runs).row(id) is some(other) { db.runs.row(id) == other }

@@ -12,12 +12,13 @@ import ./state { Pattern, Run, Runs, SettledDays, Shift, Shifts, State }
 const days_ahead = 365
 
 pub data ListedPattern { lines: List<Text>, pattern: Pattern }
-pub data ListedShift { key id: Text, patterns: List<ListedPattern> }
+pub data ListedShift { key id: Text, revision: Int, patterns: List<ListedPattern> }
 
 // Gives the shifts that haven't ended, in the order that they were entered.
 export query list(_: User, now: Now, db: State) -> List<ListedShift> {
   current(db.shifts, clock.minute_of(now)).map(((id, shift)) => ListedShift {
     id,
+    revision: shift.revision,
     patterns: shift.patterns.map(pattern => ListedPattern {
       lines: db.line_names(pattern.line_ids),
       pattern,

@@ -398,6 +398,7 @@ pub State is saved_state.Stored {
       proved require promises.takes_a_step(before, after)
         or promises.keeps_other_runs(before.runs, runs)
       proved require promises.keeps_steps_in_bounds(before, after, now)
+      proved require promises.outdates_forms(before.shifts, all_shifts)
       proved require promises.keeps_days_settled(before, after)
       proved require promises.keeps_called_off_runs(before, after)
       proved require role is :manager or promises.keeps_runs_protected(before, after, now)

@@ -64,9 +64,30 @@ pub data Preview {
   left_put_back: List<Packing>,
 }
 
-// This is refused for the same reasons that saving the step would be.
-export query preview(user: User, now: Now, db: State, step: Step) -> Preview {
+// Refuses an edit if its shift is no longer at `revision`.
+fn check_revision(db: State, step: Step, revision: Int?) {
+  if step is :update(id, _) and revision is not none and db.shifts.get(id)?.revision != revision {
+    fail calls.invalid(
+      "This shift has changed since your form was filled in, so nothing was saved."
+    ).with_code("changed_elsewhere")
+  }
+}
+
+// This is refused for the same reasons that saving the step would be. For an edit, `revision` is
+// the shift's when its form was filled in. The stakes carry that on to the save.
+export query preview(
+  user: User,
+  now: Now,
+  db: State,
+  step: Step,
+  revision: Int? = none,
+) -> Preview {
+  claim if succeeds and step is :update(_, _) and revision is not none {
+    result.stakes.revision == revision
+  }
+
   access.permit_rank(user.role, :plan_runs)
+  check_revision(db, step, revision)
   minute = clock.minute_of(now)
   effect = effect_of(db, step, "", minute)
   Preview {
@@ -137,6 +158,10 @@ spec fn adds_no_overlap(before: Runs, after: Runs) -> Bool {
 export mutation save(_: User, edit db: State, edit tx: Tx, step: Step, seen: Seen<Stakes>) {
   spec minute = clock.minute_of(old tx.now)
   claim if succeeds { is_as_previewed(old db.runs, db.runs, seen.value) }
+  claim if succeeds and step is :update(id, _) | :stop(id, _) {
+    (old db.shifts).row(id) is some(shift) and seen.value.revision == shift.revision
+  }
+
   claim if succeeds { promises.is_in_bounds(old db, db.runs, step, minute) }
   claim if succeeds { promises.has_all_of(db.settled, old db.settled) }
   claim if succeeds and step is :enter(_) | :call_off(_) | :put_back(_) {
@@ -157,6 +182,7 @@ export mutation save(_: User, edit db: State, edit tx: Tx, step: Step, seen: See
   }
 
   access.permit(tx, :plan_runs)
+  check_revision(db, step, seen.value.revision)
   (step_id, now) = (tx.new_id(), clock.minute_of(tx.now))
   effect = effect_of(db, step, step_id, now)
   seen.check_unchanged(

@@ -691,7 +691,9 @@ test "an edit goes ahead if a colleague has only called off packing" with scenar
     wait(1m)
     tab.click("Preview")
     expect tab.texts(css(".counts b")) == ["0", "17", "0"]
-    tab.click("Save shift")
+
+    // Nor is his own save taken for a colleague's.
+    always(() => not tab.is_visible("Start again"), () => tab.click("Save shift"))
     expect count_until(house.pieter, "Valencias", "17:00") == 17
   })
 }
@@ -735,10 +737,10 @@ test "an edit is saved only if its shift is as it was when the form was filled i
     (pieter, id) = (house.pieter, enter_days(house))
     tab = valencias_form(house)
     if has_previewed { tab.click("Preview") }
-    if is_behind { tab.set_network(:hold_streams) }
+    wait(1s)
     meanwhile.happen(house, id)
     theirs = (pieter.send(Server.runs.list()), deeds(pieter))
-    wait(3s)
+    if not is_behind { wait(3s) }
     for button in ["Preview", "Save shift", "Save shift"] {
       if tab.is_visible(button) { tab.click(button) }
       wait(1s)

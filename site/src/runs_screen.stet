@@ -13,7 +13,7 @@ import ../../src/shifts
 import ./layout { Shell }
 import ./parts { Heading, RowTools }
 import ./run_forms { AddRunButton, RunEditor }
-import ./shift_cards { ShiftCard }
+import ./shift_cards { ShiftCards }
 import ./step_forms { NewShift, Weather, WeatherStep }
 
 // What the table sorts and searches by.
@@ -73,15 +73,8 @@ view RunsScreen() at "/runs" in Shell {
   if @all_lines.is_empty() {
     <p class="alert">"The software team has to list the packing lines first."</p>
   }
-  if not @all_shifts.is_empty() {
-    <h2>"Shifts"</h2>
-    <div class="cards">
-      for shift in @all_shifts {
-        <ShiftCard shift={shift} all_lines={@all_lines} now={@now} may_edit={@may_edit}/>
-      }
-    </div>
-    <h2>"Runs"</h2>
-  }
+  <ShiftCards all_shifts={@all_shifts} all_lines={@all_lines} now={@now} may_edit={@may_edit}/>
+  if not @all_shifts.is_empty() { <h2>"Runs"</h2> }
   <DataTable table={@table} label="Packing runs" empty="No runs are planned.">
     view cell(row, field) {
       run = @by_id.get(row.id) else return

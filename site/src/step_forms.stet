@@ -5,7 +5,7 @@ import widgets/dialog { Dialog }
 import ../../share/clock { Weekday }
 import ../../share/spans { Minute }
 import ../../src/lines { ListedLine }
-import ../../src/state { CallOff, Pattern }
+import ../../src/state { CallOff, Pattern, Step }
 import ./layout { Field }
 import ./step_preview { Previewed, StepPreview }
 
@@ -18,7 +18,7 @@ pub view NewShift(all_lines: [ListedLine], now: Minute, on.close) {
     pattern.first.set(clock.date_of(now))
   })
 
-  fn preview(pattern: Pattern) { @previewed = await step_preview.fetch(:enter(pattern)) }
+  fn preview(pattern: Pattern) { @previewed = await step_preview.fetch(:enter(pattern), none) }
 
   <Dialog aria-label="Add a shift" on.close={on.close()}>
     <h2>"Add a shift"</h2>
@@ -35,17 +35,27 @@ pub view NewShift(all_lines: [ListedLine], now: Minute, on.close) {
   </Dialog>
 }
 
-pub view ShiftEditor(id: Text, start: Pattern, all_lines: [ListedLine], on.close) {
-  var previewed: Previewed? = none
-  var draft = Draft<Pattern>.blank().preset((edit pattern) => pattern.set(start))
+// What a shift's editor starts with, and the revision of the shift that it was taken from.
+pub data FilledForm { id: Text, revision: Int, pattern: Pattern }
 
-  fn preview(pattern: Pattern) { @previewed = await step_preview.fetch(:update(id, pattern)) }
+// `children` is drawn beside the buttons of the form or of its preview, whichever is showing.
+pub view ShiftEditor(start: FilledForm, all_lines: [ListedLine], children: view(), on.close) {
+  var previewed: Previewed? = none
+  var draft = Draft<Pattern>.blank().preset((edit pattern) => pattern.set(start.pattern))
+
+  fn preview(pattern: Pattern) {
+    @previewed = await step_preview.fetch(:update(start.id, pattern), start.revision) catch e {
+      Server.refresh()  // The shift may have changed without this page having heard.
+      fail e
+    }
+  }
 
   <Dialog aria-label="Edit a shift" on.close={on.close()}>
     <h2>"Edit a shift"</h2>
+    if @previewed is not none { children() }
     <form
       edits={edit @draft}
-      key={id}
+      key={start.id}
       hidden={@previewed is not none}
       on.submit={await preview(form)}
     >
@@ -53,6 +63,7 @@ pub view ShiftEditor(id: Text, start: Pattern, all_lines: [ListedLine], on.close
       <p class="muted">
         "From then on, its runs follow this form, whatever earlier edits said. A run that has begun, been called off, or been edited or removed alone stays as it is."
       </p>
+      if @previewed is none { children() }
       <Buttons on.cancel={on.close()}/>
     </form>
     <StepPreview previewed={edit @previewed} action="Save shift" on.saved={on.close()}/>
@@ -62,7 +73,7 @@ pub view ShiftEditor(id: Text, start: Pattern, all_lines: [ListedLine], on.close
 pub view ShiftStopper(id: Text, subject: Str, today: Date, on.close) {
   var previewed: Previewed? = none
 
-  fn preview(from: Date) { @previewed = await step_preview.fetch(:stop(id, from)) }
+  fn preview(from: Date) { @previewed = await step_preview.fetch(:stop(id, from), none) }
 
   <Dialog aria-label="Stop a shift" on.close={on.close()}>
     <h2>"Stop {subject}"</h2>
@@ -89,8 +100,8 @@ pub view WeatherStep(weather: Weather, all_lines: [ListedLine], now: Minute, on.
   })
 
   fn preview(chosen: CallOff) {
-    @previewed =
-      await step_preview.fetch(if weather is :rain { :call_off(chosen) } else { :put_back(chosen) })
+    step: Step = if weather is :rain { :call_off(chosen) } else { :put_back(chosen) }
+    @previewed = await step_preview.fetch(step, none)
   }
 
   <Dialog aria-label={weather.title} on.close={on.close()}>

@@ -7,10 +7,11 @@ import ../../src/steps { Preview }
 import ./run_forms { LandingNotice }
 
 // This is kept as it was fetched, so that what's saved is what its reader saw.
-pub data Previewed { step: Step, preview: Preview, is_fresh: Bool = false }
+pub data Previewed { step: Step, revision: Int?, preview: Preview, is_fresh: Bool = false }
 
-pub fn fetch(step: Step) -> Previewed {
-  Previewed { step, preview: await Server.steps.preview(step) }
+// `revision` is that of the shift that the step's form was filled in from, if it was.
+pub fn fetch(step: Step, revision: Int?) -> Previewed {
+  Previewed { step, revision, preview: await Server.steps.preview(step, revision) }
 }
 
 // `previewed` is none while the step's form is being filled in.
@@ -19,7 +20,7 @@ pub view StepPreview(edit previewed: Previewed?, action: Str, on.saved) {
     // allow(unchecked-edit): No refresh reaches a preview, since it's fetched once.
     await Server.steps.save(shown.step, Seen.of(shown.preview.stakes)) catch e {
       if e.code != "changed_elsewhere" { fail e }
-      @previewed = Previewed { ..await fetch(shown.step), is_fresh: true }
+      @previewed = Previewed { ..await fetch(shown.step, shown.revision), is_fresh: true }
       return
     }
 
