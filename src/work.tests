@@ -275,3 +275,44 @@ test "the last moment to begin undoing is shown in time, even if undoing takes a
       == ["11:30", "In 30 min", "11:40", "In 40 min", "11:40", "In 24 h 40 min"]
   })
 }
+
+// ## Counting down without the server
+
+// Upgrade was started at 12:00, which is now, and Cartons packs from 13:00.
+fn installing_before_a_run() -> (Packhouse, Text) {
+  (house, id) = booked_for_noon()
+  pack(house.pieter, house.cartons, 1, "13:00", "17:00")
+  wait(1h)
+  begin(house.thandi, id)
+  (house, id)
+}
+
+const out_of_touch = "This page has lost touch with the server, so the runs may have changed."
+
+test "the countdowns keep going when the network drops, with a warning until it's back"
+    with scenarios, test_tabs {
+  set_time_limit(120s)
+  play(() => {
+    (house, id) = installing_before_a_run()
+    tab = house.thandi.open_tab("/changes/{id}")
+    wait(5m + 5s)
+    expect not tab.is_visible(out_of_touch)
+    tab.set_network(:offline)
+    wait(25m)
+    expect tab.texts(css(".stats dd"))
+      == ["12:40", "In 10 min", "12:40", "In 10 min", "13:00", "In 30 min"]
+    expect tab.is_visible(out_of_touch) and tab.count(css(".out-of-touch button")) == 0
+
+    tab.click("Dismiss")
+    wait(20m)
+    expect tab.texts(css(".stats dd"))
+      == ["12:40", "10 min ago", "12:40", "10 min ago", "13:00", "In 10 min"]
+    expect tab.is_visible(out_of_touch)
+
+    pack(house.pieter, house.cartons, 1, "12:55", "13:00")
+    tab.set_network(:ok)
+    wait(5s)
+    expect not tab.is_visible(out_of_touch)
+    expect tab.texts(css(".stats dd"))[2..] == ["12:35", "15 min ago", "12:55", "In 5 min"]
+  })
+}
