@@ -1,6 +1,6 @@
 import calls { Edit, ExportCall }
 import tasks
-import test_tabs { css }
+import test_tabs { BrowserTab, css }
 import server/scenarios { TestClient, kill, wait }
 import ../share/clock { march }
 import ../share/plans { Plan }
@@ -10,6 +10,7 @@ import ./main { play }
 import ./people { developer, manager, viewer }
 import ./runs { lemons, pack }
 import ./systems { Packhouse, packhouse }
+import ./calendar
 
 pub fn begin(person: TestClient, id: Str) { person.send(Server.work.start(seen_now(person, id))) }
 
@@ -278,11 +279,13 @@ test "the last moment to begin undoing is shown in time, even if undoing takes a
 
 // ## Counting down without the server
 
-// Upgrade was started at 12:00, which is now, and Cartons packs from 13:00.
-fn installing_before_a_run() -> (Packhouse, Text) {
+// Upgrade was started at 12:00, which is now, and Cartons packs from 13:00. Each device's clock is
+// `fast` ahead of the server's.
+fn installing_before_a_run(fast: Duration = 0s) -> (Packhouse, Text) {
   (house, id) = booked_for_noon()
   pack(house.pieter, house.cartons, 1, "13:00", "17:00")
-  wait(1h)
+  wait(1h + fast, jumps: 1)
+  scenarios.move_clock(-fast)
   begin(house.thandi, id)
   (house, id)
 }
@@ -314,5 +317,63 @@ test "the countdowns keep going when the network drops, with a warning until it'
     wait(5s)
     expect not tab.is_visible(out_of_touch)
     expect tab.texts(css(".stats dd"))[2..] == ["12:35", "15 min ago", "12:55", "In 5 min"]
+  })
+}
+
+// Reads each countdown back as the minute that it takes the time to be.
+fn minutes_shown(tab: BrowserTab) -> List<Minute> {
+  tab.texts(css(".stats dd")).chunks(2).map(pair => {
+    minutes = pair[1].words().list().filter_map(word => word.to_int()).first() else 0
+    march(1, pair[0]) + if pair[1].ends_with("ago") { minutes } else { -minutes }
+  })
+}
+
+type MinutesFast = Int where -60 <= it <= 600
+type Seconds = Int where 5 <= it <= 200
+type Mishap = drops | returns | is_hidden | goes_away_and_back
+type Mishaps = List<(Mishap, Seconds)> where 3 <= it.size <= 6
+
+test "every countdown is right to within a minute, and says when the page is out of touch" (
+  fast: MinutesFast,
+  opened_after: Seconds,
+  mishaps: Mishaps,
+) with scenarios, test_tabs {
+  set_time_limit(120s)
+  play(() => {
+    (house, id) = installing_before_a_run(fast: 1m * fast)
+    wait(1m + 1s * opened_after)
+    tab = house.thandi.open_tab("/changes")
+    tab.click("Upgrade")
+    expect tab.address() == "/changes/{id}"
+    var offline_for: Int? = none
+    for (mishap, seconds) in mishaps {
+      match mishap {
+        :drops | :returns => {
+          tab.set_network(if mishap is :drops { :offline } else { :ok })
+          offline_for = if mishap is :drops { offline_for else 0 } else { none }
+          wait(1s * seconds)
+        }
+        :is_hidden => {
+          tab.hide()
+          wait(1s * seconds)
+          tab.show()
+        }
+        :goes_away_and_back => {
+          tab.back()
+          wait(1s * seconds)
+          tab.forward()
+        }
+      }
+
+      wait(1s)
+      offline_for = offline_for.map(it => it + seconds + 1)
+
+      // After five minutes, Back and Forward need the server.
+      if tab.count(css(".stats")) == 0 and offline_for is not none { return }
+      now = house.pieter.send(Server.calendar.this_minute())
+      expect minutes_shown(tab).map(minute => (minute - now).abs() <= 1) == [true, true, true]
+      if offline_for is none { expect not tab.is_visible(out_of_touch) }
+      if (offline_for else 0) >= 120 { expect tab.is_visible(out_of_touch) }
+    }
   })
 }
