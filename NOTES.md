@@ -1,8 +1,7 @@
 # Notes
 
 ## Open questions
-- **Should a run that's put back follow its shift's later edits?** Today it doesn't. It's marked as the shift's, but its day was settled by the call-off, and a settled day stays settled. So editing or stopping the shift leaves it, and lists it in the preview.
-- **Should the rest come back when a run to put back would overlap another?** Today nothing is saved, as for any step, so that no run is left out unnoticed. A run that was entered since can be moved or removed first. But if that one was called off too, the two overlap each other, and their line's runs for that date have to be entered by hand. Bringing back just the one that was called off last would avoid that.
+- **What should a countdown do if the device's clock jumps ahead while it's offline?** A page can't tell a clock that's been set forward from a device that has slept. Today a jump counts as sleep if the page was hidden, as on a locked phone, so setting the clock forward then shows less time than there is. If the page was showing, the jump isn't counted, and the screen says how much less time there is if the device slept. Either is put right once the server is back.
 
 ## Rules that always hold
 
@@ -31,6 +30,7 @@ Nobody gets in without the manager's invitation. Everyone who is signed in sees 
 - No edit to a change, a line or a system clears a flag. A flagged change's systems and minutes can't be edited until it has been moved or its booking given up. A line can't be taken off a system while one of its runs overlaps a change to that system, and a system can't be removed while an open change touches it.
 - A flagged change can't be marked started.
 - A change can't be marked started unless there's time, from that minute, to install it and undo it before the next such run.
+- A countdown to a time is always right to within a minute, with or without the server, and whatever the device's clock says. The open question above has the one exception.
 
 ### Shifts and call-offs
 A *step* enters a shift, edits or stops one from a date, calls off packing or puts it back. A run's date is the one on which it begins.
@@ -65,6 +65,7 @@ A *step* enters a shift, edits or stops one from a date, calls off packing or pu
 - Saving a shift's run as it was doesn't settle its day. Stopping a shift settles none, so an edit can bring those runs back.
 - A call-off is for chosen lines and 1 to 14 dates in a row. It removes each of their runs that hasn't begun, whether it's a shift's, was edited alone or is a single one. If there's none, it's refused. A day that had no run to call off isn't settled.
 - Putting back is for chosen lines and 1 to 14 dates in a row too, whichever call-offs their runs went in. Each comes back with its line, what's packed, its times and its shift, even if that shift has since been edited or stopped. One that would be over is left out, and one that would have begun comes back whole. If there's none, it's refused.
+- A run that's put back doesn't follow its shift's later edits, since its day stays settled. Nothing is put back if one run would overlap another, even one that's to be put back too.
 - A run comes back once, unless it's called off again. One that was removed in any other way doesn't come back, and nor does one that was called off before putting back existed, or whose line has been removed.
 - A preview counts the runs to be added, altered and removed, and names the changes that the added and altered ones land on. It lists each run that's called off or put back. Of the runs on its dates that an edit, a stop or a call-off leaves, it lists those that are packing now, were edited alone or were put back, unless they're over.
 - If someone else edits or stops a shift, an editor that's open shows the shift as it is now, and can start again from that unless it has ended. What was typed isn't carried over. A stop that has been previewed is previewed afresh.
@@ -78,6 +79,7 @@ A *step* enters a shift, edits or stops one from a date, calls off packing or pu
 - A change can be started from 15 minutes before its booking until the booking ends. After that it's missed, and needs another gap.
 - A change that's running late keeps its systems until it's marked installed or undone. It's flagged as soon as undoing it would reach a run. A booking that it reaches isn't flagged, and can't be started until its systems are free.
 - While a change is being installed, its screen shows the next run from a day before undoing would have to begin.
+- Within two minutes of losing touch with the server, and until it's back, the countdowns have a warning that the runs may have changed. It can't be dismissed.
 - A change that's being undone holds its systems for all of its minutes for undoing, from when that began. One that's under way always holds the current minute, even if the server's clock is set back.
 - A change is looked after by whoever described it, and then by whoever starts it. They get an email when someone's edit flags it, and while it's under way, whenever more packing lands on it. The email has every run in its way, soonest first.
 - Each time that the clock alone flags a change that's under way, its developer and every supervisor are mailed within a minute, and the history gets one entry, by "The clock". The email says that it's running late, who is working on it, and the runs in its way. A restart doesn't repeat it, and if the server was down at that minute, it's done on starting. A change that's flagged already isn't reported as late, and nor is one that's flagged by setting the clock back.

@@ -11,6 +11,9 @@ import ./state { Run, Runs, State }
 // The page goes by the server's clock, since that's the one that decides.
 export query this_minute(_: User, now: Now) -> Minute { clock.minute_of(now) }
 
+// A countdown needs the seconds too, to carry on from them without the server.
+export query this_moment(_: User, now: Now) -> Moment { now }
+
 pub data Lane { line: Text, runs: List<Packing> }
 
 // A stretch that's still to come, when none of the lanes has a run. It's given whole, even if it

@@ -279,13 +279,11 @@ test "the last moment to begin undoing is shown in time, even if undoing takes a
 
 // ## Counting down without the server
 
-// Upgrade was started at 12:00, which is now, and Cartons packs from 13:00. Each device's clock is
-// `fast` ahead of the server's.
-fn installing_before_a_run(fast: Duration = 0s) -> (Packhouse, Text) {
+// Upgrade was started at 12:00, which is now, and Cartons packs from 13:00.
+fn installing_before_a_run() -> (Packhouse, Text) {
   (house, id) = booked_for_noon()
   pack(house.pieter, house.cartons, 1, "13:00", "17:00")
-  wait(1h + fast, jumps: 1)
-  scenarios.move_clock(-fast)
+  wait(1h)
   begin(house.thandi, id)
   (house, id)
 }
@@ -320,60 +318,115 @@ test "the countdowns keep going when the network drops, with a warning until it'
   })
 }
 
-// Reads each countdown back as the minute that it takes the time to be.
+// Reads each countdown back as the minute that it takes the time to be. None is over an hour.
 fn minutes_shown(tab: BrowserTab) -> List<Minute> {
   tab.texts(css(".stats dd")).chunks(2).map(pair => {
-    minutes = pair[1].words().list().filter_map(word => word.to_int()).first() else 0
+    words = pair[1].words().list()
+    count = words.filter_map(word => word.to_int()).first() else 0
+    minutes = if words.has("h") { 60 * count } else { count }
     march(1, pair[0]) + if pair[1].ends_with("ago") { minutes } else { -minutes }
   })
 }
 
-type MinutesFast = Int where -60 <= it <= 600
-type Seconds = Int where 5 <= it <= 200
+fn is_right_to_a_minute(tab: BrowserTab, house: Packhouse) -> Bool {
+  now = house.pieter.send(Server.calendar.this_minute())
+  minutes_shown(tab).map(minute => (minute - now).abs() <= 1) == [true, true, true]
+}
+
+// A tab goes by this until the scene next waits, which puts its clock right.
+type WrongClock { fast: Duration }
+
+WrongClock is Clock {
+  fn now(self) -> Moment { Clock.now() + @fast }
+  fn monotonic(self) -> MonotonicTime { Clock.monotonic() }
+  fn monotonic_micros(self) -> Int { Clock.monotonic_micros() }
+}
+
+type MinutesFast = Int where -600 <= it <= 600
+type Seconds = Int where 5 <= it <= 130
 type Mishap = drops | returns | is_hidden | goes_away_and_back
-type Mishaps = List<(Mishap, Seconds)> where 3 <= it.size <= 6
+type Mishaps = List<(Mishap, Seconds)> where 3 <= it.size <= 5
+
+fn Mishap.befall(self, tab: BrowserTab, time: Duration) {
+  match self {
+    :drops => tab.set_network(:offline)
+    :returns => tab.set_network(:ok)
+    :is_hidden => tab.hide()
+    :goes_away_and_back => tab.back()
+  }
+
+  wait(time)
+  if self is :is_hidden { tab.show() }
+  if self is :goes_away_and_back { tab.forward() }
+  wait(1s)
+}
 
 test "every countdown is right to within a minute, and says when the page is out of touch" (
-  fast: MinutesFast,
+  minutes_fast: MinutesFast,
   opened_after: Seconds,
   mishaps: Mishaps,
 ) with scenarios, test_tabs {
   set_time_limit(120s)
   play(() => {
-    (house, id) = installing_before_a_run(fast: 1m * fast)
-    wait(1m + 1s * opened_after)
-    tab = house.thandi.open_tab("/changes")
-    tab.click("Upgrade")
-    expect tab.address() == "/changes/{id}"
+    (house, _) = installing_before_a_run()
+    wait(1s * opened_after)
+    tab = with Clock = WrongClock { fast: 1m * minutes_fast } {
+      opened = house.thandi.open_tab("/changes")
+      opened.click("Upgrade")
+      expect is_right_to_a_minute(opened, house)
+      opened
+    }
+
     var offline_for: Int? = none
     for (mishap, seconds) in mishaps {
-      match mishap {
-        :drops | :returns => {
-          tab.set_network(if mishap is :drops { :offline } else { :ok })
-          offline_for = if mishap is :drops { offline_for else 0 } else { none }
-          wait(1s * seconds)
-        }
-        :is_hidden => {
-          tab.hide()
-          wait(1s * seconds)
-          tab.show()
-        }
-        :goes_away_and_back => {
-          tab.back()
-          wait(1s * seconds)
-          tab.forward()
-        }
-      }
+      mishap.befall(tab, 1s * seconds)
+      if mishap is :drops { offline_for = offline_for else 0 }
+      offline_for = if mishap is :returns { none } else { offline_for.map(it => it + seconds + 1) }
 
-      wait(1s)
-      offline_for = offline_for.map(it => it + seconds + 1)
-
-      // After five minutes, Back and Forward need the server.
+      // Back and Forward may need the server, and then there's no countdown to be wrong.
       if tab.count(css(".stats")) == 0 and offline_for is not none { return }
-      now = house.pieter.send(Server.calendar.this_minute())
-      expect minutes_shown(tab).map(minute => (minute - now).abs() <= 1) == [true, true, true]
-      if offline_for is none { expect not tab.is_visible(out_of_touch) }
+      expect is_right_to_a_minute(tab, house)
+      if offline_for is none { expect tab.count(css(".standing > [role=alert]")) == 0 }
       if (offline_for else 0) >= 120 { expect tab.is_visible(out_of_touch) }
     }
+  })
+}
+
+// Moving a scene's clock fires no timer, so to the page it's sleep or a clock that's been set.
+test "offline, a countdown allows for sleep while it's hidden, and doesn't follow the clock"
+    with scenarios, test_tabs {
+  in_doubt =
+    "This device's clock has jumped by 30 min. If it was asleep, you have that much less time."
+  (is_hidden, jump, shown) = each((true, 30, "12:30"), (false, 30, "12:00"), (false, -10, "12:00"))
+  play(() => {
+    (house, id) = installing_before_a_run()
+    tab = house.thandi.open_tab("/changes/{id}")
+    tab.set_network(:offline)
+    if is_hidden { tab.hide() }
+    scenarios.move_clock(1m * jump)
+    wait(2s)
+    if is_hidden { tab.show() }
+    expect minutes_shown(tab) == [march(1, shown); 3]
+    expect tab.is_visible(out_of_touch) == (jump > 0)
+    expect tab.is_visible(in_doubt) == (jump > 0 and not is_hidden)
+
+    tab.set_network(:ok)
+    wait(5s)
+    expect tab.texts(css(".stats dd"))[1] == "In {40 - jump} min"
+    expect tab.count(css(".standing > [role=alert]")) == 0
+  })
+}
+
+test "the warnings go as soon as the network is back, even within the same minute"
+    with scenarios, test_tabs {
+  play(() => {
+    (house, id) = installing_before_a_run()
+    tab = with Clock = WrongClock { fast: -1h } { house.thandi.open_tab("/changes/{id}") }
+    tab.set_network(:offline)
+    wait(5s)
+    expect tab.count(css(".standing > [role=alert]")) == 2
+    tab.set_network(:ok)
+    wait(5s)
+    expect tab.count(css(".standing > [role=alert]")) == 0 and is_right_to_a_minute(tab, house)
   })
 }

@@ -9,6 +9,7 @@ import ../../src/changes { ListedChange, SeenChange }
 import ../../src/runs { Packing }
 import ../../src/work { Outlook }
 import ./parts { StatusBadge, tone }
+import ./server_clock
 
 pub view StatusPanel(change: ListedChange, outlook: Outlook, now: Minute, may_work: Bool) {
   <div class="card stack standing is-{tone(change)}">
@@ -48,19 +49,31 @@ pub view StatusPanel(change: ListedChange, outlook: Outlook, now: Minute, may_wo
 }
 
 view Deadlines(change: ListedChange, start: Minute, next_run: Packing?, now: Minute) {
+  live time = server_clock.running_from(now)
+
   <dl class="stats">
     <div>
       <dt>"Installed by"</dt>
-      <Deadline due={start + change.plan.install_minutes} now={now}/>
+      <Deadline due={start + change.plan.install_minutes} now={@time.minute}/>
     </div>
     if next_run is some(run) {
       <div>
         <dt>"Last moment to begin undoing"</dt>
-        <Deadline due={run.span.from - change.plan.undo_minutes} now={now}/>
+        <Deadline due={run.span.from - change.plan.undo_minutes} now={@time.minute}/>
       </div>
-      <div><dt>"{run.line} starts"</dt><Deadline due={run.span.from} now={now}/></div>
+      <div><dt>"{run.line} starts"</dt><Deadline due={run.span.from} now={@time.minute}/></div>
     }
   </dl>
+  if @time.is_out_of_touch {
+    <p class="alert warning out-of-touch" role="alert">
+      "This page has lost touch with the server, so the runs may have changed."
+    </p>
+  }
+  if @time.minutes_in_doubt > 0 {
+    <p class="alert danger" role="alert">
+      "This device's clock has jumped by {length_text(@time.minutes_in_doubt)}. If it was asleep, you have that much less time."
+    </p>
+  }
 }
 
 view Deadline(due: Minute, now: Minute) {
