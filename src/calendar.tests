@@ -1,4 +1,4 @@
-import test_tabs { BrowserTab, css }
+import test_tabs { BrowserTab, css, role }
 import server/scenarios { wait }
 import ../share/clock { march }
 import ./bookings { book_at }
@@ -119,5 +119,26 @@ test "a change comes to the top while it's under way or flagged, and not once it
     wait(3s)
     expect tab.count(css(".attention a")) == 0
       and tab.texts(css(".caption")) == ["Upgrade 12:00–12:03"]
+  })
+}
+
+test "the header's Calendar link opens the calendar, by mouse, by keyboard and on a phone"
+    with scenarios, test_tabs {
+  way = each("mouse", "keyboard", "phone")
+  play(() => {
+    tab = packhouse().pieter.open_tab("/")
+    if way == "phone" { tab.resize(390, 800) }
+    for screen in ["Runs", "Changes", "Systems", "History"] {
+      tab.click(role(:link, screen))
+      expect tab.address() == "/{screen.lower_ascii()}"
+      if way == "keyboard" {
+        tab.press_in("Quiet Hours", "tab")
+        tab.press("enter")
+      } else {
+        tab.click(role(:link, "Calendar"))
+      }
+
+      expect tab.address() == "/" and tab.texts(css("h1")) == ["Calendar"]
+    }
   })
 }
