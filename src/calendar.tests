@@ -4,6 +4,7 @@ import ../share/clock { march }
 import ./bookings { book_at }
 import ./changes { describe, seen_now }
 import ./main { play }
+import ./people { manager }
 import ./runs { pack }
 import ./systems { Packhouse, packhouse }
 import ./work { begin, booked_for_noon, undoing_until_half_past }
@@ -139,6 +140,30 @@ test "the header's Calendar link opens the calendar, by mouse, by keyboard and o
       }
 
       expect tab.address() == "/" and tab.texts(css("h1")) == ["Calendar"]
+    }
+  })
+}
+
+// The links are read from the page, so one that's added later is pressed too.
+test "from every screen, each link in the header opens the screen that it names"
+    with scenarios, test_tabs {
+  from = each(0..10)
+  play(() => {
+    (_, id) = booked_for_noon()
+    screens: List<Text> = [
+      "/", "/changes", "/changes/new", "/changes/{id}", "/changes/{id}/edit", "/runs", "/systems",
+      "/history", "/people", "/account",
+    ]
+    tab = manager().open_tab(screens[from])
+    expect tab.count(css("a:not([href])")) == 0
+    links = tab.texts(css(".shell nav a")).map(name => (css(".shell nav a", text: name), name))
+    expect links.size == 6
+    for (link, name) in links + [("Quiet Hours", "Calendar"), ("Your account", "Your account")] {
+      tab.visit(screens[from])
+      tab.click(link)
+      expect tab.texts(css("h1"))[0].lower_ascii().contains(name.lower_ascii())
+      expect tab.texts(css(".shell nav [aria-current]"))
+        == if name == "Your account" { [] } else { [name] }
     }
   })
 }
