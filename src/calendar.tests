@@ -156,13 +156,14 @@ test "from every screen, each link in the header opens the screen that it names"
     ]
     tab = manager().open_tab(screens[from])
     expect tab.count(css("a:not([href])")) == 0
-    links = tab.texts(css(".shell nav a")).map(name => (css(".shell nav a", text: name), name))
+    links = tab.texts(css(".shell > header nav a"))
+      .map(name => (css(".shell > header nav a", text: name), name))
     expect links.size == 6
     for (link, name) in links + [("Quiet Hours", "Calendar"), ("Your account", "Your account")] {
       tab.visit(screens[from])
       tab.click(link)
       expect tab.texts(css("h1"))[0].lower_ascii().contains(name.lower_ascii())
-      expect tab.texts(css(".shell nav [aria-current]"))
+      expect tab.texts(css(".shell > header nav [aria-current]"))
         == if name == "Your account" { [] } else { [name] }
     }
   })

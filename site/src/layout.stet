@@ -33,18 +33,18 @@ pub view Shell(children: view()) in Layout {
     <header>
       <Brand/>
       <nav>
-        <NavLink section=""><Icon name={icons.calendar_days}/>"Calendar"</NavLink>
-        <NavLink section="changes">
+        <NavLink to="/"><Icon name={icons.calendar_days}/>"Calendar"</NavLink>
+        <NavLink to="/changes">
           <Icon name={icons.wrench}/>"Changes"
           if @flagged > 0 {
             <span class="flag-count">"{@flagged}"<span class="sr-only">" flagged"</span></span>
           }
         </NavLink>
-        <NavLink section="runs"><Icon name={icons.package}/>"Runs"</NavLink>
-        <NavLink section="systems"><Icon name={icons.network}/>"Systems"</NavLink>
-        <NavLink section="history"><Icon name={icons.scroll_text}/>"History"</NavLink>
+        <NavLink to="/runs"><Icon name={icons.package}/>"Runs"</NavLink>
+        <NavLink to="/systems"><Icon name={icons.network}/>"Systems"</NavLink>
+        <NavLink to="/history"><Icon name={icons.scroll_text}/>"History"</NavLink>
         if @me.duties.has(:manage) {
-          <NavLink section="people"><Icon name={icons.users}/>"People"</NavLink>
+          <NavLink to="/people"><Icon name={icons.users}/>"People"</NavLink>
         }
       </nav>
       <div class="row">
@@ -63,10 +63,10 @@ pub view Shell(children: view()) in Layout {
   <tooltips.Tooltips/>
 }
 
-view NavLink(section: Str, children: view()) {
-  live is_current = (router.segments().first() else "") == section
+view NavLink(to: Href, children: view()) {
+  live is_current = "/{router.segments().first() else ""}" == "{to}"
 
-  <a href="/{section}" aria-current={if @is_current { "page" }}>
+  <a href={to} aria-current={if @is_current { "page" }}>
     children()
   </a>
 }
