@@ -4,6 +4,7 @@ import ../share/clock { march_date, o_clock }
 import ./main { play }
 import ./systems { Packhouse, packhouse }
 import ./lines
+import ./calendar
 
 pub fn lemons(line_id: Str, day: Int, starts: Str, ends: Str) -> RunDetails {
   RunDetails {
@@ -191,5 +192,22 @@ test "the list says which runs are packing now, and which are over" with scenari
 
     wait(1h)
     expect pieter.open_tab("/runs").texts(css("main .badge")) == ["Over", "Packing now"]
+  })
+}
+
+test "after midnight, a night run can be given an end before midnight" with scenarios, test_tabs {
+  play(() => {
+    Packhouse { pieter, cartons, bagging, .. } = packhouse()
+    pack(pieter, cartons, 1, "18:00", "04:00")
+    wait(13h + 10m, jumps: 1)
+    tab = pieter.open_tab("/runs")
+    tab.click("Edit Cartons on Mon 1 Mar, 18:00")
+    tab.type("Ends", "23:50")
+    tab.click("Save run")
+    expect tab.texts(css(".form-error, #notices")) == [] and tab.count(css("dialog")) == 0
+    week = pieter.send(Server.calendar.week(march_date(1), ""))
+    expect week.lanes[0].runs.map(run => clock.span_text(run.span)) == ["Mon 1 Mar, 18:00–23:50"]
+    expect pack(pieter, bagging, 1, "18:00", "23:50") fails e
+      and e.message == "That run would already be over. Check its date."
   })
 }
