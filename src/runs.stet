@@ -99,6 +99,17 @@ spec fn leaves_others_alone(before: Runs, after: Runs, id: Str) -> Bool {
   }
 }
 
+// `run` is `saved` with an earlier end, and `saved` has begun and is still listed. It must also be
+// on a listed line and overlap no other, as each run did when it was saved.
+spec fn ends_early(db: State, saved: Run, run: Run, now: Minute) -> Bool {
+  saved.span.from <= now
+    and clock.start_of_day(now) <= saved.span.to
+    and is_acceptable(db.lines, db.runs, saved, saved.span.from, saved)
+    and run.line_id == saved.line_id
+    and run.span.from == saved.span.from
+    and run.span.to < saved.span.to
+}
+
 // Adds the same run on each of `days` days in a row.
 export mutation add(_: User, edit db: State, edit tx: Tx, details: RunDetails, days: Days) {
   spec minute = clock.minute_of(old tx.now)
@@ -158,6 +169,12 @@ export mutation update(
     } else {
       run.source == was.source
     }
+  }
+
+  // A supervisor can always record that a listed run finished early.
+  claim if is_planner(old tx) and old db.runs.row(id) is some(was) {
+    run = details.over(RunDetails(was)).run() catch _ { was }
+    if ends_early(old db, was, run, clock.minute_of(old tx.now)) { succeeds }
   }
 
   claim leaves_others_alone(old db.runs, db.runs, id)

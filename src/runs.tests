@@ -211,3 +211,31 @@ test "after midnight, a night run can be given an end before midnight" with scen
       and e.message == "That run would already be over. Check its date."
   })
 }
+
+type HalfHours = Int where 0 <= it <= 47
+
+// Half hours often meet each other, and midnight.
+test "a run that has begun takes any earlier end for just as long as it's listed" (
+  starts: HalfHours,
+  kept: HalfHours,
+  cut: HalfHours,
+  later: HalfHours,
+  is_next_day: Bool,
+) with scenarios {
+  play(() => {
+    Packhouse { pieter, cartons, .. } = packhouse()
+    from = clock.march(2, "00:00") + 30 * starts
+    ends = from + 30 * (1 + kept % 47)
+    planned = min(ends + 30 * (1 + cut), from + clock.minutes_a_day)
+    pack(pieter, cartons, 2, clock.time_text(from), clock.time_text(planned))
+    [run] = pieter.send(Server.runs.list()) else never
+    now = from + 30 * later + if is_next_day { clock.minutes_a_day } else { 0 }
+    wait(1m * (now - clock.march(1, "11:00")), jumps: 1)
+
+    is_listed = pieter.send(Server.runs.list()) == [run]
+    early = Edit.of(run.details, RunDetails { ..run.details, ends: clock.time_of(ends) })
+    expect (pieter.post_call(Server.runs.update(run.id, early)).status() == 200) == is_listed
+    saved = pieter.send(Server.calendar.week(march_date(1), "")).lanes[0].runs[0].span
+    expect saved == Span { from, to: if is_listed { ends } else { planned } }
+  })
+}
