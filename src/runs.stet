@@ -181,10 +181,7 @@ export mutation update(
 
   saved = access.run(db, tx, id)
   var run = Run { ..details.over(RunDetails(saved)).run(), source: saved.source }
-
-  // A run that has begun may have finished early, so it can be given any end today.
-  now = clock.minute_of(tx.now)
-  ends_after = if saved.span.from <= now { clock.start_of_day(now) } else { now }
+  ends_after = bound_on_end(saved.span, run.span.to, clock.minute_of(tx.now))
   check_run(db, run, ends_after, replaces: saved)
   if run != saved and saved.source is :shift(shift_id) {
     run.source = :edited(shift_id)
@@ -193,6 +190,14 @@ export mutation update(
 
   db.runs.put(id, run)
   RunDetails(run)
+}
+
+// Gives the minute that an edit's `end` has to be after. A run that has begun may have finished
+// early, so it can be given any end today, or while it's listed, any earlier one since it began.
+fn bound_on_end(saved: Span, end: Minute, now: Minute) -> Minute {
+  if now < saved.from { return now }
+  today = clock.start_of_day(now)
+  if today <= saved.to and end < saved.to { min(today, saved.from) } else { today }
 }
 
 export mutation remove(_: User, edit db: State, edit tx: Tx, seen: Seen<ListedRun>) {

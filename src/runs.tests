@@ -106,7 +106,7 @@ test "a run can be entered or moved up to 366 days ahead, and not a minute more"
   })
 }
 
-test "a run can only be given an end that has passed if it has begun, and then only today"
+test "a run can only be given an end that has passed if it has begun, and can't be moved to before today"
     with scenarios {
   play(() => {
     Packhouse { pieter, cartons, bagging, .. } = packhouse()
