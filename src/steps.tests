@@ -329,6 +329,20 @@ test "an edit is from today or later, and can't give a shift an earlier first da
   })
 }
 
+test "a shift can't be stopped from after its last date" with scenarios {
+  play(() => {
+    house = packhouse()
+    (pieter, id) = (house.pieter, enter_days(house))
+    for day in [13, 20] {
+      expect refusal(pieter, :stop(id, march_date(day)))
+        == "That shift's last date is Fri 12 Mar, so it can't be stopped from a later one."
+    }
+
+    expect take_step(pieter, :stop(id, march_date(12))).counts() == (0, 0, 2)
+    expect refusal(pieter, :stop(id, march_date(12))).contains("last date is Thu 11 Mar")
+  })
+}
+
 test "an edit is refused if it would overlap the shift's own run from the night before"
     with scenarios {
   play(() => {
