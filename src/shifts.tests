@@ -22,6 +22,7 @@ data Model {
   called_off: List<Packed> = [],
   settled: List<Day> = [],
   first_days: List<Int> = [],  // by shift
+  last_days: Map<Int, Int> = Map(),
 }
 
 // These count sixes of hours, so that one run often ends just as another begins.
@@ -61,6 +62,7 @@ fn Model.settle(edit self, run: Packed) {
 
 fn Model.stop(edit self, shift: Int, from: Int) {
   settled = copy @settled
+  @last_days[shift] = from - 1
   @packed.retain(
     run => not (run.day is some(it)
       and it.shift == shift
@@ -70,6 +72,7 @@ fn Model.stop(edit self, shift: Int, from: Int) {
 }
 
 fn Model.fill(edit self, shift: Int, form: Form) {
+  @last_days[shift] = @last_day(form)
   for day in max(@day(form.days_off), @first_days[shift])..=@last_day(form) {
     for line in chosen(form.lines) {
       (run, place) = (form.hours.on(line, day), Day { shift, line, day })
@@ -207,7 +210,8 @@ fn Trial.act(edit self, action: Action) {
     :stop(which, days_off) => {
       shift = @shift(which) else return
       next.stop(shift, next.day(days_off))
-      @take_step(:stop(@shift_ids[shift], date_on(next.day(days_off))), next, is_valid: true)
+      is_valid = next.day(days_off) <= (@model.last_days.get(shift) else never)
+      @take_step(:stop(@shift_ids[shift], date_on(next.day(days_off))), next, is_valid)
     }
     :call_off(lines, days_off, more_days) => {
       (first, days) = (next.day(days_off), more_days + 1)

@@ -162,6 +162,11 @@ export mutation save(_: User, edit db: State, edit tx: Tx, step: Step, seen: See
     (old db.shifts).row(id) is some(shift) and seen.value.revision == shift.revision
   }
 
+  // A stop that's recorded has taken at least one date off its shift.
+  claim if succeeds and step is :stop(id, from) {
+    (old db.shifts).row(id) is some(shift) and any it in shift.patterns { from <= it.last }
+  }
+
   claim if succeeds { promises.is_in_bounds(old db, db.runs, step, minute) }
   claim if succeeds { promises.has_all_of(db.settled, old db.settled) }
   claim if succeeds and step is :enter(_) | :call_off(_) | :put_back(_) {
