@@ -59,7 +59,7 @@ A *step* enters a shift, edits or stops one from a date, calls off packing or pu
 - A run lasts up to 24 hours, and ends on the next day if its end isn't after its start. It can be entered for up to 14 days in a row, and if one day is refused, all are.
 - A run is refused if it's already over, begins over 366 days away, or overlaps another on its own line. One that has begun can be given any end today. For as long as it's listed on Runs, which is through the date that it ends on, it also takes any earlier end that's after its start.
 - A shift has 1 to 10 lines, at least one weekday, and dates from today to 365 days ahead. It makes a run for each line on each of its days, but for those that would already be over. A new shift that makes none is refused.
-- A shift is edited or stopped from today or a later date. From then on its runs follow the form, whatever earlier edits said, though none comes before its first date. An edit's last date can't be before the date that it applies from.
+- A shift is edited or stopped from today or a later date. From then on its runs follow the form, whatever earlier edits said, though none comes before its first date. An edit's last date can't be before the date that it applies from, and a shift can't be stopped from after its last date.
 - A shift ends at midnight after its last date, or with that date's night run if that's later. Until then it's listed with all of its dates, past ones too, and names the lines of all of them. After that it can't be edited or stopped.
 - A shift's run that's moved alone to another line or date settles only the day that it came from.
 - Saving a shift's run as it was doesn't settle its day. Stopping a shift settles none, so an edit can bring those runs back.

@@ -73,7 +73,13 @@ pub fn stopping(db: State, id: Str, from: Date, now: Minute) -> Effect {
   claim if succeeds { result.carries_out(db, :stop(id, from), "", now) }
 
   check_date(from, now)
-  _ = unended(db, id, now)
+  last = unended(db, id, now).patterns.last()?.last else panic("a shift with no dates has ended")
+  if last < from {
+    fail calls.invalid(
+      "That shift's last date is {clock.date_text(last)}, so it can't be stopped from a later one."
+    )
+  }
+
   replacing(db, id, from, [], now)
 }
 
