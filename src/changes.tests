@@ -46,6 +46,20 @@ test "only a developer describes a change, and only to systems that exist" with 
   })
 }
 
+test "a change can't name a system twice, when it's described or edited" with scenarios {
+  play(() => {
+    Packhouse { thandi, labels, grading, .. } = packhouse()
+    id = describe(thandi, [copy grading])
+    earlier = thandi.send(Server.history.list(none))
+    expect describe(thandi, [grading, grading]) fails e
+      and e.message == "Choose each system only once."
+    expect edit_plan(thandi, id, plan => plan.system_ids = [grading, labels, grading]) fails e
+      and e.message == "Choose each system only once."
+    expect saved_systems(thandi) == [["Grading"]]
+    expect thandi.send(Server.history.list(none)) == earlier
+  })
+}
+
 test "a flagged change can be reworded, which keeps its owner and outdates other screens"
     with scenarios {
   play(() => {
