@@ -340,6 +340,15 @@ pub State is saved_state.Stored {
     kept_listed = tx.keeps_rule("a change is only to systems that are listed", are_listed)
     proved require kept_listed
 
+    // An earlier release could save one twice, so a list that's left as it was isn't tested.
+    are_named_once = changes.all_new_values(
+      before.changes,
+      change => change.plan.system_ids,
+      ids => Set.of(ids).size == ids.size,
+    )
+    kept_named_once = tx.keeps_rule("a change isn't given a system twice", are_named_once)
+    proved require kept_named_once
+
     booked_in_quiet = changes.all_changes(before.changes, (_, was, change) => {
       change_rules.is_booked_in_quiet_time(after, was, change, now)
     })

@@ -148,6 +148,13 @@ test "a change is only to systems that are listed" {
   expect who_may(db => db.changes.put(id, stray)).is_empty()
 }
 
+test "a change isn't given a system twice" {
+  var doubled = upgrade(:unbooked)
+  doubled.plan.system_ids = ["labels", "labels"]
+  id = each("new", "upgrade")
+  expect who_may(db => db.changes.put(id, doubled)).is_empty()
+}
+
 test "a change is never booked over a run, or in the past" {
   expect [-1, 0, 70, 71, 199, 200].filter(start => may_move(:unbooked, :booked(start)))
     == [0, 70, 200]
