@@ -73,6 +73,7 @@ A *step* enters a shift, edits or stops one from a date, calls off packing or pu
 - A step's flags and emails go by the runs before and after the whole of it. It has one entry in the history, besides any for flags, with its lines, dates and number of runs, and an edit's old and new details.
 - The calendar gives a quiet stretch's whole length on each day that it crosses, even if it runs on outside the week. One that has begun counts from now, and one that no run follows is "Open-ended". A block's full times show on hover, on keyboard focus and on a tap.
 - Gaps are offered for 14 days from the next five-minute mark. One has a warning if a line that relies on the change has no later run entered.
+- A change can't name a system twice. One that was saved so earlier keeps its list until its systems are edited, and can be reworded, booked and carried out. A line that's sent twice for a system is kept once.
 - Installing and undoing each take from 1 to 1,440 minutes.
 - A booked change's systems and minutes can only be edited if it still fits at that time, and that time hasn't passed. A flagged booking's title and steps for undoing can be edited.
 - Whenever a change's systems or minutes are edited, the history gives the old and the new.

@@ -103,7 +103,9 @@ export mutation update(_: User, edit db: State, edit tx: Tx, id: Text, plan: Edi
 
   edited = plan.over(saved.plan)
   if edited == saved.plan { return edited }
-  check_systems(db, edited)
+
+  // A change that was saved with a system twice keeps its list until that's edited.
+  if edited.system_ids != saved.plan.system_ids { check_systems(db, edited) }
   if saved.stage is :booked(start) and not edited.has_same_needs(saved.plan) {
     now = clock.minute_of(tx.now)
     if not flags.clashes(db, saved, now).is_empty() {
@@ -124,5 +126,9 @@ export mutation update(_: User, edit db: State, edit tx: Tx, id: Text, plan: Edi
 fn check_systems(db: State, plan: Plan) {
   if not plan.system_ids.all(id => db.systems.has(id)) {
     fail calls.invalid("One of those systems has been removed.")
+  }
+
+  if Set.of(plan.system_ids).size != plan.system_ids.size {
+    fail calls.invalid("Choose each system only once.")
   }
 }

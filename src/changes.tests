@@ -1,5 +1,6 @@
 import calls { Seen }
 import test_tabs { BrowserTab, css, role }
+import server/saved_state
 import server/scenarios { TestClient, wait }
 import ./main { play }
 import ./people { developer, manager }
@@ -58,6 +59,35 @@ test "a change can't name a system twice, when it's described or edited" with sc
     expect saved_systems(thandi) == [["Grading"]]
     expect thandi.send(Server.history.list(none)) == earlier
   })
+}
+
+// Makes one of Thandi's calls at minute 0, and has `State.rules` judge it.
+fn save_directly<E>(edit db: State, call: fn(User, edit State, edit Tx, Seen<SeenChange>) fails E) {
+  before = copy db
+  var tx = saved_state.fake_tx("thandi", Moment.epoch(), roles.Role.developer.rank())
+  seen = Seen.of(SeenChange { id: "old", revision: db.change("old").revision })
+  call(backend.fake_user("thandi"), edit db, edit tx, seen)
+  saved_state.run_rules(before, db, edit tx)
+  expect tx.broken_rule is none
+}
+
+test "a change that was saved with a system twice can be reworded, booked and carried out" {
+  plan = Plan { title: "Old", system_ids: ["g", "g"], install_minutes: 40, undo_minutes: 20 }
+  var db = State {}
+  db.systems.insert("g", state.System { name: "Grading", purpose: "", line_ids: [] })
+  db.changes.insert("old", Change { plan, owner_id: "thandi" })
+  save_directly(
+    edit db,
+    (user, edit it, edit tx, seen) => bookings.book(user, edit it, edit tx, seen, 5),
+  )
+  save_directly(edit db, (user, edit it, edit tx, _) => {
+    _ = update(user, edit it, edit tx, "old", Edit.of(plan, Plan { ..plan, title: "Upgrade" }))
+  })
+
+  save_directly(edit db, work.start)
+  save_directly(edit db, work.finish)
+  change = listed(db, "old", db.change("old"), 0)
+  expect change.plan.title == "Upgrade" and change.status is :installed
 }
 
 test "a flagged change can be reworded, which keeps its owner and outdates other screens"

@@ -70,5 +70,5 @@ fn checked(db: State, id: Str, details: SystemDetails) -> System {
   }
 
   db.check_lines(line_ids)
-  System { name, purpose, line_ids }
+  System { name, purpose, line_ids: Set.of(line_ids).keys() }  // Each line is kept once.
 }

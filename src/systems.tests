@@ -53,6 +53,15 @@ test "a developer lists a system, edits its lines, and removes it" with scenario
   })
 }
 
+test "a line that's sent twice is kept once" with scenarios {
+  play(() => {
+    Packhouse { thandi, cartons, bagging, .. } = packhouse()
+    _ = add_system(thandi, "Scales", [cartons, bagging, cartons])
+    expect thandi.send(Server.history.list(none)).entries[0].did
+      == "added Scales (for Cartons, Bagging)"
+  })
+}
+
 test "a supervisor sees the systems, with nothing to edit them by" with scenarios, test_tabs {
   play(() => {
     tab = packhouse().pieter.open_tab("/systems")

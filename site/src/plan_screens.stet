@@ -68,7 +68,10 @@ view EditChange(id: Text) at "/changes/{id}/edit" in Shell {
 view PlanFields(edit plan: Draft<Plan>, all_systems: [ListedSystem]) {
   var typed = ""
   live options = all_systems.map(system => Option { value: system.id, label: system.details.name })
-  live chosen = @plan.system_ids.map(id => option_for(@options, id.text()))
+
+  // A change that was saved with a system twice shows it once.
+  live ids = Set.of(@plan.system_ids.map(id => Text(id.text())))
+  live chosen = @ids.keys().map(id => option_for(@options, id))
 
   // The list is filled an item at a time, since it needn't be valid until the form is sent.
   fn choose(picked: [Option]) {
