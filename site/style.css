@@ -52,6 +52,7 @@
 /* A change */
 .plan-form { max-width: 40rem }
 .systems-field { display: grid; gap: .35rem }
+.systems-field .field-error { flex-basis: 100%; padding: 0 .35rem .2rem }
 .change-main { --gap: 2rem }
 .facts { display: block }
 .facts dt { font-size: .8125rem; color: var(--muted-foreground) }
