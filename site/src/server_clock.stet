@@ -21,9 +21,9 @@ fn glance() -> Glance {
 fn tick() { @reckoned = @reckoned.map(it => it.carried_to(glance())) }
 
 task keep_time {
-  run while @reckoned is not none
   restart on tab.visible
 
+  await until @reckoned is not none
   loop {
     tick()
     await sleep(1s)
