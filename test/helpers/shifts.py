@@ -19,9 +19,9 @@ def pattern(line_ids, starts, ends):
     return dict(line_ids=line_ids, fruit="🍊" * 60, starts=starts, ends=ends, **dates)
 
 
-def take_step(manager, **step):
+def take_step(manager, revision=None, **step):
     """Returns how many runs are added, altered and removed, and how many changes they land on."""
-    shown = timed(manager, "steps/preview", step=step)
+    shown = timed(manager, "steps/preview", step=step, revision=revision)
     stakes = shown["stakes"]
     timed(manager, "steps/save", step=step, seen=stakes)
     return shown["added"], len(stakes["altered"]), len(stakes["removed"]), len(shown["landings"])
@@ -47,9 +47,9 @@ def check(manager, developer):
 
     days, nights = [shift["id"] for shift in timed(manager, "shifts/list")[:2]]
     later = [days, pattern(lines[:10], "06:00", "17:30")]
-    assert take_step(manager, update=later) == (0, year, 0, 300)
+    assert take_step(manager, revision=1, update=later) == (0, year, 0, 300)
     elsewhere = [nights, pattern(lines[20:], "18:00", "04:00")]
-    assert take_step(manager, update=elsewhere) == (year, 0, year, 0)
+    assert take_step(manager, revision=1, update=elsewhere) == (year, 0, year, 0)
     rain = dict(line_ids=lines, first=date(1), days=14)
     assert take_step(manager, call_off=rain) == (0, 0, 40 * 14, 0)
     assert len(timed(manager, "runs/list")) == 40 * (DAYS - 14)
