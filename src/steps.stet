@@ -162,7 +162,7 @@ export mutation save(_: User, edit db: State, edit tx: Tx, step: Step, seen: See
     (old db.shifts).row(id) is some(shift) and seen.value.revision == shift.revision
   }
 
-  // A stop that's recorded has taken at least one date off its shift.
+  // A stop is never recorded for a shift that has no date left to take off.
   claim if succeeds and step is :stop(id, from) {
     (old db.shifts).row(id) is some(shift) and any it in shift.patterns { from <= it.last }
   }
