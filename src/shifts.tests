@@ -21,8 +21,8 @@ data Model {
   packed: List<Packed> = [],
   called_off: List<Packed> = [],
   settled: List<Day> = [],
-  first_days: List<Int> = [],  // by shift
-  last_days: Map<Int, Int> = Map(),
+  first_days: List<Int> = [],    // by shift
+  dates: List<(Int, Int)> = [],  // each shift and day, even one with no run
 }
 
 // These count sixes of hours, so that one run often ends just as another begins.
@@ -62,7 +62,7 @@ fn Model.settle(edit self, run: Packed) {
 
 fn Model.stop(edit self, shift: Int, from: Int) {
   settled = copy @settled
-  @last_days[shift] = from - 1
+  @dates.retain(((it, day)) => it != shift or day < from)
   @packed.retain(
     run => not (run.day is some(it)
       and it.shift == shift
@@ -72,8 +72,8 @@ fn Model.stop(edit self, shift: Int, from: Int) {
 }
 
 fn Model.fill(edit self, shift: Int, form: Form) {
-  @last_days[shift] = @last_day(form)
   for day in max(@day(form.days_off), @first_days[shift])..=@last_day(form) {
+    @dates.push((shift, day))
     for line in chosen(form.lines) {
       (run, place) = (form.hours.on(line, day), Day { shift, line, day })
       if Weekday.all[day % 7] != form.skipped and run.to > @now and not @settled.has(place) {
@@ -210,7 +210,7 @@ fn Trial.act(edit self, action: Action) {
     :stop(which, days_off) => {
       shift = @shift(which) else return
       next.stop(shift, next.day(days_off))
-      is_valid = next.day(days_off) <= (@model.last_days.get(shift) else never)
+      is_valid = next.dates != @model.dates
       @take_step(:stop(@shift_ids[shift], date_on(next.day(days_off))), next, is_valid)
     }
     :call_off(lines, days_off, more_days) => {

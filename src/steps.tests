@@ -340,6 +340,12 @@ test "a shift can't be stopped from after its last date" with scenarios {
 
     expect take_step(pieter, :stop(id, march_date(12))).counts() == (0, 0, 2)
     expect refusal(pieter, :stop(id, march_date(12))).contains("last date is Thu 11 Mar")
+
+    // Dates that an edit has skipped aren't the shift's.
+    later = Pattern { ..days(house), first: march_date(22), last: march_date(26) }
+    _ = take_step(pieter, :update(id, later))
+    expect take_step(pieter, :stop(id, march_date(20))).counts() == (0, 0, 10)
+    expect refusal(pieter, :stop(id, march_date(15))).contains("last date is Thu 11 Mar")
   })
 }
 
