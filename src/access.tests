@@ -198,6 +198,7 @@ fn use_step_routes(packer: TestClient, line_ids: List<Text>) {
   id = packer.send(Server.shifts.list()).last()?.id else never
   _ = take_step(packer, :update(id, Pattern { ..pattern, fruit: "Lemons" }))
   _ = take_step(packer, :stop(id, march_date(6)))
+  _ = packer.send(Server.steps.preview(:update(id, pattern), 3))
 
   // This leaves one day to call off and one to put back, so that both calls still work.
   both_days = CallOff { line_ids, first: march_date(4), days: 2 }
