@@ -10,7 +10,12 @@ import ./parts { Chips }
 import ./step_forms { FilledForm, ShiftEditor, ShiftStopper }
 
 // The editor is kept here, so that it outlasts the card of a shift that someone else stops.
-pub view ShiftCards(all_shifts: [ListedShift], all_lines: [ListedLine], now: Minute, may_edit: Bool) {
+pub view ShiftCards(
+  all_shifts: [ListedShift],
+  all_lines: [ListedLine],
+  now: Minute,
+  may_edit: Bool,
+) {
   live today = clock.date_of(now)
   var editing: FilledForm? = none
 
@@ -28,9 +33,16 @@ pub view ShiftCards(all_shifts: [ListedShift], all_lines: [ListedLine], now: Min
     </div>
   }
   if @editing is some(start) {
-    <ShiftEditor key={start.revision} start={start} all_lines={all_lines} on.close={@editing = none}>
+    <ShiftEditor
+      key={start.revision}
+      start={start}
+      all_lines={all_lines}
+      on.close={@editing = none}
+    >
       match all_shifts.first_where(shift => shift.id == start.id) {
-        none => <p class="alert warning" role="alert">"This shift has been stopped, or has ended."</p>
+        none => <p class="alert warning" role="alert">
+          "This shift has been stopped, or has ended."
+        </p>
         some(shift) => if shift.revision != start.revision {
           <AsItIsNow
             shift={shift}
@@ -71,6 +83,7 @@ view AsItIsNow(shift: ListedShift, on.restart) {
 
 view PatternFacts(listed: ListedPattern) {
   Pattern { starts, ends, weekdays, first, last, .. } = listed.pattern
+
   <p>"{clock.hours_text(clock.shift(first, starts, ends))}, {clock.weekdays_text(weekdays)}"</p>
   <p class="dates">{clock.dates_text(first, last)}</p>
   <Chips names={listed.lines}/>
