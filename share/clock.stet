@@ -39,8 +39,8 @@ pub fn days_later(span: Span, days: Int) -> Span {
   Span { from: span.from + days * minutes_a_day, to: span.to + days * minutes_a_day }
 }
 
-// An end that isn't after the start is on the next day, as a night shift's is.
-pub fn shift(date: Date, starts: TimeOfDay, ends: TimeOfDay) -> Span {
+// The time of a run that begins on this date. An end that isn't after the start is on the next day.
+pub fn run_span(date: Date, starts: TimeOfDay, ends: TimeOfDay) -> Span {
   (from, to) = (at(date, starts), at(date, ends))
   Span { from, to: if to > from { to } else { to + minutes_a_day } }
 }

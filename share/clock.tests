@@ -11,11 +11,12 @@ test "the packhouse's day begins at 22:00 UTC" {
   expect minute_of(time.parse("2027-02-28T22:00:00Z") else never) == march(1, "00:00")
 }
 
-test "a shift ends on the next day unless its end is after its start" {
+test "a run ends on the next day unless its end is after its start" {
   (date, starts) = (march_date(31), o_clock("18:00"))
-  expect span_text(shift(date, starts, o_clock("18:01"))) == "Wed 31 Mar, 18:00–18:01"
-  expect span_text(shift(date, starts, o_clock("02:00"))) == "Wed 31 Mar, 18:00 to Thu 1 Apr, 02:00"
-  expect shift(date, starts, starts).minutes() == 24 * 60
+  expect span_text(run_span(date, starts, o_clock("18:01"))) == "Wed 31 Mar, 18:00–18:01"
+  expect span_text(run_span(date, starts, o_clock("02:00")))
+    == "Wed 31 Mar, 18:00 to Thu 1 Apr, 02:00"
+  expect run_span(date, starts, starts).minutes() == 24 * 60
 }
 
 test "a date and a time read back as they were entered" (date: Date, clock: TimeOfDay) {

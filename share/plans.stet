@@ -4,7 +4,7 @@ import ./spans { Minute, Span }
 pub type Title = Text
   where not it.is_blank() and it.char_count() <= 80, "Say what's changing, in up to 80 characters."
 
-pub type Steps = Text where it.char_count() <= 2_000, "Keep this to 2,000 characters."
+pub type HowToUndo = Text where it.char_count() <= 2_000, "Keep this to 2,000 characters."
 pub type SystemIds = List<Text> where 1 <= it.size <= 100, "Choose from 1 to 100 systems."
 pub type Minutes = Int where 1 <= it <= 1_440, "Enter from 1 to 1,440 minutes."
 
@@ -13,7 +13,7 @@ pub data Plan {
   system_ids: SystemIds,
   install_minutes: Minutes,
   undo_minutes: Minutes,
-  undo_steps: Steps = "",
+  undo_steps: HowToUndo = "",
 }
 
 pub fn Plan.minutes(self) -> Int { @install_minutes + @undo_minutes }

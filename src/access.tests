@@ -13,7 +13,7 @@ import ./runs { ListedRun, lemons, pack }
 import ./state { CallOff, Pattern }
 import ./steps { Stakes, days_on, take_step }
 import ./systems { Packhouse, add_system, packhouse }
-import ./work { Step, booked_for_noon }
+import ./work { Command, booked_for_noon }
 import ./flags
 import ./lines
 import ./reset
@@ -33,8 +33,8 @@ test "someone who is disabled can't read or touch even their own change" with sc
     (Packhouse { thandi, pieter, cartons, .. }, id) = booked_for_noon()
     (seen, tab) = (seen_now(thandi, id), thandi.open_tab("/changes/{id}"))
     disable("Thandi")
-    for step in Step.all {
-      expect thandi.send(step.call(seen)) fails e and e.kind is :signed_out
+    for command in Command.all {
+      expect thandi.send(command.call(seen)) fails e and e.kind is :signed_out
     }
 
     expect thandi.send(Server.changes.one(id)) fails e and e.kind is :signed_out
@@ -95,7 +95,7 @@ fn work_with_ann(edit worlds: Worlds) {
   for person in outsiders {
     _ = person.post_call(Server.account.sign_in("ann@example.com", "a-wrong-one"))
     for id in [due, flagged] {
-      for step in Step.all { _ = person.post_call(step.call(seen_now(ann, id))) }
+      for command in Command.all { _ = person.post_call(command.call(seen_now(ann, id))) }
     }
   }
 }

@@ -6,7 +6,7 @@ import ./main { play }
 import ./people { developer, manager }
 import ./runs { pack }
 import ./systems { Packhouse, add_system, packhouse, set_lines }
-import ./work { Step, booked_for_noon }
+import ./work { Command, booked_for_noon }
 import ./history
 
 // Describes a change that takes an hour: 40 minutes to install, and 20 to undo.
@@ -101,8 +101,8 @@ test "a flagged change can be reworded, which keeps its owner and outdates other
 
     change = look_up(thandi, id)
     expect change.plan == reworded and change.owner == "Thandi" and change.status is :flagged
-    for step in Step.all {
-      expect thandi.send(step.call(seen)) fails e and e.code == "changed_elsewhere"
+    for command in Command.all {
+      expect thandi.send(command.call(seen)) fails e and e.code == "changed_elsewhere"
     }
   })
 }
@@ -147,7 +147,7 @@ test "the page says why a flagged change can't be cut, and shows the cut once it
       "This change is flagged, so its systems and minutes can't be edited. Move it or give up its booking first."
     )
 
-    thandi.send(Step.book.call(seen_now(thandi, id)))
+    thandi.send(Command.book.call(seen_now(thandi, id)))
     tab.click("Save")
     expect tab.texts(css(".history p"))[0]
       == "Thandi edited “Upgrade”, changing its time to undo from 20 to 5 minutes"

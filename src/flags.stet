@@ -64,8 +64,8 @@ export query landings(
   ends: TimeOfDay,
   days: Days,
 ) -> List<Landing> {
-  shifts = List.filled_by(days, day => clock.days_later(clock.shift(date, starts, ends), day))
-  landed_on(db, shifts.map(span => (line_id, span)), clock.minute_of(now))
+  times = List.filled_by(days, day => clock.days_later(clock.run_span(date, starts, ends), day))
+  landed_on(db, times.map(span => (line_id, span)), clock.minute_of(now))
 }
 
 // Returns the changes that packing on these lines at these times would land on.

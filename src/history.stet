@@ -147,7 +147,7 @@ fn counts_text(before: Runs, after: Runs) -> Text {
 
 fn pattern_text(db: State, pattern: Pattern) -> Text {
   Pattern { line_ids, fruit, starts, ends, weekdays, first, last } = pattern
-  hours = clock.hours_text(clock.shift(first, starts, ends))
+  hours = clock.hours_text(clock.run_span(first, starts, ends))
   days: Text = "{clock.weekdays_text(weekdays)}, {clock.dates_text(first, last)}"
   "{fruit} on {db.line_names(line_ids).join(", ")} ({hours}, {days})"
 }
@@ -199,12 +199,12 @@ fn needs_text(db: State, was: Plan, plan: Plan) -> Text {
     altered.push("its systems from {systems_text(db, was)} to {systems_text(db, plan)}")
   }
 
-  for (step, earlier, later) in [
+  for (verb, earlier, later) in [
     ("install", was.install_minutes, plan.install_minutes),
     ("undo", was.undo_minutes, plan.undo_minutes),
   ] {
     if earlier != later {
-      altered.push("its time to {step} from {earlier} to {later.with_noun("minute", "minutes")}")
+      altered.push("its time to {verb} from {earlier} to {later.with_noun("minute", "minutes")}")
     }
   }
 

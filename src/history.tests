@@ -7,7 +7,7 @@ import ./main { play }
 import ./people { manager }
 import ./runs { lemons, pack }
 import ./systems { Packhouse, SystemDetails, packhouse }
-import ./work { Step, booked_for_noon }
+import ./work { Command, booked_for_noon }
 import ./sample
 
 test "the history says who did what, and a change shows its own part" with scenarios, test_tabs {
@@ -33,20 +33,20 @@ test "the history says who did what, and a change shows its own part" with scena
   })
 }
 
-const endings: List<(List<Step>, List<Text>)> = [
+const endings: List<(List<Command>, List<Text>)> = [
   ([:start, :finish], ["started", "installed"]),
   ([:start, :begin_undoing, :finish], ["started", "began undoing", "undid"]),
   ([:give_up, :cancel], ["gave up the booking for", "cancelled"]),
 ]
 
-test "the history has each step of a change, however it ends" with scenarios {
-  (steps, words) = endings[each(0..endings.size)]
+test "the history has each stage of a change, however it ends" with scenarios {
+  (commands, words) = endings[each(0..endings.size)]
   play(() => {
     (Packhouse { thandi, .. }, id) = booked_for_noon()
     plan = look_up(thandi, id).plan
     _ = thandi.send(Server.changes.update(id, Edit.of(plan, Plan { ..plan, undo_minutes: 5 })))
     wait(1h)
-    for step in steps { thandi.send(step.call(seen_now(thandi, id))) }
+    for command in commands { thandi.send(command.call(seen_now(thandi, id))) }
 
     deeds = thandi.send(Server.history.of_change(id)).map(entry => entry.did).reversed()
     expect deeds[2] == "edited “Upgrade”, changing its time to undo from 20 to 5 minutes"

@@ -50,8 +50,8 @@ pub spec fn takes_only_clear_time(before: State, after: State, now: Minute) -> B
   }
 }
 
-// A flag only goes if the runs are altered, or if its change is moved or takes a step. No edit to a
-// change, a line or a system clears one.
+// A flag only goes if the runs are altered, or if its change is moved or gets a new stage. No edit
+// to a change, a line or a system clears one.
 pub spec fn keeps_flags(before: State, after: State, now: Minute) -> Bool {
   has_same_runs = every id: Text { after.runs.row(id) == before.runs.row(id) }
   every id: Text {

@@ -50,7 +50,7 @@ fn RunDetails.run(self, days_later: Int = 0) -> Run {
   Run {
     line_id: @line_id,
     fruit: @fruit,
-    span: clock.days_later(clock.shift(@date, @starts, @ends), days_later),
+    span: clock.days_later(clock.run_span(@date, @starts, @ends), days_later),
   }
 }
 

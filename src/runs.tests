@@ -25,7 +25,7 @@ pub fn move_run(person: TestClient, run: ListedRun, day: Int, starts: Str, ends:
   _ = person.send(Server.runs.update(run.id, Edit.of(run.details, moved)))
 }
 
-test "a supervisor enters two night shifts, edits one and removes the other"
+test "a supervisor enters two night runs, edits one and removes the other"
     with scenarios, test_tabs {
   play(() => {
     tab = packhouse().pieter.open_tab("/runs")

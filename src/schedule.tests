@@ -1,5 +1,5 @@
-// Takes generated steps on the real server and on a plain model of NOTES.md, which goes a minute at
-// a time. It covers what the proofs stop short of: the clock, the saving, and calls that panic.
+// Takes generated actions on the real server and on a plain model of NOTES.md, which goes a minute
+// at a time. It covers what the proofs stop short of: the clock, the saving, and calls that panic.
 import calls { Seen }
 import server/scenarios { kill, wait }
 import ../share/clock { march }
@@ -8,7 +8,7 @@ import ./lateness { late_entries }
 import ./main { play }
 import ./runs { lemons }
 import ./systems { Packhouse, packhouse }
-import ./work { Step }
+import ./work { Command }
 import ./bookings
 
 // ## The model
@@ -23,11 +23,11 @@ fn Target.stops(self, line: PackingLine) -> Bool { self != :grading or line == :
 fn Target.is_rival_of(self, other: Target) -> Bool { (self == :both) != (other == :both) }
 
 type Progress = waiting | booked(Int) | installing(Int) | undoing(Int, Int) | ended
-data Shift { line: PackingLine, from: Int, to: Int }
+data Packed { line: PackingLine, from: Int, to: Int }
 
 data Model {
   now: Int = march(1, "11:00"),
-  shifts: List<Shift> = [],
+  packed: List<Packed> = [],
   progress: List<Progress> = [:waiting, :waiting, :waiting],  // by Target
   times_late: List<Int> = [0, 0, 0],                          // likewise
 }
@@ -44,7 +44,7 @@ fn Model.held(self, target: Target) -> List<Int> {
 }
 
 fn Model.landed(self, target: Target, time: [Int]) -> Int {
-  @shifts.count(shift => target.stops(shift.line) and time.any(it => shift.from <= it < shift.to))
+  @packed.count(run => target.stops(run.line) and time.any(it => run.from <= it < run.to))
 }
 
 fn Model.is_flagged(self, target: Target) -> Bool { @landed(target, @held(target)) > 0 }
@@ -64,9 +64,9 @@ fn Model.fits(self, target: Target, from: Int) -> Bool {
   @landed(target, hour) == 0 and not taken.any(it => from <= it < from + 60)
 }
 
-// Returns where a step leaves the change, or none if it's refused. `from` is the time to book.
-fn Model.after(self, target: Target, step: Step, from: Int) -> Progress? {
-  match (@progress[Int(target)], step) {
+// Returns where a command leaves the change, or none if it's refused. `from` is the time to book.
+fn Model.after(self, target: Target, command: Command, from: Int) -> Progress? {
+  match (@progress[Int(target)], command) {
     (:waiting | :booked(_), :book) if @fits(target, from) => :booked(from)
     (:booked(due), :start)
       if due - 15 <= @now < due + 60
@@ -79,7 +79,7 @@ fn Model.after(self, target: Target, step: Step, from: Int) -> Progress? {
   }
 }
 
-// ## The steps
+// ## The actions
 
 // This counts tens of minutes, so that one thing often ends just as another begins.
 type Tens = Int where 0 <= it <= 9
@@ -87,23 +87,23 @@ type Tens = Int where 0 <= it <= 9
 type Action =
   | pack(PackingLine, from_now: Tens, length: Tens)
   | remove_runs(PackingLine)
-  | take_step(Target, Step, from_now: Tens)
-  | push_on(Target)  // Steps that are chosen by chance seldom get a change under way.
+  | give_command(Target, Command, from_now: Tens)
+  | push_on(Target)  // Commands that are chosen by chance seldom get a change under way.
   | pass(Tens)
   | restart(down_for: Tens)
 
 type Actions = List<Action> where 10 <= it.size <= 30
 
-fn Model.pack(edit self, house: Packhouse, shift: Shift) {
-  line_id = if shift.line is :cartons { house.cartons } else { house.bagging }
+fn Model.pack(edit self, house: Packhouse, run: Packed) {
+  line_id = if run.line is :cartons { house.cartons } else { house.bagging }
   details = runs.RunDetails {
-    ..lemons(line_id, 1, clock.time_text(shift.from), clock.time_text(shift.to)),
-    date: clock.date_of(shift.from),
+    ..lemons(line_id, 1, clock.time_text(run.from), clock.time_text(run.to)),
+    date: clock.date_of(run.from),
   }
 
-  is_free = @shifts.all(it => it.line != shift.line or it.to <= shift.from or shift.to <= it.from)
+  is_free = @packed.all(it => it.line != run.line or it.to <= run.from or run.to <= it.from)
   expect house.pieter.post_call(Server.runs.add(details, 1)).status() == status(is_free)
-  if is_free { @shifts.push(shift) }
+  if is_free { @packed.push(run) }
 }
 
 fn Model.remove_runs(edit self, house: Packhouse, line: PackingLine) {
@@ -111,12 +111,19 @@ fn Model.remove_runs(edit self, house: Packhouse, line: PackingLine) {
     if run.line.lower_ascii() == line.name { house.pieter.send(Server.runs.remove(Seen.of(run))) }
   }
 
-  @shifts.retain(shift => shift.line != line)
+  @packed.retain(run => run.line != line)
 }
 
-fn Model.take_step(edit self, house: Packhouse, id: Str, target: Target, step: Step, from: Int) {
-  (seen, next) = (seen_now(house.thandi, id), @after(target, step, from))
-  call = if step is :book { Server.bookings.book(seen, from) } else { step.call(seen) }
+fn Model.give_command(
+  edit self,
+  house: Packhouse,
+  id: Str,
+  target: Target,
+  command: Command,
+  from: Int,
+) {
+  (seen, next) = (seen_now(house.thandi, id), @after(target, command, from))
+  call = if command is :book { Server.bookings.book(seen, from) } else { command.call(seen) }
   expect house.thandi.post_call(call).status() == status(next is not none)
   if next is some(progress) { @progress[Int(target)] = progress }
 }
@@ -130,13 +137,13 @@ fn Model.act(edit self, house: Packhouse, ids: [Text], action: Action) {
   match action {
     :pack(line, from_now, length) => {
       from = now + 10 * from_now
-      @pack(house, Shift { line, from, to: from + 10 * (length + 1) })
+      @pack(house, Packed { line, from, to: from + 10 * (length + 1) })
     }
     :remove_runs(line) => @remove_runs(house, line)
-    :take_step(target, step, from_now) =>
-      @take_step(house, ids[Int(target)], target, step, now + 10 * from_now)
-    :push_on(target) => for step in [Step.begin_undoing, :start, :book, :start] {
-      @take_step(house, ids[Int(target)], target, step, now)
+    :give_command(target, command, from_now) =>
+      @give_command(house, ids[Int(target)], target, command, now + 10 * from_now)
+    :push_on(target) => for command in [Command.begin_undoing, :start, :book, :start] {
+      @give_command(house, ids[Int(target)], target, command, now)
     }
     :pass(tens) => @pass(tens)
     :restart(down_for) => {

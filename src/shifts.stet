@@ -34,7 +34,7 @@ fn current(shifts: Shifts, now: Minute) -> List<(Text, Shift)> {
 fn has_ended(shift: Shift, now: Minute) -> Bool {
   Pattern { last, starts, ends, weekdays, .. } = shift.patterns.last() else return true
   is_packing =
-    weekdays.has(clock.weekday(last.day_number())) and now < clock.shift(last, starts, ends).to
+    weekdays.has(clock.weekday(last.day_number())) and now < clock.run_span(last, starts, ends).to
   last.day_number() < clock.day_of(now) and not is_packing
 }
 
@@ -291,7 +291,7 @@ pub fn runs_of(id: Str, pattern: Pattern) -> List<Run> {
   }
 
   Pattern { line_ids, fruit, starts, ends, weekdays, first, last } = pattern
-  hours = clock.shift(first, starts, ends)
+  hours = clock.run_span(first, starts, ends)
   var found = List<Run>()
   for day in first.day_number()..=last.day_number() {
     invariant every run: Run {

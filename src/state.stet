@@ -100,7 +100,7 @@ pub type Step =
 
 pub data TakenStep { step: Step }
 
-// `revision` goes up with each edit or step, so that one from an old screen can be refused.
+// `revision` goes up with each edit or new stage, so that a call from an old screen can be refused.
 pub data Change { plan: Plan, owner_id: Text, stage: Stage = :unbooked, revision: Int = 1 }
 
 pub fn Change.held_time(self, now: Minute) -> Span? { plans.held_time(@plan, @stage, now) }

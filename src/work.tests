@@ -108,9 +108,9 @@ test "a change that runs late keeps its system until it has been undone" with sc
   })
 }
 
-pub type Step = start | begin_undoing | finish | book | give_up | cancel
+pub type Command = start | begin_undoing | finish | book | give_up | cancel
 
-pub fn Step.call(self, seen: Seen<SeenChange>) -> ExportCall<()> {
+pub fn Command.call(self, seen: Seen<SeenChange>) -> ExportCall<()> {
   match self {
     :start => Server.work.start(seen)
     :begin_undoing => Server.work.begin_undoing(seen)
@@ -127,8 +127,8 @@ test "nobody but a developer can do anything to a change" with scenarios {
     wait(1h)
     (seen, plan) = (seen_now(pieter, id), look_up(pieter, id).plan)
     for person in [pieter, manager(), viewer()] {
-      for step in Step.all {
-        expect person.send(step.call(seen)) fails e and e.kind is :forbidden
+      for command in Command.all {
+        expect person.send(command.call(seen)) fails e and e.kind is :forbidden
       }
 
       expect person.send(Server.changes.update(id, Edit.of(plan, plan))) fails e

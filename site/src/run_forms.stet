@@ -132,5 +132,5 @@ pub view LandingNotice(change: Landing) {
 }
 
 fn typed_span(run: Draft<RunDetails>) -> Span? {
-  clock.shift(try run.date.value(), try run.starts.value(), try run.ends.value())
+  clock.run_span(try run.date.value(), try run.starts.value(), try run.ends.value())
 }

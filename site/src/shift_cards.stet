@@ -84,7 +84,7 @@ view AsItIsNow(shift: ListedShift, on.restart) {
 view PatternFacts(listed: ListedPattern) {
   Pattern { starts, ends, weekdays, first, last, .. } = listed.pattern
 
-  <p>"{clock.hours_text(clock.shift(first, starts, ends))}, {clock.weekdays_text(weekdays)}"</p>
+  <p>"{clock.hours_text(clock.run_span(first, starts, ends))}, {clock.weekdays_text(weekdays)}"</p>
   <p class="dates">{clock.dates_text(first, last)}</p>
   <Chips names={listed.lines}/>
 }

@@ -1,4 +1,4 @@
-// Where a change stands, and the buttons for its next step.
+// Where a change stands, and the buttons that move it on.
 import calls
 import icons { Icon }
 import widgets/dialog
@@ -43,7 +43,7 @@ pub view StatusPanel(change: ListedChange, outlook: Outlook, now: Minute, may_wo
       else => {}
     }
     if may_work and change.stage.ended_at() is none {
-      <NextSteps change={change} may_start={outlook.start_obstacle is none}/>
+      <ChangeButtons change={change} may_start={outlook.start_obstacle is none}/>
     }
   </div>
 }
@@ -87,7 +87,7 @@ view Deadline(due: Minute, now: Minute) {
   }
 }
 
-view NextSteps(change: ListedChange, may_start: Bool) {
+view ChangeButtons(change: ListedChange, may_start: Bool) {
   live decision = calls.deciding_on(SeenChange { id: change.id, revision: change.revision })
 
   fn mark_installed() {

@@ -1,4 +1,4 @@
-"""Twelve lines pack two shifts a day for a year, and are only still from 04:00 to 06:00."""
+"""Twelve lines pack two runs a day for a year, and are only still from 04:00 to 06:00."""
 import datetime
 
 from server import run, timed
@@ -8,8 +8,8 @@ def pack_all_year(manager, line_id):
     for day in range(2, 352, 14):
         date = str(datetime.date.today() + datetime.timedelta(day))
         for starts, ends in [("06:00", "17:00"), ("17:30", "04:00")]:
-            shift = dict(line_id=line_id, fruit="Lemons", date=date, starts=starts, ends=ends)
-            manager("runs/add", details=shift, days=14)
+            details = dict(line_id=line_id, fruit="Lemons", date=date, starts=starts, ends=ends)
+            manager("runs/add", details=details, days=14)
 
 
 def check(manager, developer):
