@@ -10,7 +10,7 @@ import ./changes { describe, seen_now }
 import ./main { play }
 import ./people { developer, disable, invited, manager, supervisor, viewer }
 import ./runs { ListedRun, lemons, pack }
-import ./state { CallOff, Pattern }
+import ./state { LinesAndDates, Pattern }
 import ./steps { Stakes, days_on, take_step }
 import ./systems { Packhouse, add_system, packhouse }
 import ./work { Command, booked_for_noon }
@@ -201,8 +201,8 @@ fn use_step_routes(packer: TestClient, line_ids: List<Text>) {
   _ = packer.send(Server.steps.preview(:update(id, pattern), 3))
 
   // This leaves one day to call off and one to put back, so that both calls still work.
-  both_days = CallOff { line_ids, first: march_date(4), days: 2 }
+  both_days = LinesAndDates { line_ids, first: march_date(4), days: 2 }
   _ = take_step(packer, :call_off(both_days))
   _ = take_step(packer, :put_back(both_days))
-  _ = take_step(packer, :call_off(CallOff { ..both_days, days: 1 }))
+  _ = take_step(packer, :call_off(LinesAndDates { ..both_days, days: 1 }))
 }

@@ -7,12 +7,12 @@ import ./effects { Effect }
 import ./promises { has_day_of }
 import ./runs { Days }
 import ./shifts
-import ./state { CallOff, Run, Runs, SettledDays, State }
+import ./state { LinesAndDates, Run, Runs, SettledDays, State }
 
-pub fn calling_off(db: State, call_off: CallOff, now: Minute) -> Effect {
-  claim if succeeds { result.carries_out(db, :call_off(call_off), "", now) }
+pub fn calling_off(db: State, chosen: LinesAndDates, now: Minute) -> Effect {
+  claim if succeeds { result.carries_out(db, :call_off(chosen), "", now) }
 
-  CallOff { line_ids, first, days } = call_off
+  LinesAndDates { line_ids, first, days } = chosen
   db.check_lines(line_ids)
   found = runs_on(db.runs, line_ids, first, days)
   removed = found.filter(((_, run)) => now < run.span.from)
@@ -25,28 +25,28 @@ pub fn calling_off(db: State, call_off: CallOff, now: Minute) -> Effect {
   Effect { removed, left: found.map(((_, run)) => run).filter(run => run.span.has(now)) }
 }
 
-pub fn putting_back(db: State, chosen: CallOff, now: Minute) -> Effect {
+pub fn putting_back(db: State, chosen: LinesAndDates, now: Minute) -> Effect {
   claim if succeeds { result.carries_out(db, :put_back(chosen), "", now) }
-  claim if succeeds { only_restores(result, db) }
+  claim if succeeds { only_puts_back(result, db) }
 
-  CallOff { line_ids, first, days } = chosen
+  LinesAndDates { line_ids, first, days } = chosen
   db.check_lines(line_ids)
-  restored = runs_on(db.called_off, line_ids, first, days).filter(((_, run)) => now < run.span.to)
-  if restored.is_empty() {
+  put_back = runs_on(db.called_off, line_ids, first, days).filter(((_, run)) => now < run.span.to)
+  if put_back.is_empty() {
     fail calls.invalid(
       "There's nothing to put back. Those lines have no called-off run still to end on those dates."
     )
   }
 
-  check_apart(db, restored)
-  effect = Effect { restored }
+  check_apart(db, put_back)
+  effect = Effect { put_back }
   shifts.check_overlaps(db, effect)
   effect
 }
 
 // It only puts back runs as they're kept, and none of those overlaps another on its line.
-pub spec fn only_restores(effect: Effect, db: State) -> Bool {
-  effect.added.is_empty() and are_apart(effect.restored) and every it in effect.restored {
+pub spec fn only_puts_back(effect: Effect, db: State) -> Bool {
+  effect.added.is_empty() and are_apart(effect.put_back) and every it in effect.put_back {
     db.called_off.row(it.0) == it.1 and every id: Text {
       if db.runs.row(id) is some(other) { not promises.collide(it.1, other) }
     }
@@ -60,12 +60,12 @@ spec fn are_apart(found: [(Text, Run)]) -> Bool {
 }
 
 // A run can be entered in the time of one that was called off, and then be called off too.
-fn check_apart(db: State, restored: [(Text, Run)]) {
-  claim if succeeds { are_apart(restored) }
+fn check_apart(db: State, put_back: [(Text, Run)]) {
+  claim if succeeds { are_apart(put_back) }
 
   // This has the latest run so far on each line.
   var latest = Map<Text, Run>()
-  in_order = restored.sorted_by(it => it.1.span.from)
+  in_order = put_back.sorted_by(it => it.1.span.from)
   for done, (_, run) in in_order {
     invariant are_apart(in_order[..done])
     invariant every it in in_order[..done] {

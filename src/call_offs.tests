@@ -12,7 +12,7 @@ import ./people { manager, supervisor, viewer }
 import ./runs { ListedRun, move_run, pack }
 import ./state { Step }
 import ./steps {
-  deeds, enter_days, friday_nights, planned, rain, refusal, run_on, take_step, until, worded,
+  deeds, enter_days, friday_nights, planned, call_off, refusal, run_on, take_step, until, worded,
 }
 import ./systems { Packhouse, packhouse }
 import ./lines
@@ -30,18 +30,18 @@ fn rained_off() -> RainedOff {
   pack(house.pieter, house.cartons, 2, "18:00", "22:00")
   at_first = house.pieter.send(Server.runs.list())
   expect at_first.size == 21
-    and take_step(house.pieter, rain(both, 2, days: 2)).called_off.size == 5
+    and take_step(house.pieter, call_off(both, 2, days: 2)).called_off.size == 5
   RainedOff { house, both, shift_id, at_first }
 }
 
-pub fn sun(line_ids: List<Text>, first: Int, days: Int = 1) -> Step {
-  :put_back(CallOff { line_ids, first: march_date(first), days })
+pub fn put_back(line_ids: List<Text>, first: Int, days: Int = 1) -> Step {
+  :put_back(LinesAndDates { line_ids, first: march_date(first), days })
 }
 
 test "called-off runs come back once, just as they were, with one entry" with scenarios {
   play(() => {
     RainedOff { house, both, shift_id, at_first } = rained_off()
-    (pieter, step) = (house.pieter, sun(both, 2, days: 2))
+    (pieter, step) = (house.pieter, put_back(both, 2, days: 2))
     for person in [house.thandi, viewer()] {
       expect refusal(person, step).starts_with("Only a supervisor or a manager")
     }
@@ -75,14 +75,14 @@ test "part of a call-off is put back, the rest after a restart, and a run can go
   play(() => {
     RainedOff { house, both, at_first, .. } = rained_off()
     Packhouse { pieter, cartons, bagging, .. } = house
-    expect worded(take_step(pieter, sun([cartons], 3)).put_back)
+    expect worded(take_step(pieter, put_back([cartons], 3)).put_back)
       == ["Cartons Wed 3 Mar, 06:00–17:00"]
     expect planned(pieter).size == 17
     kill()
     start([])
-    expect take_step(manager(), sun(both, 1, days: 14)).added == 4
-    _ = take_step(pieter, rain([bagging], 3))
-    expect take_step(pieter, sun([bagging], 3)).added == 1
+    expect take_step(manager(), put_back(both, 1, days: 14)).added == 4
+    _ = take_step(pieter, call_off([bagging], 3))
+    expect take_step(pieter, put_back([bagging], 3)).added == 1
     expect pieter.send(Server.runs.list()) == at_first
   })
 }
@@ -94,8 +94,8 @@ test "several call-offs are put back at once, and a run that was edited alone co
     pieter = house.pieter
     move_run(pieter, run_on(pieter, "Cartons", 5), 6, "07:00", "12:00")
     moved = run_on(pieter, "Cartons", 6)
-    _ = take_step(pieter, rain([house.cartons], 6))
-    expect take_step(pieter, sun(both, 3, days: 4)).added == 3
+    _ = take_step(pieter, call_off([house.cartons], 6))
+    expect take_step(pieter, put_back(both, 3, days: 4)).added == 3
     expect run_on(pieter, "Cartons", 6) == moved and moved.source == :edited(shift_id)
   })
 }
@@ -107,7 +107,7 @@ test "a run that would have begun comes back whole, and one that would be over d
     RainedOff { house, both, .. } = rained_off()
     wait(13h + 1h * hour, jumps: 1)
     if count == 0 {
-      expect refusal(house.pieter, sun(both, 2)).starts_with(nothing_to_put_back)
+      expect refusal(house.pieter, put_back(both, 2)).starts_with(nothing_to_put_back)
       return
     }
 
@@ -116,7 +116,7 @@ test "a run that would have begun comes back whole, and one that would be over d
       "Bagging Tue 2 Mar, 06:00–17:00",
       "Cartons Tue 2 Mar, 18:00–22:00",
     ]
-    expect worded(take_step(house.pieter, sun(both, 2)).put_back) == on_the_day[3 - count..]
+    expect worded(take_step(house.pieter, put_back(both, 2)).put_back) == on_the_day[3 - count..]
     expect planned(house.pieter).filter(run => run.contains("Tue 2 Mar")) == on_the_day[3 - count..]
   })
 }
@@ -127,10 +127,10 @@ test "a night run is put back by the date that it begins on, even if that was ye
     house = packhouse()
     (pieter, cartons) = (house.pieter, house.cartons)
     _ = take_step(pieter, :enter(friday_nights(house)))
-    _ = take_step(pieter, rain([cartons], 5))
+    _ = take_step(pieter, call_off([cartons], 5))
     wait(4 * 24h + 16h + 59m, jumps: 1)
-    expect refusal(pieter, sun([cartons], 6)).starts_with(nothing_to_put_back)
-    expect worded(take_step(pieter, sun([cartons], 5)).put_back)
+    expect refusal(pieter, put_back([cartons], 6)).starts_with(nothing_to_put_back)
+    expect worded(take_step(pieter, put_back([cartons], 5)).put_back)
       == ["Cartons Fri 5 Mar, 18:00 to Sat 6 Mar, 04:00"]
   })
 }
@@ -142,7 +142,7 @@ test "runs that were removed in any other way don't come back" with scenarios {
     pieter.send(Server.runs.remove(Seen.of(run_on(pieter, "Bagging", 4))))
     _ = take_step(pieter, :stop(shift_id, march_date(8)))
     for first in [march_date(4), Date.of(1, 1, 1) else never, Date.of(9999, 12, 31) else never] {
-      expect refusal(pieter, :put_back(CallOff { line_ids: both, first, days: 9 }))
+      expect refusal(pieter, :put_back(LinesAndDates { line_ids: both, first, days: 9 }))
         .starts_with(nothing_to_put_back)
     }
   })
@@ -153,7 +153,7 @@ test "a day that's put back stays settled, and an edit or a stop lists its run a
   play(() => {
     RainedOff { house, shift_id, .. } = rained_off()
     pieter = house.pieter
-    _ = take_step(pieter, sun([house.cartons], 2))
+    _ = take_step(pieter, put_back([house.cartons], 2))
     shown = take_step(pieter, :update(shift_id, until(house, "18:00")))
     expect shown.added == 0 and shown.stakes.altered.size == 14
     expect worded(shown.left) == planned(pieter)[..2]
@@ -168,7 +168,7 @@ test "a day that's put back stays settled, and an edit or a stop lists its run a
     tab.click("Stop shift")
 
     // The shift's edit and stop don't reach a run that's still called off, either.
-    _ = take_step(pieter, sun([house.bagging], 3))
+    _ = take_step(pieter, put_back([house.bagging], 3))
     expect planned(pieter)[2..] == [
       "Cartons Tue 2 Mar, 06:00–17:00",
       "Cartons Tue 2 Mar, 18:00–22:00",
@@ -183,9 +183,9 @@ test "nothing is put back on a line that has been removed" with scenarios {
     Packhouse { thandi, pieter, .. } = packhouse()
     spare = thandi.send(Server.lines.add("Spare"))
     pack(pieter, spare, 2, "06:00", "17:00")
-    _ = take_step(pieter, rain([spare], 2))
+    _ = take_step(pieter, call_off([spare], 2))
     thandi.send(Server.lines.remove(Seen.of(thandi.send(Server.lines.list())[2])))
-    expect refusal(pieter, sun([spare], 2)) == "One of those lines has been removed."
+    expect refusal(pieter, put_back([spare], 2)) == "One of those lines has been removed."
   })
 }
 
@@ -195,11 +195,11 @@ test "a run that's put back on a booking flags it, and mails its developer once"
     upgrade = describe(thandi, [grading])
     book_at(thandi, upgrade, clock.march(3, "09:00"))
     since = checkpoint()
-    expect take_step(pieter, sun([bagging], 3)).landings.is_empty()
+    expect take_step(pieter, put_back([bagging], 3)).landings.is_empty()
     expect look_up(thandi, upgrade).status is :booked
 
     earlier = deeds(pieter)
-    expect take_step(pieter, sun([cartons], 3)).landings.map(it => it.title) == ["Upgrade"]
+    expect take_step(pieter, put_back([cartons], 3)).landings.map(it => it.title) == ["Upgrade"]
     expect look_up(thandi, upgrade).status is :flagged
     expect deeds(pieter)[2..] == earlier
     expect deeds(pieter)[..2] == [
@@ -217,15 +217,15 @@ test "nothing is put back if the runs aren't as previewed" with scenarios {
   play(() => {
     RainedOff { house, both, .. } = rained_off()
     Packhouse { pieter, cartons, bagging, .. } = house
-    (anna, step) = (supervisor("Anna"), sun(both, 2, days: 3))
+    (anna, step) = (supervisor("Anna"), put_back(both, 2, days: 3))
     shown = pieter.send(Server.steps.preview(step))
     match meanwhile {
-      "put back" => expect take_step(anna, sun([cartons], 2)).added == 2
-      "called off" => _ = take_step(anna, rain([bagging], 4))
+      "put back" => expect take_step(anna, put_back([cartons], 2)).added == 2
+      "called off" => _ = take_step(anna, call_off([bagging], 4))
       "edited" => {
-        _ = take_step(anna, sun([bagging], 3))
+        _ = take_step(anna, put_back([bagging], 3))
         move_run(anna, run_on(anna, "Bagging", 3), 3, "06:00", "20:00")
-        _ = take_step(anna, rain([bagging], 3))
+        _ = take_step(anna, call_off([bagging], 3))
       }
       else => wait(30h, jumps: 1)
     }
@@ -241,7 +241,7 @@ test "nothing is put back if the runs aren't as previewed" with scenarios {
 test "nothing is put back over a run that was entered since, until that's moved" with scenarios {
   play(() => {
     RainedOff { house, both, .. } = rained_off()
-    (pieter, step) = (house.pieter, sun(both, 2, days: 2))
+    (pieter, step) = (house.pieter, put_back(both, 2, days: 2))
     pack(pieter, house.bagging, 3, "16:59", "20:00")
     expect refusal(pieter, step) == "Bagging already has a run on Wed 3 Mar, 16:59–20:00."
     move_run(pieter, run_on(pieter, "Bagging", 3), 3, "17:00", "20:00")
@@ -256,17 +256,17 @@ test "two called-off runs that overlap each other aren't put back, but two that 
     RainedOff { house, both, .. } = rained_off()
     Packhouse { pieter, cartons, bagging, .. } = house
     pack(pieter, bagging, 3, starts, "20:00")
-    _ = take_step(pieter, rain([bagging], 3))
+    _ = take_step(pieter, call_off([bagging], 3))
     if starts == "17:00" {
-      expect take_step(pieter, sun(both, 2, days: 2)).added == 6
+      expect take_step(pieter, put_back(both, 2, days: 2)).added == 6
       return
     }
 
-    expect refusal(pieter, sun(both, 2, days: 2)).starts_with(
+    expect refusal(pieter, put_back(both, 2, days: 2)).starts_with(
       "Two called-off runs on Bagging overlap: Navels (Wed 3 Mar, 06:00–17:00) and Lemons (Wed 3 Mar, 16:59–20:00)."
     )
-    expect take_step(pieter, sun(both, 2)).added == 3
-    expect take_step(pieter, sun([cartons], 3)).added == 1
+    expect take_step(pieter, put_back(both, 2)).added == 3
+    expect take_step(pieter, put_back([cartons], 3)).added == 1
   })
 }
 
@@ -275,8 +275,9 @@ test "a run that's entered again just as it was, and called off too, doesn't com
   play(() => {
     Packhouse { pieter, cartons, .. } = rained_off().house
     pack(pieter, cartons, 2, "18:00", "22:00")
-    _ = take_step(pieter, rain([cartons], 2))
-    expect refusal(pieter, sun([cartons], 2)).starts_with("Two called-off runs on Cartons overlap")
+    _ = take_step(pieter, call_off([cartons], 2))
+    expect refusal(pieter, put_back([cartons], 2))
+      .starts_with("Two called-off runs on Cartons overlap")
   })
 }
 
@@ -284,7 +285,7 @@ test "of several people who put back the same run at once, one does" with scenar
   play(() => {
     RainedOff { house, both, .. } = rained_off()
     people = ["Ann", "Bo", "Cy"].map(name => supervisor(name))
-    saves = [sun(both, 2, days: 2), sun(both, 2), sun([house.cartons], 2)].map(
+    saves = [put_back(both, 2, days: 2), put_back(both, 2), put_back([house.cartons], 2)].map(
       step => Server.steps.save(step, Seen.of(house.pieter.send(Server.steps.preview(step)).stakes))
     )
     earlier = deeds(house.pieter)
@@ -300,7 +301,7 @@ test "of several people who put back the same run at once, one does" with scenar
 test "whatever fails, putting back is saved whole or not at all" with scenarios {
   play(() => {
     RainedOff { house, both, at_first, .. } = rained_off()
-    (pieter, step) = (house.pieter, sun(both, 2, days: 2))
+    (pieter, step) = (house.pieter, put_back(both, 2, days: 2))
     save = Server.steps.save(step, Seen.of(pieter.send(Server.steps.preview(step)).stakes))
     reply = simulate(() => pieter.post_call(save))
 
@@ -339,7 +340,7 @@ test "a supervisor puts back packing, and it's previewed afresh if another got t
     expect tab.texts(css(".landing"))[0]
       .starts_with("This lands on “Upgrade” (Wed 3 Mar, 09:00–10:00).")
 
-    _ = take_step(supervisor("Anna"), sun([house.cartons], 2))
+    _ = take_step(supervisor("Anna"), put_back([house.cartons], 2))
     wait(1m)
     tab.click("Put back runs")
     expect tab.texts(css(".afresh"))[0].contains("nothing was saved")
@@ -365,7 +366,7 @@ test "the page says so if all of the previewed runs have been put back meanwhile
     tab.click("Cartons")
     tab.type("First date", "2027-03-02")
     tab.click("Preview")
-    _ = take_step(manager(), sun([house.cartons], 2))
+    _ = take_step(manager(), put_back([house.cartons], 2))
     tab.click("Put back runs")
     expect tab.texts(css(".form-error"))[0].starts_with(nothing_to_put_back)
     expect planned(house.pieter).size == 18

@@ -5,12 +5,11 @@ import ./promises { may_turn }
 import ./shifts
 import ./state { Run, Runs, State, Step }
 
-// `altered` has each run's id, what it is and what it becomes. `restored` has those that are put
-// back. `left` has the runs that the step leaves since they're packing now, were edited alone or
-// were put back earlier.
+// `altered` has each run's id, what it is and what it becomes. `left` has the runs that the step
+// leaves since they're packing now, were edited alone or were put back earlier.
 pub data Effect {
   added: List<Run> = [],
-  restored: List<(Text, Run)> = [],
+  put_back: List<(Text, Run)> = [],
   altered: List<(Text, Run, Run)> = [],
   removed: List<(Text, Run)> = [],
   left: List<Run> = [],
@@ -21,7 +20,7 @@ pub fn Effect.packing(self) -> List<Run> {
     if @makes(run) { result.has(run) }
   }
 
-  @added + @restored.map(((_, run)) => run) + @altered.map(((_, _, becomes)) => becomes)
+  @added + @put_back.map(((_, run)) => run) + @altered.map(((_, _, becomes)) => becomes)
 }
 
 // Returns the runs that are altered or removed, as they are now.
@@ -34,7 +33,7 @@ pub fn Effect.leaving(self) -> List<Run> {
 pub fn Effect.apply(self, edit runs: Runs, edit tx: Tx) {
   claim if @fits(old runs) { @turns(old runs, runs) }
 
-  insert_each(edit runs, @restored)
+  insert_each(edit runs, @put_back)
   add_each(edit runs, edit tx, @added)
   alter_each(edit runs, @altered)
   remove_each(edit runs, @removed)
@@ -42,14 +41,14 @@ pub fn Effect.apply(self, edit runs: Runs, edit tx: Tx) {
 
 spec fn Effect.turns(self, before: Runs, after: Runs) -> Bool {
   does_each = (every run in @added { is_new(run, before, after) })
-    and (every it in @restored { before.row(it.0) is none and after.row(it.0) == it.1 })
+    and (every it in @put_back { before.row(it.0) is none and after.row(it.0) == it.1 })
     and (every it in @altered { after.row(it.0) == it.2 })
     and (every it in @removed { after.row(it.0) is none })
   does_each and every id: Text {
     after.row(id) == before.row(id)
       or @reaches(id)
       or (before.row(id) is none and after.row(id) is some(run) and @added.has(run))
-      or any it in @restored { it.0 == id }
+      or any it in @put_back { it.0 == id }
   }
 }
 
@@ -161,7 +160,7 @@ pub proof fn ends_as_meant(
 // It stays within the step's bounds, and there, it leaves just the runs that are due.
 pub spec fn Effect.carries_out(self, db: State, step: Step, step_id: Str, now: Minute) -> Bool {
   keeps_bounds = (every run in @added { may_turn(db, step, none, run, now) })
-    and (every it in @restored { may_turn(db, step, none, it.1, now) })
+    and (every it in @put_back { may_turn(db, step, none, it.1, now) })
     and (every it in @altered { may_turn(db, step, it.1, it.2, now) })
     and (every it in @removed { may_turn(db, step, it.1, none, now) })
   makes_what_is_due = every run: Run {
@@ -193,7 +192,7 @@ pub spec fn Effect.is_consistent(self) -> Bool {
 }
 
 pub spec fn Effect.makes(self, run: Run) -> Bool {
-  @added.has(run) or (any it in @restored { it.1 == run }) or any it in @altered { it.2 == run }
+  @added.has(run) or (any it in @put_back { it.1 == run }) or any it in @altered { it.2 == run }
 }
 
 pub spec fn Effect.displaces(self, run: Run) -> Bool {

@@ -8,7 +8,7 @@ import ../share/plans { Plan }
 import ../share/spans { Minute }
 import ./account
 import ./shifts
-import ./state { CallOff, Change, Entry, Line, Pattern, Run, Runs, Shift, State, System }
+import ./state { LinesAndDates, Change, Entry, Line, Pattern, Run, Runs, Shift, State, System }
 
 pub data ListedEntry { key id: Text, at: Minute, who: Text, did: Text, change_id: Text? }
 
@@ -113,8 +113,8 @@ fn step_deed(before: State, after: State, step: state.Step) -> Text {
   "{what}, {counts_text(before.runs, after.runs)}"
 }
 
-fn chosen_text(db: State, chosen: CallOff) -> Text {
-  CallOff { line_ids, first, days } = chosen
+fn chosen_text(db: State, chosen: LinesAndDates) -> Text {
+  LinesAndDates { line_ids, first, days } = chosen
   last = first.plus_days(days - 1) else panic("those dates have a run")
   "{db.line_names(line_ids).join(", ")} for {clock.dates_text(first, last)}"
 }

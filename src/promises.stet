@@ -4,7 +4,7 @@ import time { Date }
 import ../share/spans { Minute }
 import ./flags { is_flagged }
 import ./schedule { is_clear_from, share_a_system }
-import ./state { CallOff, Change, Changes, Run, Runs, SettledDays, Shifts, State, Step }
+import ./state { LinesAndDates, Change, Changes, Run, Runs, SettledDays, Shifts, State, Step }
 
 // No two changes to one system are booked for the same minute, or under way together.
 pub spec fn are_apart(changes: Changes) -> Bool {
@@ -125,7 +125,7 @@ pub spec fn may_turn(db: State, step: Step, was: Run?, becomes: Run?, now: Minut
     :update(id, pattern) => (if was is some(run) { is_loose(db, id, pattern.first, run, now) })
       and (if becomes is some(run) { is_loose(db, id, pattern.first, run, now) })
     :stop(id, from) => becomes is none and was is some(run) and is_loose(db, id, from, run, now)
-    :call_off(CallOff { line_ids, first, days }) => becomes is none
+    :call_off(LinesAndDates { line_ids, first, days }) => becomes is none
       and was is some(run)
       and now < run.span.from
       and line_ids.has(run.line_id)
@@ -136,8 +136,8 @@ pub spec fn may_turn(db: State, step: Step, was: Run?, becomes: Run?, now: Minut
 }
 
 // The run is just as one that was called off on these lines and dates, and isn't over.
-pub spec fn may_come_back(db: State, chosen: CallOff, run: Run, now: Minute) -> Bool {
-  CallOff { line_ids, first, days } = chosen
+pub spec fn may_come_back(db: State, chosen: LinesAndDates, run: Run, now: Minute) -> Bool {
+  LinesAndDates { line_ids, first, days } = chosen
   now < run.span.to
     and line_ids.has(run.line_id)
     and first.day_number() <= run.day() < first.day_number() + days

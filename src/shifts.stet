@@ -98,7 +98,7 @@ fn replacing(db: State, id: Str, from: Date, wanted: [Run], now: Minute) -> Effe
     db.runs.row(it.0) == it.1 and is_loose(db, id, from, it.1, now)
   }
 
-  claim result.is_consistent() and result.restored.is_empty()
+  claim result.is_consistent() and result.put_back.is_empty()
   claim every run in wanted {
     if now < run.span.to and is_loose(db, id, from, run, now) { result.leads_to(db.runs, run) }
   }
@@ -194,7 +194,7 @@ fn difference(saved: [(Text, Run)], due: [Run]) -> Effect {
   claim every run in result.added { due.has(run) }
   claim every it in result.altered { saved.has((it.0, it.1)) and due.has(it.2) }
   claim every it in result.removed { saved.has(it) }
-  claim result.is_consistent() and result.restored.is_empty()
+  claim result.is_consistent() and result.put_back.is_empty()
   claim every it in saved { due.has(it.1) or result.reaches(it.0) }
   claim every run in due {
     result.makes(run) or (not result.displaces(run) and any it in saved { it.1 == run })

@@ -5,7 +5,7 @@ import server/scenarios { wait }
 import ../share/clock { Weekday, march_date, o_clock }
 import ./main { play }
 import ./runs { ListedRun, RunDetails }
-import ./state { CallOff, Step }
+import ./state { LinesAndDates, Step }
 import ./steps { Stakes }
 import ./systems { Packhouse, packhouse }
 
@@ -216,13 +216,13 @@ fn Trial.act(edit self, action: Action) {
     :call_off(lines, days_off, more_days) => {
       (first, days) = (next.day(days_off), more_days + 1)
       next.call_off(lines, first, days)
-      call_off = CallOff { line_ids: @line_ids(chosen(lines)), first: date_on(first), days }
+      call_off = LinesAndDates { line_ids: @line_ids(chosen(lines)), first: date_on(first), days }
       @take_step(:call_off(call_off), next, is_valid: next.packed != @model.packed)
     }
     :put_back(lines, days_after_yesterday, more_days) => {
       (first, days) = (next.day(days_after_yesterday - 1), 2 * more_days + 1)
       next.put_back(lines, first, days)
-      put_back = CallOff { line_ids: @line_ids(chosen(lines)), first: date_on(first), days }
+      put_back = LinesAndDates { line_ids: @line_ids(chosen(lines)), first: date_on(first), days }
       @take_step(:put_back(put_back), next, is_valid: next.packed != @model.packed)
     }
     :pack(is_bagging, hours, days_off) => {

@@ -87,7 +87,7 @@ pub type ChosenLines = List<Text>
   where it.size >= 1 and Set.of(it).size == it.size, "Choose at least one line."
 
 // The lines and dates to call off, or to put back.
-pub data CallOff { line_ids: ChosenLines, first: Date, days: Days }
+pub data LinesAndDates { line_ids: ChosenLines, first: Date, days: Days }
 
 // A save that may reach many runs. A shift has the id of the step that entered it, and an update
 // applies from its pattern's first date.
@@ -95,8 +95,8 @@ pub type Step =
   | enter(Pattern)
   | update(id: Text, pattern: Pattern)
   | stop(id: Text, from: Date)
-  | call_off(CallOff)
-  | put_back(CallOff)
+  | call_off(LinesAndDates)
+  | put_back(LinesAndDates)
 
 pub data TakenStep { step: Step }
 

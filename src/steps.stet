@@ -14,13 +14,13 @@ import ./promises
 
 fn effect_of(db: State, step: Step, step_id: Str, now: Minute) -> Effect {
   claim if succeeds { result.carries_out(db, step, step_id, now) }
-  claim if succeeds and step is :put_back(_) { call_offs.only_restores(result, db) }
+  claim if succeeds and step is :put_back(_) { call_offs.only_puts_back(result, db) }
 
   match step {
     :enter(pattern) => shifts.entering(db, step_id, pattern, now)
     :update(id, pattern) => shifts.updating(db, id, pattern, now)
     :stop(id, from) => shifts.stopping(db, id, from, now)
-    :call_off(call_off) => call_offs.calling_off(db, call_off, now)
+    :call_off(chosen) => call_offs.calling_off(db, chosen, now)
     :put_back(chosen) => call_offs.putting_back(db, chosen, now)
   }
 }
@@ -35,7 +35,7 @@ fn StakedRun.new(id: Str, run: Run) -> StakedRun {
 pub data Stakes {
   altered: List<StakedRun> = [],
   removed: List<StakedRun> = [],
-  restored: List<StakedRun> = [],
+  restored: List<StakedRun> = [],  // Those to put back. Callers send and read it by this name.
   revision: Int? = none,
 }
 
@@ -43,7 +43,7 @@ fn Stakes.new(db: State, step: Step, effect: Effect) -> Stakes {
   Stakes {
     altered: effect.altered.map(((id, run, _)) => StakedRun(id, run)),
     removed: effect.removed.map(((id, run)) => StakedRun(id, run)),
-    restored: effect.restored.map(((id, run)) => StakedRun(id, run)),
+    restored: effect.put_back.map(((id, run)) => StakedRun(id, run)),
     revision: if step is :update(id, _) | :stop(id, _) {
       db.shifts.get(id)?.revision
     } else {
@@ -92,7 +92,7 @@ export query preview(
   effect = effect_of(db, step, "", minute)
   Preview {
     at: minute,
-    added: effect.added.size + effect.restored.size,
+    added: effect.added.size + effect.put_back.size,
     stakes: Stakes(db, step, effect),
     landings: flags.landed_on(db, effect.packing().map(run => (run.line_id, run.span)), minute),
     called_off: if step is :call_off(_) {
@@ -100,7 +100,7 @@ export query preview(
     } else {
       []
     },
-    put_back: soonest_first(db, effect.restored.map(((_, run)) => run)),
+    put_back: soonest_first(db, effect.put_back.map(((_, run)) => run)),
     left: soonest_first(db, effect.left.filter(run => not was_put_back(run, minute))),
     left_put_back: soonest_first(db, effect.left.filter(run => was_put_back(run, minute))),
   }
@@ -206,7 +206,7 @@ export mutation save(_: User, edit db: State, edit tx: Tx, step: Step, seen: See
       call_offs.settle(edit db.settled, effect.removed)
       effects.insert_each(edit db.called_off, effect.removed)
     }
-    :put_back(_) => effects.remove_each(edit db.called_off, effect.restored)
+    :put_back(_) => effects.remove_each(edit db.called_off, effect.put_back)
   }
 
   db.steps.insert(step_id, TakenStep { step })

@@ -8,7 +8,7 @@ import ./changes { describe, look_up }
 import ./main { play }
 import ./people { manager, supervisor, viewer }
 import ./runs { ListedRun, move_run, pack }
-import ./state { CallOff, Pattern }
+import ./state { LinesAndDates, Pattern }
 import ./systems { Packhouse, packhouse }
 import ./work { begin, booked_for_noon }
 import ./alerts
@@ -123,7 +123,7 @@ test "a developer and a viewer see a shift, but can't take any step" with scenar
       :enter(friday_nights(house)),
       :update(id, until(house, "18:00")),
       :stop(id, march_date(2)),
-      rain([house.cartons], 2),
+      call_off([house.cartons], 2),
     ]
     for person in [house.thandi, viewer()] {
       expect person.send(Server.shifts.list()).map(shift => shift.patterns.map(it => it.pattern))
@@ -402,9 +402,9 @@ test "an edit flags a booking and mails its developer once, and a call-off clear
     wait(1m)
     expect alerts.mailed(since) == ["Thandi"]
 
-    _ = take_step(pieter, rain([house.bagging], 2))
+    _ = take_step(pieter, call_off([house.bagging], 2))
     expect look_up(thandi, upgrade).status is :flagged
-    _ = take_step(pieter, rain([house.cartons], 2))
+    _ = take_step(pieter, call_off([house.cartons], 2))
     expect look_up(thandi, upgrade).status is :booked
   })
 }
@@ -422,9 +422,9 @@ test "no step is refused over a change that's under way, and its developer is to
     _ = take_step(house.pieter, :update(id, Pattern { ..afternoons, starts: o_clock("12:15") }))
     wait(1m)
     expect alerts.mailed(since) == ["Thandi", "Thandi"]
-    _ = take_step(house.pieter, rain([house.cartons], 1))
+    _ = take_step(house.pieter, call_off([house.cartons], 1))
     expect look_up(house.thandi, upgrade).clashes.is_empty()
-    today = CallOff { line_ids: [house.cartons], first: march_date(1), days: 1 }
+    today = LinesAndDates { line_ids: [house.cartons], first: march_date(1), days: 1 }
     expect take_step(house.pieter, :put_back(today)).landings.map(it => it.is_under_way) == [true]
     wait(1m)
     expect alerts.mailed(since) == ["Thandi", "Thandi", "Thandi"]
@@ -433,8 +433,8 @@ test "no step is refused over a change that's under way, and its developer is to
 
 // ## Calling off packing
 
-pub fn rain(line_ids: List<Text>, first: Int, days: Int = 1) -> Step {
-  :call_off(CallOff { line_ids, first: march_date(first), days })
+pub fn call_off(line_ids: List<Text>, first: Int, days: Int = 1) -> Step {
+  :call_off(LinesAndDates { line_ids, first: march_date(first), days })
 }
 
 test "a night run is called off whole, by the date that it begins on" with scenarios {
@@ -442,8 +442,8 @@ test "a night run is called off whole, by the date that it begins on" with scena
     house = packhouse()
     (pieter, cartons) = (house.pieter, house.cartons)
     expect take_step(pieter, :enter(friday_nights(house))).added == 2
-    expect refusal(pieter, rain([cartons], 6)).starts_with("There's nothing to call off.")
-    expect worded(take_step(pieter, rain([cartons], 5)).called_off)
+    expect refusal(pieter, call_off([cartons], 6)).starts_with("There's nothing to call off.")
+    expect worded(take_step(pieter, call_off([cartons], 5)).called_off)
       == ["Cartons Fri 5 Mar, 18:00 to Sat 6 Mar, 04:00"]
     expect planned(pieter) == ["Cartons Fri 12 Mar, 18:00 to Sat 13 Mar, 04:00"]
   })
@@ -455,7 +455,7 @@ test "a call-off finds nothing in a run that has begun, or on dates that are far
     Packhouse { pieter, cartons, .. } = packhouse()
     pack(pieter, cartons, 1, "11:00", "17:00")
     for first in [march_date(1), Date.of(1, 1, 1) else never, Date.of(9999, 12, 31) else never] {
-      expect refusal(pieter, :call_off(CallOff { line_ids: [cartons], first, days: 14 }))
+      expect refusal(pieter, :call_off(LinesAndDates { line_ids: [cartons], first, days: 14 }))
         .starts_with("There's nothing to call off.")
     }
   })
@@ -468,7 +468,7 @@ test "a call-off removes only what was previewed, and those days stay settled af
     Packhouse { pieter, cartons, bagging, .. } = house
     id = enter_days(house)
     pack(pieter, cartons, 2, "18:00", "22:00")
-    step = rain([cartons, bagging], 1, days: 2)
+    step = call_off([cartons, bagging], 1, days: 2)
     shown = pieter.send(Server.steps.preview(step))
     expect worded(shown.called_off) == [
       "Cartons Tue 2 Mar, 06:00–17:00",
@@ -504,7 +504,7 @@ test "of several steps on the same runs at once, one is saved" with scenarios {
     steps: List<Step> = [
       :update(id, until(house, "18:00")),
       :stop(id, march_date(8)),
-      rain([house.cartons], 9, days: 2),
+      call_off([house.cartons], 9, days: 2),
     ]
     saves = steps.map(
       step => Server.steps.save(step, Seen.of(house.pieter.send(Server.steps.preview(step)).stakes))
@@ -525,7 +525,7 @@ test "whatever fails, a call-off is saved whole or not at all" with scenarios {
   play(() => {
     house = packhouse()
     (pieter, id) = (house.pieter, enter_days(house))
-    step = rain([house.cartons, house.bagging], 2, days: 2)
+    step = call_off([house.cartons, house.bagging], 2, days: 2)
     save = Server.steps.save(step, Seen.of(pieter.send(Server.steps.preview(step)).stakes))
     reply = simulate(() => pieter.post_call(save))
 
@@ -707,7 +707,7 @@ test "an edit goes ahead if a colleague has only called off packing" with scenar
     house = packhouse()
     _ = enter_days(house)
     tab = valencias_form(house)
-    _ = take_step(supervisor("Anna"), rain([house.cartons], 4))
+    _ = take_step(supervisor("Anna"), call_off([house.cartons], 4))
     wait(1m)
     tab.click("Preview")
     expect tab.texts(css(".counts b")) == ["0", "17", "0"]
@@ -737,8 +737,8 @@ fn Meanwhile.happen(self, house: Packhouse, id: Str) {
     :edit_and_revert => [:update(id, until(house, "21:00")), :update(id, days(house))]
     :stop_later => [:stop(id, march_date(8))]
     :stop_today => [:stop(id, march_date(1))]
-    :call_off => [rain([house.cartons], 4)]
-    :put_back => [rain([house.cartons], 4), call_offs.sun([house.cartons], 4)]
+    :call_off => [call_off([house.cartons], 4)]
+    :put_back => [call_off([house.cartons], 4), call_offs.put_back([house.cartons], 4)]
     :enter_another => [:enter(friday_nights(house))]
     :edit_a_run => return move_run(anna, run_on(anna, "Cartons", 3), 3, "06:00", "20:00")
     :remove_a_run => return anna.send(Server.runs.remove(Seen.of(run_on(anna, "Cartons", 3))))

@@ -14,7 +14,7 @@ import ./layout { Shell }
 import ./parts { Heading, RowTools }
 import ./run_forms { AddRunButton, RunEditor }
 import ./shift_cards { ShiftCards }
-import ./step_forms { NewShift, Weather, WeatherStep }
+import ./step_forms { CallOffOrPutBack, Direction, NewShift }
 
 // What the table sorts and searches by.
 data RunRow { id: Text, when: Text, length: Int, line: Text, fruit: Text }
@@ -49,7 +49,7 @@ view RunsScreen() at "/runs" in Shell {
     data_table.table(@all_runs.map(RunRow.new), row => row.id, @columns, default_sort: "when")
   var editing_id = ""
   var is_adding_shift = false
-  var weather: Weather? = none
+  var direction: Direction? = none
 
   <Heading
     title="Packing runs"
@@ -57,10 +57,10 @@ view RunsScreen() at "/runs" in Shell {
   >
     if @may_edit {
       <div class="row">
-        <button disabled={@all_lines.is_empty()} on.click={@weather = :rain}>
+        <button disabled={@all_lines.is_empty()} on.click={@direction = :call_off}>
           <Icon name={icons.cloud_rain}/>"Call off packing"
         </button>
-        <button disabled={@all_lines.is_empty()} on.click={@weather = :sun}>
+        <button disabled={@all_lines.is_empty()} on.click={@direction = :put_back}>
           <Icon name={icons.sun}/>"Put back packing"
         </button>
         <button disabled={@all_lines.is_empty()} on.click={@is_adding_shift = true}>
@@ -98,8 +98,13 @@ view RunsScreen() at "/runs" in Shell {
   if @by_id.get(@editing_id) is some(run) {
     <RunEditor run={run} all_lines={@all_lines} on.close={@editing_id = ""}/>
   }
-  if @weather is some(weather) {
-    <WeatherStep weather={weather} all_lines={@all_lines} now={@now} on.close={@weather = none}/>
+  if @direction is some(direction) {
+    <CallOffOrPutBack
+      direction={direction}
+      all_lines={@all_lines}
+      now={@now}
+      on.close={@direction = none}
+    />
   }
   if @is_adding_shift {
     <NewShift all_lines={@all_lines} now={@now} on.close={@is_adding_shift = false}/>

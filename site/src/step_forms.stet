@@ -5,7 +5,7 @@ import widgets/dialog { Dialog }
 import ../../share/clock { Weekday }
 import ../../share/spans { Minute }
 import ../../src/lines { ListedLine }
-import ../../src/state { CallOff, Pattern, Step }
+import ../../src/state { LinesAndDates, Pattern, Step }
 import ./layout { Field }
 import ./step_preview { Previewed, StepPreview }
 
@@ -87,28 +87,28 @@ pub view ShiftStopper(id: Text, subject: Str, today: Date, on.close) {
 }
 
 // Calling off and putting back have the same form.
-pub table Weather | title: Str         | action: Str {
-  rain            | "Call off packing" | "Call off runs"
-  sun             | "Put back packing" | "Put back runs"
+pub table Direction | title: Str         | action: Str {
+  call_off          | "Call off packing" | "Call off runs"
+  put_back          | "Put back packing" | "Put back runs"
 }
 
-pub view WeatherStep(weather: Weather, all_lines: [ListedLine], now: Minute, on.close) {
+pub view CallOffOrPutBack(direction: Direction, all_lines: [ListedLine], now: Minute, on.close) {
   var previewed: Previewed? = none
-  var draft = Draft<CallOff>.blank().preset((edit call_off) => {
-    call_off.first.set(clock.date_of(now))
-    call_off.days.set(1)
+  var draft = Draft<LinesAndDates>.blank().preset((edit chosen) => {
+    chosen.first.set(clock.date_of(now))
+    chosen.days.set(1)
   })
 
-  fn preview(chosen: CallOff) {
-    step: Step = if weather is :rain { :call_off(chosen) } else { :put_back(chosen) }
+  fn preview(chosen: LinesAndDates) {
+    step: Step = if direction is :call_off { :call_off(chosen) } else { :put_back(chosen) }
     @previewed = await step_preview.fetch(step, none)
   }
 
-  <Dialog aria-label={weather.title} on.close={on.close()}>
-    <h2>{weather.title}</h2>
+  <Dialog aria-label={direction.title} on.close={on.close()}>
+    <h2>{direction.title}</h2>
     <form
       edits={edit @draft}
-      key={weather.name}
+      key={direction.name}
       hidden={@previewed is not none}
       on.submit={await preview(form)}
     >
@@ -125,14 +125,14 @@ pub view WeatherStep(weather: Weather, all_lines: [ListedLine], now: Minute, on.
         <Field label="Days in a row" type="number" value={edit @draft.days} required/>
       </div>
       <p class="muted">
-        match weather {
-          :rain => "Every run that begins on those dates is removed, unless it has begun."
-          :sun => "Every run that was called off for those dates comes back as it was, unless it would be over. It won't follow later edits to its shift."
+        match direction {
+          :call_off => "Every run that begins on those dates is removed, unless it has begun."
+          :put_back => "Every run that was called off for those dates comes back as it was, unless it would be over. It won't follow later edits to its shift."
         }
       </p>
       <Buttons on.cancel={on.close()}/>
     </form>
-    <StepPreview previewed={edit @previewed} action={weather.action} on.saved={on.close()}/>
+    <StepPreview previewed={edit @previewed} action={direction.action} on.saved={on.close()}/>
   </Dialog>
 }
 

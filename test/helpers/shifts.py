@@ -50,12 +50,12 @@ def check(manager, developer):
     assert take_step(manager, revision=1, update=later) == (0, year, 0, 300)
     elsewhere = [nights, pattern(lines[20:], "18:00", "04:00")]
     assert take_step(manager, revision=1, update=elsewhere) == (year, 0, year, 0)
-    rain = dict(line_ids=lines, first=date(1), days=14)
-    assert take_step(manager, call_off=rain) == (0, 0, 40 * 14, 0)
+    fortnight = dict(line_ids=lines, first=date(1), days=14)
+    assert take_step(manager, call_off=fortnight) == (0, 0, 40 * 14, 0)
     assert len(timed(manager, "runs/list")) == 40 * (DAYS - 14)
-    assert take_step(manager, put_back=rain) == (40 * 14, 0, 0, 300)
+    assert take_step(manager, put_back=fortnight) == (40 * 14, 0, 0, 300)
     assert len(timed(manager, "runs/list")) == 40 * DAYS
-    assert take_step(manager, call_off=rain) == (0, 0, 40 * 14, 0)
+    assert take_step(manager, call_off=fortnight) == (0, 0, 40 * 14, 0)
     assert take_step(manager, stop=[days, date(1)]) == (0, 0, year - 140, 0)
 
 
