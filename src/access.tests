@@ -4,16 +4,17 @@ import server/access_test { Customer }
 import server/scenarios { Reply, TestClient, anonymous, as_user, checkpoint, wait }
 import server/two_worlds { Worlds }
 import ../share/clock { Weekday, march, march_date }
-import ./account { mailed_code }
-import ./bookings { book_at }
-import ./changes { describe, seen_now }
+import ./account
+import ./changes
+import ./helpers {
+  Command, Packhouse, add_system, book_at, booked_for_noon, days_on, describe, developer, disable,
+  invited, lemons, mailed_code, manager, pack, packhouse, seen_now, supervisor, take_step,
+}
 import ./main { play }
-import ./people { developer, disable, invited, manager, supervisor, viewer }
-import ./runs { ListedRun, lemons, pack }
+import ./people
+import ./runs { ListedRun }
 import ./state { LinesAndDates, Pattern }
-import ./steps { Stakes, days_on, take_step }
-import ./systems { Packhouse, add_system, packhouse }
-import ./work { Command, booked_for_noon }
+import ./steps { Stakes }
 import ./flags
 import ./lines
 import ./reset

@@ -1,22 +1,16 @@
 import calls { Edit, Seen }
-import server/scenarios { Checkpoint, checkpoint, kill, last_as_reply, set_peer, start, wait }
+import server/scenarios { checkpoint, kill, last_as_reply, set_peer, start, wait }
 import ../share/clock { march }
 import ../share/spans { Span }
-import ./bookings { book_at }
-import ./changes { describe }
+import ./helpers {
+  Packhouse, begin, book_at, booked_for_noon, describe, developer, disable, give_role, invite_only,
+  invited, lemons, mailed, manager, pack, packhouse, viewer,
+}
 import ./main { play }
-import ./people { developer, disable, give_role, invite_only, invited, manager, viewer }
 import ./roles { Role }
-import ./runs { lemons, pack }
-import ./systems { Packhouse, packhouse }
-import ./work { begin, booked_for_noon }
+import ./runs
 import ./history
 import ./sample
-
-// Returns the name of whoever each mail went to, in order of name.
-pub fn mailed(since: Checkpoint) -> List<Text> {
-  since.outgoing_calls("MAIL").map(mail => Text(mail.text.cut('@').0.replace("MAIL ", ""))).sorted()
-}
 
 test "a developer gets one mail when their change is flagged, and none for other runs"
     with scenarios {

@@ -3,15 +3,9 @@ import tasks
 import test_tabs { css }
 import server/scenarios { TestClient, wait }
 import ../share/clock { march }
-import ./changes { describe, look_up, seen_now }
+import ./changes
+import ./helpers { Packhouse, book_at, describe, developer, look_up, pack, packhouse, seen_now }
 import ./main { play }
-import ./people { developer }
-import ./runs { pack }
-import ./systems { Packhouse, packhouse }
-
-pub fn book_at(person: TestClient, id: Str, start: Minute) {
-  person.send(Server.bookings.book(seen_now(person, id), start))
-}
 
 fn offered(person: TestClient, id: Str) -> List<Text> {
   person.send(Server.bookings.gaps(id)).map(gap => clock.span_text(gap.span))

@@ -1,13 +1,12 @@
 import test_tabs { BrowserTab, css, role }
 import server/scenarios { wait }
 import ../share/clock { march }
-import ./bookings { book_at }
-import ./changes { describe, seen_now }
+import ./helpers {
+  Packhouse, begin, book_at, booked_for_noon, describe, manager, pack, packhouse, seen_now,
+  undoing_until_half_past,
+}
 import ./main { play }
-import ./people { manager }
-import ./runs { pack }
-import ./systems { Packhouse, packhouse }
-import ./work { begin, booked_for_noon, undoing_until_half_past }
+import ./work
 
 test "the calendar draws runs and quiet hours, for all systems or for one"
     with scenarios, test_tabs {

@@ -4,17 +4,15 @@ import tasks
 import test_tabs { css }
 import server/scenarios { checkpoint, kill, start, wait }
 import ../share/clock { march_date }
-import ./alerts
-import ./bookings { book_at }
-import ./changes { describe, look_up }
-import ./main { play }
-import ./people { manager, supervisor, viewer }
-import ./runs { ListedRun, move_run, pack }
-import ./state { Step }
-import ./steps {
-  deeds, enter_days, friday_nights, planned, call_off, refusal, run_on, take_step, until, worded,
+import ./helpers {
+  Packhouse, book_at, call_off, deeds, describe, enter_days, friday_nights, look_up, mailed,
+  manager, move_run, pack, packhouse, planned, put_back, refusal, run_on, supervisor, take_step,
+  until, viewer, worded,
 }
-import ./systems { Packhouse, packhouse }
+import ./main { play }
+import ./runs { ListedRun }
+import ./state
+import ./steps
 import ./lines
 
 const nothing_to_put_back = "There's nothing to put back."
@@ -32,10 +30,6 @@ fn rained_off() -> RainedOff {
   expect at_first.size == 21
     and take_step(house.pieter, call_off(both, 2, days: 2)).called_off.size == 5
   RainedOff { house, both, shift_id, at_first }
-}
-
-pub fn put_back(line_ids: List<Text>, first: Int, days: Int = 1) -> Step {
-  :put_back(LinesAndDates { line_ids, first: march_date(first), days })
 }
 
 test "called-off runs come back once, just as they were, with one entry" with scenarios {
@@ -207,7 +201,7 @@ test "a run that's put back on a booking flags it, and mails its developer once"
       "put back Cartons for Wed 3 Mar, adding 1 run",
     ]
     wait(1m)
-    expect alerts.mailed(since) == ["Thandi"]
+    expect mailed(since) == ["Thandi"]
   })
 }
 

@@ -2,30 +2,14 @@ import calls { Seen }
 import test_tabs { BrowserTab, css, role }
 import server/saved_state
 import server/scenarios { TestClient, wait }
+import ./helpers {
+  Command, Packhouse, add_system, booked_for_noon, describe, developer, edit_plan, look_up, manager,
+  pack, packhouse, seen_now, set_lines,
+}
 import ./main { play }
-import ./people { developer, manager }
-import ./runs { pack }
-import ./systems { Packhouse, add_system, packhouse, set_lines }
-import ./work { Command, booked_for_noon }
+import ./systems
+import ./work
 import ./history
-
-// Describes a change that takes an hour: 40 minutes to install, and 20 to undo.
-pub fn describe(person: TestClient, system_ids: List<Text>, title: Str = "Upgrade") -> Text {
-  person.send(Server.changes.add(Plan { title, system_ids, install_minutes: 40, undo_minutes: 20 }))
-}
-
-pub fn look_up(person: TestClient, id: Str) -> ListedChange { person.send(Server.changes.one(id)) }
-
-pub fn seen_now(person: TestClient, id: Str) -> Seen<SeenChange> {
-  Seen.of(SeenChange { id, revision: look_up(person, id).revision })
-}
-
-pub fn edit_plan(person: TestClient, id: Str, make_edit: fn(edit Plan)) {
-  saved = look_up(person, id).plan
-  var edited = copy saved
-  make_edit(edit edited)
-  _ = person.send(Server.changes.update(id, Edit.of(saved, edited)))
-}
 
 test "a change names the lines that rely on its systems, and keeps those from being removed"
     with scenarios {

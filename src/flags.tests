@@ -2,12 +2,12 @@ import calls { Edit, Seen }
 import test_tabs { css }
 import server/scenarios
 import ../share/clock { march }
-import ./bookings { book_at }
-import ./changes { describe, look_up }
+import ./helpers {
+  Packhouse, book_at, describe, lemons, look_up, pack, packhouse, undoing_until_half_past,
+}
 import ./main { play }
-import ./runs { lemons, pack }
-import ./systems { Packhouse, SystemDetails, packhouse }
-import ./work { undoing_until_half_past }
+import ./runs
+import ./systems { SystemDetails }
 
 test "a run is accepted over a booking, which is flagged until the run goes" with scenarios {
   play(() => {

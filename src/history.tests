@@ -2,12 +2,14 @@ import calls { Edit, Seen }
 import test_tabs { css }
 import server/scenarios { wait }
 import ../share/plans { Plan }
-import ./changes { edit_plan, look_up, seen_now }
+import ./changes
+import ./helpers {
+  Command, Packhouse, booked_for_noon, edit_plan, lemons, look_up, manager, pack, packhouse,
+  seen_now,
+}
 import ./main { play }
-import ./people { manager }
-import ./runs { lemons, pack }
-import ./systems { Packhouse, SystemDetails, packhouse }
-import ./work { Command, booked_for_noon }
+import ./runs
+import ./systems { SystemDetails }
 import ./sample
 
 test "the history says who did what, and a change shows its own part" with scenarios, test_tabs {

@@ -1,13 +1,13 @@
 import tasks
 import test_tabs { css }
 import server/scenarios { Checkpoint, checkpoint, kill, last_as_reply, set_peer, start, wait }
-import ./alerts { mailed }
-import ./changes { look_up, seen_now }
+import ./helpers {
+  Packhouse, begin, booked_for_noon, developer, disable, give_role, invite_only, late_entries,
+  lemons, look_up, mailed, move_run, pack, seen_now, supervisor, viewer,
+}
 import ./main { play }
-import ./people { developer, disable, give_role, invite_only, supervisor, viewer }
-import ./runs { lemons, move_run, pack }
-import ./systems { Packhouse }
-import ./work { begin, booked_for_noon }
+import ./runs
+import ./work
 import ./history
 
 // Cartons packs from 13:00. Upgrade was started at 12:00, which is now, so undoing it would reach
@@ -22,10 +22,6 @@ fn started_at_noon() -> (Packhouse, Text) {
 }
 
 const everyone_concerned: List<Text> = ["Pieter", "Sipho", "Thandi"]
-
-pub fn late_entries(house: Packhouse, id: Str) -> Int {
-  house.pieter.send(Server.history.of_change(id)).count(entry => entry.did.contains("running late"))
-}
 
 // Nothing has been mailed yet, and within a minute they've each had one mail.
 fn expect_mail_in_a_minute(since: Checkpoint) {

@@ -1,7 +1,7 @@
 import test_tabs { css }
 import server/scenarios
+import ./helpers { developer, supervisor, viewer }
 import ./main { play }
-import ./people { developer, supervisor, viewer }
 
 test "a developer adds lines, each with a name of its own" with scenarios, test_tabs {
   play(() => {

@@ -1,29 +1,10 @@
 import test_tabs { css }
-import server/scenarios { TestClient, kill, start, wait }
+import server/scenarios { kill, start, wait }
 import ../share/clock { march_date, o_clock }
+import ./helpers { Packhouse, lemons, move_run, pack, packhouse }
 import ./main { play }
-import ./systems { Packhouse, packhouse }
 import ./lines
 import ./calendar
-
-pub fn lemons(line_id: Str, day: Int, starts: Str, ends: Str) -> RunDetails {
-  RunDetails {
-    line_id,
-    fruit: "Lemons",
-    date: march_date(day),
-    starts: o_clock(starts),
-    ends: o_clock(ends),
-  }
-}
-
-pub fn pack(person: TestClient, line_id: Str, day: Int, starts: Str, ends: Str) {
-  person.send(Server.runs.add(lemons(line_id, day, starts, ends), 1))
-}
-
-pub fn move_run(person: TestClient, run: ListedRun, day: Int, starts: Str, ends: Str) {
-  moved = lemons(run.details.line_id, day, starts, ends)
-  _ = person.send(Server.runs.update(run.id, Edit.of(run.details, moved)))
-}
 
 test "a supervisor enters two night runs, edits one and removes the other"
     with scenarios, test_tabs {

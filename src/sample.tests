@@ -1,7 +1,7 @@
 import test_tabs { css }
 import server/scenarios { wait }
+import ./helpers { developer, manager }
 import ./main { play }
-import ./people { developer, manager }
 import ./lines
 
 test "the manager loads the sample at any hour, and one of its changes is flagged"

@@ -3,12 +3,11 @@
 import calls { Seen }
 import server/scenarios { kill, wait }
 import ../share/clock { march }
-import ./changes { describe, look_up, seen_now }
-import ./lateness { late_entries }
+import ./helpers {
+  Command, Packhouse, describe, late_entries, lemons, look_up, packhouse, seen_now,
+}
 import ./main { play }
-import ./runs { lemons }
-import ./systems { Packhouse, packhouse }
-import ./work { Command }
+import ./runs
 import ./bookings
 
 // ## The model

@@ -3,11 +3,11 @@
 import calls { Edit, Seen }
 import server/scenarios { wait }
 import ../share/clock { Weekday, march_date, o_clock }
+import ./helpers { Packhouse, packhouse, take_step }
 import ./main { play }
 import ./runs { ListedRun, RunDetails }
 import ./state { LinesAndDates, Step }
 import ./steps { Stakes }
-import ./systems { Packhouse, packhouse }
 
 // ## The model
 
@@ -167,7 +167,7 @@ fn Trial.take_step(edit self, step: Step, next: Model, is_valid: Bool) {
     return
   }
 
-  shown = steps.take_step(pieter, step)
+  shown = take_step(pieter, step)
   expect (shown.added, shown.stakes.altered.size, shown.stakes.removed.size)
     == next.counts_since(@model)
   @model = next

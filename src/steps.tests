@@ -4,85 +4,16 @@ import test_tabs { BrowserTab, css }
 import time { Date }
 import server/scenarios { TestClient, checkpoint, kill, start, wait }
 import ../share/clock { Weekday, march_date, o_clock }
-import ./changes { describe, look_up }
+import ./helpers {
+  Packhouse, begin, book_at, booked_for_noon, call_off, days, days_on, deeds, describe, enter_days,
+  friday_nights, look_up, mailed, manager, move_run, pack, packhouse, planned, put_back, refusal,
+  run_on, supervisor, take_step, until, viewer, worded,
+}
 import ./main { play }
-import ./people { manager, supervisor, viewer }
-import ./runs { ListedRun, move_run, pack }
+import ./runs
 import ./state { LinesAndDates, Pattern }
-import ./systems { Packhouse, packhouse }
-import ./work { begin, booked_for_noon }
-import ./alerts
-import ./bookings { book_at }
-import ./history
+import ./bookings
 import ./lines
-
-pub const monday_to_friday: List<Weekday> = [:monday, :tuesday, :wednesday, :thursday, :friday]
-
-// Navels from 06:00 to 17:00, Monday to Friday, from 1 to 12 March.
-pub fn days_on(line_ids: List<Text>) -> Pattern {
-  Pattern {
-    line_ids,
-    fruit: "Navels",
-    starts: o_clock("06:00"),
-    ends: o_clock("17:00"),
-    weekdays: monday_to_friday,
-    first: march_date(1),
-    last: march_date(12),
-  }
-}
-
-pub fn days(house: Packhouse) -> Pattern { days_on([house.cartons, house.bagging]) }
-
-pub fn friday_nights(house: Packhouse) -> Pattern {
-  Pattern {
-    ..days_on([house.cartons]),
-    starts: o_clock("18:00"),
-    ends: o_clock("04:00"),
-    weekdays: [:friday],
-    last: march_date(14),
-  }
-}
-
-pub fn until(house: Packhouse, ends: Str) -> Pattern {
-  Pattern { ..days(house), ends: o_clock(ends) }
-}
-
-// Returns the shift's id.
-pub fn enter_days(house: Packhouse) -> Text {
-  _ = take_step(house.pieter, :enter(days(house)))
-  copy house.pieter.send(Server.shifts.list()).last()?.id else never
-}
-
-// Previews a step and saves it.
-pub fn take_step(person: TestClient, step: Step) -> Preview {
-  shown = person.send(Server.steps.preview(step))
-  person.send(Server.steps.save(step, Seen.of(shown.stakes)))
-  shown
-}
-
-// Returns the message that a step is refused with, by its preview and by a save that skips that.
-pub fn refusal(person: TestClient, step: Step) -> Text {
-  saved = (planned(person), deeds(person))
-  message = {
-    _ = person.send(Server.steps.preview(step))
-    Text("")
-  } catch e {
-    e.message
-  }
-
-  expect person.send(Server.steps.save(step, Seen.of(Stakes {}))) fails e and e.message == message
-  expect (planned(person), deeds(person)) == saved
-  message
-}
-
-pub fn planned(person: TestClient) -> List<Text> {
-  person.send(Server.runs.list()).map(run => "{run.line} {clock.span_text(run.span)}")
-}
-
-// Returns the history, newest first.
-pub fn deeds(person: TestClient) -> List<Text> {
-  person.send(Server.history.list(none)).entries.map(entry => entry.did)
-}
 
 // ## Entering a shift
 
@@ -218,16 +149,6 @@ test "a line can't be removed while a shift names it, even if it has no runs" wi
 
 // Gives how many runs are added, altered and removed.
 fn Preview.counts(self) -> (Int, Int, Int) { (@added, @stakes.altered.size, @stakes.removed.size) }
-
-pub fn worded(found: [Packing]) -> List<Text> {
-  found.map(run => "{run.line} {clock.span_text(run.span)}")
-}
-
-pub fn run_on(person: TestClient, line: Str, day: Int) -> ListedRun {
-  all_runs = person.send(Server.runs.list())
-  copy all_runs.first_where(run => run.line == line and run.details.date == march_date(day))
-    else never
-}
 
 fn dates_of(person: TestClient, line: Str) -> List<Int> {
   person.send(Server.runs.list())
@@ -400,7 +321,7 @@ test "an edit flags a booking and mails its developer once, and a call-off clear
     _ = take_step(pieter, :update(id, until(house, "18:00")))
     expect look_up(thandi, upgrade).status is :flagged
     wait(1m)
-    expect alerts.mailed(since) == ["Thandi"]
+    expect mailed(since) == ["Thandi"]
 
     _ = take_step(pieter, call_off([house.bagging], 2))
     expect look_up(thandi, upgrade).status is :flagged
@@ -421,21 +342,17 @@ test "no step is refused over a change that's under way, and its developer is to
     id = house.pieter.send(Server.shifts.list())[0].id
     _ = take_step(house.pieter, :update(id, Pattern { ..afternoons, starts: o_clock("12:15") }))
     wait(1m)
-    expect alerts.mailed(since) == ["Thandi", "Thandi"]
+    expect mailed(since) == ["Thandi", "Thandi"]
     _ = take_step(house.pieter, call_off([house.cartons], 1))
     expect look_up(house.thandi, upgrade).clashes.is_empty()
     today = LinesAndDates { line_ids: [house.cartons], first: march_date(1), days: 1 }
     expect take_step(house.pieter, :put_back(today)).landings.map(it => it.is_under_way) == [true]
     wait(1m)
-    expect alerts.mailed(since) == ["Thandi", "Thandi", "Thandi"]
+    expect mailed(since) == ["Thandi", "Thandi", "Thandi"]
   })
 }
 
 // ## Calling off packing
-
-pub fn call_off(line_ids: List<Text>, first: Int, days: Int = 1) -> Step {
-  :call_off(LinesAndDates { line_ids, first: march_date(first), days })
-}
 
 test "a night run is called off whole, by the date that it begins on" with scenarios {
   play(() => {
@@ -738,7 +655,7 @@ fn Meanwhile.happen(self, house: Packhouse, id: Str) {
     :stop_later => [:stop(id, march_date(8))]
     :stop_today => [:stop(id, march_date(1))]
     :call_off => [call_off([house.cartons], 4)]
-    :put_back => [call_off([house.cartons], 4), call_offs.put_back([house.cartons], 4)]
+    :put_back => [call_off([house.cartons], 4), put_back([house.cartons], 4)]
     :enter_another => [:enter(friday_nights(house))]
     :edit_a_run => return move_run(anna, run_on(anna, "Cartons", 3), 3, "06:00", "20:00")
     :remove_a_run => return anna.send(Server.runs.remove(Seen.of(run_on(anna, "Cartons", 3))))

@@ -1,35 +1,11 @@
 import test_tabs { css }
 import server/scenarios { TestClient, wait }
+import ./helpers {
+  Packhouse, add_system, developer, look_up_system, manager, pack, packhouse, set_lines,
+}
 import ./main { play }
-import ./people { developer, manager, supervisor }
-import ./runs { pack }
 import ./history
 import ./lines
-
-// Two people, and the ids of two lines and two systems.
-pub data Packhouse {
-  thandi: TestClient,
-  pieter: TestClient,
-  cartons: Text,
-  bagging: Text,
-  labels: Text,
-  grading: Text,
-}
-
-// Thandi is a developer and Pieter a supervisor. Both lines rely on Labels, but only Cartons relies
-// on Grading.
-pub fn packhouse() -> Packhouse {
-  thandi = developer()
-  cartons = thandi.send(Server.lines.add("Cartons"))
-  bagging = thandi.send(Server.lines.add("Bagging"))
-  labels = add_system(thandi, "Labels", [copy cartons, copy bagging])
-  grading = add_system(thandi, "Grading", [copy cartons])
-  Packhouse { thandi, pieter: supervisor(), cartons, bagging, labels, grading }
-}
-
-pub fn add_system(person: TestClient, name: Str, line_ids: List<Text>) -> Text {
-  person.send(Server.systems.add(SystemDetails { name, purpose: "", line_ids }))
-}
 
 test "a developer lists a system, edits its lines, and removes it" with scenarios, test_tabs {
   play(() => {
@@ -112,16 +88,6 @@ fn rename(person: TestClient, system: ListedSystem, name: Str) {
 }
 
 // ## Busy lines
-
-fn look_up_system(person: TestClient, id: Str) -> ListedSystem {
-  copy person.send(Server.systems.list()).first_where(it => it.id == id) else never
-}
-
-pub fn set_lines(person: TestClient, id: Str, line_ids: List<Text>) {
-  details = look_up_system(person, id).details
-  edited = SystemDetails { ..details, line_ids }
-  _ = person.send(Server.systems.update(id, Edit.of(details, edited)))
-}
 
 type WayRound = take_off | rename_line | rename_system | remove_system
 

@@ -1,26 +1,18 @@
-import calls { Edit, ExportCall }
+import calls { Edit }
 import tasks
 import test_tabs { BrowserTab, css }
-import server/scenarios { TestClient, kill, wait }
+import server/scenarios { kill, wait }
 import ../share/clock { march }
 import ../share/plans { Plan }
-import ./bookings { book_at }
-import ./changes { describe, look_up, seen_now }
-import ./main { play }
-import ./people { developer, manager, viewer }
-import ./runs { lemons, pack }
-import ./systems { Packhouse, packhouse }
-import ./calendar
-
-pub fn begin(person: TestClient, id: Str) { person.send(Server.work.start(seen_now(person, id))) }
-
-// Returns the packhouse, and the id of a change to Grading that's booked for 12:00 to 13:00 today.
-pub fn booked_for_noon() -> (Packhouse, Text) {
-  house = packhouse()
-  id = describe(house.thandi, [copy house.grading])
-  book_at(house.thandi, id, march(1, "12:00"))
-  (house, id)
+import ./bookings
+import ./changes
+import ./helpers {
+  Command, Packhouse, begin, book_at, booked_for_noon, describe, developer, lemons, look_up,
+  manager, pack, packhouse, seen_now, undoing_until_half_past, viewer,
 }
+import ./main { play }
+import ./runs
+import ./calendar
 
 test "a change can't be started once a run overlaps it, even after a restart" with scenarios {
   play(() => {
@@ -108,19 +100,6 @@ test "a change that runs late keeps its system until it has been undone" with sc
   })
 }
 
-pub type Command = start | begin_undoing | finish | book | give_up | cancel
-
-pub fn Command.call(self, seen: Seen<SeenChange>) -> ExportCall<()> {
-  match self {
-    :start => Server.work.start(seen)
-    :begin_undoing => Server.work.begin_undoing(seen)
-    :finish => Server.work.finish(seen)
-    :book => Server.bookings.book(seen, march(2, "09:00"))
-    :give_up => Server.bookings.give_up(seen)
-    :cancel => Server.bookings.cancel(seen)
-  }
-}
-
 test "nobody but a developer can do anything to a change" with scenarios {
   play(() => {
     (Packhouse { pieter, .. }, id) = booked_for_noon()
@@ -148,16 +127,6 @@ test "a slow installation is flagged once undoing it would reach the next run" w
     wait(1m)
     expect look_up(thandi, id).clashes.size == 1
   })
-}
-
-// Returns a change that was started at 12:00, and has been undoing since 12:10, which is now.
-pub fn undoing_until_half_past() -> (Packhouse, Text) {
-  (house, id) = booked_for_noon()
-  wait(1h)
-  begin(house.thandi, id)
-  wait(10m)
-  house.thandi.send(Server.work.begin_undoing(seen_now(house.thandi, id)))
-  (house, id)
 }
 
 test "a change that's being undone is flagged by a run in its last minute, and not by one after"
