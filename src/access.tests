@@ -8,7 +8,8 @@ import ./account
 import ./changes
 import ./helpers {
   Command, Packhouse, add_system, book_at, booked_for_noon, days_on, describe, developer, disable,
-  invited, lemons, mailed_code, manager, pack, packhouse, seen_now, supervisor, take_step,
+  invited, lemons, mailed_code, manager, pack, packhouse, remove_run, seen_now, supervisor,
+  take_step,
 }
 import ./main { play }
 import ./people
@@ -184,7 +185,7 @@ fn use_run_routes(packer: TestClient, line_id: Str) {
   _ = packer.send(
     Server.runs.update(first.id, Edit.of(first.details, lemons(line_id, 2, "07:00", "17:00")))
   )
-  packer.send(Server.runs.remove(Seen.of(second)))
+  remove_run(packer, second)
 }
 
 fn use_step_routes(packer: TestClient, line_ids: List<Text>) {

@@ -1,10 +1,10 @@
-import calls { Edit, Seen }
+import calls { Edit }
 import server/scenarios { checkpoint, kill, last_as_reply, set_peer, start, wait }
 import ../share/clock { march }
 import ../share/spans { Span }
 import ./helpers {
   Packhouse, begin, book_at, booked_for_noon, describe, developer, disable, give_role, invite_only,
-  invited, lemons, mailed, manager, pack, packhouse, viewer,
+  invited, lemons, mailed, manager, pack, packhouse, remove_run, viewer,
 }
 import ./main { play }
 import ./roles { Role }
@@ -235,8 +235,7 @@ test "a mail that's held up is sent later, to whoever can act by then, unless it
       }
       :developer_leaves => disable("Thandi")
       :developer_is_promoted => give_role("Thandi", :manager)
-      :run_is_removed =>
-        pieter.send(Server.runs.remove(Seen.of(pieter.send(Server.runs.list())[0])))
+      :run_is_removed => remove_run(pieter, pieter.send(Server.runs.list())[0])
     }
 
     since = checkpoint()

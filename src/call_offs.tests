@@ -6,8 +6,8 @@ import server/scenarios { checkpoint, kill, start, wait }
 import ../share/clock { march_date }
 import ./helpers {
   Packhouse, book_at, call_off, deeds, describe, enter_days, friday_nights, look_up, mailed,
-  manager, move_run, pack, packhouse, planned, put_back, refusal, run_on, supervisor, take_step,
-  until, viewer, worded,
+  manager, move_run, pack, packhouse, planned, put_back, refusal, remove_run, run_on, supervisor,
+  take_step, until, viewer, worded,
 }
 import ./main { play }
 import ./runs { ListedRun }
@@ -59,7 +59,7 @@ test "called-off runs come back once, just as they were, with one entry" with sc
     expect refusal(pieter, step).starts_with(nothing_to_put_back)
 
     // Nor does one come back a second time once it has been removed.
-    pieter.send(Server.runs.remove(Seen.of(run_on(pieter, "Bagging", 2))))
+    remove_run(pieter, run_on(pieter, "Bagging", 2))
     expect refusal(pieter, step).starts_with(nothing_to_put_back)
   })
 }
@@ -133,7 +133,7 @@ test "runs that were removed in any other way don't come back" with scenarios {
   play(() => {
     RainedOff { house, both, shift_id, .. } = rained_off()
     pieter = house.pieter
-    pieter.send(Server.runs.remove(Seen.of(run_on(pieter, "Bagging", 4))))
+    remove_run(pieter, run_on(pieter, "Bagging", 4))
     _ = take_step(pieter, :stop(shift_id, march_date(8)))
     for first in [march_date(4), Date.of(1, 1, 1) else never, Date.of(9999, 12, 31) else never] {
       expect refusal(pieter, :put_back(LinesAndDates { line_ids: both, first, days: 9 }))

@@ -1,9 +1,10 @@
-import calls { Edit, Seen }
+import calls { Edit }
 import test_tabs { css }
 import server/scenarios
 import ../share/clock { march }
 import ./helpers {
-  Packhouse, book_at, describe, lemons, look_up, pack, packhouse, undoing_until_half_past,
+  Packhouse, book_at, describe, lemons, look_up, pack, packhouse, remove_run,
+  undoing_until_half_past,
 }
 import ./main { play }
 import ./runs
@@ -25,7 +26,7 @@ test "a run is accepted over a booking, which is flagged until the run goes" wit
     flagged = look_up(thandi, id)
     expect flagged.status is :flagged and flagged.clashes.map(it => it.line) == ["Cartons"]
 
-    pieter.send(Server.runs.remove(Seen.of(pieter.send(Server.runs.list())[1])))
+    remove_run(pieter, pieter.send(Server.runs.list())[1])
     expect look_up(thandi, id).status is :booked
   })
 }

@@ -139,6 +139,10 @@ pub fn move_run(person: TestClient, run: ListedRun, day: Int, starts: Str, ends:
   _ = person.send(Server.runs.update(run.id, Edit.of(run.details, moved)))
 }
 
+pub fn remove_run(person: TestClient, run: ListedRun) {
+  person.send(Server.runs.remove(Seen.of(run)))
+}
+
 pub fn run_on(person: TestClient, line: Str, day: Int) -> ListedRun {
   all_runs = person.send(Server.runs.list())
   copy all_runs.first_where(run => run.line == line and run.details.date == march_date(day))
@@ -267,6 +271,15 @@ pub fn booked_for_noon() -> (Packhouse, Text) {
   house = packhouse()
   id = describe(house.thandi, [copy house.grading])
   book_at(house.thandi, id, march(1, "12:00"))
+  (house, id)
+}
+
+// Upgrade was started at 12:00, which is now, and Cartons packs from 13:00.
+pub fn installing_before_a_run() -> (Packhouse, Text) {
+  (house, id) = booked_for_noon()
+  pack(house.pieter, house.cartons, 1, "13:00", "17:00")
+  wait(1h)
+  begin(house.thandi, id)
   (house, id)
 }
 

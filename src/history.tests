@@ -1,11 +1,11 @@
-import calls { Edit, Seen }
+import calls { Edit }
 import test_tabs { css }
 import server/scenarios { wait }
 import ../share/plans { Plan }
 import ./changes
 import ./helpers {
   Command, Packhouse, booked_for_noon, edit_plan, lemons, look_up, manager, pack, packhouse,
-  seen_now,
+  remove_run, seen_now,
 }
 import ./main { play }
 import ./runs
@@ -16,7 +16,7 @@ test "the history says who did what, and a change shows its own part" with scena
   play(() => {
     (Packhouse { thandi, pieter, cartons, grading, .. }, id) = booked_for_noon()
     pack(pieter, cartons, 2, "06:00", "17:00")
-    pieter.send(Server.runs.remove(Seen.of(pieter.send(Server.runs.list())[0])))
+    remove_run(pieter, pieter.send(Server.runs.list())[0])
     details = copy thandi.send(Server.systems.list())[1].details
     _ = thandi.send(Server.systems.update(grading, Edit.of(details, SystemDetails {
       ..details,

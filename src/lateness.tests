@@ -2,23 +2,18 @@ import tasks
 import test_tabs { css }
 import server/scenarios { Checkpoint, checkpoint, kill, last_as_reply, set_peer, start, wait }
 import ./helpers {
-  Packhouse, begin, booked_for_noon, developer, disable, give_role, invite_only, late_entries,
-  lemons, look_up, mailed, move_run, pack, seen_now, supervisor, viewer,
+  Packhouse, begin, booked_for_noon, developer, disable, give_role, installing_before_a_run,
+  invite_only, late_entries, lemons, look_up, mailed, move_run, pack, seen_now, supervisor, viewer,
 }
 import ./main { play }
 import ./runs
 import ./work
 import ./history
 
-// Cartons packs from 13:00. Upgrade was started at 12:00, which is now, so undoing it would reach
-// that run from 12:41. Sipho is a second supervisor.
-fn started_at_noon() -> (Packhouse, Text) {
-  (house, id) = booked_for_noon()
+// Undoing Upgrade would reach the run from 12:41. Sipho is the second supervisor.
+fn installing_with_two_supervisors() -> (Packhouse, Text) {
   _ = supervisor("Sipho")
-  pack(house.pieter, house.cartons, 1, "13:00", "17:00")
-  wait(1h)
-  begin(house.thandi, id)
-  (house, id)
+  installing_before_a_run()
 }
 
 const everyone_concerned: List<Text> = ["Pieter", "Sipho", "Thandi"]
@@ -33,7 +28,7 @@ fn expect_mail_in_a_minute(since: Checkpoint) {
 test "a change that runs late into packing is mailed once, to its developer and the supervisors"
     with scenarios {
   play(() => {
-    (house, id) = started_at_noon()
+    (house, id) = installing_with_two_supervisors()
     _ = (developer("Riaan"), viewer())
     since = checkpoint()
     wait(40m)
@@ -56,7 +51,7 @@ test "a change that runs late into packing is mailed once, to its developer and 
 
 test "a change that runs into a run again, after that was moved, is mailed again" with scenarios {
   play(() => {
-    (house, id) = started_at_noon()
+    (house, id) = installing_with_two_supervisors()
     wait(45m)
     since = checkpoint()
     move_run(house.pieter, house.pieter.send(Server.runs.list())[0], 1, "15:00", "17:00")
@@ -70,7 +65,7 @@ test "a change that runs into a run again, after that was moved, is mailed again
 
 test "a change that's installed at its last safe minute isn't mailed" with scenarios {
   play(() => {
-    (house, id) = started_at_noon()
+    (house, id) = installing_with_two_supervisors()
     since = checkpoint()
     wait(40m)
     house.thandi.send(Server.work.finish(seen_now(house.thandi, id)))
@@ -81,7 +76,7 @@ test "a change that's installed at its last safe minute isn't mailed" with scena
 
 test "a change that's still being undone when the run begins is mailed then" with scenarios {
   play(() => {
-    (house, id) = started_at_noon()
+    (house, id) = installing_with_two_supervisors()
     since = checkpoint()
     wait(40m)
     house.thandi.send(Server.work.begin_undoing(seen_now(house.thandi, id)))
@@ -93,7 +88,7 @@ test "a change that's still being undone when the run begins is mailed then" wit
 
 test "a change that ran late while the server was down is mailed when it starts" with scenarios {
   play(() => {
-    (house, id) = started_at_noon()
+    (house, id) = installing_with_two_supervisors()
     since = checkpoint()
     wait(30m)
     kill()
@@ -110,7 +105,7 @@ test "a late change's mail goes to those who stand in, and not to anyone who can
     with scenarios {
   has_colleague = each(true, false)
   play(() => {
-    _ = started_at_noon()
+    _ = installing_with_two_supervisors()
     if has_colleague { _ = developer("Riaan") }
     invite_only("Ivy", :supervisor)
     for name in ["Thandi", "Sipho"] { disable(name) }
@@ -125,7 +120,7 @@ test "a late change's mail goes to those who stand in, and not to anyone who can
 test "a late change's mail that's held up is passed on if its developer becomes a supervisor"
     with scenarios {
   play(() => {
-    _ = (started_at_noon(), developer("Riaan"))
+    _ = (installing_with_two_supervisors(), developer("Riaan"))
     wait(40m)
     set_peer("smtp", :down)
     wait(1m)
@@ -139,7 +134,7 @@ test "a late change's mail that's held up is passed on if its developer becomes 
 
 test "the history shows that the clock flagged a late change" with scenarios, test_tabs {
   play(() => {
-    (house, id) = started_at_noon()
+    (house, id) = installing_with_two_supervisors()
     wait(40m)
     tab = house.pieter.open_tab("/changes/{id}")
     wait(1m)
@@ -152,7 +147,7 @@ test "the history shows that the clock flagged a late change" with scenarios, te
 test "a change is reported once if other saves come at the moment that it runs late"
     with scenarios {
   play(() => {
-    (house, id) = started_at_noon()
+    (house, id) = installing_with_two_supervisors()
     undoing = Server.work.begin_undoing(seen_now(house.thandi, id))
     adding = Server.runs.add(lemons(house.bagging, 1, "13:00", "17:00"), 1)
     since = checkpoint()
@@ -175,7 +170,7 @@ test "a change is reported once if other saves come at the moment that it runs l
 
 test "a change that a run has flagged isn't reported again as it runs late" with scenarios {
   play(() => {
-    (house, id) = started_at_noon()
+    (house, id) = installing_with_two_supervisors()
     since = checkpoint()
     pack(house.pieter, house.cartons, 1, "12:50", "13:00")
     wait(90m)

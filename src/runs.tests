@@ -1,7 +1,7 @@
 import test_tabs { css }
 import server/scenarios { kill, start, wait }
 import ../share/clock { march_date, o_clock }
-import ./helpers { Packhouse, lemons, move_run, pack, packhouse }
+import ./helpers { Packhouse, lemons, move_run, pack, packhouse, remove_run }
 import ./main { play }
 import ./lines
 import ./calendar
@@ -39,7 +39,7 @@ test "a developer can't add, edit or remove a run, or remove its line" with scen
     shorter = Edit.of(run.details, lemons(spare, 2, "06:00", "07:00"))
     expect pack(thandi, spare, 3, "06:00", "17:00") fails e and e.kind is :forbidden
     expect thandi.send(Server.runs.update(run.id, shorter)) fails e and e.kind is :forbidden
-    expect thandi.send(Server.runs.remove(Seen.of(run))) fails e and e.kind is :forbidden
+    expect remove_run(thandi, run) fails e and e.kind is :forbidden
     line = Seen.of(thandi.send(Server.lines.list())[2])
     expect thandi.send(Server.lines.remove(line)) fails e and e.message.contains("has runs")
 
@@ -110,7 +110,7 @@ test "entering, editing and removing a run leave the one that it meets as it was
     [first, second] = pieter.send(Server.runs.list()) else never
     move_run(pieter, first, 1, "12:00", "14:00")
     expect pieter.send(Server.runs.list())[1..] == [second]
-    pieter.send(Server.runs.remove(Seen.of(pieter.send(Server.runs.list())[0])))
+    remove_run(pieter, pieter.send(Server.runs.list())[0])
     expect pieter.send(Server.runs.list()) == [second]
     pack(pieter, cartons, 1, "12:00", "14:00")
     expect pieter.send(Server.runs.list())[1..] == [second]
@@ -142,7 +142,7 @@ test "a run that has begun can be ended early, but not from a screen that's behi
     )
     longer = Edit.of(run.details, lemons(cartons, 1, "06:00", "18:00"))
     expect pieter.send(Server.runs.update(run.id, longer)) fails e and e.code == "changed_elsewhere"
-    expect pieter.send(Server.runs.remove(Seen.of(run))) fails e and e.code == "changed_elsewhere"
+    expect remove_run(pieter, run) fails e and e.code == "changed_elsewhere"
     expect pieter.send(Server.runs.list())[0].span.minutes() == 270
   })
 }

@@ -1,10 +1,10 @@
 // Takes generated actions on the real server and on a plain model of NOTES.md, which goes a minute
 // at a time. It covers what the proofs stop short of: the clock, the saving, and calls that panic.
-import calls { Seen }
+import calls
 import server/scenarios { kill, wait }
 import ../share/clock { march }
 import ./helpers {
-  Command, Packhouse, describe, late_entries, lemons, look_up, packhouse, seen_now,
+  Command, Packhouse, describe, late_entries, lemons, look_up, packhouse, remove_run, seen_now,
 }
 import ./main { play }
 import ./runs
@@ -107,7 +107,7 @@ fn Model.pack(edit self, house: Packhouse, run: Packed) {
 
 fn Model.remove_runs(edit self, house: Packhouse, line: PackingLine) {
   for run in house.pieter.send(Server.runs.list()) {
-    if run.line.lower_ascii() == line.name { house.pieter.send(Server.runs.remove(Seen.of(run))) }
+    if run.line.lower_ascii() == line.name { remove_run(house.pieter, run) }
   }
 
   @packed.retain(run => run.line != line)

@@ -3,7 +3,7 @@
 import calls { Edit, Seen }
 import server/scenarios { wait }
 import ../share/clock { Weekday, march_date, o_clock }
-import ./helpers { Packhouse, packhouse, take_step }
+import ./helpers { Packhouse, packhouse, remove_run, take_step }
 import ./main { play }
 import ./runs { ListedRun, RunDetails }
 import ./state { LinesAndDates, Step }
@@ -246,7 +246,7 @@ fn Trial.act(edit self, action: Action) {
     }
     :remove_run(which) => {
       (i, listed) = @run(which) else return
-      pieter.send(Server.runs.remove(Seen.of(listed)))
+      remove_run(pieter, listed)
       @model.settle(@model.packed.remove(i))
     }
     :pass(few) => {

@@ -7,7 +7,7 @@ import ../share/clock { Weekday, march_date, o_clock }
 import ./helpers {
   Packhouse, begin, book_at, booked_for_noon, call_off, days, days_on, deeds, describe, enter_days,
   friday_nights, look_up, mailed, manager, move_run, pack, packhouse, planned, put_back, refusal,
-  run_on, supervisor, take_step, until, viewer, worded,
+  remove_run, run_on, supervisor, take_step, until, viewer, worded,
 }
 import ./main { play }
 import ./runs
@@ -122,7 +122,7 @@ test "a shift that would overlap a run is refused whole, and names the earliest"
     move_run(pieter, on_bagging, 10, "17:00", "20:00")
     expect refusal(pieter, :enter(days(house)))
       == "Cartons already has a run on Thu 11 Mar, 05:00–06:01."
-    pieter.send(Server.runs.remove(Seen.of(on_cartons)))
+    remove_run(pieter, on_cartons)
     id = enter_days(house)
     expect planned(pieter).size == 21
     expect refusal(pieter, :update(id, until(house, "17:30")))
@@ -135,7 +135,7 @@ test "a line can't be removed while a shift names it, even if it has no runs" wi
     Packhouse { thandi, pieter, .. } = packhouse()
     spare = thandi.send(Server.lines.add("Spare"))
     _ = take_step(pieter, :enter(Pattern { ..days_on([spare]), last: march_date(1) }))
-    pieter.send(Server.runs.remove(Seen.of(pieter.send(Server.runs.list())[0])))
+    remove_run(pieter, pieter.send(Server.runs.list())[0])
     removal = Server.lines.remove(Seen.of(thandi.send(Server.lines.list())[2]))
     wait(12h + 59m)
     expect thandi.send(removal) fails e
@@ -167,7 +167,7 @@ test "a day that's settled stays as it is, even if its weekday is dropped and ad
     house = packhouse()
     (pieter, id) = (house.pieter, enter_days(house))
     move_run(pieter, run_on(pieter, "Cartons", 3), 3, "06:00", "20:00")
-    pieter.send(Server.runs.remove(Seen.of(run_on(pieter, "Bagging", 4))))
+    remove_run(pieter, run_on(pieter, "Bagging", 4))
     kept: List<Text> = [
       "Cartons Mon 1 Mar, 06:00–17:00",
       "Bagging Mon 1 Mar, 06:00–17:00",
@@ -294,7 +294,7 @@ test "a step saves nothing if its runs or its shift aren't as previewed" with sc
     shown = pieter.send(Server.steps.preview(step))
     match meanwhile {
       "edit" => move_run(manager(), run_on(pieter, "Cartons", 3), 3, "06:00", "20:00")
-      "removal" => manager().send(Server.runs.remove(Seen.of(run_on(pieter, "Bagging", 4))))
+      "removal" => remove_run(manager(), run_on(pieter, "Bagging", 4))
       "begins" => wait(19h, jumps: 1)
       else => _ = take_step(manager(), :update(id, Pattern { ..days(house), last: march_date(14) }))
     }
@@ -658,7 +658,7 @@ fn Meanwhile.happen(self, house: Packhouse, id: Str) {
     :put_back => [call_off([house.cartons], 4), put_back([house.cartons], 4)]
     :enter_another => [:enter(friday_nights(house))]
     :edit_a_run => return move_run(anna, run_on(anna, "Cartons", 3), 3, "06:00", "20:00")
-    :remove_a_run => return anna.send(Server.runs.remove(Seen.of(run_on(anna, "Cartons", 3))))
+    :remove_a_run => return remove_run(anna, run_on(anna, "Cartons", 3))
   }
 
   for step in steps { _ = take_step(anna, step) }

@@ -7,8 +7,8 @@ import ../share/plans { Plan }
 import ./bookings
 import ./changes
 import ./helpers {
-  Command, Packhouse, begin, book_at, booked_for_noon, describe, developer, lemons, look_up,
-  manager, pack, packhouse, seen_now, undoing_until_half_past, viewer,
+  Command, Packhouse, begin, book_at, booked_for_noon, describe, developer, installing_before_a_run,
+  lemons, look_up, manager, pack, packhouse, seen_now, undoing_until_half_past, viewer,
 }
 import ./main { play }
 import ./runs
@@ -247,15 +247,6 @@ test "the last moment to begin undoing is shown in time, even if undoing takes a
 }
 
 // ## Counting down without the server
-
-// Upgrade was started at 12:00, which is now, and Cartons packs from 13:00.
-fn installing_before_a_run() -> (Packhouse, Text) {
-  (house, id) = booked_for_noon()
-  pack(house.pieter, house.cartons, 1, "13:00", "17:00")
-  wait(1h)
-  begin(house.thandi, id)
-  (house, id)
-}
 
 const out_of_touch = "This page has lost touch with the server, so the runs may have changed."
 
