@@ -1,19 +1,96 @@
-// Putting back packing. steps.tests has calling it off.
 import calls { Seen }
 import tasks
 import test_tabs { css }
 import server/scenarios { checkpoint, kill, start, wait }
 import ../share/clock { march_date }
 import ./helpers {
-  Packhouse, book_at, call_off, deeds, describe, enter_days, friday_nights, look_up, mailed,
-  manager, move_run, pack, packhouse, planned, put_back, refusal, remove_run, run_on, supervisor,
-  take_step, until, viewer, worded,
+  Packhouse, book_at, call_off, counts, days, deeds, describe, enter_days, friday_nights, look_up,
+  mailed, manager, move_run, pack, packhouse, planned, put_back, refusal, remove_run, run_on,
+  supervisor, take_step, until, viewer, worded,
 }
 import ./main { play }
 import ./runs { ListedRun }
 import ./state
 import ./steps
 import ./lines
+
+// ## Calling off packing
+
+test "a night run is called off whole, by the date that it begins on" with scenarios {
+  play(() => {
+    house = packhouse()
+    (pieter, cartons) = (house.pieter, house.cartons)
+    expect take_step(pieter, :enter(friday_nights(house))).added == 2
+    expect refusal(pieter, call_off([cartons], 6)).starts_with("There's nothing to call off.")
+    expect worded(take_step(pieter, call_off([cartons], 5)).called_off)
+      == ["Cartons Fri 5 Mar, 18:00 to Sat 6 Mar, 04:00"]
+    expect planned(pieter) == ["Cartons Fri 12 Mar, 18:00 to Sat 13 Mar, 04:00"]
+  })
+}
+
+test "a call-off finds nothing in a run that has begun, or on dates that are far off"
+    with scenarios {
+  play(() => {
+    Packhouse { pieter, cartons, .. } = packhouse()
+    pack(pieter, cartons, 1, "11:00", "17:00")
+    for first in [march_date(1), Date.of(1, 1, 1) else never, Date.of(9999, 12, 31) else never] {
+      expect refusal(pieter, :call_off(LinesAndDates { line_ids: [cartons], first, days: 14 }))
+        .starts_with("There's nothing to call off.")
+    }
+  })
+}
+
+test "a call-off removes only what was previewed, and those days stay settled after a restart"
+    with scenarios {
+  play(() => {
+    house = packhouse()
+    Packhouse { pieter, cartons, bagging, .. } = house
+    id = enter_days(house)
+    pack(pieter, cartons, 2, "18:00", "22:00")
+    step = call_off([cartons, bagging], 1, days: 2)
+    shown = pieter.send(Server.steps.preview(step))
+    expect worded(shown.called_off) == [
+      "Cartons Tue 2 Mar, 06:00–17:00",
+      "Bagging Tue 2 Mar, 06:00–17:00",
+      "Cartons Tue 2 Mar, 18:00–22:00",
+    ]
+    expect worded(shown.left) == planned(pieter)[..2]
+
+    pack(supervisor("Anna"), bagging, 2, "18:00", "20:00")
+    earlier = deeds(pieter)
+    expect pieter.send(Server.steps.save(step, Seen.of(shown.stakes))) fails e
+      and e.code == "changed_elsewhere"
+    expect planned(pieter).size == 22
+    expect take_step(pieter, step).called_off.size == 4 and planned(pieter).size == 18
+    expect deeds(pieter)[1..] == earlier
+    expect deeds(pieter)[0]
+      == "called off Cartons, Bagging for Mon 1 Mar to Tue 2 Mar, removing 4 runs"
+
+    kill()
+    start([])
+    expect counts(take_step(pieter, :update(id, until(house, "18:00")))) == (0, 16, 0)
+    expect not planned(pieter).any(run => run.contains("Tue 2 Mar"))
+  })
+}
+
+test "whatever fails, a call-off is saved whole or not at all" with scenarios {
+  play(() => {
+    house = packhouse()
+    (pieter, id) = (house.pieter, enter_days(house))
+    step = call_off([house.cartons, house.bagging], 2, days: 2)
+    save = Server.steps.save(step, Seen.of(pieter.send(Server.steps.preview(step)).stakes))
+    reply = simulate(() => pieter.post_call(save))
+
+    is_saved = deeds(pieter)[0].starts_with("called off")
+    expect is_saved or reply.end is not :status(200)
+    expect planned(pieter).size == if is_saved { 16 } else { 20 }
+
+    // So the days were settled with it.
+    expect pieter.send(Server.steps.preview(:update(id, days(house)))).added == 0
+  })
+}
+
+// ## Putting it back
 
 const nothing_to_put_back = "There's nothing to put back."
 
@@ -311,6 +388,34 @@ test "whatever fails, putting back is saved whole or not at all" with scenarios 
 }
 
 // ## The page
+
+test "a call-off is previewed afresh if a run is entered before it's saved"
+    with scenarios, test_tabs {
+  play(() => {
+    house = packhouse()
+    _ = enter_days(house)
+    pack(house.pieter, house.cartons, 2, "18:00", "22:00")
+    tab = house.pieter.open_tab("/runs")
+    tab.click("Call off packing")
+    tab.click("Cartons")
+    tab.click("Bagging")
+    tab.click("Preview")
+    expect tab.texts(css(".form-error"))[0].starts_with("There's nothing to call off.")
+    tab.type("Days in a row", "2")
+    tab.click("Preview")
+    expect tab.texts(css(".counts b")) == ["0", "0", "3"] and tab.count(css(".preview li")) == 3 + 2
+
+    pack(supervisor("Anna"), house.bagging, 2, "18:00", "20:00")
+    wait(1m)
+    tab.click("Call off runs")
+    expect tab.texts(css(".afresh"))[0].contains("nothing was saved")
+      and planned(house.pieter).size == 22
+    expect tab.texts(css(".counts b")) == ["0", "0", "4"]
+    expect tab.texts(css(".preview li")).has("Bagging Tue 2 Mar, 18:00–20:00 Lemons")
+    tab.click("Call off runs")
+    expect tab.count(css(".preview")) == 0 and planned(house.pieter).size == 18
+  })
+}
 
 test "a supervisor puts back packing, and it's previewed afresh if another got there first"
     with scenarios, test_tabs {

@@ -211,6 +211,11 @@ pub fn take_step(person: TestClient, step: Step) -> Preview {
   shown
 }
 
+// Gives how many runs are added, altered and removed.
+pub fn counts(shown: Preview) -> (Int, Int, Int) {
+  (shown.added, shown.stakes.altered.size, shown.stakes.removed.size)
+}
+
 // Returns the message that a step is refused with, by its preview and by a save that skips that.
 pub fn refusal(person: TestClient, step: Step) -> Text {
   saved = (planned(person), deeds(person))

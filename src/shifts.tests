@@ -1,301 +1,353 @@
-// Takes generated steps on the real server and on a plain model of NOTES.md, which throws a shift's
-// runs away and makes them again. Its times are hours since Monday 1 March began.
 import calls { Edit, Seen }
-import server/scenarios { wait }
+import test_tabs { css }
+import time { Date }
+import server/scenarios { TestClient, wait }
 import ../share/clock { Weekday, march_date, o_clock }
-import ./helpers { Packhouse, packhouse, remove_run, take_step }
+import ./helpers {
+  Packhouse, book_at, counts, days, days_on, deeds, describe, enter_days, friday_nights, manager,
+  move_run, pack, packhouse, planned, refusal, remove_run, run_on, take_step, until, viewer, worded,
+}
 import ./main { play }
-import ./runs { ListedRun, RunDetails }
-import ./state { LinesAndDates, Step }
-import ./steps { Stakes }
+import ./runs
+import ./state { Pattern }
+import ./bookings
+import ./lines
 
-// ## The model
+// ## Entering a shift
 
-data Day { shift: Int, line: Int, day: Int }
-
-// `day` is the shift's day that it was made for.
-data Packed { line: Int, from: Int, to: Int, day: Day? = none }
-
-data Model {
-  now: Int = 11,
-  packed: List<Packed> = [],
-  called_off: List<Packed> = [],
-  settled: List<Day> = [],
-  first_days: List<Int> = [],    // by shift
-  dates: List<(Int, Int)> = [],  // each shift and day, even one with no run
-}
-
-// These count sixes of hours, so that one run often ends just as another begins.
-type Quarter = Int where 0 <= it <= 3
-type Few = Int where 0 <= it <= 3
-type Lines = cartons | bagging | both
-
-table chosen(lines: Lines) -> List<Int> {
-  :cartons => [0]
-  :bagging => [1]
-  :both    => [0, 1]
-}
-
-data Hours { starts: Quarter, ends: Quarter }
-
-fn Hours.on(self, line: Int, day: Int) -> Packed {
-  overnight = if @ends <= @starts { 24 } else { 0 }
-  Packed { line, from: 24 * day + 6 * @starts, to: 24 * day + 6 * @ends + overnight }
-}
-
-// It's from `days_off` days after today, for 3 to 6 days, and leaves out one weekday.
-data Form { lines: Lines, hours: Hours, days_off: Few, length: Few, skipped: Weekday }
-
-fn Model.day(self, days_off: Int) -> Int { @now / 24 + days_off }
-
-fn Model.last_day(self, form: Form) -> Int { @day(form.days_off) + form.length + 2 }
-
-fn Model.has_overlap(self) -> Bool {
-  @packed.any(
-    run => @packed.count(it => it.line == run.line and it.from < run.to and run.from < it.to) > 1
-  )
-}
-
-fn Model.settle(edit self, run: Packed) {
-  if run.day is some(day) { @settled.push(day) }
-}
-
-fn Model.stop(edit self, shift: Int, from: Int) {
-  settled = copy @settled
-  @dates.retain(((it, day)) => it != shift or day < from)
-  @packed.retain(
-    run => not (run.day is some(it)
-      and it.shift == shift
-      and it.day >= from
-      and not settled.has(it))
-  )
-}
-
-fn Model.fill(edit self, shift: Int, form: Form) {
-  for day in max(@day(form.days_off), @first_days[shift])..=@last_day(form) {
-    @dates.push((shift, day))
-    for line in chosen(form.lines) {
-      (run, place) = (form.hours.on(line, day), Day { shift, line, day })
-      if Weekday.all[day % 7] != form.skipped and run.to > @now and not @settled.has(place) {
-        @packed.push(Packed { ..run, day: place })
-      }
-    }
-  }
-}
-
-fn Model.call_off(edit self, lines: Lines, first: Int, days: Int) {
-  now = @now
-  off = @packed.filter(
-    run => chosen(lines).has(run.line) and first <= run.from / 24 < first + days and run.from > now
-  )
-  for run in off { @settle(run) }
-  @packed.retain(run => not off.has(run))
-  @called_off += off
-}
-
-fn Model.put_back(edit self, lines: Lines, first: Int, days: Int) {
-  back = @called_off.filter(
-    run => chosen(lines).has(run.line) and first <= run.from / 24 < first + days and run.to > @now
-  )
-  @called_off.retain(run => not back.has(run))
-  @packed += back
-}
-
-// Gives how many runs were added, altered and removed.
-fn Model.counts_since(self, earlier: Model) -> (Int, Int, Int) {
-  gone = earlier.packed.filter(run => not @packed.has(run))
-  come = @packed.filter(run => not earlier.packed.has(run))
-  altered = come.count(run => gone.any(it => it.day == run.day))
-  (come.size - altered, altered, gone.size - altered)
-}
-
-// ## The steps
-
-type Which = Int where 0 <= it <= 11
-
-type Action =
-  | enter(Form)
-  | update(Which, Form)
-  | stop(Which, days_off: Few)
-  | call_off(Lines, days_off: Few, more_days: Few)
-  | put_back(Lines, days_after_yesterday: Few, more_days: Few)
-  | pack(is_bagging: Bool, Hours, days_off: Few)
-  | move_run(Which, Hours, days_later: Few)
-  | remove_run(Which)
-  | pass(Few)
-
-type Actions = List<Action> where 10 <= it.size <= 25
-
-data Trial { house: Packhouse, model: Model = Model {}, shift_ids: List<Text> = [] }
-
-fn Trial.line_ids(self, lines: [Int]) -> List<Text> {
-  lines.map(line => if line == 0 { @house.cartons } else { @house.bagging })
-}
-
-fn time_at(hour: Int) -> time.TimeOfDay { o_clock("{(hour % 24).zero_pad(2)}:00") }
-
-fn date_on(day: Int) -> time.Date { march_date(1).plus_days(day) else never }
-
-fn Trial.pattern(self, form: Form) -> Pattern {
-  Pattern {
-    line_ids: @line_ids(chosen(form.lines)),
-    fruit: "Navels",
-    starts: time_at(6 * form.hours.starts),
-    ends: time_at(6 * form.hours.ends),
-    weekdays: Weekday.all.filter(day => day != form.skipped),
-    first: date_on(@model.day(form.days_off)),
-    last: date_on(@model.last_day(form)),
-  }
-}
-
-fn Trial.details(self, run: Packed) -> RunDetails {
-  RunDetails {
-    line_id: @line_ids([run.line])[0],
-    fruit: "Navels",
-    date: date_on(run.from / 24),
-    starts: time_at(run.from),
-    ends: time_at(run.to),
-  }
-}
-
-// Has the server take a step that should lead to `next`, or else be refused.
-fn Trial.take_step(edit self, step: Step, next: Model, is_valid: Bool) {
-  pieter = @house.pieter
-  if not is_valid or next.has_overlap() {
-    expect pieter.send(Server.steps.preview(step)) fails e and e.kind is :invalid
-    expect pieter.send(Server.steps.save(step, Seen.of(Stakes {}))) fails e and e.kind is :invalid
-    return
-  }
-
-  shown = take_step(pieter, step)
-  expect (shown.added, shown.stakes.altered.size, shown.stakes.removed.size)
-    == next.counts_since(@model)
-  @model = next
-  if step is :enter(_) {
-    @shift_ids.push(pieter.send(Server.shifts.list()).last()?.id else never)
-  }
-}
-
-// Picks one of the shifts that haven't ended.
-fn Trial.shift(self, which: Which) -> Int? {
-  listed = @house.pieter.send(Server.shifts.list())
-  if listed.is_empty() { none } else { @shift_ids.find(listed[which % listed.size].id) }
-}
-
-// Picks one of the runs that aren't over.
-fn Trial.run(self, which: Which) -> (Int, ListedRun)? {
-  coming = @model.packed.filter(run => run.to > @model.now)
-  if coming.is_empty() { return none }
-  run = coming[which % coming.size]
-  listed = @house.pieter.send(Server.runs.list()).first_where(it => it.details == @details(run))
-  (@model.packed.find(run) else never, listed else never)
-}
-
-fn Trial.act(edit self, action: Action) {
-  pieter = @house.pieter
-  var next = copy @model
-  match action {
-    :enter(form) => {
-      next.first_days.push(next.day(form.days_off))
-      next.fill(@shift_ids.size, form)
-      @take_step(:enter(@pattern(form)), next, is_valid: next.packed != @model.packed)
-    }
-    :update(which, form) => {
-      shift = @shift(which) else return
-      next.stop(shift, next.day(form.days_off))
-      next.fill(shift, form)
-      is_valid = next.last_day(form) >= next.first_days[shift]
-      @take_step(:update(@shift_ids[shift], @pattern(form)), next, is_valid)
-    }
-    :stop(which, days_off) => {
-      shift = @shift(which) else return
-      next.stop(shift, next.day(days_off))
-      is_valid = next.dates != @model.dates
-      @take_step(:stop(@shift_ids[shift], date_on(next.day(days_off))), next, is_valid)
-    }
-    :call_off(lines, days_off, more_days) => {
-      (first, days) = (next.day(days_off), more_days + 1)
-      next.call_off(lines, first, days)
-      call_off = LinesAndDates { line_ids: @line_ids(chosen(lines)), first: date_on(first), days }
-      @take_step(:call_off(call_off), next, is_valid: next.packed != @model.packed)
-    }
-    :put_back(lines, days_after_yesterday, more_days) => {
-      (first, days) = (next.day(days_after_yesterday - 1), 2 * more_days + 1)
-      next.put_back(lines, first, days)
-      put_back = LinesAndDates { line_ids: @line_ids(chosen(lines)), first: date_on(first), days }
-      @take_step(:put_back(put_back), next, is_valid: next.packed != @model.packed)
-    }
-    :pack(is_bagging, hours, days_off) => {
-      run = hours.on(if is_bagging { 1 } else { 0 }, next.day(days_off + 1))
-      next.packed.push(run)
-      reply = pieter.post_call(Server.runs.add(@details(run), 1))
-      expect (reply.status() == 400) == next.has_overlap()
-      if not next.has_overlap() { @model = next }
-    }
-    :move_run(which, hours, days_later) => {
-      (i, listed) = @run(which) else return
-      was = copy next.packed[i]
-      moved = Packed { ..hours.on(was.line, was.from / 24 + days_later), day: was.day }
-      if moved.to <= next.now { return }
-      if moved != was { next.settle(was) }
-      next.packed[i] = moved
-      reply =
-        pieter.post_call(Server.runs.update(listed.id, Edit.of(listed.details, @details(moved))))
-      expect (reply.status() == 400) == next.has_overlap()
-      if not next.has_overlap() { @model = next }
-    }
-    :remove_run(which) => {
-      (i, listed) = @run(which) else return
-      remove_run(pieter, listed)
-      @model.settle(@model.packed.remove(i))
-    }
-    :pass(few) => {
-      hours = [1, 6, 7, 18][few]
-      wait(1h * hours, jumps: 1)
-      @model.now += hours
-    }
-  }
-}
-
-fn Trial.compare(edit self) {
-  now = @model.now
-  for run in @model.packed.filter(it => it.from <= now) { @model.settle(run) }
-
-  expected = @model.packed.filter(run => run.to >= 24 * @model.day(0)).map(run => @details(run))
-  listed = @house.pieter.send(Server.runs.list()).map(run => run.details)
-  expect listed.size == expected.size and expected.all(run => listed.has(run))
-}
-
-test "the server previews and saves the runs that a plain model does" (
-  first: Form,
-  actions: Actions,
-) with scenarios {
-  set_time_limit(5m)
+test "a shift makes a run for each line and day, with one entry, and the gaps go round them"
+    with scenarios {
   play(() => {
-    var trial = Trial { house: packhouse() }
-    for action in [Action.enter(first)] + actions {
-      trial.act(action)
-      trial.compare()
-    }
+    house = packhouse()
+    Packhouse { thandi, pieter, labels, .. } = house
+    earlier = deeds(pieter)
+    expect take_step(pieter, :enter(days(house))).added == 20
+    all_runs = pieter.send(Server.runs.list())
+    expect all_runs.size == 20 and all_runs.count(run => run.span.has(clock.march(1, "11:00"))) == 2
+    expect deeds(pieter)[1..] == earlier
+    expect deeds(pieter)[0]
+      == "entered a shift of Navels on Cartons, Bagging (06:00–17:00, Mon–Fri, Mon 1 Mar to Fri 12 Mar), adding 20 runs"
+
+    gaps = thandi.send(Server.bookings.gaps(describe(thandi, [labels])))
+    expect clock.span_text(gaps[0].span) == "Mon 1 Mar, 17:00 to Tue 2 Mar, 06:00"
+    expect clock.span_text(gaps[4].span) == "Fri 5 Mar, 17:00 to Mon 8 Mar, 06:00"
   })
 }
 
-// Few of the trials above put anything back, so each of these begins with one or two shifts that
-// are called off. Two may overlap.
-test "the server puts back the runs that a plain model does" (
-  first: Form,
-  second: Form?,
-  actions: Actions,
-) with scenarios {
-  set_time_limit(5m)
+test "a shift leaves out the runs that would already be over" with scenarios {
+  (later, made) = each((5h + 59m, 20), (6h, 18))
   play(() => {
-    var trial = Trial { house: packhouse() }
-    var opening: List<Action> = [:enter(first), :call_off(:both, 1, 3)]
-    if second is some(form) { opening += [:enter(form), :call_off(:both, 1, 3)] }
-    ending: List<Action> = [:put_back(:cartons, 0, 3), :put_back(:bagging, 0, 3)]
-    for action in opening + actions + ending {
-      trial.act(action)
-      trial.compare()
+    house = packhouse()
+    wait(later)
+    expect take_step(manager(), :enter(days(house))).added == made
+    expect planned(house.pieter).size == made
+  })
+}
+
+test "a night shift's runs end on the next day, and it's listed until the last one does"
+    with scenarios {
+  play(() => {
+    house = packhouse()
+    _ = take_step(house.pieter, :enter(Pattern { ..friday_nights(house), last: march_date(12) }))
+    expect planned(house.pieter) == [
+      "Cartons Fri 5 Mar, 18:00 to Sat 6 Mar, 04:00",
+      "Cartons Fri 12 Mar, 18:00 to Sat 13 Mar, 04:00",
+    ]
+    wait(11 * 24h + 16h + 59m, jumps: 1)
+    expect manager().send(Server.shifts.list()).size == 1
+    wait(1m)
+    expect manager().send(Server.shifts.list()).is_empty()
+  })
+}
+
+test "a shift's dates are from today to 365 days ahead, and it has to make a run" with scenarios {
+  play(() => {
+    house = packhouse()
+    (pieter, nights) = (house.pieter, friday_nights(house))
+    for (pattern, reason) in [
+      (Pattern { ..nights, first: march_date(15) }, "can't be before Mon 15 Mar"),
+      (Pattern { ..nights, first: Date.of(2027, 2, 28) else never }, "has passed"),
+      (Pattern { ..nights, last: Date.of(2028, 3, 1) else never }, "over 365 days away"),
+      (Pattern { ..nights, last: Date.of(9999, 12, 31) else never }, "over 365 days away"),
+      (Pattern { ..nights, weekdays: [:sunday], last: march_date(6) }, "would make no runs"),
+      (Pattern { ..nights, line_ids: ["gone"] }, "has been removed"),
+    ] {
+      expect refusal(pieter, :enter(pattern)).contains(reason)
     }
+
+    longest = Pattern { ..nights, last: Date.of(2028, 2, 29) else never }
+    expect take_step(pieter, :enter(longest)).added == 52
+  })
+}
+
+test "a shift has 1 to 10 different lines, and a weekday" {
+  ids = List<Text>.filled_by(11, i => "{i}")
+  expect [0, 1, 10, 11].filter(count => state.ShiftLines.of(ids[..count].list()) is not none)
+    == [1, 10]
+  expect state.ShiftLines.of(["1", "1"]) is none and state.Weekdays.of([]) is none
+}
+
+test "a shift that would overlap a run is refused whole, and names the earliest" with scenarios {
+  play(() => {
+    house = packhouse()
+    Packhouse { pieter, cartons, bagging, .. } = house
+    pack(pieter, cartons, 11, "05:00", "06:01")
+    pack(pieter, bagging, 10, "16:00", "20:00")
+    expect refusal(pieter, :enter(days(house)))
+      == "Bagging already has a run on Wed 10 Mar, 16:00–20:00."
+
+    [on_bagging, on_cartons] = pieter.send(Server.runs.list()) else never
+    move_run(pieter, on_bagging, 10, "17:00", "20:00")
+    expect refusal(pieter, :enter(days(house)))
+      == "Cartons already has a run on Thu 11 Mar, 05:00–06:01."
+    remove_run(pieter, on_cartons)
+    id = enter_days(house)
+    expect planned(pieter).size == 21
+    expect refusal(pieter, :update(id, until(house, "17:30")))
+      == "Bagging already has a run on Wed 10 Mar, 17:00–20:00."
+  })
+}
+
+test "a line can't be removed while a shift names it, even if it has no runs" with scenarios {
+  play(() => {
+    Packhouse { thandi, pieter, .. } = packhouse()
+    spare = thandi.send(Server.lines.add("Spare"))
+    _ = take_step(pieter, :enter(Pattern { ..days_on([spare]), last: march_date(1) }))
+    remove_run(pieter, pieter.send(Server.runs.list())[0])
+    removal = Server.lines.remove(Seen.of(thandi.send(Server.lines.list())[2]))
+    wait(12h + 59m)
+    expect thandi.send(removal) fails e
+      and e.message == "Spare is in a shift that hasn't ended, so it can't be removed."
+    wait(1m)
+    thandi.send(removal)
+  })
+}
+
+// ## Editing and stopping a shift
+
+fn dates_of(person: TestClient, line: Str) -> List<Int> {
+  person.send(Server.runs.list())
+    .filter(run => run.line == line)
+    .map(run => Int(run.details.date.day))
+}
+
+fn listed_dates(person: TestClient) -> List<Text> {
+  patterns = person.send(Server.shifts.list()).flat_map(shift => shift.patterns)
+  patterns.map(it => "{it.lines.join("+")} {it.pattern.first.day}-{it.pattern.last.day}")
+}
+
+test "a day that's settled stays as it is, even if its weekday is dropped and added again"
+    with scenarios {
+  play(() => {
+    house = packhouse()
+    (pieter, id) = (house.pieter, enter_days(house))
+    move_run(pieter, run_on(pieter, "Cartons", 3), 3, "06:00", "20:00")
+    remove_run(pieter, run_on(pieter, "Bagging", 4))
+    kept: List<Text> = [
+      "Cartons Mon 1 Mar, 06:00–17:00",
+      "Bagging Mon 1 Mar, 06:00–17:00",
+      "Cartons Wed 3 Mar, 06:00–20:00",
+    ]
+
+    later = Pattern { ..until(house, "18:00"), starts: o_clock("07:00") }
+    shown = take_step(pieter, :update(id, later))
+    expect counts(shown) == (0, 16, 0) and worded(shown.left) == kept
+    expect planned(pieter).filter(run => not run.ends_with("07:00–18:00")) == kept
+
+    no_thursdays = Pattern { ..later, weekdays: [:monday, :tuesday, :wednesday, :friday] }
+    expect counts(take_step(pieter, :update(id, no_thursdays))) == (0, 0, 3)
+    expect counts(take_step(pieter, :update(id, later))) == (3, 0, 0)
+    expect dates_of(pieter, "Cartons") == [1, 2, 3, 4, 5, 8, 9, 10, 11, 12]
+    expect dates_of(pieter, "Bagging") == [1, 2, 3, 5, 8, 9, 10, 11, 12]
+
+    expect worded(take_step(pieter, :stop(id, march_date(1))).left) == kept
+    expect planned(pieter) == kept and listed_dates(pieter).is_empty()
+    expect deeds(pieter)[0]
+      == "stopped a shift of Navels on Cartons, Bagging (07:00–18:00, Mon–Fri, Mon 1 Mar to Fri 12 Mar) from Mon 1 Mar, removing 16 runs"
+    expect refusal(pieter, :update(id, later)) == "That shift has ended."
+  })
+}
+
+test "a shift's run that's saved as it was still follows its shift" with scenarios {
+  play(() => {
+    house = packhouse()
+    (pieter, id) = (house.pieter, enter_days(house))
+    run = run_on(pieter, "Cartons", 3)
+    _ = pieter.send(Server.runs.update(run.id, Edit.of(run.details, run.details)))
+    expect counts(take_step(pieter, :update(id, until(house, "18:00")))) == (0, 18, 0)
+  })
+}
+
+test "from an edit's date, the runs follow its form, whatever earlier edits said" with scenarios {
+  play(() => {
+    house = packhouse()
+    (pieter, id) = (house.pieter, enter_days(house))
+    at_first = planned(pieter)
+    cartons_alone = Pattern {
+      ..days_on([house.cartons]),
+      weekdays: Weekday.all[..6].list(),
+      first: march_date(8),
+      last: march_date(20),
+    }
+
+    expect counts(take_step(pieter, :update(id, cartons_alone))) == (7, 0, 5)
+    expect planned(pieter)[..10] == at_first[..10]
+    expect dates_of(pieter, "Cartons").size == 5 + 12 and dates_of(pieter, "Bagging").size == 5
+    expect listed_dates(pieter) == ["Cartons+Bagging 1-7", "Cartons 8-20"]
+    expect deeds(pieter)[0]
+      == "edited a shift from Mon 8 Mar, changing Navels on Cartons, Bagging (06:00–17:00, Mon–Fri, Mon 1 Mar to Fri 12 Mar) to Navels on Cartons (06:00–17:00, Mon–Sat, Mon 8 Mar to Sat 20 Mar), adding 7 runs and removing 5 runs"
+
+    _ = take_step(pieter, :update(id, Pattern { ..days(house), first: march_date(4) }))
+    expect planned(pieter) == at_first
+    expect listed_dates(pieter) == ["Cartons+Bagging 1-3", "Cartons+Bagging 4-12"]
+  })
+}
+
+test "an edit is from today or later, and can't give a shift an earlier first date" with scenarios {
+  play(() => {
+    house = packhouse()
+    pieter = house.pieter
+    _ = take_step(pieter, :enter(Pattern { ..days(house), first: march_date(8) }))
+    id = pieter.send(Server.shifts.list())[0].id
+    yesterday = Date.of(2027, 2, 28) else never
+    expect refusal(pieter, :stop(id, yesterday)).contains("has passed")
+    for (pattern, reason) in [
+      (Pattern { ..days(house), first: yesterday }, "has passed"),
+      (Pattern { ..days(house), last: march_date(5) }, "can't be before Mon 8 Mar"),
+      (Pattern { ..days(house), first: march_date(13) }, "can't be before Sat 13 Mar"),
+      (Pattern { ..days(house), last: Date.of(2028, 3, 1) else never }, "over 365 days away"),
+    ] {
+      expect refusal(pieter, :update(id, pattern)).contains(reason)
+    }
+
+    expect counts(take_step(pieter, :update(id, until(house, "18:00")))) == (0, 10, 0)
+    expect listed_dates(pieter) == ["Cartons+Bagging 8-12"]
+  })
+}
+
+test "a shift can't be stopped from after its last date" with scenarios {
+  play(() => {
+    house = packhouse()
+    (pieter, id) = (house.pieter, enter_days(house))
+    for day in [13, 20] {
+      expect refusal(pieter, :stop(id, march_date(day)))
+        == "That shift's last date is Fri 12 Mar, so it can't be stopped from a later one."
+    }
+
+    expect counts(take_step(pieter, :stop(id, march_date(12)))) == (0, 0, 2)
+    expect refusal(pieter, :stop(id, march_date(12))).contains("last date is Thu 11 Mar")
+
+    // Dates that an edit has skipped aren't the shift's.
+    later = Pattern { ..days(house), first: march_date(22), last: march_date(26) }
+    _ = take_step(pieter, :update(id, later))
+    expect counts(take_step(pieter, :stop(id, march_date(20)))) == (0, 0, 10)
+    expect refusal(pieter, :stop(id, march_date(15))).contains("last date is Thu 11 Mar")
+  })
+}
+
+test "an edit is refused if it would overlap the shift's own run from the night before"
+    with scenarios {
+  play(() => {
+    house = packhouse()
+    (pieter, id) = (house.pieter, enter_days(house))
+    _ = take_step(pieter, :update(id, Pattern {
+      ..until(house, "07:00"),
+      starts: o_clock("19:00"),
+    }))
+
+    expect refusal(pieter, :update(id, Pattern { ..days(house), first: march_date(4) }))
+      == "Cartons already has a run on Wed 3 Mar, 19:00 to Thu 4 Mar, 07:00."
+  })
+}
+
+// ## The page
+
+test "a supervisor previews a shift and saves it, and a viewer sees it and its runs"
+    with scenarios, test_tabs {
+  play(() => {
+    house = packhouse()
+    book_at(house.thandi, describe(house.thandi, [house.grading]), clock.march(2, "09:00"))
+    tab = house.pieter.open_tab("/runs")
+    tab.click("Add shift")
+    tab.click("Cartons")
+    tab.click("Bagging")
+    tab.type("Fruit or order", "Navels")
+    tab.type("Last date", "2027-03-12")
+    tab.click("Preview")
+    expect tab.texts(css(".counts b")) == ["20", "0", "0"]
+    expect tab.texts(css(".landing"))[0]
+      .starts_with("This lands on “Upgrade” (Tue 2 Mar, 09:00–10:00).")
+    expect planned(house.pieter).is_empty()
+
+    tab.click("Back")
+    tab.click("Wed")
+    tab.click("Preview")
+    tab.click("Save shift")
+    expect planned(house.pieter).size == 16
+
+    seen = viewer().open_tab("/runs")
+    expect seen.texts(css(".pattern p"))
+      == ["06:00–17:00, Mon, Tue, Thu, Fri", "Mon 1 Mar to Fri 12 Mar"]
+    expect seen.texts(css(".pattern .badge")) == ["Cartons", "Bagging"]
+    expect seen.count(css(".source")) == 16 and seen.count(css(".shift button")) == 0
+    expect not seen.is_visible("Add shift") and not seen.is_visible("Call off packing")
+  })
+}
+
+test "a shift's form says why it's refused" with scenarios, test_tabs {
+  play(() => {
+    house = packhouse()
+    names = List<Text>.filled_by(9, i => "Line {i}")
+    for name in names { _ = house.thandi.send(Server.lines.add(name)) }
+    pack(house.pieter, house.bagging, 10, "16:00", "20:00")
+    tab = house.pieter.open_tab("/runs")
+    tab.click("Add shift")
+    for name in names + ["Cartons", "Bagging", "Mon", "Tue", "Wed", "Thu", "Fri"] {
+      tab.click(name)
+    }
+
+    tab.type("Fruit or order", "Navels")
+    tab.type("Last date", "2027-03-12")
+    tab.click("Preview")
+    expect tab.texts(css(".field-error"))
+      == ["Choose from 1 to 10 lines.", "Choose at least one weekday."]
+
+    tab.click("Cartons")
+    tab.click("Wed")
+    tab.click("Preview")
+    expect tab.texts(css(".form-error"))
+      == ["Bagging already has a run on Wed 10 Mar, 16:00–20:00."]
+  })
+}
+
+test "a supervisor edits a shift from a date, and then stops it" with scenarios, test_tabs {
+  play(() => {
+    house = packhouse()
+    _ = enter_days(house)
+    move_run(house.pieter, run_on(house.pieter, "Cartons", 10), 10, "06:00", "20:00")
+    tab = house.pieter.open_tab("/runs")
+    expect tab.texts(css(".source")).count(it => it == "Shift, edited alone") == 1
+    tab.click("Edit Navels, Mon 1 Mar to Fri 12 Mar")
+    tab.type("Applies from", "2027-03-08")
+    tab.type("Ends", "18:00")
+    tab.click("Preview")
+    expect tab.texts(css(".counts b")) == ["0", "9", "0"]
+    expect tab.texts(css(".preview h3, .preview li"))
+      == ["Left as they are: edited alone", "Cartons Wed 10 Mar, 06:00–20:00 Lemons"]
+    tab.click("Save shift")
+    expect tab.texts(css(".pattern p")) == [
+      "06:00–17:00, Mon–Fri",
+      "Mon 1 Mar to Sun 7 Mar",
+      "06:00–18:00, Mon–Fri",
+      "Mon 8 Mar to Fri 12 Mar",
+    ]
+
+    tab.click("Stop Navels")
+    tab.click("Preview")
+    expect tab.texts(css(".counts b")) == ["0", "0", "17"]
+    expect tab.texts(css(".preview h3"))
+      == ["Left as they are: packing now", "Left as they are: edited alone"]
+    tab.click("Stop shift")
+    expect tab.count(css(".shift")) == 0 and tab.count(css(".when")) == 3
   })
 }
