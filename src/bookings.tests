@@ -2,10 +2,13 @@ import calls { Edit }
 import tasks
 import test_tabs { css }
 import server/scenarios { TestClient, wait }
-import ../share/clock { march }
+import ../share/clock { Weekday, march, march_date, o_clock }
 import ./changes
-import ./helpers { Packhouse, book_at, describe, developer, look_up, pack, packhouse, seen_now }
+import ./helpers {
+  Packhouse, book_at, days_on, describe, developer, look_up, pack, packhouse, seen_now, take_step,
+}
 import ./main { play }
+import ./state { Pattern }
 
 fn offered(person: TestClient, id: Str) -> List<Text> {
   person.send(Server.bookings.gaps(id)).map(gap => clock.span_text(gap.span))
@@ -182,5 +185,32 @@ test "each gap is drawn to scale, with a warning once one line's plan runs out"
       == "margin-inline-start: 0%; width: 40%;"
     tab.click("Show all 7 gaps")
     expect tab.count(css(".gaps li")) == 7 and tab.count(css(".gaps .warning")) == 2
+  })
+}
+
+test "a change that's a minute too long is offered no gap, until it's cut to fit"
+    with scenarios, test_tabs {
+  play(() => {
+    Packhouse { thandi, pieter, cartons, grading, .. } = packhouse()
+    all_hours = Pattern {
+      ..days_on([cartons]),
+      ends: o_clock("05:01"),
+      weekdays: Weekday.all.list(),
+      last: march_date(31),
+    }
+
+    _ = take_step(pieter, :enter(all_hours))
+    id = describe(thandi, [grading])
+    tab = thandi.open_tab("/changes/{id}")
+    expect offered(thandi, id).is_empty()
+    expect tab.texts(css(".change-main .empty"))[0].starts_with("No gap is long enough.")
+
+    tab.click("Edit")
+    tab.type("Minutes to undo", "19")
+    tab.click("Save")
+    tab.click("Show all 14 gaps")
+    expect tab.count(css(".gaps li")) == 14
+    expect tab.texts(css(".gaps strong"))[0] == "Tue 2 Mar, 05:01–06:00"
+    expect tab.texts(css(".gaps small"))[0] == "No time to spare"
   })
 }

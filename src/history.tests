@@ -1,13 +1,14 @@
-import calls { Edit }
+import calls { Edit, Seen }
 import test_tabs { css }
 import server/scenarios { wait }
 import ../share/plans { Plan }
 import ./changes
 import ./helpers {
-  Command, Packhouse, booked_for_noon, edit_plan, lemons, look_up, manager, pack, packhouse,
-  remove_run, seen_now,
+  Command, Packhouse, booked_for_noon, deeds, edit_plan, lemons, look_up, look_up_system, manager,
+  move_run, pack, packhouse, remove_run, run_on, seen_now,
 }
 import ./main { play }
+import ./lines
 import ./runs
 import ./systems { SystemDetails }
 import ./sample
@@ -32,6 +33,29 @@ test "the history says who did what, and a change shows its own part" with scena
     tab.visit("/changes/{id}")
     expect tab.texts(css(".history p"))
       == ["Thandi booked “Upgrade” for Mon 1 Mar, 12:00–13:00", "Thandi described “Upgrade”"]
+  })
+}
+
+test "the history words each edit of a line, a system and a run" with scenarios {
+  play(() => {
+    Packhouse { thandi, pieter, cartons, grading, .. } = packhouse()
+    spare = thandi.send(Server.lines.add("Spare"))
+    _ = thandi.send(Server.lines.rename(spare, Edit.of("Spare", "Nets")))
+    thandi.send(Server.lines.remove(Seen.of(thandi.send(Server.lines.list())[2])))
+    details = look_up_system(thandi, grading).details
+    reworded = SystemDetails { ..details, purpose: "Sorts fruit by size." }
+    _ = thandi.send(Server.systems.update(grading, Edit.of(details, reworded)))
+    pack(pieter, cartons, 2, "06:00", "17:00")
+    move_run(pieter, run_on(pieter, "Cartons", 2), 2, "06:00", "18:00")
+
+    expect deeds(pieter)[..6].reversed() == [
+      "added the line Spare",
+      "changed the line Spare to the line Nets",
+      "removed the line Nets",
+      "edited Grading (for Cartons)",
+      "added Lemons on Cartons (Tue 2 Mar, 06:00–17:00)",
+      "changed Lemons on Cartons (Tue 2 Mar, 06:00–17:00) to Lemons on Cartons (Tue 2 Mar, 06:00–18:00)",
+    ]
   })
 }
 

@@ -68,6 +68,17 @@ test "a run that's over, far off or entered twice is refused, with all of its da
   })
 }
 
+test "a run that would overlap two is refused over the earlier, whichever was entered first"
+    with scenarios {
+  play(() => {
+    Packhouse { pieter, cartons, .. } = packhouse()
+    pack(pieter, cartons, 2, "14:00", "17:00")
+    pack(pieter, cartons, 2, "08:00", "10:00")
+    expect pack(pieter, cartons, 2, "09:00", "15:00") fails e
+      and e.message == "Cartons already has a run on Tue 2 Mar, 08:00–10:00."
+  })
+}
+
 test "a run can be entered or moved up to 366 days ahead, and not a minute more" with scenarios {
   play(() => {
     Packhouse { pieter, cartons, .. } = packhouse()

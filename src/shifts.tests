@@ -203,6 +203,18 @@ test "from an edit's date, the runs follow its form, whatever earlier edits said
   })
 }
 
+test "an edit that reaches no run is saved, and the history says so" with scenarios {
+  play(() => {
+    house = packhouse()
+    (pieter, id) = (house.pieter, enter_days(house))
+    earlier = deeds(pieter)
+    to_sunday = Pattern { ..days(house), last: march_date(14) }
+    expect counts(take_step(pieter, :update(id, to_sunday))) == (0, 0, 0)
+    expect listed_dates(pieter) == ["Cartons+Bagging 1-14"]
+    expect deeds(pieter)[1..] == earlier and deeds(pieter)[0].ends_with("altering no runs")
+  })
+}
+
 test "an edit is from today or later, and can't give a shift an earlier first date" with scenarios {
   play(() => {
     house = packhouse()

@@ -125,6 +125,57 @@ test "of several steps on the same runs at once, one is saved" with scenarios {
   })
 }
 
+// ## A preview on the page
+
+test "a preview lists each run that it leaves under the reason for that" with scenarios, test_tabs {
+  play(() => {
+    house = packhouse()
+    Packhouse { pieter, cartons, bagging, .. } = house
+    _ = enter_days(house)
+    move_run(pieter, run_on(pieter, "Cartons", 1), 1, "06:00", "18:00")
+    move_run(pieter, run_on(pieter, "Cartons", 3), 3, "06:00", "20:00")
+    _ = take_step(pieter, call_off([cartons, bagging], 3))
+    _ = take_step(pieter, put_back([cartons, bagging], 3))
+
+    tab = pieter.open_tab("/runs")
+    tab.click("Stop Navels")
+    tab.click("Preview")
+    expect tab.texts(css(".counts b")) == ["0", "0", "16"]
+    expect tab.texts(css(".preview h3, .preview li")) == [
+      "Left as they are: packing now",
+      "Cartons Mon 1 Mar, 06:00–18:00 Lemons",
+      "Bagging Mon 1 Mar, 06:00–17:00 Navels",
+      "Left as they are: edited alone",
+      "Cartons Wed 3 Mar, 06:00–20:00 Lemons",
+      "Left as they are: called off and put back",
+      "Bagging Wed 3 Mar, 06:00–17:00 Navels",
+    ]
+  })
+}
+
+test "a stop keeps its date through Back, and is previewed afresh if its shift is extended"
+    with scenarios, test_tabs {
+  play(() => {
+    house = packhouse()
+    (pieter, id) = (house.pieter, enter_days(house))
+    tab = pieter.open_tab("/runs")
+    tab.click("Stop Navels")
+    tab.type("Stop from", "2027-03-08")
+    tab.click("Preview")
+    expect tab.texts(css(".counts b")) == ["0", "0", "10"] and not tab.is_visible("Stop from")
+    tab.click("Back")
+    expect tab.value("Stop from") == "2027-03-08"
+    tab.click("Preview")
+
+    _ = take_step(supervisor("Anna"), :update(id, Pattern { ..days(house), last: march_date(19) }))
+    tab.click("Stop shift")
+    expect tab.texts(css(".afresh"))[0].contains("nothing was saved")
+    expect tab.texts(css(".counts b")) == ["0", "0", "20"] and planned(pieter).size == 30
+    tab.click("Stop shift")
+    expect planned(pieter).size == 10
+  })
+}
+
 // ## An editor that's left open
 
 // Returns the tab in which Pieter has changed the fruit of Days, and hasn't previewed it.

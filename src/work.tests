@@ -202,6 +202,22 @@ test "a supervisor is warned of a change, and their run flags it on its develope
   })
 }
 
+test "a booking that's missed comes to the top of the calendar, and is offered another gap"
+    with scenarios, test_tabs {
+  play(() => {
+    (house, _) = booked_for_noon()
+    wait(2h)
+    tab = house.thandi.open_tab("/")
+    expect tab.texts(css(".attention .badge, .attention strong, .attention .muted"))
+      == ["Missed", "Upgrade", "It wasn't started, and needs another gap."]
+
+    tab.click(css(".attention a"))
+    expect tab.is_visible("Its booking has passed. Choose another gap.")
+    expect tab.is_disabled("Mark started")
+    expect tab.texts(css(".gaps strong")) == ["Mon 1 Mar, 13:05 to Mon 15 Mar, 13:05"]
+  })
+}
+
 test "a change that's under way shows its deadlines, and is installed or undone"
     with scenarios, test_tabs {
   set_time_limit(120s)
