@@ -4,6 +4,7 @@ import time { Date }
 import ../share/clock
 import ../share/spans { Minute }
 import ./effects { Effect }
+import ./overlaps
 import ./promises { has_day_of }
 import ./runs { Days }
 import ./shifts
@@ -40,7 +41,7 @@ pub fn putting_back(db: State, chosen: LinesAndDates, now: Minute) -> Effect {
 
   check_apart(db, put_back)
   effect = Effect { put_back }
-  shifts.check_overlaps(db, effect)
+  overlaps.check_effect(db, effect)
   effect
 }
 

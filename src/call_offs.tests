@@ -3,7 +3,11 @@ import tasks
 import test_tabs { css }
 import server/scenarios { checkpoint, kill, start, wait }
 import ../share/clock { march_date }
-import ./helpers { Packhouse, book_at, call_off, counts, days, deeds, describe, enter_days, friday_nights, look_up, mailed, manager, move_run, pack, packhouse, planned, put_back, refusal, remove_run, run_on, supervisor, take_step, until, viewer, worded }
+import ./helpers {
+  Packhouse, book_at, call_off, counts, days, deeds, describe, enter_days, friday_nights, look_up,
+  mailed, manager, move_run, pack, packhouse, planned, put_back, refusal, remove_run, run_on,
+  supervisor, take_step, until, viewer, worded,
+}
 import ./main { play }
 import ./runs { ListedRun }
 import ./state

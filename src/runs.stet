@@ -6,8 +6,8 @@ import server/store
 import ../share/clock
 import ../share/spans { Minute, Span }
 import ./access
+import ./overlaps
 import ./roles
-import ./schedule
 import ./shifts
 import ./state { Changes, Line, Run, Runs, Source, State }
 
@@ -215,7 +215,7 @@ export mutation remove(_: User, edit db: State, edit tx: Tx, seen: Seen<ListedRu
 fn check_run(db: State, run: Run, ends_after: Minute, replaces: Run?) {
   claim succeeds == is_acceptable(db.lines, db.runs, run, ends_after, replaces)
 
-  line = db.lines.get(run.line_id) else fail calls.invalid("That line has been removed.")
+  if not db.lines.has(run.line_id) { fail calls.invalid("That line has been removed.") }
   if run.span.to <= ends_after {
     fail calls.invalid("That run would already be over. Check its date.")
   }
@@ -224,11 +224,7 @@ fn check_run(db: State, run: Run, ends_after: Minute, replaces: Run?) {
     fail calls.invalid("That run is over a year away. Check its date.")
   }
 
-  for other in schedule.runs_during(db.runs, run.span) {
-    if other.line_id == run.line_id and some(other) != replaces {
-      fail calls.invalid("{line.name} already has a run on {clock.span_text(other.span)}.")
-    }
-  }
+  overlaps.check_run(db, run, replaces)
 }
 
 // ## Packing comes first

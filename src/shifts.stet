@@ -5,8 +5,8 @@ import server/backend { Now, User }
 import ../share/clock
 import ../share/spans { Minute }
 import ./effects { Effect }
+import ./overlaps
 import ./promises { is_loose }
-import ./schedule
 import ./state { Pattern, Run, Runs, SettledDays, Shift, Shifts, State }
 
 const days_ahead = 365
@@ -54,7 +54,7 @@ pub fn entering(db: State, id: Str, pattern: Pattern, now: Minute) -> Effect {
   }
 
   effect = Effect { added }
-  check_overlaps(db, effect)
+  overlaps.check_effect(db, effect)
   effect
 }
 
@@ -65,7 +65,7 @@ pub fn updating(db: State, id: Str, form: Pattern, now: Minute) -> Effect {
   pattern = applied(unended(db, id, now), form)
   check_pattern(db, pattern, now)
   effect = replacing(db, id, form.first, runs_of(id, pattern), now)
-  check_overlaps(db, effect)
+  overlaps.check_effect(db, effect)
   effect
 }
 
@@ -313,42 +313,4 @@ pub fn runs_of(id: Str, pattern: Pattern) -> List<Run> {
   }
 
   found
-}
-
-// This never looks at changes, since packing comes first.
-pub fn check_overlaps(db: State, effect: Effect) {
-  claim if succeeds {
-    every run: Run {
-      every id: Text {
-        if effect.makes(run)
-            and db.runs.row(id) is some(other)
-            and other.line_id == run.line_id
-            and not effect.displaces(other) {
-          other.span.to <= run.span.from or run.span.to <= other.span.from
-        }
-      }
-    }
-  }
-
-  leaving = Set.of(effect.leaving())
-  met = effect.packing().flat_map(run => in_the_way(db.runs, run, leaving))
-  if met.min_by(other => other.span.from) is some(other) {
-    fail calls.invalid(
-      "{db.line_name(other.line_id)} already has a run on {clock.span_text(other.span)}."
-    )
-  }
-}
-
-fn in_the_way(runs: Runs, run: Run, leaving: Set<Run>) -> List<Run> {
-  claim every id: Text {
-    if runs.row(id) is some(other)
-        and other.line_id == run.line_id
-        and other.span.overlaps(run.span)
-        and not leaving.has(other) {
-      not result.is_empty()
-    }
-  }
-
-  schedule.runs_during(runs, run.span)
-    .filter(other => other.line_id == run.line_id and not leaving.has(other))
 }
