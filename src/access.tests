@@ -6,7 +6,11 @@ import server/two_worlds { Worlds }
 import ../share/clock { Weekday, march, march_date }
 import ./account
 import ./changes
-import ./helpers { Command, Packhouse, add_system, book_at, booked_for_noon, days_on, describe, developer, disable, invited, lemons, mailed_code, manager, pack, packhouse, remove_run, seen_now, supervisor, take_step }
+import ./helpers {
+  Command, Packhouse, add_system, book_at, booked_for_noon, days_on, describe, developer, disable,
+  invited, lemons, mailed_code, manager, pack, packhouse, remove_run, seen_now, supervisor,
+  take_step,
+}
 import ./main { play }
 import ./people
 import ./runs { ListedRun }

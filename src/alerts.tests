@@ -2,7 +2,10 @@ import calls { Edit }
 import server/scenarios { checkpoint, kill, last_as_reply, set_peer, start, wait }
 import ../share/clock { march }
 import ../share/spans { Span }
-import ./helpers { Packhouse, begin, book_at, booked_for_noon, describe, developer, disable, give_role, invite_only, invited, lemons, mailed, manager, pack, packhouse, remove_run, viewer }
+import ./helpers {
+  Packhouse, begin, book_at, booked_for_noon, describe, developer, disable, give_role, invite_only,
+  invited, lemons, mailed, manager, pack, packhouse, remove_run, viewer,
+}
 import ./main { play }
 import ./roles { Role }
 import ./runs

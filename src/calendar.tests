@@ -1,7 +1,10 @@
 import test_tabs { BrowserTab, css, role }
 import server/scenarios { wait }
 import ../share/clock { march }
-import ./helpers { Packhouse, begin, book_at, booked_for_noon, describe, pack, packhouse, seen_now, undoing_until_half_past }
+import ./helpers {
+  Packhouse, begin, book_at, booked_for_noon, describe, pack, packhouse, seen_now,
+  undoing_until_half_past,
+}
 import ./main { play }
 import ./work
 

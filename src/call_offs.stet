@@ -5,10 +5,9 @@ import ../share/clock
 import ../share/spans { Minute }
 import ./effects { Effect }
 import ./overlaps
-import ./promises { has_day_of }
+import ./promises
 import ./runs { Days }
-import ./shifts
-import ./state { LinesAndDates, Run, Runs, SettledDays, State }
+import ./state { LinesAndDates, Run, Runs, State }
 
 pub fn calling_off(db: State, chosen: LinesAndDates, now: Minute) -> Effect {
   claim if succeeds { result.carries_out(db, :call_off(chosen), "", now) }
@@ -103,15 +102,4 @@ fn runs_on(runs: Runs, line_ids: [Text], first: Date, days: Days) -> List<(Text,
   // No run lasts over a day, so one that ends later than this begins after those dates.
   nearby = runs.all_by(it => it.ends).after(dates.from).before(dates.to + clock.minutes_a_day)
   nearby.to_list().filter(((_, run)) => dates.has(run.span.from) and line_ids.has(run.line_id))
-}
-
-pub fn settle(edit settled: SettledDays, called_off: [(Text, Run)]) {
-  claim every it in called_off { has_day_of(settled, it.1) }
-  claim promises.has_all_of(settled, old settled)
-
-  for done, (_, run) in called_off {
-    invariant every it in called_off[..done] { has_day_of(settled, it.1) }
-
-    shifts.settle(edit settled, run)
-  }
 }

@@ -2,7 +2,10 @@ import calls { Seen }
 import test_tabs { BrowserTab, css, role }
 import server/saved_state
 import server/scenarios { TestClient, wait }
-import ./helpers { Command, Packhouse, add_system, booked_for_noon, describe, developer, edit_plan, look_up, manager, pack, packhouse, seen_now, set_lines }
+import ./helpers {
+  Command, Packhouse, add_system, booked_for_noon, describe, developer, edit_plan, look_up, manager,
+  pack, packhouse, seen_now, set_lines,
+}
 import ./main { play }
 import ./systems
 import ./work

@@ -2,7 +2,7 @@
 import server/backend { Tx }
 import ../share/spans { Minute }
 import ./promises { may_turn }
-import ./shifts
+import ./shift_runs
 import ./state { Run, Runs, State, Step }
 
 // `altered` has each run's id, what it is and what it becomes. `left` has the runs that the step
@@ -28,6 +28,44 @@ pub fn Effect.leaving(self) -> List<Run> {
   claim every run in result { @displaces(run) }
 
   @altered.map(((_, run, _)) => run) + @removed.map(((_, run)) => run)
+}
+
+// Returns what turns the `saved` runs into those that are `due`. One that stays on its line and day
+// keeps its id.
+pub fn difference(saved: [(Text, Run)], due: [Run]) -> Effect {
+  claim every run in result.added { due.has(run) }
+  claim every it in result.altered { saved.has((it.0, it.1)) and due.has(it.2) }
+  claim every it in result.removed { saved.has(it) }
+  claim result.is_consistent() and result.put_back.is_empty()
+  claim every it in saved { due.has(it.1) or result.reaches(it.0) }
+  claim every run in due {
+    result.makes(run) or (not result.displaces(run) and any it in saved { it.1 == run })
+  }
+
+  due_at = Map.of(due, run => (run.place(), run))
+  var effect = Effect {}, reached = Set<Run>()
+  for done, (id, run) in saved {
+    invariant every it in saved[..done] { due.has(it.1) or effect.reaches(it.0) }
+    invariant every it in effect.altered {
+      saved.has((it.0, it.1)) and due_at.get(it.1.place()) == it.2 and it.1 != it.2
+    }
+
+    invariant every it in effect.removed { saved.has(it) and due_at.get(it.1.place()) is none }
+    invariant every one in reached {
+      (any it in effect.altered { it.2 == one })
+        or (due_at.get(one.place()) == one and any it in saved { it.1 == one })
+    }
+
+    if due_at.get(run.place()) is some(becomes) {
+      reached.add(becomes)
+      if becomes != run { effect.altered.push((id, run, becomes)) }
+    } else {
+      effect.removed.push((id, run))
+    }
+  }
+
+  effect.added = due.filter(run => not reached.has(run))
+  effect
 }
 
 pub fn Effect.apply(self, edit runs: Runs, edit tx: Tx) {
@@ -112,8 +150,8 @@ pub fn remove_each(edit runs: Runs, removed: [(Text, Run)]) {
 // The step has to leave this run on the calendar. `step_id` is the step's own.
 pub spec fn is_due(db: State, step: Step, step_id: Str, run: Run, now: Minute) -> Bool {
   now < run.span.to and match step {
-    :enter(pattern) => shifts.gives(step_id, pattern, run)
-    :update(id, form) => shifts.gives(id, form, run)
+    :enter(pattern) => shift_runs.gives(step_id, pattern, run)
+    :update(id, form) => shift_runs.gives(id, form, run)
       and db.shifts.row(id) is some(shift)
       and shift.first.day_number() <= run.day()
       and not promises.is_settled(db, id, run.line_id, run.day(), now)

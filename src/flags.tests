@@ -2,7 +2,10 @@ import calls { Edit }
 import test_tabs { css }
 import server/scenarios
 import ../share/clock { march }
-import ./helpers { Packhouse, book_at, describe, lemons, look_up, pack, packhouse, remove_run, undoing_until_half_past }
+import ./helpers {
+  Packhouse, book_at, describe, lemons, look_up, pack, packhouse, remove_run,
+  undoing_until_half_past,
+}
 import ./main { play }
 import ./runs
 import ./systems { SystemDetails }

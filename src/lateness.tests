@@ -1,7 +1,10 @@
 import tasks
 import test_tabs { css }
 import server/scenarios { Checkpoint, checkpoint, kill, last_as_reply, set_peer, start, wait }
-import ./helpers { Packhouse, begin, booked_for_noon, developer, disable, give_role, installing_before_a_run, invite_only, late_entries, lemons, look_up, mailed, move_run, pack, seen_now, supervisor, viewer }
+import ./helpers {
+  Packhouse, begin, booked_for_noon, developer, disable, give_role, installing_before_a_run,
+  invite_only, late_entries, lemons, look_up, mailed, move_run, pack, seen_now, supervisor, viewer,
+}
 import ./main { play }
 import ./runs
 import ./work

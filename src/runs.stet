@@ -8,7 +8,7 @@ import ../share/spans { Minute, Span }
 import ./access
 import ./overlaps
 import ./roles
-import ./shifts
+import ./settled_days
 import ./state { Changes, Line, Run, Runs, Source, State }
 
 pub type Days = Int where 1 <= it <= 14, "Choose from 1 to 14 days."
@@ -185,7 +185,7 @@ export mutation update(
   check_run(db, run, ends_after, replaces: saved)
   if run != saved and saved.source is :shift(shift_id) {
     run.source = :edited(shift_id)
-    shifts.settle(edit db.settled, saved)
+    settled_days.settle(edit db.settled, saved)
   }
 
   db.runs.put(id, run)
@@ -207,7 +207,7 @@ export mutation remove(_: User, edit db: State, edit tx: Tx, seen: Seen<ListedRu
   id = seen.value.id
   saved = access.run(db, tx, id)
   seen.check_unchanged(listed(db, id, saved))
-  shifts.settle(edit db.settled, saved)
+  settled_days.settle(edit db.settled, saved)
   db.runs.remove(id)
 }
 

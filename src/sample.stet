@@ -7,7 +7,7 @@ import ../share/spans { Minute, Span }
 import ./access
 import ./bookings
 import ./runs { RunDetails }
-import ./shifts
+import ./shift_runs
 import ./state { Change, Line, Pattern, Run, Shift, State, System }
 
 // Each of these sorts before any id that's made later.
@@ -37,7 +37,7 @@ export mutation load(_: User, edit db: State, edit tx: Tx) -> RunDetails {
   for (id, system) in systems { db.systems.put(id, system) }
   pattern = valencias(today)
   db.shifts.insert(orange_shift, Shift { first: pattern.first, patterns: [pattern] })
-  for run in shifts.runs_of(orange_shift, pattern) + single_runs(today) {
+  for run in shift_runs.given_by(orange_shift, pattern) + single_runs(today) {
     invariant every id: Text {
       if (old db.runs).row(id) is some(other) { db.runs.row(id) == other }
     }

@@ -3,7 +3,9 @@
 import calls
 import server/scenarios { kill, wait }
 import ../share/clock { march }
-import ./helpers { Command, Packhouse, describe, late_entries, lemons, look_up, packhouse, remove_run, seen_now }
+import ./helpers {
+  Command, Packhouse, describe, late_entries, lemons, look_up, packhouse, remove_run, seen_now,
+}
 import ./main { play }
 import ./runs
 import ./bookings

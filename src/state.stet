@@ -54,6 +54,9 @@ pub data Run { line_id: Text, fruit: Fruit, span: Span, source: Source = :single
 // A run's date is the one on which it begins.
 pub fn Run.day(self) -> Int { clock.day_of(@span.from) }
 
+// A shift makes one run for each line and day.
+pub fn Run.place(self) -> (Text, Int) { (@line_id, @day()) }
+
 pub data RunIndexes { ends: store.Index<Minute>, line: store.Index<Text>, shift: store.Index<Text> }
 
 pub RunIndexes is store.Indexes<Text, Run> {

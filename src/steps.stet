@@ -8,6 +8,8 @@ import ./call_offs
 import ./effects { Effect, has_made_what_is_due }
 import ./flags { Landing }
 import ./runs { Packing }
+import ./settled_days
+import ./shift_steps
 import ./shifts
 import ./state { Run, Runs, Shift, State, Step, TakenStep }
 import ./promises
@@ -17,9 +19,9 @@ fn effect_of(db: State, step: Step, step_id: Str, now: Minute) -> Effect {
   claim if succeeds and step is :put_back(_) { call_offs.only_puts_back(result, db) }
 
   match step {
-    :enter(pattern) => shifts.entering(db, step_id, pattern, now)
-    :update(id, pattern) => shifts.updating(db, id, pattern, now)
-    :stop(id, from) => shifts.stopping(db, id, from, now)
+    :enter(pattern) => shift_steps.entering(db, step_id, pattern, now)
+    :update(id, pattern) => shift_steps.updating(db, id, pattern, now)
+    :stop(id, from) => shift_steps.stopping(db, id, from, now)
     :call_off(chosen) => call_offs.calling_off(db, chosen, now)
     :put_back(chosen) => call_offs.putting_back(db, chosen, now)
   }
@@ -203,7 +205,7 @@ export mutation save(_: User, edit db: State, edit tx: Tx, step: Step, seen: See
     :update(id, pattern) => db.shifts.put(id, shifts.updated(shifts.unended(db, id, now), pattern))
     :stop(id, from) => db.shifts.put(id, shifts.stopped(shifts.unended(db, id, now), from))
     :call_off(_) => {
-      call_offs.settle(edit db.settled, effect.removed)
+      settled_days.settle_each(edit db.settled, effect.removed)
       effects.insert_each(edit db.called_off, effect.removed)
     }
     :put_back(_) => effects.remove_each(edit db.called_off, effect.put_back)

@@ -1,6 +1,8 @@
 import test_tabs { css }
 import server/scenarios { TestClient, wait }
-import ./helpers { Packhouse, add_system, developer, look_up_system, manager, pack, packhouse, set_lines }
+import ./helpers {
+  Packhouse, add_system, developer, look_up_system, manager, pack, packhouse, set_lines,
+}
 import ./main { play }
 import ./history
 import ./lines
