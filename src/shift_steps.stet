@@ -2,6 +2,7 @@
 import calls
 import time { Date }
 import ../share/clock
+import ../share/patterns { last_pattern }
 import ../share/spans { Minute }
 import ./effects { Effect }
 import ./overlaps
@@ -44,8 +45,8 @@ pub fn stopping(db: State, id: Str, from: Date, now: Minute) -> Effect {
   claim if succeeds { result.carries_out(db, :stop(id, from), "", now) }
 
   check_date(from, now)
-  last =
-    shifts.unended(db, id, now).patterns.last()?.last else panic("a shift with no dates has ended")
+  shift = shifts.unended(db, id, now)
+  last = last_pattern(shift.patterns).last
   if last < from {
     fail calls.invalid(
       "That shift's last date is {clock.date_text(last)}, so it can't be stopped from a later one."

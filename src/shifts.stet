@@ -3,6 +3,7 @@ import calls
 import time { Date }
 import server/backend { Now, User }
 import ../share/clock
+import ../share/patterns { last_pattern }
 import ../share/spans { Minute }
 import ./state { Pattern, Shift, Shifts, State }
 
@@ -27,7 +28,8 @@ fn current(shifts: Shifts, now: Minute) -> List<(Text, Shift)> {
 
 // A shift lasts to the end of its last date, or of that date's night run.
 fn has_ended(shift: Shift, now: Minute) -> Bool {
-  Pattern { last, starts, ends, weekdays, .. } = shift.patterns.last() else return true
+  if shift.patterns.is_empty() { return true }  // It was stopped from its first date, or sooner.
+  Pattern { last, starts, ends, weekdays, .. } = last_pattern(shift.patterns)
   is_packing =
     weekdays.has(clock.weekday(last.day_number())) and now < clock.run_span(last, starts, ends).to
   last.day_number() < clock.day_of(now) and not is_packing

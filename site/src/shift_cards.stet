@@ -2,6 +2,7 @@
 import icons { Icon }
 import time { Date }
 import ../../share/clock
+import ../../share/patterns { last_pattern }
 import ../../share/spans { Minute }
 import ../../src/lines { ListedLine }
 import ../../src/shifts { ListedPattern, ListedShift }
@@ -54,13 +55,9 @@ pub view ShiftCards(
   }
 }
 
-fn latest_pattern(shift: ListedShift) -> Pattern {
-  shift.patterns.last()?.pattern else panic("a shift with no dates has ended")
-}
-
 // Fills in a form from what the shift packs on this date, or next after it, or else last.
 fn filled_in(shift: ListedShift, date: Date, today: Date) -> FilledForm {
-  latest = latest_pattern(shift)
+  latest = last_pattern(shift.patterns).pattern
   pattern = shift.patterns.first_where(it => date <= it.pattern.last)?.pattern else latest
 
   // An edit replaces all that follows its date, so it starts out lasting as long as the shift does.
@@ -91,7 +88,7 @@ view PatternFacts(listed: ListedPattern) {
 
 // `on.open` is given the first date of the pattern to edit.
 view ShiftCard(shift: ListedShift, today: Date, may_edit: Bool, on.open: Date) {
-  live latest = latest_pattern(shift)
+  live latest = last_pattern(shift.patterns).pattern
   var is_stopping = false
 
   <article class="card stack shift">
