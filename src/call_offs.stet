@@ -3,7 +3,7 @@ import calls
 import time { Date }
 import ../share/clock
 import ../share/spans { Minute }
-import ./effects { Effect }
+import ./effects { Effect, WhyLeft }
 import ./overlaps
 import ./promises
 import ./runs { Days }
@@ -22,7 +22,8 @@ pub fn calling_off(db: State, chosen: LinesAndDates, now: Minute) -> Effect {
     )
   }
 
-  Effect { removed, left: found.map(((_, run)) => run).filter(run => run.span.has(now)) }
+  packing = found.filter(((_, run)) => run.span.has(now))
+  Effect { removed, left: packing.map(((_, run)) => (WhyLeft.packing_now, run)) }
 }
 
 pub fn putting_back(db: State, chosen: LinesAndDates, now: Minute) -> Effect {

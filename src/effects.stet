@@ -5,14 +5,16 @@ import ./promises { may_turn }
 import ./shift_runs
 import ./state { Run, Runs, State, Step }
 
-// `altered` has each run's id, what it is and what it becomes. `left` has the runs that the step
-// leaves since they're packing now, were edited alone or were put back earlier.
+// Why a step leaves a run that's on its dates, and isn't over.
+pub type WhyLeft = packing_now | edited_alone | was_put_back
+
+// `altered` has each run's id, what it is and what it becomes.
 pub data Effect {
   added: List<Run> = [],
   put_back: List<(Text, Run)> = [],
   altered: List<(Text, Run, Run)> = [],
   removed: List<(Text, Run)> = [],
-  left: List<Run> = [],
+  left: List<(WhyLeft, Run)> = [],
 }
 
 pub fn Effect.packing(self) -> List<Run> {
@@ -28,6 +30,10 @@ pub fn Effect.leaving(self) -> List<Run> {
   claim every run in result { @displaces(run) }
 
   @altered.map(((_, run, _)) => run) + @removed.map(((_, run)) => run)
+}
+
+pub fn Effect.left_for(self, reasons: [WhyLeft]) -> List<Run> {
+  @left.filter(((why, _)) => reasons.has(why)).map(((_, run)) => run)
 }
 
 // Returns what turns the `saved` runs into those that are `due`. One that stays on its line and day

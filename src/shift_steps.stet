@@ -4,7 +4,7 @@ import time { Date }
 import ../share/clock
 import ../share/patterns { last_pattern }
 import ../share/spans { Minute }
-import ./effects { Effect }
+import ./effects { Effect, WhyLeft }
 import ./overlaps
 import ./promises { is_loose }
 import ./settled_days { is_settled }
@@ -86,12 +86,18 @@ fn replacing(db: State, id: Str, from: Date, wanted: [Run], now: Minute) -> Effe
   begun = settled_days.begun_runs(db.runs, id, from, now)
   loose = own.filter(((_, run)) => run.source is :shift(_) and not is_settled(db, id, begun, run))
   due = wanted.filter(run => now < run.span.to and not is_settled(db, id, begun, run))
-  left = own
-    .map(((_, run)) => run)
-    .filter(
-      run => now < run.span.to and (run.source is :edited(_) or is_settled(db, id, begun, run))
-    )
+  left = own.filter_map(((_, run)) => (try why_left(db, id, begun, run, now), run))
   Effect { ..effects.difference(loose, due), left }
+}
+
+// Gives none for a run that's over, or that still follows its shift.
+fn why_left(db: State, id: Str, begun: [Run], run: Run, now: Minute) -> WhyLeft? {
+  if run.span.to <= now { return none }
+  if run.span.has(now) { return :packing_now }
+  if run.source is :edited(_) { return :edited_alone }
+
+  // Its day was settled when it was called off.
+  if is_settled(db, id, begun, run) { :was_put_back } else { none }
 }
 
 fn check_date(date: Date, now: Minute) {

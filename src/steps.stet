@@ -54,7 +54,8 @@ fn Stakes.new(db: State, step: Step, effect: Effect) -> Stakes {
   }
 }
 
-// Of the runs that the step leaves, `left` has those that are packing now or were edited alone.
+// Of the runs that the step leaves, `left` has those that are packing at the minute `at`, and those
+// that were edited alone.
 pub data Preview {
   at: Minute,
   added: Int,
@@ -103,14 +104,9 @@ export query preview(
       []
     },
     put_back: soonest_first(db, effect.put_back.map(((_, run)) => run)),
-    left: soonest_first(db, effect.left.filter(run => not was_put_back(run, minute))),
-    left_put_back: soonest_first(db, effect.left.filter(run => was_put_back(run, minute))),
+    left: soonest_first(db, effect.left_for([:packing_now, :edited_alone])),
+    left_put_back: soonest_first(db, effect.left_for([:was_put_back])),
   }
-}
-
-// There's no other reason for a step to leave a shift's run that's unedited and hasn't begun.
-fn was_put_back(left: Run, now: Minute) -> Bool {
-  left.source is :shift(_) and now < left.span.from
 }
 
 fn soonest_first(db: State, found: [Run]) -> List<Packing> {
