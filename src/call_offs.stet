@@ -10,7 +10,9 @@ import ./runs { Days }
 import ./state { LinesAndDates, Run, Runs, State }
 
 pub fn calling_off(db: State, chosen: LinesAndDates, now: Minute) -> Effect {
-  claim if succeeds { result.carries_out(db, :call_off(chosen), "", now) }
+  claim if succeeds {
+    every step_id: Text { result.carries_out(db, :call_off(chosen), step_id, now) }
+  }
 
   LinesAndDates { line_ids, first, days } = chosen
   db.check_lines(line_ids)
@@ -27,7 +29,10 @@ pub fn calling_off(db: State, chosen: LinesAndDates, now: Minute) -> Effect {
 }
 
 pub fn putting_back(db: State, chosen: LinesAndDates, now: Minute) -> Effect {
-  claim if succeeds { result.carries_out(db, :put_back(chosen), "", now) }
+  claim if succeeds {
+    every step_id: Text { result.carries_out(db, :put_back(chosen), step_id, now) }
+  }
+
   claim if succeeds { only_puts_back(result, db) }
 
   LinesAndDates { line_ids, first, days } = chosen

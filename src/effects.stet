@@ -153,7 +153,8 @@ pub fn remove_each(edit runs: Runs, removed: [(Text, Run)]) {
 
 // ## What it's meant to do
 
-// The step has to leave this run on the calendar. `step_id` is the step's own.
+// The step has to leave this run on the calendar. `step_id` is the step's own, which only matters
+// when it enters a shift, since the shift takes that id.
 pub spec fn is_due(db: State, step: Step, step_id: Str, run: Run, now: Minute) -> Bool {
   now < run.span.to and match step {
     :enter(pattern) => shift_runs.gives(step_id, pattern, run)

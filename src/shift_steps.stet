@@ -31,7 +31,9 @@ pub fn entering(db: State, id: Str, pattern: Pattern, now: Minute) -> Effect {
 }
 
 pub fn updating(db: State, id: Str, form: Pattern, now: Minute) -> Effect {
-  claim if succeeds { result.carries_out(db, :update(id, form), "", now) }
+  claim if succeeds {
+    every step_id: Text { result.carries_out(db, :update(id, form), step_id, now) }
+  }
 
   check_date(form.first, now)
   pattern = shifts.applied(shifts.unended(db, id, now), form)
@@ -42,7 +44,9 @@ pub fn updating(db: State, id: Str, form: Pattern, now: Minute) -> Effect {
 }
 
 pub fn stopping(db: State, id: Str, from: Date, now: Minute) -> Effect {
-  claim if succeeds { result.carries_out(db, :stop(id, from), "", now) }
+  claim if succeeds {
+    every step_id: Text { result.carries_out(db, :stop(id, from), step_id, now) }
+  }
 
   check_date(from, now)
   shift = shifts.unended(db, id, now)

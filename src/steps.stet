@@ -33,7 +33,8 @@ fn StakedRun.new(id: Str, run: Run) -> StakedRun {
   StakedRun { id, line_id: run.line_id, fruit: run.fruit, span: run.span }
 }
 
-// What has to be as it was previewed for a step to be saved. `revision` is its shift's.
+// What has to be as it was previewed for a step to be saved. `revision` is that of the shift that
+// it edits or stops.
 pub data Stakes {
   altered: List<StakedRun> = [],
   removed: List<StakedRun> = [],
@@ -67,7 +68,8 @@ pub data Preview {
   left_put_back: List<Packing>,
 }
 
-// Refuses an edit if its shift is no longer at `revision`.
+// Refuses an edit if its shift is no longer at `revision`. A stop has no form that's filled in from
+// its shift, so it passes.
 fn check_revision(db: State, step: Step, revision: Int?) {
   if step is :update(id, _) and revision is not none and db.shifts.get(id)?.revision != revision {
     fail calls.invalid(
@@ -75,6 +77,10 @@ fn check_revision(db: State, step: Step, revision: Int?) {
     ).with_code("changed_elsewhere")
   }
 }
+
+// A step gets its id when it's saved. That only goes into a new shift's runs, as their source,
+// which a preview doesn't show.
+const no_id_yet = ""
 
 // This is refused for the same reasons that saving the step would be. For an edit, `revision` is
 // the shift's when its form was filled in. The stakes carry that on to the save.
@@ -92,7 +98,7 @@ export query preview(
   access.permit_rank(user.role, :plan_runs)
   check_revision(db, step, revision)
   minute = clock.minute_of(now)
-  effect = effect_of(db, step, "", minute)
+  effect = effect_of(db, step, no_id_yet, minute)
   Preview {
     at: minute,
     added: effect.added.size + effect.put_back.size,
@@ -185,6 +191,10 @@ export mutation save(_: User, edit db: State, edit tx: Tx, step: Step, seen: See
   }
 
   access.permit(tx, :plan_runs)
+
+  // `check_unchanged` compares the revision too, and is what refuses an outdated stop. This comes
+  // first so that an outdated edit is told why, and isn't refused over what a colleague's step did,
+  // such as ending the shift.
   check_revision(db, step, seen.value.revision)
   (step_id, now) = (tx.new_id(), clock.minute_of(tx.now))
   effect = effect_of(db, step, step_id, now)

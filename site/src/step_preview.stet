@@ -7,11 +7,12 @@ import ../../src/steps { Preview }
 import ./run_forms { LandingNotice }
 
 // This is kept as it was fetched, so that what's saved is what its reader saw.
-pub data Previewed { step: Step, revision: Int?, preview: Preview, is_fresh: Bool = false }
+pub data Previewed { step: Step, preview: Preview, is_fresh: Bool = false }
 
-// `revision` is that of the shift that the step's form was filled in from, if it was.
+// For an edit, `revision` is that of the shift that its form was filled in from. Other steps ignore
+// it.
 pub fn fetch(step: Step, revision: Int?) -> Previewed {
-  Previewed { step, revision, preview: await Server.steps.preview(step, revision) }
+  Previewed { step, preview: await Server.steps.preview(step, revision) }
 }
 
 // `previewed` is none while the step's form is being filled in.
@@ -20,7 +21,10 @@ pub view StepPreview(edit previewed: Previewed?, action: Str, on.saved) {
     // allow(unchecked-edit): No refresh reaches a preview, since it's fetched once.
     await Server.steps.save(shown.step, Seen.of(shown.preview.stakes)) catch e {
       if e.code != "changed_elsewhere" { fail e }
-      @previewed = Previewed { ..await fetch(shown.step, shown.revision), is_fresh: true }
+
+      // An edit's stakes have its form's revision, so it's refused again if the shift has changed.
+      afresh = await fetch(shown.step, shown.preview.stakes.revision)
+      @previewed = Previewed { ..afresh, is_fresh: true }
       return
     }
 
