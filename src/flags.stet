@@ -9,6 +9,7 @@ import ./account
 import ./runs { Days }
 import ./schedule
 import ./state { Change, Run, Runs, State }
+import ./tables { is_unchanged }
 
 pub spec fn is_flagged(db: State, change: Change, now: Minute) -> Bool {
   plans.held_bounds(change.plan, change.stage, now) is some((from, to))
@@ -36,8 +37,7 @@ pub fn clashes(db: State, change: Change, now: Minute) -> List<Run> {
 // time than its developer was told.
 pub fn newly_flagged(before: State, after: State, now: Minute) -> List<(Text, Change)> {
   // Most saves, such as each mail's, alter neither of these, and needn't look at the changes.
-  if after.runs.all_changes(before.runs, (_, _, _) => false)
-      and after.systems.all_changes(before.systems, (_, _, _) => false) {
+  if is_unchanged(after.runs, before.runs) and is_unchanged(after.systems, before.systems) {
     return []
   }
 

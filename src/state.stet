@@ -20,6 +20,7 @@ import ./runs { Days }
 import ./schedule
 import ./shifts
 import ./system_rules
+import ./tables { is_unchanged }
 
 // A form shows the message that follows each `where`.
 pub type UserName = Text
@@ -243,25 +244,23 @@ pub State is saved_state.Stored {
       tx.keeps_rule("only a manager can set someone else's name", only_own_name or role is :manager)
     proved require kept_names
 
-    same_lists = lines.all_changes(before.lines, (_, _, _) => false)
-      and systems.all_changes(before.systems, (_, _, _) => false)
+    same_lists = is_unchanged(lines, before.lines) and is_unchanged(systems, before.systems)
     kept_lists = tx.keeps_rule(
       "only developers and managers list systems and lines",
       same_lists or role is :developer | :manager,
     )
     proved require kept_lists
 
-    same_runs = runs.all_changes(before.runs, (_, _, _) => false)
-      and called_off.all_changes(before.called_off, (_, _, _) => false)
+    same_runs = is_unchanged(runs, before.runs) and is_unchanged(called_off, before.called_off)
     kept_runs = tx.keeps_rule(
       "only supervisors and managers alter runs",
       same_runs or role is :supervisor | :manager,
     )
     proved require kept_runs
 
-    same_shifts = all_shifts.all_changes(before.shifts, (_, _, _) => false)
-      and steps.all_changes(before.steps, (_, _, _) => false)
-      and settled.all_changes(before.settled, (_, _, _) => false)
+    same_shifts = is_unchanged(all_shifts, before.shifts)
+      and is_unchanged(steps, before.steps)
+      and is_unchanged(settled, before.settled)
     kept_shifts = tx.keeps_rule(
       "only supervisors and managers plan shifts",
       same_shifts or role is :supervisor | :manager,
@@ -276,7 +275,7 @@ pub State is saved_state.Stored {
     proved require kept_lines
 
     may_load_sample = role is :manager and before.is_empty()
-    same_changes = changes.all_changes(before.changes, (_, _, _) => false)
+    same_changes = is_unchanged(changes, before.changes)
     kept_changes = tx.keeps_rule(
       "only developers work on changes",
       same_changes or role is :developer or may_load_sample,
