@@ -14,13 +14,12 @@ import ./change_rules
 import ./flags
 import ./history
 import ./lateness
+import ./line_rules
 import ./promises
+import ./role_rules
 import ./roles { Role }
 import ./runs { Days }
-import ./schedule
-import ./shifts
 import ./system_rules
-import ./tables { is_unchanged }
 
 // A form shows the message that follows each `where`.
 pub type UserName = Text
@@ -221,197 +220,39 @@ pub State is saved_state.Stored {
   }
 
   // This runs after every change, whichever mutation, job or sign-up made it. If a rule is broken,
-  // nothing is saved. Each `proved require` has the prover show that no mutation can break one.
+  // nothing is saved.
+  //
+  // The prover also shows that no mutation can break one. For that, each rule gives a name to what
+  // `keeps_rule` returns, and has `proved require` on the next line, so it can't go in a loop or a
+  // closure. Those lines only reach the mutations because this function has some of its own.
   fn rules(before: State, after: State, edit tx: saved_state.Tx) {
-    State {
-      names,
-      lines,
-      systems,
-      runs,
-      called_off,
-      shifts: all_shifts,
-      steps,
-      settled,
-      changes,
-      history: entries,
-      saved_at: _,
-    } = after
+    (role, now) = (roles.with_rank(tx.role), clock.minute_of(tx.now))
+    role_rules.keep(before, after, edit tx, role)
+    line_rules.keep(before, after, edit tx, role, now)
+    system_rules.keep(before, after, edit tx, role, now)
+    change_rules.keep(before, after, edit tx, now)
 
-    role = roles.with_rank(tx.role)
-
-    only_own_name = names.all_changes(before.names, (member_id, _, _) => member_id == tx.user_id)
-    kept_names =
-      tx.keeps_rule("only a manager can set someone else's name", only_own_name or role is :manager)
-    proved require kept_names
-
-    same_lists = is_unchanged(lines, before.lines) and is_unchanged(systems, before.systems)
-    kept_lists = tx.keeps_rule(
-      "only developers and managers list systems and lines",
-      same_lists or role is :developer | :manager,
-    )
-    proved require kept_lists
-
-    same_runs = is_unchanged(runs, before.runs) and is_unchanged(called_off, before.called_off)
-    kept_runs = tx.keeps_rule(
-      "only supervisors and managers alter runs",
-      same_runs or role is :supervisor | :manager,
-    )
-    proved require kept_runs
-
-    same_shifts = is_unchanged(all_shifts, before.shifts)
-      and is_unchanged(steps, before.steps)
-      and is_unchanged(settled, before.settled)
-    kept_shifts = tx.keeps_rule(
-      "only supervisors and managers plan shifts",
-      same_shifts or role is :supervisor | :manager,
-    )
-    proved require kept_shifts
-
-    lines_stay = lines.all_changes(
-      before.lines,
-      (id, _, line) => line is not none or runs.count_by(it => it.line, id) == 0,
-    )
-    kept_lines = tx.keeps_rule("a line that has runs isn't removed", lines_stay)
-    proved require kept_lines
-
-    may_load_sample = role is :manager and before.is_empty()
-    same_changes = is_unchanged(changes, before.changes)
-    kept_changes = tx.keeps_rule(
-      "only developers work on changes",
-      same_changes or role is :developer or may_load_sample,
-    )
-    proved require kept_changes
-
-    now = clock.minute_of(tx.now)
-    shift_lines_stay = lines.all_changes(
-      before.lines,
-      (id, _, line) => line is not none or not shifts.is_in_a_shift(all_shifts, id, now),
-    )
-    kept_shift_lines =
-      tx.keeps_rule("a line that a shift names isn't removed until that ends", shift_lines_stay)
-    proved require kept_shift_lines
-
-    lines_stay_on = systems.all_changes(before.systems, (id, was, system) => {
-      system_rules.keeps_flagging_lines(before, id, was, system, now)
-    })
-
-    kept_lines_on =
-      tx.keeps_rule("a line stays on a system while it flags a change to it", lines_stay_on)
-    proved require kept_lines_on
-
-    busy_lines_stay_on = systems.all_changes(
-      before.systems,
-      (_, was, system) => system_rules.keeps_busy_lines(before.runs, was, system, now),
-    )
-    kept_busy_lines_on = tx.keeps_rule(
-      "only a manager ends a busy line's reliance on a system",
-      busy_lines_stay_on or role is :manager,
-    )
-    proved require kept_busy_lines_on
-
-    busy_names_stay = lines.all_changes(before.lines, (id, was, line) => {
-      was is none or line == was or schedule.busy_line(before.runs, [id], now) is none
-    })
-
-    kept_busy_names =
-      tx.keeps_rule("only a manager renames a busy line", busy_names_stay or role is :manager)
-    proved require kept_busy_names
-
-    system_names_stay = systems.all_changes(
-      before.systems,
-      (_, was, system) => system_rules.keeps_name_while_busy(before.runs, was, system, now),
-    )
-    kept_system_names = tx.keeps_rule(
-      "only a manager renames a system that a busy line relies on",
-      system_names_stay or role is :manager,
-    )
-    proved require kept_system_names
-
-    systems_stay = systems.all_changes(
-      before.systems,
-      (id, _, system) => system is not none or system_rules.is_untouched(changes, id),
-    )
-    kept_systems = tx.keeps_rule("a system that an open change touches isn't removed", systems_stay)
-    proved require kept_systems
-
-    are_listed = changes.all_new_values(
-      before.changes,
-      change => change.plan.system_ids,
-      ids => ids.all(id => systems.has(id)),
-    )
-    kept_listed = tx.keeps_rule("a change is only to systems that are listed", are_listed)
-    proved require kept_listed
-
-    // An earlier release could save one twice, so a list that's left as it was isn't tested.
-    are_named_once = changes.all_new_values(
-      before.changes,
-      change => change.plan.system_ids,
-      ids => Set.of(ids).size == ids.size,
-    )
-    kept_named_once = tx.keeps_rule("a change isn't given a system twice", are_named_once)
-    proved require kept_named_once
-
-    booked_in_quiet = changes.all_changes(before.changes, (_, was, change) => {
-      change_rules.is_booked_in_quiet_time(after, was, change, now)
-    })
-
-    kept_bookings =
-      tx.keeps_rule("a change is never booked over a run, or in the past", booked_in_quiet)
-    proved require kept_bookings
-
-    booked_alone = changes.all_changes(before.changes, (id, was, change) => {
-      change_rules.is_booked_alone(after, id, was, change, now)
-    })
-
-    kept_booked_alone =
-      tx.keeps_rule("two changes to a system aren't booked for the same time", booked_alone)
-    proved require kept_booked_alone
-
-    needs_stay = changes.all_changes(before.changes, (_, was, change) => {
-      change_rules.keeps_needs_while_flagged(before, was, change, now)
-    })
-
-    kept_needs = tx.keeps_rule("a flagged change keeps its systems and minutes", needs_stay)
-    proved require kept_needs
-
-    started_in_quiet = changes.all_changes(before.changes, (_, was, change) => {
-      change_rules.is_started_in_quiet_time(after, was, change, now)
-    })
-
-    kept_starts = tx.keeps_rule("a change is never started with a run in its way", started_in_quiet)
-    proved require kept_starts
-
-    started_alone = changes.all_changes(before.changes, (id, was, change) => {
-      change_rules.is_started_alone(after, id, was, change)
-    })
-
-    kept_started_alone =
-      tx.keeps_rule("two changes to a system aren't under way together", started_alone)
-    proved require kept_started_alone
-
-    in_order = changes.all_changes(
-      before.changes,
-      (_, was, change) => change_rules.moves_forward(was, change),
-    )
-    kept_order = tx.keeps_rule("a change only moves forward, and is fixed once started", in_order)
-    proved require kept_order
-
-    kept_history =
-      tx.keeps_rule("the history is never edited", entries.all_old_rows(before.history, _ => false))
+    only_grows = after.history.all_old_rows(before.history, _ => false)
+    kept_history = tx.keeps_rule("the history is never edited", only_grows)
     proved require kept_history
 
     // The rules above share helpers with the mutations, so a slip in one could fool both. These
     // say what the rules are for, over all of the rows, and never run.
     if not tx.skips_proof {
-      proved require if promises.are_apart(before.changes) { promises.are_apart(changes) }
+      // Changes.
+      proved require if promises.are_apart(before.changes) { promises.are_apart(after.changes) }
       proved require promises.takes_only_clear_time(before, after, now)
       proved require promises.keeps_flags(before, after, now)
+
+      // Runs and shifts.
       proved require promises.takes_a_step(before, after)
-        or promises.keeps_other_runs(before.runs, runs)
+        or promises.keeps_other_runs(before.runs, after.runs)
       proved require promises.keeps_steps_in_bounds(before, after, now)
-      proved require promises.outdates_forms(before.shifts, all_shifts)
+      proved require promises.outdates_forms(before.shifts, after.shifts)
       proved require promises.keeps_days_settled(before, after)
       proved require promises.keeps_called_off_runs(before, after)
+
+      // Lines and systems.
       proved require role is :manager or promises.keeps_runs_protected(before, after, now)
     }
   }
