@@ -1,16 +1,15 @@
-// The dialogs that plan many runs at once. Each has a form, and then a preview.
+// The form of each step, which plans many runs at once.
 import editing { Draft }
 import time { Date, TimeOfDay }
-import widgets/dialog { Dialog }
 import ../../share/clock { Weekday }
 import ../../share/spans { Minute }
 import ../../src/lines { ListedLine }
 import ../../src/state { LinesAndDates, Pattern, Step }
 import ./layout { Field }
-import ./step_preview { Previewed, StepPreview }
+import ./step_dialog { StepDialog, step_previewer }
 
 pub view NewShift(all_lines: [ListedLine], now: Minute, on.close) {
-  var previewed: Previewed? = none
+  live previewer = step_previewer()
   var draft = Draft<Pattern>.blank().preset((edit pattern) => {
     pattern.starts.set(TimeOfDay { hour: 6, minute: 0, second: 0, ms: 0 })
     pattern.ends.set(TimeOfDay { hour: 17, minute: 0, second: 0, ms: 0 })
@@ -18,21 +17,19 @@ pub view NewShift(all_lines: [ListedLine], now: Minute, on.close) {
     pattern.first.set(clock.date_of(now))
   })
 
-  fn preview(pattern: Pattern) { @previewed = await step_preview.fetch(:enter(pattern), none) }
+  fn preview(pattern: Pattern) { await @previewer.show(:enter(pattern)) }
 
-  <Dialog aria-label="Add a shift" on.close={on.close()}>
-    <h2>"Add a shift"</h2>
-    <form
-      edits={edit @draft}
-      key={1}
-      hidden={@previewed is not none}
-      on.submit={await preview(form)}
-    >
-      <PatternFields pattern={edit @draft} all_lines={all_lines} first_label="First date"/>
-      <Buttons on.cancel={on.close()}/>
-    </form>
-    <StepPreview previewed={edit @previewed} action="Save shift" on.saved={on.close()}/>
-  </Dialog>
+  <StepDialog
+    label="Add a shift"
+    action="Save shift"
+    previewer={@previewer}
+    edits={edit @draft}
+    key={1}
+    on.submit={await preview(form)}
+    on.close={on.close()}
+  >
+    <PatternFields pattern={edit @draft} all_lines={all_lines} first_label="First date"/>
+  </StepDialog>
 }
 
 // What a shift's editor starts with, and the revision of the shift that it was taken from.
@@ -40,50 +37,49 @@ pub data FilledForm { id: Text, revision: Int, pattern: Pattern }
 
 // `children` is drawn beside the buttons of the form or of its preview, whichever is showing.
 pub view ShiftEditor(start: FilledForm, all_lines: [ListedLine], children: view(), on.close) {
-  var previewed: Previewed? = none
+  live previewer = step_previewer()
   var draft = Draft<Pattern>.blank().preset((edit pattern) => pattern.set(start.pattern))
 
   fn preview(pattern: Pattern) {
-    @previewed = await step_preview.fetch(:update(start.id, pattern), start.revision) catch e {
+    await @previewer.show(:update(start.id, pattern), revision: start.revision) catch e {
       Server.refresh()  // The shift may have changed without this page having heard.
       fail e
     }
   }
 
-  <Dialog aria-label="Edit a shift" on.close={on.close()}>
-    <h2>"Edit a shift"</h2>
-    if @previewed is not none { children() }
-    <form
-      edits={edit @draft}
-      key={start.id}
-      hidden={@previewed is not none}
-      on.submit={await preview(form)}
-    >
-      <PatternFields pattern={edit @draft} all_lines={all_lines} first_label="Applies from"/>
-      <p class="muted">
-        "From then on, its runs follow this form, whatever earlier edits said. A run that has begun, been called off, or been edited or removed alone stays as it is."
-      </p>
-      if @previewed is none { children() }
-      <Buttons on.cancel={on.close()}/>
-    </form>
-    <StepPreview previewed={edit @previewed} action="Save shift" on.saved={on.close()}/>
-  </Dialog>
+  <StepDialog
+    label="Edit a shift"
+    action="Save shift"
+    previewer={@previewer}
+    edits={edit @draft}
+    key={start.id}
+    on.submit={await preview(form)}
+    on.close={on.close()}
+  >
+    <PatternFields pattern={edit @draft} all_lines={all_lines} first_label="Applies from"/>
+    <p class="muted">
+      "From then on, its runs follow this form, whatever earlier edits said. A run that has begun, been called off, or been edited or removed alone stays as it is."
+    </p>
+    view notice() { children() }
+  </StepDialog>
 }
 
 pub view ShiftStopper(id: Text, subject: Str, today: Date, on.close) {
-  var previewed: Previewed? = none
+  live previewer = step_previewer()
 
-  fn preview(from: Date) { @previewed = await step_preview.fetch(:stop(id, from), none) }
+  fn preview(from: Date) { await @previewer.show(:stop(id, from)) }
 
-  <Dialog aria-label="Stop a shift" on.close={on.close()}>
-    <h2>"Stop {subject}"</h2>
-    <form hidden={@previewed is not none} on.submit={await preview(form)}>
-      <Field label="Stop from" name="from" type="date" value="{today}" required autofocus/>
-      <p class="muted">"Its runs from that date on are removed, so changes may be booked then."</p>
-      <Buttons on.cancel={on.close()}/>
-    </form>
-    <StepPreview previewed={edit @previewed} action="Stop shift" on.saved={on.close()}/>
-  </Dialog>
+  <StepDialog
+    label="Stop a shift"
+    heading="Stop {subject}"
+    action="Stop shift"
+    previewer={@previewer}
+    on.submit={await preview(form)}
+    on.close={on.close()}
+  >
+    <Field label="Stop from" name="from" type="date" value="{today}" required autofocus/>
+    <p class="muted">"Its runs from that date on are removed, so changes may be booked then."</p>
+  </StepDialog>
 }
 
 // Calling off and putting back have the same form.
@@ -93,7 +89,7 @@ pub table Direction | title: Str         | action: Str {
 }
 
 pub view CallOffOrPutBack(direction: Direction, all_lines: [ListedLine], now: Minute, on.close) {
-  var previewed: Previewed? = none
+  live previewer = step_previewer()
   var draft = Draft<LinesAndDates>.blank().preset((edit chosen) => {
     chosen.first.set(clock.date_of(now))
     chosen.days.set(1)
@@ -101,39 +97,37 @@ pub view CallOffOrPutBack(direction: Direction, all_lines: [ListedLine], now: Mi
 
   fn preview(chosen: LinesAndDates) {
     step: Step = if direction is :call_off { :call_off(chosen) } else { :put_back(chosen) }
-    @previewed = await step_preview.fetch(step, none)
+    await @previewer.show(step)
   }
 
-  <Dialog aria-label={direction.title} on.close={on.close()}>
-    <h2>{direction.title}</h2>
-    <form
-      edits={edit @draft}
-      key={direction.name}
-      hidden={@previewed is not none}
-      on.submit={await preview(form)}
-    >
-      <fieldset class="choices" form-part={edit @draft.line_ids}>
-        <legend>"Packing lines"</legend>
-        for line in all_lines {
-          <label>
-            <input type="checkbox" value={line.id} checked={edit @draft.line_ids}/>{line.name}
-          </label>
-        }
-      </fieldset>
-      <div class="fields">
-        <Field label="First date" type="date" value={edit @draft.first} required/>
-        <Field label="Days in a row" type="number" value={edit @draft.days} required/>
-      </div>
-      <p class="muted">
-        match direction {
-          :call_off => "Every run that begins on those dates is removed, unless it has begun."
-          :put_back => "Every run that was called off for those dates comes back as it was, unless it would be over. It won't follow later edits to its shift."
-        }
-      </p>
-      <Buttons on.cancel={on.close()}/>
-    </form>
-    <StepPreview previewed={edit @previewed} action={direction.action} on.saved={on.close()}/>
-  </Dialog>
+  <StepDialog
+    label={direction.title}
+    action={direction.action}
+    previewer={@previewer}
+    edits={edit @draft}
+    key={direction.name}
+    on.submit={await preview(form)}
+    on.close={on.close()}
+  >
+    <fieldset class="choices" form-part={edit @draft.line_ids}>
+      <legend>"Packing lines"</legend>
+      for line in all_lines {
+        <label>
+          <input type="checkbox" value={line.id} checked={edit @draft.line_ids}/>{line.name}
+        </label>
+      }
+    </fieldset>
+    <div class="fields">
+      <Field label="First date" type="date" value={edit @draft.first} required/>
+      <Field label="Days in a row" type="number" value={edit @draft.days} required/>
+    </div>
+    <p class="muted">
+      match direction {
+        :call_off => "Every run that begins on those dates is removed, unless it has begun."
+        :put_back => "Every run that was called off for those dates comes back as it was, unless it would be over. It won't follow later edits to its shift."
+      }
+    </p>
+  </StepDialog>
 }
 
 view PatternFields(edit pattern: Draft<Pattern>, all_lines: [ListedLine], first_label: Str) {
@@ -162,11 +156,4 @@ view PatternFields(edit pattern: Draft<Pattern>, all_lines: [ListedLine], first_
     <Field label={first_label} type="date" value={edit @pattern.first} required/>
     <Field label="Last date" type="date" value={edit @pattern.last} required/>
   </div>
-}
-
-view Buttons(on.cancel) {
-  <footer>
-    <button type="button" on.click={on.cancel()}>"Cancel"</button>
-    <button class="primary">"Preview"</button>
-  </footer>
 }

@@ -1,5 +1,7 @@
-// What a step would do, and the button that saves it.
+// The dialog that every step has: its form, and then what it would do, with the button that saves
+// it.
 import calls { Seen }
+import widgets/dialog { Dialog }
 import ../../share/clock
 import ../../src/runs { Packing }
 import ../../src/state { Step }
@@ -7,31 +9,70 @@ import ../../src/steps { Preview }
 import ./run_forms { LandingNotice }
 
 // This is kept as it was fetched, so that what's saved is what its reader saw.
-pub data Previewed { step: Step, preview: Preview, is_fresh: Bool = false }
+pub data Previewed { step: Step, preview: Preview, is_fresh: Bool }
 
-// For an edit, `revision` is that of the shift that its form was filled in from. Other steps ignore
-// it.
-pub fn fetch(step: Step, revision: Int?) -> Previewed {
-  Previewed { step, preview: await Server.steps.preview(step, revision) }
+// Holds a dialog's preview. There's none while its form is being filled in.
+pub helper step_previewer() {
+  var previewed: Previewed? = none
+  pub live shown = @previewed
+
+  // For an edit, `revision` is that of the shift that its form was filled in from. Other steps
+  // ignore it.
+  pub fn show(step: Step, revision: Int? = none, is_fresh: Bool = false) {
+    preview = await Server.steps.preview(step, revision)
+    @previewed = Previewed { step, preview, is_fresh }
+  }
+
+  pub fn go_back() { @previewed = none }
 }
 
-// `previewed` is none while the step's form is being filled in.
-pub view StepPreview(edit previewed: Previewed?, action: Str, on.saved) {
+// `children` has the form's fields, and the tag's other attributes go to the form. That's hidden
+// behind the preview, and not removed, so that Back finds it as it was. `notice` is drawn with
+// whichever of the two is showing.
+pub view StepDialog(
+  label: Str,
+  heading: Str? = none,
+  action: Str,
+  previewer: step_previewer,
+  children: view(),
+  notice: view(),
+  on.close,
+  ...form,
+) {
+  live has_preview = previewer.shown is not none
+
+  <Dialog aria-label={label} on.close={on.close()}>
+    <h2>{heading else label}</h2>
+    if @has_preview { notice() }
+    <form hidden={@has_preview} ...>
+      children()
+      if not @has_preview { notice() }
+      <footer>
+        <button type="button" on.click={on.close()}>"Cancel"</button>
+        <button class="primary">"Preview"</button>
+      </footer>
+    </form>
+    <StepPreview previewer={previewer} action={action} on.saved={on.close()}/>
+  </Dialog>
+}
+
+view StepPreview(previewer: step_previewer, action: Str, on.saved) {
   fn save(shown: Previewed) {
+    stakes = shown.preview.stakes
+
     // allow(unchecked-edit): No refresh reaches a preview, since it's fetched once.
-    await Server.steps.save(shown.step, Seen.of(shown.preview.stakes)) catch e {
+    await Server.steps.save(shown.step, Seen.of(stakes)) catch e {
       if e.code != "changed_elsewhere" { fail e }
 
       // An edit's stakes have its form's revision, so it's refused again if the shift has changed.
-      afresh = await fetch(shown.step, shown.preview.stakes.revision)
-      @previewed = Previewed { ..afresh, is_fresh: true }
+      await previewer.show(shown.step, revision: stakes.revision, is_fresh: true)
       return
     }
 
     on.saved()
   }
 
-  if @previewed is some(shown) {
+  if previewer.shown is some(shown) {
     Preview { at, added, stakes, landings, called_off, put_back, left, left_put_back } =
       shown.preview
     <form class="preview" on.submit={await save(shown)}>
@@ -58,7 +99,7 @@ pub view StepPreview(edit previewed: Previewed?, action: Str, on.saved) {
       />
       <RunList title="Left as they are: called off and put back" found={left_put_back}/>
       <footer>
-        <button type="button" on.click={@previewed = none}>"Back"</button>
+        <button type="button" on.click={previewer.go_back()}>"Back"</button>
         <button class="primary">{action}</button>
       </footer>
     </form>
