@@ -16,14 +16,7 @@ pub view Chips(names: [Text]) {
 // The buttons to edit and remove a row. `subject` tells a screen reader which row that is.
 pub view RowTools(subject: Str, verb: Str = "Edit", on.open, on.remove) {
   <span class="tools">
-    <button
-      class="ghost icon small"
-      aria-label="{verb} {subject}"
-      data-tip={verb}
-      on.click={on.open()}
-    >
-      <Icon name={icons.pencil}/>
-    </button>
+    <EditButton subject={subject} verb={verb} on.open={on.open()}/>
     <button
       class="ghost icon small"
       aria-label="Remove {subject}"
@@ -33,6 +26,17 @@ pub view RowTools(subject: Str, verb: Str = "Edit", on.open, on.remove) {
       <Icon name={icons.trash_2}/>
     </button>
   </span>
+}
+
+pub view EditButton(subject: Str, verb: Str = "Edit", on.open) {
+  <button
+    class="ghost icon small"
+    aria-label="{verb} {subject}"
+    data-tip={verb}
+    on.click={on.open()}
+  >
+    <Icon name={icons.pencil}/>
+  </button>
 }
 
 pub view StatusBadge(change: ListedChange) {

@@ -10,6 +10,10 @@ import ../../src/lines { ListedLine }
 import ../../src/runs { Days, ListedRun, RunDetails }
 import ./layout { Field }
 
+// The hours that a new run or shift is filled in with.
+pub const usual_start = TimeOfDay { hour: 6, minute: 0, second: 0, ms: 0 }
+pub const usual_end = TimeOfDay { hour: 17, minute: 0, second: 0, ms: 0 }
+
 pub view AddRunButton(all_lines: [ListedLine], now: Minute) {
   var is_adding = false
 
@@ -29,8 +33,8 @@ view NewRun(all_lines: [ListedLine], tomorrow: Date, on.close) {
   var days: Days? = 1
   var draft = Draft<RunDetails>.blank().preset((edit run) => {
     run.date.set(tomorrow)
-    run.starts.set(TimeOfDay { hour: 6, minute: 0, second: 0, ms: 0 })
-    run.ends.set(TimeOfDay { hour: 17, minute: 0, second: 0, ms: 0 })
+    run.starts.set(usual_start)
+    run.ends.set(usual_end)
   })
 
   <Dialog aria-label="Add a packing run" on.close={on.close()}>

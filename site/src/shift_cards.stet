@@ -1,5 +1,4 @@
 // The shifts that haven't ended, and what each packs on which dates.
-import icons { Icon }
 import time { Date }
 import ../../share/clock
 import ../../share/patterns { last_pattern }
@@ -7,7 +6,7 @@ import ../../share/spans { Minute }
 import ../../src/lines { ListedLine }
 import ../../src/shifts { ListedPattern, ListedShift }
 import ../../src/state { Pattern }
-import ./parts { Chips }
+import ./parts { Chips, EditButton }
 import ./step_forms { FilledForm, ShiftEditor, ShiftStopper }
 
 // The editor is kept here, so that it outlasts the card of a shift that someone else stops.
@@ -99,14 +98,10 @@ view ShiftCard(shift: ListedShift, today: Date, may_edit: Bool, on.open: Date) {
           <h3>{fruit}</h3>
           if may_edit and (today <= last or i == shift.patterns.size - 1) {
             <span class="tools">
-              <button
-                class="ghost icon small"
-                aria-label="Edit {fruit}, {clock.dates_text(first, last)}"
-                data-tip="Edit"
-                on.click={on.open(first)}
-              >
-                <Icon name={icons.pencil}/>
-              </button>
+              <EditButton
+                subject="{fruit}, {clock.dates_text(first, last)}"
+                on.open={on.open(first)}
+              />
             </span>
           }
         </div>

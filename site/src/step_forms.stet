@@ -1,18 +1,19 @@
 // The form of each step, which plans many runs at once.
 import editing { Draft }
-import time { Date, TimeOfDay }
+import time { Date }
 import ../../share/clock { Weekday }
 import ../../share/spans { Minute }
 import ../../src/lines { ListedLine }
 import ../../src/state { LinesAndDates, Pattern, Step }
 import ./layout { Field }
+import ./run_forms { usual_end, usual_start }
 import ./step_dialog { StepDialog, step_previewer }
 
 pub view NewShift(all_lines: [ListedLine], now: Minute, on.close) {
   live previewer = step_previewer()
   var draft = Draft<Pattern>.blank().preset((edit pattern) => {
-    pattern.starts.set(TimeOfDay { hour: 6, minute: 0, second: 0, ms: 0 })
-    pattern.ends.set(TimeOfDay { hour: 17, minute: 0, second: 0, ms: 0 })
+    pattern.starts.set(usual_start)
+    pattern.ends.set(usual_end)
     pattern.weekdays.set([:monday, :tuesday, :wednesday, :thursday, :friday])
     pattern.first.set(clock.date_of(now))
   })
@@ -109,14 +110,11 @@ pub view CallOffOrPutBack(direction: Direction, all_lines: [ListedLine], now: Mi
     on.submit={await preview(form)}
     on.close={on.close()}
   >
-    <fieldset class="choices" form-part={edit @draft.line_ids}>
-      <legend>"Packing lines"</legend>
-      for line in all_lines {
-        <label>
-          <input type="checkbox" value={line.id} checked={edit @draft.line_ids}/>{line.name}
-        </label>
+    <LineChoices all_lines={all_lines} form-part={edit @draft.line_ids}>
+      view checkbox(id) {
+        <input type="checkbox" value={id} checked={edit @draft.line_ids}/>
       }
-    </fieldset>
+    </LineChoices>
     <div class="fields">
       <Field label="First date" type="date" value={edit @draft.first} required/>
       <Field label="Days in a row" type="number" value={edit @draft.days} required/>
@@ -131,14 +129,11 @@ pub view CallOffOrPutBack(direction: Direction, all_lines: [ListedLine], now: Mi
 }
 
 view PatternFields(edit pattern: Draft<Pattern>, all_lines: [ListedLine], first_label: Str) {
-  <fieldset class="choices" form-part={edit @pattern.line_ids}>
-    <legend>"Packing lines"</legend>
-    for line in all_lines {
-      <label>
-        <input type="checkbox" value={line.id} checked={edit @pattern.line_ids}/>{line.name}
-      </label>
+  <LineChoices all_lines={all_lines} form-part={edit @pattern.line_ids}>
+    view checkbox(id) {
+      <input type="checkbox" value={id} checked={edit @pattern.line_ids}/>
     }
-  </fieldset>
+  </LineChoices>
   <Field label="Fruit or order" value={edit @pattern.fruit} required/>
   <div class="fields">
     <Field label="Starts" type="time" value={edit @pattern.starts} required/>
@@ -156,4 +151,13 @@ view PatternFields(edit pattern: Draft<Pattern>, all_lines: [ListedLine], first_
     <Field label={first_label} type="date" value={edit @pattern.first} required/>
     <Field label="Last date" type="date" value={edit @pattern.last} required/>
   </div>
+}
+
+// The caller ties each checkbox to its draft, since each form's list of lines has limits, and so a
+// type, of its own.
+view LineChoices(all_lines: [ListedLine], checkbox: view(Str), ...fieldset) {
+  <fieldset class="choices" ...>
+    <legend>"Packing lines"</legend>
+    for line in all_lines { <label>checkbox(line.id) {line.name}</label> }
+  </fieldset>
 }
