@@ -1,6 +1,7 @@
 import test_tabs { css }
-import server/scenarios { wait }
-import ./helpers { developer, manager }
+import server/scenarios { checkpoint, wait }
+import ../share/clock { march }
+import ./helpers { developer, mailed, manager }
 import ./main { play }
 import ./lines
 
@@ -27,5 +28,33 @@ test "nobody else can load the sample, and it never mixes with real data"
     expect thandi.send(Server.sample.load()) fails e and e.kind is :forbidden
     _ = thandi.send(Server.lines.add("Line 1"))
     expect manager().send(Server.sample.load()) fails e and e.message.contains("empty packhouse")
+  })
+}
+
+test "README.md's example books a gap, and a run flags that booking" with scenarios, test_tabs {
+  play(() => {
+    wait(each(0h, 12h + 58m))
+    office = manager().open_tab("/")
+    office.click("Load a sample packhouse")
+    desk = developer().open_tab("/changes")
+    desk.click("Move the pallet database to the new server")
+    desk.click(css(".gaps li:nth-child(2) button"))
+    (date, starts) = (desk.value("Date"), desk.value("Start at"))
+    desk.click("Book it")
+    expect desk.texts(css(".change-status")) == ["Booked"]
+
+    since = checkpoint()
+    office.click("Runs")
+    office.click("Add run")
+    office.type("Packing line", "Bagging")
+    office.type("Fruit or order", "Navels")
+    office.type("Date", date)
+    office.type("Starts", starts)
+    office.type("Ends", clock.time_text(march(1, starts) + 60))
+    expect office.has_text(css(".landing"), "This lands on “Move the pallet database")
+    office.click("Save run")
+    wait(1m)
+    expect desk.texts(css(".change-status")) == ["Flagged"] and desk.count(css(".clash")) == 1
+    expect desk.is_visible("Move it to another time") and mailed(since) == ["Thandi"]
   })
 }
